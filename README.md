@@ -1,0 +1,4 @@
+# shapesort
+
+Groups the nearly identical marks on scanned pages, to expose a scanner's dropped rows and
+distortions.

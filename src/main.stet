@@ -1,0 +1,63 @@
+// shapesort [FILE...]
+//
+// Reads scanned pages from the files, or from standard input if there are none.
+import cli
+import io
+import system
+import ./netpbm
+
+// Groups the nearly identical marks on scanned pages, and points out the rows and columns where
+// unusual shapes cluster.
+data Options {
+  files: List<cli.FileOrDash>,  // PBM scans, or standard input if there are none
+}
+
+Options is cli.Cli { files as "FILE" }
+
+type BadScan { name: Text, page_in_file: Int, problem: netpbm.Problem }
+
+fn read_scan(name: Str, path: Path?, edit output: Text) {
+  contents = io.reader_or_stdin(path).read_all()
+  var rest = contents[..], page_in_file = 1
+  loop {
+    (page, after) = netpbm.read_page(rest) catch problem {
+      fail BadScan { name, page_in_file, problem }
+    }
+
+    output.add("{name}: {page.width} x {page.height}\n")
+    if after.is_empty() { return }
+    rest = after
+    page_in_file += 1
+  }
+}
+
+fn run(options: Options) -> Text {
+  var output = ""
+  if options.files.is_empty() { read_scan("standard input", none, edit output) }
+  for file in options.files {
+    name = if file.file() is none { "standard input" } else { file.text() }
+    read_scan(name, file.path(), edit output)
+  }
+
+  output
+}
+
+fn report_error(exit_code: u8, message: Str) -> u8 {
+  io.report(exit_code, "shapesort: {system.unquoted_line(message)}")
+}
+
+fn main() -> u8 {
+  options = cli.read<Options>("shapesort") catch e { return cli.report(e) }
+  output = run(options) catch e {
+    return match e {
+      BadScan(bad) => report_error(1, "{bad.name}, page {bad.page_in_file}: {bad.problem.message}")
+      io.Error(error) => report_error(2, error.unquoted())
+    }
+  }
+
+  io.with_stdout(add => add(output)) catch e {
+    return report_error(3, "the output is incomplete: {e.text()}")
+  }
+
+  0
+}

@@ -1,0 +1,66 @@
+import random
+import ./drawings { is_black, page_of, page_where, plain_pbm }
+
+fn only_page(input: [u8]) -> Bitmap {
+  (page, rest) = read_page(input)
+  expect rest.is_empty()
+  page
+}
+
+// The padding is black, since a reader has to ignore it.
+fn raw_pbm(page: Bitmap) -> List<u8> {
+  var file = concat(["P4\n{page.width} {page.height}\n"])
+  for y in 0..page.height {
+    for first in 0..page.width by 8 {
+      var byte = u8(0)
+      for x in first..first + 8 {
+        byte = 2 * byte + u8(Int(x >= page.width or is_black(page, x, y)))
+      }
+
+      file.push(byte)
+    }
+  }
+
+  file
+}
+
+test "a page reads back the same, at widths around the edges of bytes and words" (seed: u32) {
+  var rng = random.new(seed)
+  for width in [1, 7, 8, 9, 63, 64, 65, 128, 131] {
+    page = page_where(width, 3, (_, _) => rng.chance(0.5))
+    expect only_page(raw_pbm(page)) == page
+    expect only_page(plain_pbm(page)) == page
+  }
+}
+
+test "comments and any whitespace are allowed in a header" {
+  expect only_page("P1 # by a scanner\r\n3\t#\n2\n1 0 1\n# more\n010\n\n") == page_of("#.# .#.")
+  expect only_page("P4\n# SANE data follows\n8 1# end\nA") == page_of(".#.....#")
+}
+
+test "raw pixels that look like whitespace or a comment are still pixels" {
+  expect only_page("P4 8 2\n\n#") == page_of("....#.#. ..#...##")
+}
+
+test "a file can hold several pages" {
+  (first, rest) = read_page("P4 2 1\n@\nP1 1 2 1 0")
+  expect first == page_of(".#") and only_page(rest) == page_of("# .")
+}
+
+test "a damaged file is refused" {
+  expect read_page(each("", "P", "P7 1 1", "GIF89a")) fails :not_netpbm
+  expect read_page(each("P1 0 1", "P1 x", "P1 -1 1", "P4 1 1x0")) fails :bad_header
+  expect read_page("P4 2147483648 1 ") fails :bad_header
+  expect read_page("P4 99999999999999999999 1 ") fails :bad_header
+  expect read_page("P1 2 1 1 2") fails :bad_pixel
+}
+
+test "a file that's cut short anywhere is refused" {
+  file = raw_pbm(page_where(70, 2, (x, y) => x > y))
+  for size in 2..file.size { expect read_page(file[..size]) fails :cut_short }
+  expect read_page("P1 2 2 1 0 1") fails :cut_short
+}
+
+test "a huge header without pixels is refused at once" {
+  expect read_page("P{each(1, 4)} 2147483647 2147483647\n1") fails :cut_short
+}
