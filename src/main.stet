@@ -9,18 +9,19 @@ import ./netpbm
 // Groups the nearly identical marks on scanned pages, and points out the rows and columns where
 // unusual shapes cluster.
 data Options {
-  files: List<cli.FileOrDash>,  // PBM scans, or standard input if there are none
+  files: List<cli.FileOrDash>,       // PBM, PGM or PPM scans, or else standard input
+  threshold: netpbm.Threshold = 50,  // gray is black below this percentage of white
 }
 
-Options is cli.Cli { files as "FILE" }
+Options is cli.Cli { files as "FILE", threshold as "--threshold PERCENT" }
 
 type BadScan { name: Text, page_in_file: Int, problem: netpbm.Problem }
 
-fn read_scan(name: Str, path: Path?, edit output: Text) {
+fn read_scan(name: Str, path: Path?, threshold: netpbm.Threshold, edit output: Text) {
   contents = io.reader_or_stdin(path).read_all()
   var rest = contents[..], page_in_file = 1
   loop {
-    (page, after) = netpbm.read_page(rest) catch problem {
+    (page, after) = netpbm.read_page(rest, threshold) catch problem {
       fail BadScan { name, page_in_file, problem }
     }
 
@@ -33,10 +34,13 @@ fn read_scan(name: Str, path: Path?, edit output: Text) {
 
 fn run(options: Options) -> Text {
   var output = ""
-  if options.files.is_empty() { read_scan("standard input", none, edit output) }
+  if options.files.is_empty() {
+    read_scan("standard input", none, options.threshold, edit output)
+  }
+
   for file in options.files {
     name = if file.file() is none { "standard input" } else { file.text() }
-    read_scan(name, file.path(), edit output)
+    read_scan(name, file.path(), options.threshold, edit output)
   }
 
   output

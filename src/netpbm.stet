@@ -9,24 +9,34 @@ const line_ends = ascii_set("\n\r")
 const digits = ascii_set("0123456789")
 
 pub table Problem | message: Str {
-  not_netpbm      | "it isn't a PBM image"
+  not_netpbm      | "it isn't a PBM, PGM or PPM image"
   bad_header      | "its header is damaged"
   bad_pixel       | "a pixel has an impossible value"
   cut_short       | "it ends before its last row"
 }
 
+// A gray or color pixel is black if it's darker than this percentage of white.
+pub type Threshold = Int where 1 <= it <= 100
+
+// The value of a sample that's fully white.
+type White = Int where 1 <= it <= 65535
+
+type Channels = Int where it == 1 or it == 3
+
 // Reads the page that the input starts with. Also returns the rest, which is empty after the last.
-pub fn read_page(input: [u8]) -> (Bitmap, [u8]) fails Problem {
+pub fn read_page(input: [u8], threshold: Threshold = 50) -> (Bitmap, [u8]) fails Problem {
   ['P', kind, ..] = input else fail :not_netpbm
-  if kind != '1' and kind != '4' { fail :not_netpbm }
+  if kind is not '1'..='6' { fail :not_netpbm }
   var reader = Reader { rest: input[2..] }
   width = reader.side()
   height = reader.side()
-  words = if kind == '1' {
-    reader.plain_bits(width, height)
-  } else {
-    reader.end_header()
-    reader.raw_bits(width, height)
+  words = match kind {
+    '1' => reader.plain_bits(width, height)
+    '2' => reader.plain_samples(width, height, 1, threshold)
+    '3' => reader.plain_samples(width, height, 3, threshold)
+    '4' => reader.raw_bits(width, height)
+    '5' => reader.raw_samples(width, height, 1, threshold)
+    else => reader.raw_samples(width, height, 3, threshold)
   }
 
   reader.skip_blanks()
@@ -62,6 +72,11 @@ fn Reader.side(edit self) -> Side fails Problem {
   Side.of(value) else fail :bad_header
 }
 
+fn Reader.white(edit self) -> White fails Problem {
+  value = @number() else fail :bad_header
+  White.of(value) else fail :bad_header
+}
+
 // Just one whitespace byte ends a raw file's header, since its first pixels may look like more.
 fn Reader.end_header(edit self) fails Problem {
   @skip_comment()
@@ -83,6 +98,7 @@ fn Reader.bytes(edit self, count: Int) -> [u8] fails Problem {
 // A raw row has its leftmost pixel in a byte's top bit, and is padded to a whole byte with
 // anything.
 fn Reader.raw_bits(edit self, width: Side, height: Side) -> List<u64> fails Problem {
+  @end_header()
   last_word_mask = u64.max_value() >> (64 * words_per_row(width) - width)
   var words = List<u64>()
   for _ in 0..height {
@@ -105,6 +121,74 @@ fn Reader.plain_bits(edit self, width: Side, height: Side) -> List<u64> fails Pr
       else => fail Problem.bad_pixel
     }
   })
+}
+
+fn Reader.plain_samples(
+  edit self,
+  width: Side,
+  height: Side,
+  channels: Channels,
+  threshold: Threshold,
+) -> List<u64> fails Problem {
+  white = @white()
+  pack_rows(width, height, () => is_dark(channels, white, threshold, () => {
+    value = @number() else fail Problem.bad_pixel
+    u16.of(value) else fail Problem.bad_pixel
+  }))
+}
+
+fn Reader.raw_samples(
+  edit self,
+  width: Side,
+  height: Side,
+  channels: Channels,
+  threshold: Threshold,
+) -> List<u64> fails Problem {
+  white = @white()
+  @end_header()
+  if channels == 1 and white == 255 {
+    lightest_black = u8((255 * threshold - 1) / 100)
+    var words = List<u64>()
+    for _ in 0..height { pack_gray_row(@bytes(width), lightest_black, edit words) }
+    return words
+  }
+
+  pack_rows(width, height, () => is_dark(channels, white, threshold, () => {
+    if white < 256 { u16(@byte()) } else { @bytes(2).load_be16(0) }
+  }))
+}
+
+// Reads one pixel's samples. A color's brightness is weighted as in ITU-R BT.601.
+inline fn is_dark(
+  channels: Channels,
+  white: White,
+  threshold: Threshold,
+  next_sample: fn() -> u16 fails Problem,
+) -> Bool fails Problem {
+  red = Int(next_sample())
+  (green, blue) = if channels == 3 { (Int(next_sample()), Int(next_sample())) } else { (red, red) }
+  if max(red, max(green, blue)) > white { fail :bad_pixel }
+  299 * red + 587 * green + 114 * blue < 10 * threshold * white
+}
+
+// The fast path for 8-bit gray, which is what most scanners give.
+simd fn pack_gray_row(row: [u8], lightest_black: u8, edit words: List<u64>) {
+  var at: Size = 0
+  while at + 64 <= row.size {
+    var word = u64(0)
+    for bit in 0..64 {
+      word |= if row[at + bit] <= lightest_black { u64(1) << bit } else { 0 }
+    }
+
+    words.push(word)
+    at += 64
+  }
+
+  if at < row.size {
+    var word = u64(0)
+    for bit, sample in row[at..] { word |= u64(Int(sample <= lightest_black)) << bit }
+    words.push(word)
+  }
 }
 
 // The words grow as pixels are read, so a header alone can't ask for a lot of memory.

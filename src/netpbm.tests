@@ -64,3 +64,37 @@ test "a file that's cut short anywhere is refused" {
 test "a huge header without pixels is refused at once" {
   expect read_page("P{each(1, 4)} 2147483647 2147483647\n1") fails :cut_short
 }
+
+test "gray is black below the threshold, in every format" (threshold: Threshold) {
+  expected = page_where(260, 1, (x, _) => 100 * (x % 256) < threshold * 255)
+  shades = List.filled_by(260, x => u8(x % 256))
+  in_text = shades.map(shade => "{shade} ")
+
+  // Repeating a byte makes a 16-bit sample, or a color, of the same shade.
+  files = [
+    concat(["P2 260 1 255\n", in_text.join("")]),
+    concat(["P3 260 1 255\n", in_text.map(sample => sample.repeat(3)).join("")]),
+    concat(["P5 260 1 255\n", shades]),
+    concat(["P5 260 1 65535\n", shades.flat_map(shade => List.filled(2, shade))]),
+    concat(["P6 260 1 255\n", shades.flat_map(shade => List.filled(3, shade))]),
+    concat(["P6 260 1 65535\n", shades.flat_map(shade => List.filled(6, shade))]),
+  ]
+
+  for file in files { expect read_page(file, threshold).0 == expected }
+}
+
+test "red and blue are dark, and green is light" {
+  expect only_page("P3 3 1 9  9 0 0  0 9 0  0 0 9") == page_of("#.#")
+}
+
+test "a 16-bit sample has its high byte first" {
+  expect only_page("P5 2 1 32767\n\u{1}\u{7f}\u{7f}\u{1}") == page_of("#.")
+}
+
+test "a damaged gray or color file is refused" {
+  expect read_page(each("P2 1 1 0 0", "P5 1 1 65536 ab")) fails :bad_header
+  expect read_page(each("P2 1 1 9 10", "P2 1 1 9 x", "P2 1 1 9 70000")) fails :bad_pixel
+  expect read_page(each("P5 1 1 9 a", "P3 1 1 9 0 0 10")) fails :bad_pixel
+  expect read_page(each("P5 2 2 255 abc", "P5 1 1 256 \u{0}", "P6 1 1 255 ab")) fails :cut_short
+  expect read_page("P{each(2, 3, 5, 6)} 2147483647 2147483647 255\n1") fails :cut_short
+}
