@@ -5,6 +5,7 @@ import cli
 import io
 import system
 import ./netpbm
+import ./scans { Scans }
 
 // Groups the nearly identical marks on scanned pages, and points out the rows and columns where
 // unusual shapes cluster.
@@ -17,7 +18,7 @@ Options is cli.Cli { files as "FILE", threshold as "--threshold PERCENT" }
 
 type BadScan { name: Text, page_in_file: Int, problem: netpbm.Problem }
 
-fn read_scan(name: Str, path: Path?, threshold: netpbm.Threshold, edit output: Text) {
+fn read_scan(name: Str, path: Path?, threshold: netpbm.Threshold, edit scans: Scans) {
   contents = io.reader_or_stdin(path).read_all()
   var rest = contents[..], page_in_file = 1
   loop {
@@ -25,7 +26,7 @@ fn read_scan(name: Str, path: Path?, threshold: netpbm.Threshold, edit output: T
       fail BadScan { name, page_in_file, problem }
     }
 
-    output.add("{name}: {page.width} x {page.height}\n")
+    scans.add_page(name, page)
     if after.is_empty() { return }
     rest = after
     page_in_file += 1
@@ -33,17 +34,17 @@ fn read_scan(name: Str, path: Path?, threshold: netpbm.Threshold, edit output: T
 }
 
 fn run(options: Options) -> Text {
-  var output = ""
+  var scans = Scans.new()
   if options.files.is_empty() {
-    read_scan("standard input", none, options.threshold, edit output)
+    read_scan("standard input", none, options.threshold, edit scans)
   }
 
   for file in options.files {
     name = if file.file() is none { "standard input" } else { file.text() }
-    read_scan(name, file.path(), options.threshold, edit output)
+    read_scan(name, file.path(), options.threshold, edit scans)
   }
 
-  output
+  scans.pages.map(page => "{page.file}: {page.marks.size.with_noun("mark")}\n").join("")
 }
 
 fn report_error(exit_code: u8, message: Str) -> u8 {

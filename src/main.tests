@@ -7,9 +7,9 @@ fn with_tool(scene: fn()) {
 
 test "pages come from files, or from standard input" with scenarios {
   with_tool(() => {
-    expect run_command("dot.pbm -", input: "P1 2 1 10 P1 1 2 10").stdout
-      == "dot.pbm: 1 x 1\nstandard input: 2 x 1\nstandard input: 1 x 2\n"
-    expect run_command("", input: "P1 2 1 10").stdout == "standard input: 2 x 1\n"
+    expect run_command("dot.pbm -", input: "P1 3 1 101 P1 1 1 0").stdout
+      == "dot.pbm: 1 mark\nstandard input: 2 marks\nstandard input: 0 marks\n"
+    expect run_command("", input: "P1 2 1 10").stdout == "standard input: 1 mark\n"
   })
 }
 

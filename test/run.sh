@@ -16,7 +16,7 @@ expect_text() {
 
 printf 'P1 3 1 101' > dots.pbm
 expect_exit 0 "$PROGRAM" dots.pbm
-expect_text out '3 x 1'
+expect_text out '2 marks'
 
 printf 'P4 8 2 x' > short.pbm
 expect_exit 1 "$PROGRAM" short.pbm

@@ -1,0 +1,45 @@
+// The pixels of one mark, without its place on the page.
+import ./bitmap { Side }
+
+// Rows are cut into strips of this many columns, which leaves room in a word for the pixel on
+// either side when two shapes are overlaid.
+pub const strip_width = 62
+
+// The part of a row that's in one strip. Its leftmost pixel is the lowest bit.
+pub data Piece { bits: u64, row: u32, strip: u32 }
+
+// Only pieces with ink are kept, in reading order. So a letter takes one piece for each row, and a
+// page's frame or a long diagonal takes memory for its ink and not for the area that it spans.
+pub data Shape { width: Side, height: Side, holes: Size, ink: Size, pieces: List<Piece> }
+
+pub fn Shape.blank() -> Shape { Shape { width: 1, height: 1, holes: 0, ink: 0, pieces: [] } }
+
+// Inks the columns start..end of a row. Runs have to be added in reading order.
+pub inline fn Shape.add_run(edit self, row: u32, start: u32, end: u32) {
+  @ink += end - start
+  var x = start
+  while x < end {
+    strip = x / strip_width
+    offset = x % strip_width
+    length = min(end - x, strip_width - offset)
+    bits = ((u64(1) << Int(length)) - 1) << Int(offset)
+    if edit @pieces.last() is some(last) and last.row == row and last.strip == strip {
+      last.bits |= bits
+    } else {
+      @pieces.push(Piece { bits, row, strip })
+    }
+
+    x += length
+  }
+}
+
+// Calls visit with the column and row of each black pixel.
+pub fn Shape.each_pixel(self, visit: fn(Int, Int)) {
+  for piece in @pieces {
+    var bits = piece.bits
+    while bits != 0 {
+      visit(Int(piece.strip) * strip_width + bits.trailing_zeros(), piece.row)
+      bits &= bits - 1
+    }
+  }
+}
