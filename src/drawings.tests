@@ -1,6 +1,8 @@
 // Tests write pages as drawings, with a # for a black pixel, a period for a white one, and a space
 // or a newline between rows.
 import ./bitmap { Bitmap, words_per_row }
+import ./separate
+import ./shape { Shape }
 
 pub fn is_black(page: Bitmap, x: Int, y: Int) -> Bool {
   (page.words[y * words_per_row(page.width) + x / 64] >> (x % 64)) & 1 == 1
@@ -35,3 +37,11 @@ pub fn plain_pbm(page: Bitmap) -> Text {
 
   text
 }
+
+pub fn largest_shape(page: Bitmap) -> Shape {
+  var largest = Shape.blank()
+  separate.each_mark(page, (_, _, shape) => if shape.ink > largest.ink { largest = shape })
+  largest
+}
+
+pub fn shape_of(drawing: Str) -> Shape { largest_shape(page_of(drawing)) }
