@@ -1,0 +1,112 @@
+// A hash table that files numbers under coarse features of a shape, so that a mark only has to be
+// compared with the few representatives that could be near it.
+import ./overlay { Distance, max_size_difference }
+import ./shape { Shape }
+
+// With steps of this size, the widths or heights that can be overlaid on a shape span two buckets.
+const size_step = 2 * max_size_difference
+
+const initial_slots = 64
+
+// Each feature is divided by its step, apart from the holes.
+data Features { width: Size, height: Size, holes: Size, ink: Size }
+
+// A slot with no members is empty.
+data Slot { features: Features, members: List<Size> }
+
+// It uses open addressing. The number of slots is a power of two, and at least half are empty.
+pub type Buckets { tolerance: Distance, slots: List<Slot>, used: Size }
+
+pub fn Buckets.new(tolerance: Distance) -> Buckets {
+  Buckets { tolerance, slots: empty_slots(initial_slots), used: 0 }
+}
+
+pub fn Buckets.add(edit self, shape: Shape, member: Size) {
+  features = features_of(shape, @tolerance)
+  at = find_slot(@slots, features)
+  if @slots[at].members.is_empty() { @used += 1 }
+  @slots[at].features = features
+  @slots[at].members.push(member)
+  if 2 * @used > @slots.size { @grow() }
+}
+
+// Calls visit with each member of the shape's own bucket and its neighbors, until it returns false.
+// That's at most 12 buckets.
+pub inline fn Buckets.each_candidate(self, shape: Shape, visit: fn(Size) -> Bool) {
+  (low, high) = neighborhood(shape, @tolerance)
+  for width in low.width..=high.width {
+    for height in low.height..=high.height {
+      for ink in low.ink..=high.ink {
+        at = find_slot(@slots, Features { width, height, holes: shape.holes, ink })
+        for member in @slots[at].members {
+          if not visit(member) { return }
+        }
+      }
+    }
+  }
+}
+
+fn features_of(shape: Shape, tolerance: Distance) -> Features {
+  Features {
+    width: shape.width / size_step,
+    height: shape.height / size_step,
+    holes: shape.holes,
+    ink: shape.ink / (tolerance + 1),
+  }
+}
+
+// Returns the lowest and highest features of the shapes that may be within the tolerance of this
+// one. Two shapes differ in at least as many pixels as their amounts of ink do.
+fn neighborhood(shape: Shape, tolerance: Distance) -> (Features, Features) {
+  low = Features {
+    width: max(shape.width - max_size_difference, 0) / size_step,
+    height: max(shape.height - max_size_difference, 0) / size_step,
+    holes: shape.holes,
+    ink: max(shape.ink - tolerance, 0) / (tolerance + 1),
+  }
+
+  high = Features {
+    width: (shape.width + max_size_difference) / size_step,
+    height: (shape.height + max_size_difference) / size_step,
+    holes: shape.holes,
+    ink: (shape.ink + tolerance) / (tolerance + 1),
+  }
+
+  (low, high)
+}
+
+fn Buckets.grow(edit self) {
+  var larger = empty_slots(2 * @slots.size)
+  for slot in take @slots.take() {
+    if slot.members.is_empty() { continue }
+    at = find_slot(larger, slot.features)
+    larger[at] = slot
+  }
+
+  @slots = larger
+}
+
+fn empty_slots(count: Size) -> List<Slot> {
+  List.filled(count, Slot {
+    features: Features { width: 0, height: 0, holes: 0, ink: 0 },
+    members: [],
+  })
+}
+
+// Returns the slot that has these features, or else the empty one where they belong.
+inline fn find_slot(slots: [Slot], features: Features) -> Size {
+  mask = slots.size - 1
+  var at = Int(hash(features) & u64(mask))
+  while not slots[at].members.is_empty() and slots[at].features != features { at = (at + 1) & mask }
+  at
+}
+
+// The factor is 2^64 over the golden ratio. Folding in a product's top half mixes its low bits too.
+inline fn hash(features: Features) -> u64 {
+  factor = u64(0x9e37_79b9_7f4a_7c15)
+  packed = u64(features.ink)
+    ^ u64(features.width).rotate_left(24)
+    ^ u64(features.height).rotate_left(38)
+    ^ u64(features.holes).rotate_left(52)
+  (packed *% factor) ^ packed.mul_high(factor)
+}
