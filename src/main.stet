@@ -4,17 +4,24 @@
 import cli
 import io
 import system
+import ./groups
 import ./netpbm
+import ./overlay { Distance }
+import ./report
 import ./scans { Scans }
 
 // Groups the nearly identical marks on scanned pages, and points out the rows and columns where
 // unusual shapes cluster.
 data Options {
   files: List<cli.FileOrDash>,       // PBM, PGM or PPM scans, or else standard input
+  tolerance: Distance = 0,           // pixels in which a mark may differ from its representative
+  marks: Bool,                       // list every mark and its group, in place of the report
   threshold: netpbm.Threshold = 50,  // gray is black below this percentage of white
 }
 
-Options is cli.Cli { files as "FILE", threshold as "--threshold PERCENT" }
+Options is cli.Cli {
+  files as "FILE", tolerance as "-t --tolerance PIXELS", threshold as "--threshold PERCENT"
+}
 
 type BadScan { name: Text, page_in_file: Int, problem: netpbm.Problem }
 
@@ -44,7 +51,8 @@ fn run(options: Options) -> Text {
     read_scan(name, file.path(), options.threshold, edit scans)
   }
 
-  scans.pages.map(page => "{page.file}: {page.marks.size.with_noun("mark")}\n").join("")
+  grouping = groups.group_shapes(scans, options.tolerance)
+  if options.marks { report.mark_list(scans, grouping) } else { report.summary(scans, grouping) }
 }
 
 fn report_error(exit_code: u8, message: Str) -> u8 {

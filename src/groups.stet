@@ -1,0 +1,73 @@
+// Sorts shapes into groups, each with one of its own shapes as its representative.
+//
+// It takes two passes. The first makes a representative of each shape that no earlier one qualifies
+// for. The second gives each shape to the closest of them all, since one that was chosen later may
+// be closer than the one that covered it at first.
+import parallel
+import ./buckets { Buckets }
+import ./overlay { Distance, Overlay }
+import ./scans { Scans }
+import ./shape { Shape }
+
+// `size` counts marks, and not different shapes.
+pub data Group { representative: Shape, size: Size }
+
+pub data Membership { group: Size, distance: Distance }
+
+// The groups are in the order that their representatives were chosen. There's a membership for each
+// of the scans' shapes.
+pub data Grouping { tolerance: Distance, groups: List<Group>, memberships: List<Membership> }
+
+pub fn group_shapes(scans: Scans, tolerance: Distance) -> Grouping {
+  var chosen = Representatives { tolerance, shapes: [], buckets: Buckets.new(tolerance) }
+
+  // A shape with many exact copies is the least likely to be damaged, so those go first.
+  var order = List.filled_by(scans.shape_count(), number => number)
+  order.sort_by_int(number => -scans.copies(number))
+  for number in order {
+    if not chosen.covers(scans.shape(number)) { chosen.add(scans.shape(number)) }
+  }
+
+  memberships = parallel.filled_by(scans.shape_count(), number => {
+    chosen.closest(scans.shape(number)) else panic("the first pass covers every shape")
+  })
+
+  var groups = chosen.shapes.map(representative => Group { representative, size: 0 })
+  for number, membership in memberships { groups[membership.group].size += scans.copies(number) }
+  Grouping { tolerance, groups, memberships }
+}
+
+type Representatives { tolerance: Distance, shapes: List<Shape>, buckets: Buckets }
+
+fn Representatives.add(edit self, shape: Shape) {
+  @buckets.add(shape, @shapes.size)
+  @shapes.push(shape)
+}
+
+fn Representatives.covers(self, shape: Shape) -> Bool {
+  overlay = Overlay.new(shape)
+  var is_covered = false
+  @buckets.each_candidate(shape, group => {
+    is_covered = overlay.distance(@shapes[group], @tolerance) is not none
+    not is_covered
+  })
+
+  is_covered
+}
+
+// A tie goes to the representative that was chosen first.
+fn Representatives.closest(self, shape: Shape) -> Membership? {
+  overlay = Overlay.new(shape)
+  var best: Membership? = none
+  @buckets.each_candidate(shape, group => {
+    limit = best?.distance else @tolerance
+    if overlay.distance(@shapes[group], limit) is some(distance) {
+      loses_tie = best is some(leader) and distance == leader.distance and group > leader.group
+      if not loses_tie { best = Membership { group, distance } }
+    }
+
+    best?.distance != 0
+  })
+
+  best
+}
