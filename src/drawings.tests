@@ -1,6 +1,7 @@
 // Tests write pages as drawings, with a # for a black pixel, a period for a white one, and a space
 // or a newline between rows.
 import ./bitmap { Bitmap, words_per_row }
+import ./scans { Scans }
 import ./separate
 import ./shape { Shape }
 
@@ -45,3 +46,9 @@ pub fn largest_shape(page: Bitmap) -> Shape {
 }
 
 pub fn shape_of(drawing: Str) -> Shape { largest_shape(page_of(drawing)) }
+
+pub fn scans_of(page: Bitmap) -> Scans {
+  var scans = Scans.new()
+  scans.add_page("", page)
+  scans
+}

@@ -1,13 +1,6 @@
 import random
-import ./bitmap { Bitmap }
-import ./drawings { page_of, page_where, shape_of }
+import ./drawings { page_of, page_where, scans_of, shape_of }
 import ./model { plain_distance }
-
-fn scans_of(page: Bitmap) -> Scans {
-  var scans = Scans.new()
-  scans.add_page("", page)
-  scans
-}
 
 // Returns each mark's group and distance.
 fn grouped(drawing: Str, tolerance: Int) -> List<(Int, Int)> {

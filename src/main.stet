@@ -9,12 +9,13 @@ import ./netpbm
 import ./overlay { Distance }
 import ./report
 import ./scans { Scans }
+import ./typical
 
 // Groups the nearly identical marks on scanned pages, and points out the rows and columns where
 // unusual shapes cluster.
 data Options {
   files: List<cli.FileOrDash>,       // PBM, PGM or PPM scans, or else standard input
-  tolerance: Distance = 0,           // pixels in which a mark may differ from its representative
+  tolerance: Distance?,              // pixels in which a mark may differ from its representative
   marks: Bool,                       // list every mark and its group, in place of the report
   threshold: netpbm.Threshold = 50,  // gray is black below this percentage of white
 }
@@ -51,7 +52,11 @@ fn run(options: Options) -> Text {
     read_scan(name, file.path(), options.threshold, edit scans)
   }
 
-  grouping = groups.group_shapes(scans, options.tolerance)
+  grouping = match options.tolerance {
+    some(tolerance) => groups.group_shapes(scans, tolerance)
+    none => typical.group_above_noise(scans)
+  }
+
   if options.marks { report.mark_list(scans, grouping) } else { report.summary(scans, grouping) }
 }
 

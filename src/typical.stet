@@ -1,0 +1,32 @@
+// Measures what's typical of the scans, so that the defaults suit any resolution and any scanner.
+import ./groups { Grouping, group_shapes }
+import ./scans { Scans }
+import ./shape { Shape }
+
+// Groups the marks with a tolerance that's just above the scans' noise.
+//
+// It starts from one that's loose enough for a letter whose outline has moved by half a pixel all
+// the way round. On a crisp scan that would hide a dropped row, so it's tightened if the marks turn
+// out to be much closer to their representatives than that.
+pub fn group_above_noise(scans: Scans) -> Grouping {
+  span = median(scans, number => scans.shape(number).width + scans.shape(number).height) else 0
+  ink = median(scans, number => scans.shape(number).ink) else 0
+  loose = group_shapes(scans, min(3 * span / 2, ink / 3))
+  noise = median(scans, number => loose.memberships[number].distance) else 0
+  tight = 3 * noise + 2
+  if tight < loose.tolerance { group_shapes(scans, tight) } else { loose }
+}
+
+// Returns the median over all marks, of a measure that's given a shape's number. A dusty page can
+// have more specks than letters, so specks are left out. It's none if there's nothing else.
+fn median(scans: Scans, measure: fn(Size) -> Int) -> Int? {
+  var values = List<Int>()
+  for number in 0..scans.shape_count() {
+    if not is_speck(scans.shape(number)) { values.grow_by(scans.copies(number), measure(number)) }
+  }
+
+  values.sort_by_int(value => value)
+  values.get(values.size / 2)
+}
+
+fn is_speck(shape: Shape) -> Bool { shape.width < 4 and shape.height < 4 }
