@@ -52,3 +52,25 @@ pub fn scans_of(page: Bitmap) -> Scans {
   scans.add_page("", page)
   scans
 }
+
+// Eight lines of ten letters, each 5 by 7 pixels, with 3 white pixels before it and 3 above it.
+pub fn printed_page(letters: [Str] = [".###. #...# #...# ##### #.... #...# .###."]) -> Bitmap {
+  glyphs = letters.map(letter => page_of(letter))
+  page_where(83, 83, (x, y) => {
+    x % 8 >= 3
+      and y % 10 >= 3
+      and is_black(glyphs[(x / 8 + y / 10) % glyphs.size], x % 8 - 3, y % 10 - 3)
+  })
+}
+
+pub fn without_row(page: Bitmap, row: Int) -> Bitmap {
+  page_where(page.width, page.height - 1, (x, y) => is_black(page, x, y + Int(y >= row)))
+}
+
+pub fn with_blank_row(page: Bitmap, row: Int) -> Bitmap {
+  page_where(page.width, page.height, (x, y) => y != row and is_black(page, x, y))
+}
+
+pub fn with_repeated_column(page: Bitmap, column: Int) -> Bitmap {
+  page_where(page.width + 1, page.height, (x, y) => is_black(page, x - Int(x > column), y))
+}

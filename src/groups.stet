@@ -18,6 +18,8 @@ pub data Membership { group: Size, distance: Distance }
 // of the scans' shapes.
 pub data Grouping { tolerance: Distance, groups: List<Group>, memberships: List<Membership> }
 
+pub fn Grouping.group_of(self, shape: Size) -> read Group { @groups[@memberships[shape].group] }
+
 pub fn group_shapes(scans: Scans, tolerance: Distance) -> Grouping {
   var chosen = Representatives { tolerance, shapes: [], buckets: Buckets.new(tolerance) }
 

@@ -16,12 +16,16 @@ import ./typical
 data Options {
   files: List<cli.FileOrDash>,       // PBM, PGM or PPM scans, or else standard input
   tolerance: Distance?,              // pixels in which a mark may differ from its representative
+  rare: Size?,                       // a shape is unusual if its group has at most this many marks
   marks: Bool,                       // list every mark and its group, in place of the report
   threshold: netpbm.Threshold = 50,  // gray is black below this percentage of white
 }
 
 Options is cli.Cli {
-  files as "FILE", tolerance as "-t --tolerance PIXELS", threshold as "--threshold PERCENT"
+  files as "FILE",
+  tolerance as "-t --tolerance PIXELS",
+  rare as "--rare MARKS",
+  threshold as "--threshold PERCENT"
 }
 
 type BadScan { name: Text, page_in_file: Int, problem: netpbm.Problem }
@@ -57,7 +61,8 @@ fn run(options: Options) -> Text {
     none => typical.group_above_noise(scans)
   }
 
-  if options.marks { report.mark_list(scans, grouping) } else { report.summary(scans, grouping) }
+  if options.marks { return report.mark_list(scans, grouping) }
+  report.full(scans, grouping, typical.Norms.of(scans, grouping, options.rare))
 }
 
 fn report_error(exit_code: u8, message: Str) -> u8 {

@@ -1,5 +1,7 @@
 // These tests run the real main on a simulated machine.
 import server/scenarios { CommandResult, run_command, start_command }
+import ./bitmap { Bitmap }
+import ./drawings { plain_pbm, printed_page, with_blank_row, with_repeated_column, without_row }
 
 fn with_tool(scene: fn()) {
   scenarios.run(main, autostart: false, files: [("dot.pbm", "P1 1 1 1")], scene)
@@ -55,5 +57,34 @@ test "a reader that goes away ends the tool with 141" with scenarios {
     process = start_command("dot.pbm")
     process.close_output()
     expect process.wait_for_exit(1m) == 141
+  })
+}
+
+// Returns the lines that the report has about the page.
+fn findings(page: Bitmap, options: Str = "") -> List<Text> {
+  (_, some(after)) = run_command(options, input: plain_pbm(page)).stdout
+      .cut_text(" marks:\n") else {
+    panic("the report has a heading for the page")
+  }
+
+  after.lines().map(line => "{line.trim()}")
+}
+
+test "each kind of fault is pointed out, and a good scan isn't blamed" with scenarios {
+  with_tool(() => {
+    page = printed_page()
+    expect findings(page) == ["no cluster of unusual shapes"]
+    expect findings(without_row(page, 25)) == ["rows 23-28: 10 of 10 marks are unusual"]
+    expect findings(with_blank_row(page, 27))
+      == ["rows 23-29: 20 of 20 marks are unusual, with no ink in row 27"]
+    expect findings(with_repeated_column(page, 45)) == ["columns 43-48: 8 of 8 marks are unusual"]
+  })
+}
+
+test "--rare says how small an unusual group is" with scenarios {
+  with_tool(() => {
+    page = without_row(printed_page(), 25)
+    expect findings(page, "--rare 10") == ["rows 23-28: 10 of 10 marks are unusual"]
+    expect findings(page, "--rare 9") == ["no cluster of unusual shapes"]
   })
 }

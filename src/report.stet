@@ -1,8 +1,37 @@
 // What the command prints. Pages and groups are numbered from 1, and rows and columns from 0.
+import printf
+import ./clusters { Span }
+import ./faults { Axis, Fault }
 import ./groups { Grouping }
 import ./scans { Scans }
+import ./typical { Norms }
 
-pub fn summary(scans: Scans, grouping: Grouping) -> Text {
+pub fn full(scans: Scans, grouping: Grouping, norms: Norms) -> Text {
+  var text = summary(scans, grouping)
+  for index, page in scans.pages {
+    text.add("\nPage {index + 1} ({printf.replace_control_chars(page.file)}), ")
+    text.add("{page.width} x {page.height} pixels, {page.marks.size.with_noun("mark")}:\n")
+    found = faults.find_faults(scans, page, grouping, norms)
+    if found.is_empty() { text.add("  no cluster of unusual shapes\n") }
+    for fault in found { text.add("  {describe(fault)}\n") }
+  }
+
+  text
+}
+
+fn describe(fault: Fault) -> Text {
+  band = fault.band
+  var text = "{lines(fault.axis, band.span)}: {band.unusual} of {band.marks} marks are unusual"
+  if band.blank is some(blank) { text.add(", with no ink in {lines(fault.axis, blank)}") }
+  text
+}
+
+fn lines(axis: Axis, span: Span) -> Text {
+  last = span.end - 1
+  if span.start == last { "{axis.noun} {last}" } else { "{axis.noun}s {span.start}-{last}" }
+}
+
+fn summary(scans: Scans, grouping: Grouping) -> Text {
   marks = scans.pages.sum(page => page.marks.size).with_noun("mark")
   pages = scans.pages.size.with_noun("page")
   groups = grouping.groups.size.with_noun("group")

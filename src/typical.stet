@@ -1,5 +1,5 @@
 // Measures what's typical of the scans, so that the defaults suit any resolution and any scanner.
-import ./groups { Grouping, group_shapes }
+import ./groups { Group, Grouping, group_shapes }
 import ./scans { Scans }
 import ./shape { Shape }
 
@@ -16,6 +16,21 @@ pub fn group_above_noise(scans: Scans) -> Grouping {
   tight = 3 * noise + 2
   if tight < loose.tolerance { group_shapes(scans, tight) } else { loose }
 }
+
+// The size of a typical letter, and the most marks that an unusual shape's group can have.
+pub data Norms { width: Size, height: Size, rare_size: Size }
+
+// By default, a shape is unusual if the typical mark's group is at least three times as large.
+pub fn Norms.of(scans: Scans, grouping: Grouping, rare_size: Size?) -> Norms {
+  group_size = median(scans, number => grouping.group_of(number).size) else 0
+  Norms {
+    width: median(scans, number => scans.shape(number).width) else 0,
+    height: median(scans, number => scans.shape(number).height) else 0,
+    rare_size: rare_size else (group_size / 3),
+  }
+}
+
+pub fn Norms.is_unusual(self, group: Group) -> Bool { group.size <= @rare_size }
 
 // Returns the median over all marks, of a measure that's given a shape's number. A dusty page can
 // have more specks than letters, so specks are left out. It's none if there's nothing else.
