@@ -1,6 +1,5 @@
 // Finds the rows and columns of a page where unusual shapes cluster.
 import ./clusters { Band, Extent, Span }
-import ./groups { Grouping }
 import ./scans { Mark, Page, Scans }
 import ./typical { Norms }
 
@@ -11,12 +10,13 @@ pub table Axis | noun: Str {
 
 pub data Fault { axis: Axis, band: Band }
 
-pub fn find_faults(scans: Scans, page: Page, grouping: Grouping, norms: Norms) -> List<Fault> {
+// `is_unusual` has an item for each of the scans' shapes.
+pub fn find_faults(scans: Scans, page: Page, is_unusual: [Bool], norms: Norms) -> List<Fault> {
   var faults = List<Fault>()
   for axis in Axis.all {
     extents = page.marks.map(mark => Extent {
       span: span_of(scans, mark, axis),
-      is_unusual: norms.is_unusual(grouping.group_of(mark.shape)),
+      is_unusual: is_unusual[mark.shape],
     })
 
     line_count = axis.pick(page.width, page.height)

@@ -16,7 +16,7 @@ import ./typical
 data Options {
   files: List<cli.FileOrDash>,       // PBM, PGM or PPM scans, or else standard input
   tolerance: Distance?,              // pixels in which a mark may differ from its representative
-  rare: Size?,                       // a shape is unusual if its group has at most this many marks
+  rare: Size?,                       // a group is rare if it has at most this many marks
   marks: Bool,                       // list every mark and its group, in place of the report
   threshold: netpbm.Threshold = 50,  // gray is black below this percentage of white
 }

@@ -81,7 +81,7 @@ test "each kind of fault is pointed out, and a good scan isn't blamed" with scen
   })
 }
 
-test "--rare says how small an unusual group is" with scenarios {
+test "--rare says how small a rare group is" with scenarios {
   with_tool(() => {
     page = without_row(printed_page(), 25)
     expect findings(page, "--rare 10") == ["rows 23-28: 10 of 10 marks are unusual"]

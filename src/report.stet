@@ -5,13 +5,15 @@ import ./faults { Axis, Fault }
 import ./groups { Grouping }
 import ./scans { Scans }
 import ./typical { Norms }
+import ./unusual
 
 pub fn full(scans: Scans, grouping: Grouping, norms: Norms) -> Text {
+  is_unusual = unusual.unusual_shapes(scans, grouping, norms)
   var text = summary(scans, grouping)
   for index, page in scans.pages {
     text.add("\nPage {index + 1} ({printf.replace_control_chars(page.file)}), ")
     text.add("{page.width} x {page.height} pixels, {page.marks.size.with_noun("mark")}:\n")
-    found = faults.find_faults(scans, page, grouping, norms)
+    found = faults.find_faults(scans, page, is_unusual, norms)
     if found.is_empty() { text.add("  no cluster of unusual shapes\n") }
     for fault in found { text.add("  {describe(fault)}\n") }
   }

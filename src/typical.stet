@@ -17,10 +17,10 @@ pub fn group_above_noise(scans: Scans) -> Grouping {
   if tight < loose.tolerance { group_shapes(scans, tight) } else { loose }
 }
 
-// The size of a typical letter, and the most marks that an unusual shape's group can have.
+// The size of a typical letter, and the most marks that a rare group can have.
 pub data Norms { width: Size, height: Size, rare_size: Size }
 
-// By default, a shape is unusual if the typical mark's group is at least three times as large.
+// By default, a group is rare if the typical mark's group is at least three times as large.
 pub fn Norms.of(scans: Scans, grouping: Grouping, rare_size: Size?) -> Norms {
   group_size = median(scans, number => grouping.group_of(number).size) else 0
   Norms {
@@ -30,7 +30,7 @@ pub fn Norms.of(scans: Scans, grouping: Grouping, rare_size: Size?) -> Norms {
   }
 }
 
-pub fn Norms.is_unusual(self, group: Group) -> Bool { group.size <= @rare_size }
+pub fn Norms.is_rare(self, group: Group) -> Bool { group.size <= @rare_size }
 
 // Returns the median over all marks, of a measure that's given a shape's number. A dusty page can
 // have more specks than letters, so specks are left out. It's none if there's nothing else.
