@@ -1,7 +1,9 @@
 // These tests run the real main on a simulated machine.
 import server/scenarios { CommandResult, run_command, start_command }
 import ./bitmap { Bitmap }
-import ./drawings { plain_pbm, printed_page, with_blank_row, with_repeated_column, without_row }
+import ./drawings {
+  is_black, page_where, plain_pbm, printed_page, with_blank_row, with_repeated_column, without_row,
+}
 
 fn with_tool(scene: fn()) {
   scenarios.run(main, autostart: false, files: [("dot.pbm", "P1 1 1 1")], scene)
@@ -86,5 +88,20 @@ test "--rare says how small a rare group is" with scenarios {
     page = without_row(printed_page(), 25)
     expect findings(page, "--rare 10") == ["rows 23-28: 10 of 10 marks are unusual"]
     expect findings(page, "--rare 9") == ["no cluster of unusual shapes"]
+  })
+}
+
+test "a black line through the letters is a streak, but a frame isn't" with scenarios {
+  with_tool(() => {
+    page = printed_page()
+    expect findings(page_where(83, 83, (x, y) => x == 45 or is_black(page, x, y)))
+      == ["columns 43-47: a streak, 83 pixels long"]
+    expect findings(page_where(83, 83, (x, y) => (y == 11 and x < 42) or is_black(page, x, y)))
+      == ["row 11: a streak, 42 pixels long"]
+    expect findings(page_where(83, 83, (x, y) => (y == 11 and x < 41) or is_black(page, x, y)))
+      == ["no cluster of unusual shapes"]
+    expect findings(
+      page_where(83, 83, (x, y) => x is 0 | 82 or y is 0 | 82 or is_black(page, x, y))
+    ) == ["no cluster of unusual shapes"]
   })
 }

@@ -22,10 +22,14 @@ pub fn full(scans: Scans, grouping: Grouping, norms: Norms) -> Text {
 }
 
 fn describe(fault: Fault) -> Text {
-  band = fault.band
-  var text = "{lines(fault.axis, band.span)}: {band.unusual} of {band.marks} marks are unusual"
-  if band.blank is some(blank) { text.add(", with no ink in {lines(fault.axis, blank)}") }
-  text
+  match fault {
+    :cluster(axis, band) => {
+      var text = "{lines(axis, band.span)}: {band.unusual} of {band.marks} marks are unusual"
+      if band.blank is some(blank) { text.add(", with no ink in {lines(axis, blank)}") }
+      text
+    }
+    :streak(axis, span, length) => "{lines(axis, span)}: a streak, {length} pixels long"
+  }
 }
 
 fn lines(axis: Axis, span: Span) -> Text {
