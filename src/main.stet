@@ -6,7 +6,6 @@ import io
 import system
 import ./groups
 import ./netpbm
-import ./overlay { Distance }
 import ./report
 import ./scans { Scans }
 import ./typical
@@ -15,8 +14,9 @@ import ./typical
 // unusual shapes cluster.
 data Options {
   files: List<cli.FileOrDash>,       // PBM, PGM or PPM scans, or else standard input
-  tolerance: Distance?,              // pixels in which a mark may differ from its representative
+  tolerance: Size?,                  // pixels in which a mark may differ from its representative
   rare: Size?,                       // a group is rare if it has at most this many marks
+  show: Size = 30,                   // how many common shapes to draw, and how many rare ones
   marks: Bool,                       // list every mark and its group, in place of the report
   threshold: netpbm.Threshold = 50,  // gray is black below this percentage of white
 }
@@ -25,6 +25,7 @@ Options is cli.Cli {
   files as "FILE",
   tolerance as "-t --tolerance PIXELS",
   rare as "--rare MARKS",
+  show as "--show SHAPES",
   threshold as "--threshold PERCENT"
 }
 
@@ -62,7 +63,7 @@ fn run(options: Options) -> Text {
   }
 
   if options.marks { return report.mark_list(scans, grouping) }
-  report.full(scans, grouping, typical.Norms.of(scans, grouping, options.rare))
+  report.full(scans, grouping, typical.Norms.of(scans, grouping, options.rare), options.show)
 }
 
 fn report_error(exit_code: u8, message: Str) -> u8 {

@@ -64,12 +64,9 @@ test "a reader that goes away ends the tool with 141" with scenarios {
 
 // Returns the lines that the report has about the page.
 fn findings(page: Bitmap, options: Str = "") -> List<Text> {
-  (_, some(after)) = run_command(options, input: plain_pbm(page)).stdout
-      .cut_text(" marks:\n") else {
-    panic("the report has a heading for the page")
-  }
-
-  after.lines().map(line => "{line.trim()}")
+  lines = run_command(options, input: plain_pbm(page)).stdout.lines().map(line => "{line.trim()}")
+  heading = lines.find_where(line => line.starts_with("Page 1")) else panic("there's no page")
+  copy lines[heading + 1..]
 }
 
 test "each kind of fault is pointed out, and a good scan isn't blamed" with scenarios {
@@ -103,5 +100,45 @@ test "a black line through the letters is a streak, but a frame isn't" with scen
     expect findings(
       page_where(83, 83, (x, y) => x is 0 | 82 or y is 0 | 82 or is_black(page, x, y))
     ) == ["no cluster of unusual shapes"]
+  })
+}
+
+test "the whole report" with scenarios {
+  with_tool(() => {
+    report = """
+      90 marks on 1 page, in 3 groups, with a tolerance of 2 pixels.
+
+      Common shapes:
+
+      ▄▀▀▀▄
+      █▄▄▄█
+      █   ▄
+       ▀▀▀
+      #1: 70 marks
+      5x7, 1 hole
+
+      Rare shapes, with at most 23 marks:
+
+      ▄▀▀▀▄
+      █▄▄▄█          ▀▄▄▄▀
+      #2: 10 marks   #3: 10 marks
+      5x4, 1 hole    5x2, 0 holes
+      p.1 at 3,23    p.1 at 3,28
+
+      Page 1 (standard input), 83 x 83 pixels, 90 marks:
+        rows 23-29: 20 of 20 marks are unusual, with no ink in row 27
+
+      """
+    expect run_command("", input: plain_pbm(with_blank_row(printed_page(), 27)))
+      == CommandResult { stdout: report }
+  })
+}
+
+test "--show limits each sheet, and says how many groups there are" with scenarios {
+  with_tool(() => {
+    input = plain_pbm(with_blank_row(printed_page(), 27))
+    one = run_command("--show 1", input).stdout
+    expect one.contains("(the largest 1 of 2 groups)") and one.count("#") == 2
+    expect not run_command("--show 0", input).stdout.contains("shapes")
   })
 }

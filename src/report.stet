@@ -3,15 +3,17 @@ import printf
 import ./clusters { Span }
 import ./faults { Axis, Fault }
 import ./groups { Grouping }
-import ./scans { Scans }
+import ./scans { Mark, Scans }
+import ./sheet { Card, Style }
 import ./typical { Norms }
 import ./unusual
 
-pub fn full(scans: Scans, grouping: Grouping, norms: Norms) -> Text {
+// The findings come last, so that they're still on the screen after a long sheet.
+pub fn full(scans: Scans, grouping: Grouping, norms: Norms, max_shown: Size) -> Text {
   is_unusual = unusual.unusual_shapes(scans, grouping, norms)
-  var text = summary(scans, grouping)
+  var text = summary(scans, grouping) + "\n" + sheets(scans, grouping, norms, max_shown)
   for index, page in scans.pages {
-    text.add("\nPage {index + 1} ({printf.replace_control_chars(page.file)}), ")
+    text.add("Page {index + 1} ({printf.replace_control_chars(page.file)}), ")
     text.add("{page.width} x {page.height} pixels, {page.marks.size.with_noun("mark")}:\n")
     found = faults.find_faults(scans, page, is_unusual, norms)
     if found.is_empty() { text.add("  no cluster of unusual shapes\n") }
@@ -19,6 +21,54 @@ pub fn full(scans: Scans, grouping: Grouping, norms: Norms) -> Text {
   }
 
   text
+}
+
+fn sheets(scans: Scans, grouping: Grouping, norms: Norms, max_shown: Size) -> Text {
+  var by_size = List.filled_by(grouping.groups.size, number => number)
+  by_size.sort_by_int(number => -grouping.groups[number].size)
+  first_rare = by_size.partition_point(number => not norms.is_rare(grouping.groups[number]))
+  var text = ""
+  for (title, numbers) in [
+    ("Common shapes", by_size[..first_rare]),
+    ("Rare shapes, with at most {norms.rare_size.with_noun("mark")}", by_size[first_rare..]),
+  ] {
+    shown = numbers.first_items(max_shown)
+    if shown.is_empty() { continue }
+    text.add(title)
+    if shown.size < numbers.size {
+      text.add(" (the largest {shown.size.with_commas()} of {numbers.size.with_commas()} groups)")
+    }
+
+    text.add(":\n\n{sheet.lay_out(cards(scans, grouping, norms, shown))}")
+  }
+
+  text
+}
+
+// A rare group's caption also says where its first mark is.
+fn cards(scans: Scans, grouping: Grouping, norms: Norms, numbers: [Int]) -> List<Card> {
+  var first_marks = List<(Int, Mark)?>.filled(grouping.groups.size, none)
+  for index, page in reverse scans.pages {
+    for mark in reverse page.marks {
+      first_marks[grouping.memberships[mark.shape].group] = (index, mark)
+    }
+  }
+
+  numbers.map(number => {
+    group = grouping.groups[number]
+    shape = group.representative
+    var caption: List<Text> = [
+      "#{number + 1}: {group.size.with_noun("mark")}",
+      "{shape.width}x{shape.height}, {shape.holes.with_noun("hole")}",
+    ]
+
+    if norms.is_rare(group) {
+      (index, mark) = first_marks[number] else panic("a group has its representative in it")
+      caption.push("p.{index + 1} at {mark.left},{mark.top}")
+    }
+
+    Card.new(shape, Style.for_letters(norms.height), caption)
+  })
 }
 
 fn describe(fault: Fault) -> Text {
