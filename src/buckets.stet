@@ -1,5 +1,6 @@
 // A hash table that files numbers under coarse features of a shape, so that a mark only has to be
 // compared with the few representatives that could be near it.
+import ./fingerprint { Probe }
 import ./overlay { Distance, max_size_difference }
 import ./shape { Shape }
 
@@ -11,8 +12,8 @@ const initial_slots = 64
 // Each feature is divided by its step, apart from the holes.
 data Features { width: Size, height: Size, holes: Size, ink: Size }
 
-// A slot with no members is empty.
-data Slot { features: Features, members: List<Size> }
+// A slot with no members is empty. Each member's fingerprint is at the same position as it is.
+data Slot { features: Features, members: List<Size>, fingerprints: List<u64> }
 
 // It uses open addressing. The number of slots is a power of two, and at least half are empty.
 pub type Buckets { tolerance: Distance, slots: List<Slot>, used: Size }
@@ -21,54 +22,60 @@ pub fn Buckets.new(tolerance: Distance) -> Buckets {
   Buckets { tolerance, slots: empty_slots(initial_slots), used: 0 }
 }
 
-pub fn Buckets.add(edit self, shape: Shape, member: Size) {
-  features = features_of(shape, @tolerance)
+// `holes` is passed separately, so that a table can ignore them by always passing 0.
+pub fn Buckets.add(edit self, shape: Shape, holes: Size, member: Size) {
+  features = features_of(shape, holes, @tolerance)
   at = find_slot(@slots, features)
   if @slots[at].members.is_empty() { @used += 1 }
   @slots[at].features = features
   @slots[at].members.push(member)
+  @slots[at].fingerprints.push(fingerprint.of(shape))
   if 2 * @used > @slots.size { @grow() }
 }
 
 // Calls visit with each member of the shape's own bucket and its neighbors, until it returns false.
-// That's at most 12 buckets.
-pub inline fn Buckets.each_candidate(self, shape: Shape, visit: fn(Size) -> Bool) {
-  (low, high) = neighborhood(shape, @tolerance)
+// That's at most 12 buckets. It skips those whose fingerprints show them to be beyond the
+// tolerance.
+pub inline fn Buckets.each_candidate(self, shape: Shape, holes: Size, visit: fn(Size) -> Bool) {
+  (low, high) = neighborhood(shape, holes, @tolerance)
+  probe = Probe.new(shape)
   for width in low.width..=high.width {
     for height in low.height..=high.height {
       for ink in low.ink..=high.ink {
-        at = find_slot(@slots, Features { width, height, holes: shape.holes, ink })
-        for member in @slots[at].members {
-          if not visit(member) { return }
+        slot = @slots[find_slot(@slots, Features { width, height, holes, ink })]
+        var next = 0
+        while probe.find_near(slot.fingerprints[next..], @tolerance) is some(skipped) {
+          if not visit(slot.members[next + skipped]) { return }
+          next += skipped + 1
         }
       }
     }
   }
 }
 
-fn features_of(shape: Shape, tolerance: Distance) -> Features {
+fn features_of(shape: Shape, holes: Size, tolerance: Distance) -> Features {
   Features {
     width: shape.width / size_step,
     height: shape.height / size_step,
-    holes: shape.holes,
+    holes,
     ink: shape.ink / (tolerance + 1),
   }
 }
 
 // Returns the lowest and highest features of the shapes that may be within the tolerance of this
 // one. Two shapes differ in at least as many pixels as their amounts of ink do.
-fn neighborhood(shape: Shape, tolerance: Distance) -> (Features, Features) {
+fn neighborhood(shape: Shape, holes: Size, tolerance: Distance) -> (Features, Features) {
   low = Features {
     width: max(shape.width - max_size_difference, 0) / size_step,
     height: max(shape.height - max_size_difference, 0) / size_step,
-    holes: shape.holes,
+    holes,
     ink: max(shape.ink - tolerance, 0) / (tolerance + 1),
   }
 
   high = Features {
     width: (shape.width + max_size_difference) / size_step,
     height: (shape.height + max_size_difference) / size_step,
-    holes: shape.holes,
+    holes,
     ink: (shape.ink + tolerance) / (tolerance + 1),
   }
 
@@ -90,6 +97,7 @@ fn empty_slots(count: Size) -> List<Slot> {
   List.filled(count, Slot {
     features: Features { width: 0, height: 0, holes: 0, ink: 0 },
     members: [],
+    fingerprints: [],
   })
 }
 

@@ -1,13 +1,13 @@
 import random
 
-// The table never looks at a shape's pixels.
+// With no pieces, every fingerprint is the same, so only the buckets choose the candidates.
 fn outline(width: Int, height: Int, holes: Int, ink: Int) -> Shape {
   Shape { width, height, holes, ink, pieces: [] }
 }
 
 fn candidates(buckets: Buckets, shape: Shape) -> List<Size> {
   var found = List<Size>()
-  buckets.each_candidate(shape, member => {
+  buckets.each_candidate(shape, shape.holes, member => {
     found.push(member)
     true
   })
@@ -23,7 +23,7 @@ test "every near shape is a candidate once, and no far one is, as the table grow
   })
 
   var buckets = Buckets.new(tolerance)
-  for number, shape in shapes { buckets.add(shape, number) }
+  for number, shape in shapes { buckets.add(shape, shape.holes, number) }
   expect buckets.slots.size > initial_slots
   for shape in shapes[..30] {
     found = candidates(buckets, shape)
@@ -42,8 +42,8 @@ test "every near shape is a candidate once, and no far one is, as the table grow
 
 test "a search can stop early" {
   var buckets = Buckets.new(1 << 62), visits = 0
-  for number in 0..3 { buckets.add(outline(5, 5, 0, 9), number) }
-  buckets.each_candidate(outline(5, 5, 0, 25), _ => {
+  for number in 0..3 { buckets.add(outline(5, 5, 0, 9), 0, number) }
+  buckets.each_candidate(outline(5, 5, 0, 25), 0, _ => {
     visits += 1
     visits < 2
   })

@@ -26,11 +26,15 @@ pub fn group_shapes(scans: Scans, tolerance: Distance) -> Grouping {
   // A shape with many exact copies is the least likely to be damaged, so those go first.
   var order = List.filled_by(scans.shape_count(), number => number)
   order.sort_by_int(number => -scans.copies(number))
+  var own_groups = List<Size?>.filled(scans.shape_count(), none)
   for number in order {
-    if not chosen.covers(scans.shape(number)) { chosen.add(scans.shape(number)) }
+    if chosen.covers(scans.shape(number)) { continue }
+    own_groups[number] = chosen.shapes.size
+    chosen.add(scans.shape(number))
   }
 
   memberships = parallel.filled_by(scans.shape_count(), number => {
+    if own_groups[number] is some(group) { return Membership { group, distance: 0 } }
     chosen.closest(scans.shape(number)) else panic("the first pass covers every shape")
   })
 
@@ -42,14 +46,14 @@ pub fn group_shapes(scans: Scans, tolerance: Distance) -> Grouping {
 type Representatives { tolerance: Distance, shapes: List<Shape>, buckets: Buckets }
 
 fn Representatives.add(edit self, shape: Shape) {
-  @buckets.add(shape, @shapes.size)
+  @buckets.add(shape, shape.holes, @shapes.size)
   @shapes.push(shape)
 }
 
 fn Representatives.covers(self, shape: Shape) -> Bool {
   overlay = Overlay.new(shape)
   var is_covered = false
-  @buckets.each_candidate(shape, group => {
+  @buckets.each_candidate(shape, shape.holes, group => {
     is_covered = overlay.distance(@shapes[group], @tolerance) is not none
     not is_covered
   })
@@ -61,14 +65,14 @@ fn Representatives.covers(self, shape: Shape) -> Bool {
 fn Representatives.closest(self, shape: Shape) -> Membership? {
   overlay = Overlay.new(shape)
   var best: Membership? = none
-  @buckets.each_candidate(shape, group => {
+  @buckets.each_candidate(shape, shape.holes, group => {
     limit = best?.distance else @tolerance
     if overlay.distance(@shapes[group], limit) is some(distance) {
       loses_tie = best is some(leader) and distance == leader.distance and group > leader.group
       if not loses_tie { best = Membership { group, distance } }
     }
 
-    best?.distance != 0
+    true
   })
 
   best

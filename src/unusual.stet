@@ -15,7 +15,7 @@ import ./typical { Norms }
 pub fn unusual_shapes(scans: Scans, grouping: Grouping, norms: Norms) -> List<Bool> {
   var common = Buckets.new(max_allowance(grouping.tolerance))
   for number, group in grouping.groups {
-    if not norms.is_rare(group) { common.add(without_holes(group.representative), number) }
+    if not norms.is_rare(group) { common.add(group.representative, 0, number) }
   }
 
   parallel.filled_by(scans.shape_count(), number => {
@@ -41,7 +41,7 @@ fn max_allowance(tolerance: Distance) -> Distance { 2 * min(tolerance, 1 << 61) 
 fn is_near_any(shape: Shape, limit: Distance, candidates: Buckets, groups: [Group]) -> Bool {
   overlay = Overlay.new(shape)
   var is_near = false
-  candidates.each_candidate(without_holes(shape), group => {
+  candidates.each_candidate(shape, 0, group => {
     representative = groups[group].representative
     is_near =
       representative.holes <= shape.holes and overlay.distance(representative, limit) is not none
@@ -49,9 +49,4 @@ fn is_near_any(shape: Shape, limit: Distance, candidates: Buckets, groups: [Grou
   })
 
   is_near
-}
-
-// Returns a stand-in whose bucket depends only on the shape's size and ink.
-fn without_holes(shape: Shape) -> Shape {
-  Shape { width: shape.width, height: shape.height, holes: 0, ink: shape.ink, pieces: [] }
 }
