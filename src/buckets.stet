@@ -82,6 +82,26 @@ fn neighborhood(shape: Shape, holes: Size, tolerance: Distance) -> (Features, Fe
   (low, high)
 }
 
+// A shape that's near enough in size and ink to qualify is never filed outside the neighborhood.
+pub proof fn neighborhood_misses_nothing(
+  shape: Shape,
+  other: Shape,
+  holes: Size,
+  tolerance: Distance,
+) {
+  require (shape.width - other.width).abs() <= 2, (shape.height - other.height).abs() <= 2
+  require (shape.ink - other.ink).abs() <= tolerance
+  claim is_between(features_of(other, holes, tolerance), neighborhood(shape, holes, tolerance))
+}
+
+spec fn is_between(features: Features, range: (Features, Features)) -> Bool {
+  (low, high) = range
+  low.width <= features.width <= high.width
+    and low.height <= features.height <= high.height
+    and low.holes <= features.holes <= high.holes
+    and low.ink <= features.ink <= high.ink
+}
+
 fn Buckets.grow(edit self) {
   var larger = empty_slots(2 * @slots.size)
   for slot in take @slots.take() {

@@ -32,6 +32,8 @@ pub fn Overlay.new(shape: Shape) -> Overlay {
 
 // Returns none if the distance is more than the limit, or the shapes can't be overlaid.
 pub simd fn Overlay.distance(self, other: Shape, limit: Distance) -> Distance? {
+  claim if result is some(distance) { distance <= limit }
+
   // A pixel of the other shape that lands on white leaves one more of this shape's uncovered too,
   // so the distance is the surplus of ink plus twice the number of those strays.
   surplus = @ink - other.ink
@@ -39,7 +41,11 @@ pub simd fn Overlay.distance(self, other: Shape, limit: Distance) -> Distance? {
   var best: Distance? = none, max_strays = (limit - surplus) / 2
   (narrower, shorter) = (@width - other.width, @height - other.height)
   for down in max(-1, shorter - 1)..=min(1, shorter + 1) {
+    invariant surplus + 2 * max_strays <= limit and (best else 0) <= limit
+
     for right in max(-1, narrower - 1)..=min(1, narrower + 1) {
+      invariant surplus + 2 * max_strays <= limit and (best else 0) <= limit
+
       strays = @count_strays(other, right, down, max_strays)
       if strays <= max_strays {
         best = surplus + 2 * strays

@@ -4,7 +4,7 @@
 // The work is done on runs of black pixels, which a union-find joins to those that they touch in
 // the row above. A join between two runs that were already connected closes a loop of ink around a
 // new hole, so holes are counted without looking at any white pixel.
-import ./bitmap { Bitmap }
+import ./bitmap { Bitmap, words_per_row }
 import ./shape { Shape }
 
 type Run {
@@ -44,7 +44,7 @@ fn connected_runs(page: Bitmap) -> List<Run> {
   var runs = List<Run>(), above = 0
   for y in 0..page.height {
     row_start = runs.size
-    page.each_run(y, (start, end) => {
+    each_run(page, y, (start, end) => {
       // An end is one past the last pixel, so a run above that ends at `start` touches by a corner.
       while above < row_start and runs[above].end < start { above += 1 }
       var root = runs.size, holes_closed = u32(0), touched = above
@@ -69,6 +69,24 @@ fn connected_runs(page: Bitmap) -> List<Run> {
   }
 
   runs
+}
+
+// Calls visit with the first column of each run of black pixels in a row, and the one after its
+// last.
+inline fn each_run(page: Bitmap, y: Int, visit: fn(Int, Int)) {
+  var start = 0, carry = u64(0)
+  for index, word in page.words.chunk(y, words_per_row(page.width)) {
+    // A bit is set for each pixel that differs from the one on its left.
+    var changes = word ^ ((word <<% 1) | carry)
+    carry = word >> 63
+    while changes != 0 {
+      bit = changes.trailing_zeros()
+      changes &= changes - 1
+      if (word >> bit) & 1 == 1 { start = 64 * index + bit } else { visit(start, 64 * index + bit) }
+    }
+  }
+
+  if carry == 1 { visit(start, page.width) }
 }
 
 // Returns the earliest run that's known to be connected to this one, and halves the path there.
