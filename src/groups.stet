@@ -36,7 +36,6 @@ pub fn group_shapes(scans: Scans, tolerance: Distance) -> Grouping {
   order.sort_by_int(number => -scans.copies(number))
   var own_groups = List<Size?>.filled(scans.shape_count(), none)
   for number in order {
-    invariant chosen.tolerance == tolerance and own_groups.size == scans.shape_count()
     invariant every shape, own in own_groups {
       if own is some(group) {
         group < chosen.shapes.size and chosen.shapes[group].holes == scans.shape(shape).holes

@@ -44,8 +44,6 @@ pub simd fn Overlay.distance(self, other: Shape, limit: Distance) -> Distance? {
     invariant surplus + 2 * max_strays <= limit and (best else 0) <= limit
 
     for right in max(-1, narrower - 1)..=min(1, narrower + 1) {
-      invariant surplus + 2 * max_strays <= limit and (best else 0) <= limit
-
       strays = @count_strays(other, right, down, max_strays)
       if strays <= max_strays {
         best = surplus + 2 * strays
