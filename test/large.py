@@ -1,0 +1,123 @@
+#!/usr/bin/env python3
+"""Runs the built program, $PROGRAM, on A4 pages at 600 dpi: noisy letters, and the worst patterns."""
+import math
+import os
+import random
+import re
+import subprocess
+import time
+
+WIDTH, HEIGHT = 4960, 7016
+CELL, LINE, MARGIN = 80, 100, 200
+rng = random.Random(1)
+
+
+def ring(x, y):
+    return abs(math.hypot(x - 32, y - 36) - 22)
+
+
+def stem(x, y, at):
+    return math.hypot(x - at, max(abs(y - 38) - 32, 0))
+
+
+# Each letter gives a point's distance from the middle of its nearest stroke.
+LETTERS = [
+    ring,  # o
+    lambda x, y: ring(x, y) if x < 46 else 99,  # c
+    lambda x, y: min(ring(x, y), math.hypot(max(abs(x - 32) - 22, 0), y - 36)),  # theta
+    lambda x, y: min(ring(x, y), stem(x, y, 10)),  # b
+    lambda x, y: min(stem(x, y, 32), math.hypot(max(abs(x - 32) - 18, 0), y - 20)),  # t
+]
+
+
+def scan_letter(letter):
+    """Returns a letter's rows, with a rough outline, at a random offset of less than a pixel."""
+    right, down = rng.random(), rng.random()
+    return [
+        sum(1 << x for x in range(64) if letter(x - right, y - down) < 4 + rng.uniform(-0.3, 0.3))
+        for y in range(78)
+    ]
+
+
+def text_page(copies):
+    """Returns a page's rows. Each is a number whose highest bit is the leftmost pixel."""
+    rows = [0] * HEIGHT
+    for top in range(MARGIN, HEIGHT - MARGIN, LINE):
+        for shift in range(MARGIN, WIDTH - MARGIN, CELL):
+            for y, bits in enumerate(rng.choice(copies)):
+                rows[top + y] |= bits << shift
+    return rows
+
+
+def run(title, pages, *options):
+    header = b"P4 %d %d\n" % (WIDTH, HEIGHT)
+    scans = b"".join(
+        header + b"".join(row.to_bytes(WIDTH // 8, "big") for row in rows) for rows in pages
+    )
+    start = time.monotonic()
+    output = subprocess.run(
+        [os.environ["PROGRAM"], *options], input=scans, stdout=subprocess.PIPE, check=True, timeout=120
+    ).stdout.decode()
+    print(f"{title}: {time.monotonic() - start:.2f} s")
+    return output
+
+
+def check_marks(title, pages, tolerance):
+    table = run(title, pages, "--marks", "-t", str(tolerance))
+    total_ink, holes_by_group = 0, {}
+    for line in table.splitlines()[1:]:
+        holes, ink, group, distance = map(int, line.split("\t")[5:])
+        total_ink += ink
+        assert distance <= tolerance, line
+        assert holes_by_group.setdefault(group, holes) == holes, line
+    assert total_ink == sum(bin(row).count("1") for rows in pages for row in rows), title
+
+
+def check_findings(report, expected):
+    """Each page has no finding, or else just one band, within a letter's size of the fault."""
+    pages = report.split("\nPage ")[1:]
+    assert len(pages) == len(expected), report
+    for page, fault in zip(pages, expected):
+        findings = page.splitlines()[1:]
+        if fault is None:
+            assert findings == ["  no cluster of unusual shapes"], page
+            continue
+        axis, at, words = fault
+        [finding] = findings
+        first, last = map(int, re.match(rf"  {axis} (\d+)-(\d+):", finding).groups())
+        assert at - CELL < first <= at <= last < at + CELL and words in finding, page
+
+
+def widen(row, column, by):
+    kept = WIDTH - column
+    fill = (1 << by) - 1 if row >> kept & 1 else 0
+    return row >> kept << kept | fill << (kept - by) | (row & (1 << kept) - 1) >> by
+
+
+copies = [scan_letter(letter) for letter in LETTERS for _ in range(40)]
+pages = [text_page(copies) for _ in range(10)]
+pages[1] = pages[1][:1030] + pages[1][1034:] + [0] * 4
+pages[2][3040] = 0
+pages[3] = [widen(row, 2010, 6) for row in pages[3]]
+pages[4] = [row | 1 << (WIDTH - 1 - 1210) for row in pages[4]]
+faults = [
+    None,
+    ("rows", 1030, "marks are unusual"),
+    ("rows", 3040, "with no ink in row 3040"),
+    ("columns", 2010, "marks are unusual"),
+    ("columns", 1210, "a streak, 7016 pixels long"),
+]
+check_findings(run("ten pages of letters", pages), faults + [None] * 5)
+check_marks("the same, listed", pages, 20)
+
+stripes = int("1000" * (WIDTH // 4), 2)
+check_marks("diagonal stripes", [[stripes >> y % 4 for y in range(HEIGHT)]], 2)
+
+squares = int("10" * (WIDTH // 2), 2)
+report = run("a checkerboard", [[squares >> y % 2 for y in range(HEIGHT)]])
+assert f"{(WIDTH - 2) * (HEIGHT - 2) // 2:,} holes" in report, report
+
+static = [
+    rng.getrandbits(WIDTH) & (rng.getrandbits(WIDTH) | rng.getrandbits(WIDTH)) for _ in range(HEIGHT)
+]
+check_marks("static", [static], 2)
