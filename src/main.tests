@@ -142,3 +142,11 @@ test "--show limits each sheet, and says how many groups there are" with scenari
     expect not run_command("--show 0", input).stdout.contains("shapes")
   })
 }
+
+test "a page with nothing to compare isn't passed as good" with scenarios {
+  with_tool(() => {
+    expect findings(page_where(9, 9, (_, _) => false)) == ["blank, or too faint for --threshold"]
+    expect findings(page_where(9, 9, (x, y) => x == y))
+      == ["not checked, since no group counts as rare. Try a higher --tolerance or --rare"]
+  })
+}

@@ -16,7 +16,14 @@ pub fn full(scans: Scans, grouping: Grouping, norms: Norms, max_shown: Size) -> 
     text.add("Page {index + 1} ({printf.replace_control_chars(page.file)}), ")
     text.add("{page.width} x {page.height} pixels, {page.marks.size.with_noun("mark")}:\n")
     found = faults.find_faults(scans, page, is_unusual, norms)
-    if found.is_empty() { text.add("  no cluster of unusual shapes\n") }
+    if page.marks.is_empty() {
+      text.add("  blank, or too faint for --threshold\n")
+    } else if norms.rare_size == 0 {
+      text.add("  not checked, since no group counts as rare. Try a higher --tolerance or --rare\n")
+    } else if found.is_empty() {
+      text.add("  no cluster of unusual shapes\n")
+    }
+
     for fault in found { text.add("  {describe(fault)}\n") }
   }
 

@@ -33,11 +33,17 @@ pub fn Norms.of(scans: Scans, grouping: Grouping, rare_size: Size?) -> Norms {
 pub fn Norms.is_rare(self, group: Group) -> Bool { group.size <= @rare_size }
 
 // Returns the median over all marks, of a measure that's given a shape's number. A dusty page can
-// have more specks than letters, so specks are left out. It's none if there's nothing else.
+// have more specks than letters, so specks are left out unless there's nothing else.
 fn median(scans: Scans, measure: fn(Size) -> Int) -> Int? {
+  var has_letters = false
+  for number in 0..scans.shape_count() {
+    has_letters = has_letters or not is_speck(scans.shape(number))
+  }
+
   var values = List<Int>()
   for number in 0..scans.shape_count() {
-    if not is_speck(scans.shape(number)) { values.grow_by(scans.copies(number), measure(number)) }
+    if has_letters and is_speck(scans.shape(number)) { continue }
+    values.grow_by(scans.copies(number), measure(number))
   }
 
   values.sort_by_int(value => value)

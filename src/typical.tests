@@ -36,3 +36,8 @@ test "what's typical is the letters, and not the dust or a frame" {
 test "a page with no letters gets no tolerance" {
   expect group_above_noise(scans_of(page_of(each("...", "#.##")))).tolerance == 0
 }
+
+test "tiny marks are typical if there's nothing else" {
+  scans = scans_of(page_of("##.##.#"))
+  expect median(scans, number => scans.shape(number).ink) == 2
+}
