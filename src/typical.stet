@@ -5,13 +5,14 @@ import ./shape { Shape }
 
 // Groups the marks with a tolerance that's just above the scans' noise.
 //
-// It starts from one that's loose enough for a letter whose outline has moved by half a pixel all
-// the way round. On a crisp scan that would hide a dropped row, so it's tightened if the marks turn
+// Noise grows with a letter's outline, so it starts from a share of the width plus the height. On
+// noisy pages from 150 to 600 dpi, five sixths mostly showed one lost row, and 1.5 mostly hid it. A
+// crisp scan can do with far less, so it's tightened if the marks turn
 // out to be much closer to their representatives than that.
 pub fn group_above_noise(scans: Scans) -> Grouping {
   span = median(scans, number => scans.shape(number).width + scans.shape(number).height) else 0
   ink = median(scans, number => scans.shape(number).ink) else 0
-  loose = group_shapes(scans, min(3 * span / 2, ink / 3))
+  loose = group_shapes(scans, min(5 * span / 6, ink / 3))
   noise = median(scans, number => loose.memberships[number].distance) else 0
   tight = 3 * noise + 2
   if tight < loose.tolerance { group_shapes(scans, tight) } else { loose }

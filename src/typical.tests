@@ -14,8 +14,8 @@ fn tolerance_for_blocks(wear: F64) -> Int {
 
 test "the tolerance grows with the noise, up to a limit from the letters' size" {
   expect tolerance_for_blocks(0.0) == 2
-  expect 2 < tolerance_for_blocks(0.05) < 24
-  expect tolerance_for_blocks(0.5) == 36
+  expect 2 < tolerance_for_blocks(0.05) < 20
+  expect tolerance_for_blocks(0.5) == 20
 }
 
 test "a thin letter can't lose more than a third of its ink" {

@@ -100,14 +100,16 @@ pages[1] = pages[1][:1030] + pages[1][1034:] + [0] * 4
 pages[2][3040] = 0
 pages[3] = [widen(row, 2010, 6) for row in pages[3]]
 pages[4] = [row | 1 << (WIDTH - 1 - 1210) for row in pages[4]]
+pages[5] = pages[5][:5036] + pages[5][5037:] + [0]
 faults = [
     None,
     ("rows", 1030, "marks are unusual"),
     ("rows", 3040, "with no ink in row 3040"),
     ("columns", 2010, "marks are unusual"),
     ("columns", 1210, "a streak, 7016 pixels long"),
+    ("rows", 5036, "marks are unusual"),
 ]
-check_findings(run("ten pages of letters", pages), faults + [None] * 5)
+check_findings(run("ten pages of letters", pages), faults + [None] * 4)
 check_marks("the same, listed", pages, 20)
 
 stripes = int("1000" * (WIDTH // 4), 2)
