@@ -32,3 +32,7 @@ test "every card is shown, and no line is wider than the sheet" (widths: List<u8
   expect text.count("x") == cards.size
   expect text.lines().all(line => line.char_count() <= sheet_width)
 }
+
+test "small letters are drawn in blocks, and large ones in braille" {
+  expect Style.for_letters(20) == :blocks and Style.for_letters(21) == :braille
+}
