@@ -18,3 +18,22 @@
    never hides one.
 5. A row or column where unusual shapes cluster is pointed out, and a good scan isn't blamed.
 6. A damaged file is refused with a message. It never crashes the command or gives half a report.
+
+## Other rules that a user would notice
+- Black pixels that touch, even at a corner, are one mark. So the dot of an i is a mark of its own,
+  and so is a speck inside an o, which doesn't change the o's holes.
+- "Ink coverage" is a mark's number of black pixels, in steps of one more than the tolerance.
+- A representative is a real mark. Shapes with the most exact copies are chosen first, and then those
+  met first. Groups are numbered in that order, and a tie in distance goes to the lower number.
+- What's typical is the median over all marks. Specks of at most 3 by 3 pixels are left out of it,
+  unless there's nothing else.
+- The default tolerance is the least of five sixths of the typical width plus height, a third of the
+  typical ink, and 2 more than three times the typical distance under those first two.
+- A mark in a rare group isn't unusual if it's within the tolerance of a common group's
+  representative that has no more holes. A larger letter than the typical one is allowed up to twice
+  the tolerance for this. It doesn't change the mark's group.
+- A row or column is in a cluster if at least three unusual marks cross it, and chance would give so
+  many on fewer than one page in twenty. Bands that are at most four pixels apart are joined.
+- A streak is one unusual mark that covers half of the page's width or height, and is at least eight
+  times as long as it's wide. A printed rule can be one.
+- If any page is damaged or cut short, there's no report for the others.

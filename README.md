@@ -1,4 +1,92 @@
 # shapesort
 
-Groups the nearly identical marks on scanned pages, to expose a scanner's dropped rows and
-distortions.
+Tests a scanner on pages of repeated printed letters. It separates the black marks, groups those that
+are nearly identical, draws each group's representative, and points out the rows and columns where
+unusual shapes cluster. That exposes dropped rows, stretched columns and streaks.
+
+Build it with `stet build -o shapesort`. sample.pbm is a small page with three faults:
+
+    $ ./shapesort --show 4 sample.pbm
+    212 marks on 1 page, in 24 groups, with a tolerance of 2 pixels.
+
+    Common shapes:
+
+    ▄█▀▀▀▀█▄        ▄█▀▀█▄        ▀██  ██▀        ▄█▀▀█▄
+    ▀█▄▄▄          ██▄▄▄▄██         ▀██▀           ▄▄▄██
+       ▀▀▀█▄       ██               ▄██▄         ▄█▀  ██
+    ▀█▄▄▄▄█▀        ▀█▄▄▄█▀       ▄██  ██▄       ▀█▄▄█▀█▄
+    #2: 38 marks   #3: 38 marks   #1: 37 marks   #4: 37 marks
+    8x8, 0 holes   8x8, 1 hole    8x8, 0 holes   8x8, 1 hole
+
+    Rare shapes, with at most 12 marks (the largest 4 of 20 groups):
+
+       ▀▀▀█▄        ▄█▀▀█▄        ██  ▄██         ▄█▀▀█▄
+    ▀█▄▄▄▄█▀       ██▄▄▄▄██        ▀▀▀▀ ▀▀       ▀▀▀  ▀▀▀
+    #5: 4 marks    #6: 4 marks    #7: 4 marks    #8: 4 marks
+    8x4, 0 holes   8x4, 1 hole    8x3, 0 holes   8x3, 0 holes
+    p.1 at 40,43   p.1 at 16,99   p.1 at 4,104   p.1 at 40,104
+
+    Page 1 (sample.pbm), 197 x 147 pixels, 212 marks:
+      rows 40-46: 20 of 20 marks are unusual
+      rows 99-106: 32 of 32 marks are unusual, with no ink in row 103
+      columns 124-132: 13 of 13 marks are unusual
+
+## Using it
+
+    shapesort [options] [FILE...]
+
+It reads PBM, PGM and PPM files, as `scanimage` writes them, or standard input. A file may hold
+several pages, and all pages share their groups. Rows and columns count from 0 at the top left.
+
+| Option | What it does |
+|-|-|
+| `-t`, `--tolerance PIXELS` | How many pixels a mark may differ in from its representative. The default is set just above the scans' noise |
+| `--rare MARKS` | A group is rare if it has at most this many marks. The default is a third of the typical mark's group |
+| `--show SHAPES` | How many common shapes to draw, and how many rare ones (30) |
+| `--marks` | Lists every mark with its place, group and distance, separated by tabs, in place of the report |
+| `--threshold PERCENT` | A gray or color pixel is black below this percentage of white (50) |
+
+It exits with 0 whatever it finds, 1 for a damaged image, 2 for a wrong option or a file that can't
+be read, and with another code if its output is lost.
+
+For a good test page, use one letter throughout, or mix the letters so that each appears in many rows
+and columns. A letter that's only printed in one line has no undamaged copies to be compared with,
+and its noise can look like a weak cluster. A fault also has to change more pixels than the
+tolerance. On a noisy scan one lost row may only just do that, so try a lower one too.
+
+## How it works
+
+| File in src/ | Its job |
+|-|-|
+| netpbm | Packs a page into 64-bit words |
+| separate | Joins runs of black pixels into marks, and counts their holes |
+| buckets | The hash table, keyed by width, height, holes and rough ink. A search probes at most 12 buckets |
+| fingerprint | Rules out most of a bucket's members by one word each |
+| overlay | Compares packed rows, in up to nine positions |
+| groups | Chooses representatives, and gives each shape to the closest |
+| typical, unusual | Choose the defaults, and say which shapes stand out |
+| clusters, faults | Find the bands of rows and columns, and streaks |
+| sheet, report | Write the output |
+
+On four cores, ten A4 pages of letters at 600 dpi take about 0.2 s. The slowest page that was tried,
+two million marks of static, takes about 7 s.
+
+## What's proved, and what's tested
+
+Proved:
+- No file can make the image reader index out of range, overflow or panic.
+- Grouping gives each shape exactly one group, with a measured distance that's within the tolerance.
+  That the measure is the true number of differing pixels is only tested.
+- The range of buckets to probe includes the bucket of every shape that's near enough in size and
+  ink to qualify. Finding those buckets in the table is only tested.
+
+Checked on every run: a shape's representative has as many holes as it has. It's proved that no
+grouping gets past that check.
+
+Tested:
+- Marks and holes, against flood filling, on every page of 4 by 3 pixels and on random ones.
+- Distances and fingerprints, against a count of pixels one by one.
+- That the closest representative wins, against a search of them all without buckets.
+- Reading each format, and refusing damaged files.
+- That faults are found and good scans aren't blamed, on small pages and on noisy ones of full size.
+  This is a statistical judgment, and no real scanner's output has been tried.
