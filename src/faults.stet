@@ -26,7 +26,7 @@ pub fn find_faults(scans: Scans, page: Page, is_unusual: [Bool], norms: Norms) -
     for band in bands { faults.push(:cluster(axis, band)) }
     for at, extent in extents {
       if not extent.is_unusual { continue }
-      shape = scans.shape(page.marks[at].shape)
+      shape = scans.outline(page.marks[at].shape)
       length = axis.pick(shape.height, shape.width)
       if is_streak(extent.span, length, axis.pick(page.height, page.width)) {
         faults.push(:streak(axis, extent.span, length))
@@ -52,7 +52,7 @@ fn Axis.pick(self, horizontal: Size, vertical: Size) -> Size {
 }
 
 fn span_of(scans: Scans, mark: Mark, axis: Axis) -> Span {
-  shape = scans.shape(mark.shape)
+  shape = scans.outline(mark.shape)
   start = axis.pick(mark.left, mark.top)
   Span { start, end: start + axis.pick(shape.width, shape.height) }
 }

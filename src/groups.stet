@@ -22,8 +22,8 @@ pub fn Grouping.group_of(self, shape: Size) -> read Group { @groups[@memberships
 
 pub fn group_shapes(scans: Scans, tolerance: Distance) -> Grouping {
   // Every shape has one group. It's within the tolerance, and its representative has as many holes.
-  claim result.memberships.size == scans.shape_count()
-  claim every number, membership in result.memberships {
+  tested claim result.memberships.size == scans.shape_count()
+  tested claim every number, membership in result.memberships {
     membership.group < result.groups.size
       and membership.distance <= tolerance
       and result.groups[membership.group].representative.holes == scans.shape(number).holes

@@ -105,7 +105,7 @@ pub fn mark_list(scans: Scans, grouping: Grouping) -> Text {
   var text = "page\tleft\ttop\twidth\theight\tholes\tink\tgroup\tdistance\n"
   for index, page in scans.pages {
     for mark in page.marks {
-      shape = scans.shape(mark.shape)
+      shape = scans.outline(mark.shape)
       membership = grouping.memberships[mark.shape]
       text.add("{index + 1}\t{mark.left}\t{mark.top}\t{shape.width}\t{shape.height}\t")
       text.add("{shape.holes}\t{shape.ink}\t{membership.group + 1}\t{membership.distance}\n")

@@ -12,6 +12,13 @@ pub data Piece { bits: u64, row: u32, strip: u32 }
 // page's frame or a long diagonal takes memory for its ink and not for the area that it spans.
 pub data Shape { width: Side, height: Side, holes: Size, ink: Size, pieces: List<Piece> }
 
+// All that's known of a shape without looking at its pixels.
+pub data Outline { width: Side, height: Side, holes: Size, ink: Size }
+
+pub fn Shape.outline(self) -> Outline {
+  Outline { width: @width, height: @height, holes: @holes, ink: @ink }
+}
+
 pub fn Shape.blank() -> Shape { Shape { width: 1, height: 1, holes: 0, ink: 0, pieces: [] } }
 
 // Inks the columns start..end of a row. Runs have to be added in reading order.

@@ -1,7 +1,7 @@
 // Measures what's typical of the scans, so that the defaults suit any resolution and any scanner.
 import ./groups { Group, Grouping, group_shapes }
 import ./scans { Scans }
-import ./shape { Shape }
+import ./shape { Outline }
 
 // Groups the marks with a tolerance that's just above the scans' noise.
 //
@@ -10,8 +10,8 @@ import ./shape { Shape }
 // crisp scan can do with far less, so it's tightened if the marks turn
 // out to be much closer to their representatives than that.
 pub fn group_above_noise(scans: Scans) -> Grouping {
-  span = median(scans, number => scans.shape(number).width + scans.shape(number).height) else 0
-  ink = median(scans, number => scans.shape(number).ink) else 0
+  span = median(scans, number => scans.outline(number).width + scans.outline(number).height) else 0
+  ink = median(scans, number => scans.outline(number).ink) else 0
   loose = group_shapes(scans, min(5 * span / 6, ink / 3))
   noise = median(scans, number => loose.memberships[number].distance) else 0
   tight = 3 * noise + 2
@@ -25,8 +25,8 @@ pub data Norms { width: Size, height: Size, rare_size: Size }
 pub fn Norms.of(scans: Scans, grouping: Grouping, rare_size: Size?) -> Norms {
   group_size = median(scans, number => grouping.group_of(number).size) else 0
   Norms {
-    width: median(scans, number => scans.shape(number).width) else 0,
-    height: median(scans, number => scans.shape(number).height) else 0,
+    width: median(scans, number => scans.outline(number).width) else 0,
+    height: median(scans, number => scans.outline(number).height) else 0,
     rare_size: rare_size else (group_size / 3),
   }
 }
@@ -38,12 +38,12 @@ pub fn Norms.is_rare(self, group: Group) -> Bool { group.size <= @rare_size }
 fn median(scans: Scans, measure: fn(Size) -> Int) -> Int? {
   var has_letters = false
   for number in 0..scans.shape_count() {
-    has_letters = has_letters or not is_speck(scans.shape(number))
+    has_letters = has_letters or not is_speck(scans.outline(number))
   }
 
   var values = List<Int>()
   for number in 0..scans.shape_count() {
-    if has_letters and is_speck(scans.shape(number)) { continue }
+    if has_letters and is_speck(scans.outline(number)) { continue }
     values.grow_by(scans.copies(number), measure(number))
   }
 
@@ -51,4 +51,4 @@ fn median(scans: Scans, measure: fn(Size) -> Int) -> Int? {
   values.get(values.size / 2)
 }
 
-fn is_speck(shape: Shape) -> Bool { shape.width < 4 and shape.height < 4 }
+fn is_speck(shape: Outline) -> Bool { shape.width < 4 and shape.height < 4 }

@@ -1,0 +1,147 @@
+// The different shapes that have been seen, numbered from 0 in that order. Marks that are exactly
+// alike share one shape, so it's only stored and compared once.
+import ./packed
+import ./shape { Outline, Piece, Shape, strip_width }
+
+// Pixels are kept in chunks of this many words, so that they never have to move.
+const chunk_size = 4096
+
+// A packed shape, and where its words are.
+pub data Entry { chunk: u32, offset: u16, width: u8, height: u8, holes: u16, ink: u16 }
+
+type Stored = small(Entry) | large(position: u32)
+
+// `used` counts the words of the last chunk that are taken, and the rest are blank. `slots` is a
+// hash table of the small shapes' numbers, with open addressing. At least half of it is empty.
+pub type Catalog {
+  shapes: List<Stored> = [],
+  chunks: List<List<u64>> = [],
+  used: Size = chunk_size,
+  large: Map<Shape, u32> = Map(),
+  hashes: List<u32> = [],
+  slots: List<u32> = List.filled(64, empty),
+}
+
+const empty = u32.max_value()
+
+pub fn Catalog.new() -> Catalog { Catalog {} }
+
+pub fn Catalog.size(self) -> Size { @shapes.size }
+
+pub inline fn Catalog.outline(self, number: Size) -> Outline {
+  match @shapes[number] {
+    :small(entry) => {
+      Outline { width: entry.width, height: entry.height, holes: entry.holes, ink: entry.ink }
+    }
+    :large(position) => @large.key_at(position).outline()
+  }
+}
+
+pub fn Catalog.shape(self, number: Size) -> Shape {
+  match @shapes[number] {
+    :small(entry) => @unpack(entry)
+    :large(position) => @large.key_at(position)
+  }
+}
+
+// Returns a shape's words, and whatever follows them in their chunk.
+pub inline fn Catalog.words(self, entry: Entry) -> [u64] { @chunks[entry.chunk][entry.offset..] }
+
+fn Catalog.unpack(self, entry: Entry) -> Shape {
+  (words, width, pitch) = (@words(entry), Int(entry.width), packed.pitch_of(entry.width))
+  var pieces = List<Piece>()
+  pieces.reserve(entry.height)
+  for row in 0..Int(entry.height) {
+    for left in 0..width by strip_width {
+      mask = (u64(1) << min(width - left, strip_width)) - 1
+      bits = packed.word_from(words, row * pitch + left) & mask
+      if bits != 0 {
+        pieces.push(Piece { bits, row: u32(row), strip: u32(left / strip_width) })
+      }
+    }
+  }
+
+  Shape { width, height: entry.height, holes: entry.holes, ink: entry.ink, pieces }
+}
+
+// Returns the shape's number, which is new unless it has been seen before.
+pub fn Catalog.add(edit self, shape: Shape) -> u32 {
+  if packed.fits(shape.width, shape.height) {
+    return @add_painted(shape.width, shape.height, (edit words) => {
+      packed.paint_shape(edit words, shape, packed.pitch_of(shape.width))
+    })
+  }
+
+  if @large.get(shape) is some(number) { return number }
+  number = u32(@shapes.size)
+  @shapes.push(:large(u32(@large.size)))
+  @hashes.push(0)
+  @large[shape] = number
+  number
+}
+
+// Adds a small mark that `paint` packs into blank words, right where it will be kept.
+pub inline fn Catalog.add_painted(
+  edit self,
+  width: Int,
+  height: Int,
+  paint: fn(edit [u64]),
+) -> u32 {
+  count = packed.word_count(width, height)
+  if @used + count + packed.slack > chunk_size {
+    @chunks.push(List.filled(chunk_size, u64(0)))
+    @used = 0
+  }
+
+  chunk = @chunks.size - 1
+  paint(edit @chunks[chunk][@used..])
+  (ink, holes) = packed.measure(@chunks[chunk][@used..], count, packed.pitch_of(width))
+  entry = Entry {
+    chunk: u32(chunk),
+    offset: u16(@used),
+    width: u8(width),
+    height: u8(height),
+    holes: u16(holes),
+    ink: u16(ink),
+  }
+
+  known = @shapes.size
+  number = @number_of(entry, packed.hash(@words(entry), count))
+  if number == known { @used += count } else { @chunks[chunk][@used..@used + count].fill(0) }
+  number
+}
+
+// Looks up a shape whose words are in a chunk already, and gives it a number if it's new.
+inline fn Catalog.number_of(edit self, entry: Entry, hash: u32) -> u32 {
+  mask = @slots.size - 1
+  var at = Int(hash) & mask
+  while @slots[at] != empty {
+    if @hashes[@slots[at]] == hash and @is_copy(entry, @slots[at]) { return @slots[at] }
+    at = (at + 1) & mask
+  }
+
+  number = u32(@shapes.size)
+  @slots[at] = number
+  @shapes.push(:small(entry))
+  @hashes.push(hash)
+  if 2 * @shapes.size > @slots.size { @grow_table() }
+  number
+}
+
+fn Catalog.is_copy(self, entry: Entry, number: Size) -> Bool {
+  :small(known) = @shapes[number] else return false
+  count = packed.word_count(entry.width, entry.height)
+  (known.width, known.height) == (entry.width, entry.height)
+    and @words(known)[..count] == @words(entry)[..count]
+}
+
+fn Catalog.grow_table(edit self) {
+  @slots = List.filled(2 * @slots.size, empty)
+  mask = @slots.size - 1
+  for number, hash in @hashes {
+    if @shapes[number] is :large(_) { continue }
+    var at = Int(hash) & mask
+    while @slots[at] != empty { at = (at + 1) & mask }
+    @slots[at] = u32(number)
+  }
+}
