@@ -1,81 +1,77 @@
-// A hash table that files numbers under coarse features of a shape, so that a mark only has to be
-// compared with the few representatives that could be near it.
-import ./fingerprint { Probe }
+// A hash table of shapes' coarse features, so that a shape only has to be compared with the few
+// that could be near it. It numbers its buckets from 0, and the caller keeps what's in them.
 import ./overlay { Distance, max_size_difference }
-import ./shape { Shape }
+import ./packed
+import ./shape { Outline }
 
-// With steps of this size, the widths or heights that can be overlaid on a shape span two buckets.
-const size_step = 2 * max_size_difference
+// With steps of this size, the widths or heights that can be overlaid on a shape span two buckets,
+// and a bucket's shapes are all packed alike.
+const size_step = packed.width_step
 
 const initial_slots = 64
 
 // Each feature is divided by its step, apart from the holes.
 data Features { width: Size, height: Size, holes: Size, ink: Size }
 
-// A slot with no members is empty. Each member's fingerprint is at the same position as it is.
-data Slot { features: Features, members: List<Size>, fingerprints: List<u64> }
+data Slot { features: Features, bucket: Size }
 
 // It uses open addressing. The number of slots is a power of two, and at least half are empty.
-pub type Buckets { tolerance: Distance, slots: List<Slot>, used: Size }
+pub type Buckets { tolerance: Distance, slots: List<Slot?>, count: Size }
 
 pub fn Buckets.new(tolerance: Distance) -> Buckets {
-  Buckets { tolerance, slots: empty_slots(initial_slots), used: 0 }
+  Buckets { tolerance, slots: List.filled(initial_slots, none), count: 0 }
 }
 
-// `holes` is passed separately, so that a table can ignore them by always passing 0.
-pub fn Buckets.add(edit self, shape: Shape, holes: Size, member: Size) {
-  features = features_of(shape, holes, @tolerance)
+// Returns the shape's bucket, which is the next number if it's the first shape there.
+pub inline fn Buckets.add(edit self, shape: Outline) -> Size {
+  features = features_of(shape, @tolerance)
   at = find_slot(@slots, features)
-  if @slots[at].members.is_empty() { @used += 1 }
-  @slots[at].features = features
-  @slots[at].members.push(member)
-  @slots[at].fingerprints.push(fingerprint.of(shape))
-  if 2 * @used > @slots.size { @grow() }
+  if @slots[at] is some(slot) { return slot.bucket }
+  @slots[at] = Slot { features, bucket: @count }
+  @count += 1
+  if 2 * @count > @slots.size { @grow() }
+  @count - 1
 }
 
-// Calls visit with each member of the shape's own bucket and its neighbors, until it returns false.
-// That's at most 12 buckets. It skips those whose fingerprints show them to be beyond the
-// tolerance.
-pub inline fn Buckets.each_candidate(self, shape: Shape, holes: Size, visit: fn(Size) -> Bool) {
-  (low, high) = neighborhood(shape, holes, @tolerance)
-  probe = Probe.new(shape)
+// Returns the shape's own bucket and its neighbors, the narrower first. There are at most 12.
+pub fn Buckets.neighbors(self, shape: Outline) -> List<Size> {
+  (low, high) = neighborhood(shape, @tolerance)
+  var found = List<Size>()
   for width in low.width..=high.width {
     for height in low.height..=high.height {
       for ink in low.ink..=high.ink {
-        slot = @slots[find_slot(@slots, Features { width, height, holes, ink })]
-        var next = 0
-        while probe.find_near(slot.fingerprints[next..], @tolerance) is some(skipped) {
-          if not visit(slot.members[next + skipped]) { return }
-          next += skipped + 1
-        }
+        at = find_slot(@slots, Features { width, height, holes: shape.holes, ink })
+        if @slots[at] is some(slot) { found.push(slot.bucket) }
       }
     }
   }
+
+  found
 }
 
-fn features_of(shape: Shape, holes: Size, tolerance: Distance) -> Features {
+fn features_of(shape: Outline, tolerance: Distance) -> Features {
   Features {
-    width: shape.width / size_step,
-    height: shape.height / size_step,
-    holes,
+    width: (shape.width - 1) / size_step,
+    height: (shape.height - 1) / size_step,
+    holes: shape.holes,
     ink: shape.ink / (tolerance + 1),
   }
 }
 
 // Returns the lowest and highest features of the shapes that may be within the tolerance of this
 // one. Two shapes differ in at least as many pixels as their amounts of ink do.
-fn neighborhood(shape: Shape, holes: Size, tolerance: Distance) -> (Features, Features) {
+fn neighborhood(shape: Outline, tolerance: Distance) -> (Features, Features) {
   low = Features {
-    width: max(shape.width - max_size_difference, 0) / size_step,
-    height: max(shape.height - max_size_difference, 0) / size_step,
-    holes,
+    width: max(shape.width - 1 - max_size_difference, 0) / size_step,
+    height: max(shape.height - 1 - max_size_difference, 0) / size_step,
+    holes: shape.holes,
     ink: max(shape.ink - tolerance, 0) / (tolerance + 1),
   }
 
   high = Features {
-    width: (shape.width + max_size_difference) / size_step,
-    height: (shape.height + max_size_difference) / size_step,
-    holes,
+    width: (shape.width - 1 + max_size_difference) / size_step,
+    height: (shape.height - 1 + max_size_difference) / size_step,
+    holes: shape.holes,
     ink: (shape.ink + tolerance) / (tolerance + 1),
   }
 
@@ -83,15 +79,10 @@ fn neighborhood(shape: Shape, holes: Size, tolerance: Distance) -> (Features, Fe
 }
 
 // A shape that's near enough in size and ink to qualify is never filed outside the neighborhood.
-pub proof fn neighborhood_misses_nothing(
-  shape: Shape,
-  other: Shape,
-  holes: Size,
-  tolerance: Distance,
-) {
+pub proof fn neighborhood_misses_nothing(shape: Outline, other: Outline, tolerance: Distance) {
   require (shape.width - other.width).abs() <= 2, (shape.height - other.height).abs() <= 2
-  require (shape.ink - other.ink).abs() <= tolerance
-  claim is_between(features_of(other, holes, tolerance), neighborhood(shape, holes, tolerance))
+  require (shape.ink - other.ink).abs() <= tolerance, shape.holes == other.holes
+  claim is_between(features_of(other, tolerance), neighborhood(shape, tolerance))
 }
 
 spec fn is_between(features: Features, range: (Features, Features)) -> Bool {
@@ -103,29 +94,22 @@ spec fn is_between(features: Features, range: (Features, Features)) -> Bool {
 }
 
 fn Buckets.grow(edit self) {
-  var larger = empty_slots(2 * @slots.size)
-  for slot in take @slots.take() {
-    if slot.members.is_empty() { continue }
-    at = find_slot(larger, slot.features)
-    larger[at] = slot
+  var larger = List<Slot?>.filled(2 * @slots.size, none)
+  for slot in @slots {
+    if slot is some(full) {
+      at = find_slot(larger, full.features)
+      larger[at] = slot
+    }
   }
 
   @slots = larger
 }
 
-fn empty_slots(count: Size) -> List<Slot> {
-  List.filled(count, Slot {
-    features: Features { width: 0, height: 0, holes: 0, ink: 0 },
-    members: [],
-    fingerprints: [],
-  })
-}
-
 // Returns the slot that has these features, or else the empty one where they belong.
-inline fn find_slot(slots: [Slot], features: Features) -> Size {
+inline fn find_slot(slots: [Slot?], features: Features) -> Size {
   mask = slots.size - 1
   var at = Int(hash(features) & u64(mask))
-  while not slots[at].members.is_empty() and slots[at].features != features { at = (at + 1) & mask }
+  while slots[at] is some(slot) and slot.features != features { at = (at + 1) & mask }
   at
 }
 

@@ -1,18 +1,7 @@
 import random
 
-// With no pieces, every fingerprint is the same, so only the buckets choose the candidates.
-fn outline(width: Int, height: Int, holes: Int, ink: Int) -> Shape {
-  Shape { width, height, holes, ink, pieces: [] }
-}
-
-fn candidates(buckets: Buckets, shape: Shape) -> List<Size> {
-  var found = List<Size>()
-  buckets.each_candidate(shape, shape.holes, member => {
-    found.push(member)
-    true
-  })
-
-  found
+fn outline(width: Int, height: Int, holes: Int, ink: Int) -> Outline {
+  Outline { width, height, holes, ink }
 }
 
 test "every near shape is a candidate once, and no far one is, as the table grows" (seed: u32) {
@@ -23,10 +12,11 @@ test "every near shape is a candidate once, and no far one is, as the table grow
   })
 
   var buckets = Buckets.new(tolerance)
-  for number, shape in shapes { buckets.add(shape, shape.holes, number) }
+  var members = List.filled(shapes.size, List<Int>())
+  for number, shape in shapes { members[buckets.add(shape)].push(number) }
   expect buckets.slots.size > initial_slots
   for shape in shapes[..30] {
-    found = candidates(buckets, shape)
+    found = buckets.neighbors(shape).flat_map(bucket => members[bucket])
     expect Set.of(found).size == found.size
     for number, other in shapes {
       size_gap = max((shape.width - other.width).abs(), (shape.height - other.height).abs())
@@ -38,15 +28,4 @@ test "every near shape is a candidate once, and no far one is, as the table grow
       }
     }
   }
-}
-
-test "a search can stop early" {
-  var buckets = Buckets.new(1 << 62), visits = 0
-  for number in 0..3 { buckets.add(outline(5, 5, 0, 9), 0, number) }
-  buckets.each_candidate(outline(5, 5, 0, 25), 0, _ => {
-    visits += 1
-    visits < 2
-  })
-
-  expect visits == 2
 }

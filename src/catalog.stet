@@ -44,6 +44,16 @@ pub fn Catalog.shape(self, number: Size) -> Shape {
   }
 }
 
+// Returns none for a large shape.
+pub inline fn Catalog.entry(self, number: Size) -> Entry? {
+  if @shapes[number] is :small(entry) { entry } else { none }
+}
+
+pub fn Catalog.large_shape(self, number: Size) -> read Shape {
+  :large(position) = @shapes[number] else panic("the shape has no entry, so it's large")
+  @large.key_at(position)
+}
+
 // Returns a shape's words, and whatever follows them in their chunk.
 pub inline fn Catalog.words(self, entry: Entry) -> [u64] { @chunks[entry.chunk][entry.offset..] }
 

@@ -1,5 +1,6 @@
 // Tests write pages as drawings, with a # for a black pixel, a period for a white one, and a space
 // or a newline between rows.
+import random
 import ./bitmap { Bitmap, words_per_row }
 import ./scans { Scans }
 import ./separate
@@ -74,3 +75,30 @@ pub fn with_blank_row(page: Bitmap, row: Int) -> Bitmap {
 pub fn with_repeated_column(page: Bitmap, column: Int) -> Bitmap {
   page_where(page.width + 1, page.height, (x, y) => is_black(page, x - Int(x > column), y))
 }
+
+// A row of copies of up to three random letters, each in a cell of this size. Every copy has a few
+// pixels of its own, and those on the cell's border move its bounding box.
+pub fn noisy_copies(width: Int, height: Int, count: Int, edit rng: random.Rng) -> Bitmap {
+  bars =
+    List.filled_by(1 + rng.below(3), _ => (1 + rng.below(width - 2), 1 + rng.below(height - 2)))
+  page_where(count * (width + 1), height, (page_x, y) => {
+    x = page_x % (width + 1)
+    (column, row) = bars[page_x / (width + 1) % bars.size]
+    is_border = x == 0 or y == 0 or x == width - 1 or y == height - 1
+    off_stroke = min((x - column).abs(), (y - row).abs())
+    if x == width or off_stroke > 1 { return false }
+    if is_border { rng.chance(0.3) } else { off_stroke == 0 or rng.below(width + height) > 2 }
+  })
+}
+
+// Sizes for those cells, around the edges of pitches, words, vectors and what can be packed.
+pub const cell_sizes: List<(Int, Int)> = [
+  (5, 5),
+  (10, 9),
+  (22, 25),
+  (63, 9),
+  (66, 5),
+  (130, 4),
+  (254, 5),
+  (5, 254),
+]

@@ -1,67 +1,43 @@
-// A shape folded into one word, which rules out most candidates before their rows are compared.
+// A packed shape folded into 512 bits, which rules out most candidates before their rows are
+// compared.
 //
-// Each pixel flips one of the word's bits. So two words differ in no more bits than their shapes do
-// in pixels, and moving a shape only rotates its word.
-import ./shape { Shape, strip_width }
+// Each pixel flips one bit. So two fingerprints differ in no more bits than their shapes do in
+// pixels, and in nearly as many if the shapes are alike.
+import masks
+import ./packed { Vector }
 
-// A pixel's bit is this much further round than that of the pixel above it. No two pixels of a
-// shape of up to 9 by 7 share a bit.
-const row_turn = 9
+pub type Fingerprint = [u32; 16]
 
-const block_size = 16
-
-pub fn of(shape: Shape) -> u64 {
-  var word = u64(0)
-  for piece in shape.pieces {
-    word ^= piece.bits.rotate_left(
-      (Int(piece.strip) * strip_width + Int(piece.row) * row_turn) % 64
-    )
+// `vector` gives each of the shape's `count` vectors.
+pub inline fn of(count: Size, vector: fn(Size) -> Vector) -> Fingerprint {
+  var folded = [u64(0); 8], halves = [u32(0); 16]
+  for at in 0..count {
+    pixels = vector(at)
+    for k in 0..8 { folded[k] ^= pixels[k] }
   }
 
-  word
+  for k in 0..8 { halves[k] = u32.wrap(folded[k]) }
+  for k in 0..8 { halves[k + 8] = u32(folded[k] >> 32) }
+  halves
 }
 
-// A shape's fingerprint in each of the nine places where it may lie on another.
-pub type Probe { words: [u64; 9] }
+// Sixteen fingerprints side by side, one in each lane.
+pub type Fingerprints { rows: [[u32; 16]; 16] }
 
-pub fn Probe.new(shape: Shape) -> Probe {
-  word = of(shape)
-  var words = [u64(0); 9]
-  for i in 0..9 {
-    words[i] = word.rotate_left((64 + i % 3 - 1 + (i / 3 - 1) * row_turn) % 64)
-  }
+pub fn Fingerprints.new() -> Fingerprints { Fingerprints { rows: [[u32(0); 16]; 16] } }
 
-  Probe { words }
+pub inline fn Fingerprints.put(edit self, lane: masks.Lane16, fingerprint: Fingerprint) {
+  for row in 0..16 { @rows[row][lane] = fingerprint[row] }
 }
 
-// Returns the position of the first fingerprint whose shape may be within the limit.
-pub simd fn Probe.find_near(self, fingerprints: [u64], limit: Int) -> Int? {
-  // Whole blocks are tested side by side, until one has a near fingerprint in it.
-  var first: Size = 0
-  while first + block_size <= fingerprints.size {
-    var block = [u64(0); block_size], fewest = [u64(64); block_size]
-    for k in 0..block_size { block[k] = fingerprints[first + k] }
-    for word in @words {
-      for k in 0..block_size {
-        fewest[k] = min(fewest[k], u64((word ^ block[k]).count_ones()))
-      }
+// Returns a bit for each lane whose shape may be within that lane's limit of the other shape.
+pub inline fn Fingerprints.near(self, other: Fingerprint, limits: [i32; 16]) -> u16 {
+  var differences = [i32(0); 16]
+  for row in 0..16 {
+    for k in 0..16 {
+      differences[k] += i32((@rows[row][k] ^ other[row]).count_ones())
     }
-
-    var least = u64(64)
-    for k in 0..block_size { least = min(least, fewest[k]) }
-    if Int(least) <= limit { break }
-    first += block_size
   }
 
-  for at in first..fingerprints.size {
-    if @fewest_differences(fingerprints[at]) <= limit { return at }
-  }
-
-  none
-}
-
-inline fn Probe.fewest_differences(self, fingerprint: u64) -> Int {
-  var fewest = 64
-  for i in 0..9 { fewest = min(fewest, (@words[i] ^ fingerprint).count_ones()) }
-  fewest
+  masks.bitmask_x16(k => differences[k] <= limits[k])
 }

@@ -1,6 +1,18 @@
 import random
 import ./drawings { largest_shape, page_where, shape_of }
 import ./model { plain_distance }
+import ./probe { Probe }
+import ./shape { Shape }
+
+// Returns the lanes that may be near the shape in any place, when just one has the other in it.
+fn near_lanes(shape: Shape, other: Shape, limit: Int, lane: Int = 0) -> u16 {
+  pitch = packed.pitch_of(other.width)
+  var lanes = Fingerprints.new(), limits = [i32(-1); 16], near = u16(0)
+  lanes.put(lane, Probe.new(other, pitch).fingerprints[0])
+  limits[lane] = i32(limit)
+  for moved in Probe.new(shape, pitch).fingerprints { near |= lanes.near(moved, limits) }
+  near
+}
 
 test "a fingerprint never rules out a shape that's within the limit" (seed: u32) {
   var rng = random.new(seed)
@@ -14,21 +26,18 @@ test "a fingerprint never rules out a shape that's within the limit" (seed: u32)
   })))
 
   if plain_distance(copies[0], copies[1]) is some(distance) {
-    expect Probe.new(copies[0]).find_near([of(copies[1])], distance) == 0
+    expect near_lanes(copies[0], copies[1], distance) == 1
   }
 }
 
 test "shapes that are far off are skipped" {
-  others = [of(shape_of("### ..# ..#")), of(shape_of("#... #... ####"))]
-  probe = Probe.new(shape_of("#.. #.. ###"))
-  expect probe.find_near(others, 1) == 1
-  expect probe.find_near(others, 0) is none
+  shape = shape_of("#.. #.. ###")
+  expect near_lanes(shape, shape_of("### ..# ..#"), 1) == 0
+  expect near_lanes(shape, shape_of("#... #... ####"), 1) == 1
+  expect near_lanes(shape, shape_of("#... #... ####"), 0) == 0
 }
 
-test "a near shape is found wherever it is in a long list" {
+test "a near shape is found whichever lane it's in" {
   shape = shape_of("#.. #.. ###")
-  for at in 0..40 {
-    fingerprints = List.filled_by(40, i => if i == at or i == 39 { of(shape) } else { 0 })
-    expect Probe.new(shape).find_near(fingerprints, 0) == at
-  }
+  for lane in 0..16 { expect near_lanes(shape, shape, 0, lane) == u16(1) << lane }
 }

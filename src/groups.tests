@@ -1,6 +1,8 @@
 import random
-import ./drawings { page_of, page_where, scans_of, shape_of }
+import ./drawings { cell_sizes, noisy_copies, page_of, page_where, scans_of, shape_of }
 import ./model { plain_distance }
+import ./overlay { Overlay }
+import ./shape { Shape }
 
 // Returns each mark's group and distance.
 fn grouped(drawing: Str, tolerance: Int) -> List<(Int, Int)> {
@@ -31,8 +33,9 @@ test "a tie goes to the representative that was chosen first" {
 }
 
 test "the shape with the most exact copies represents its group" {
-  expect group_shapes(scans_of(page_of("####.###.###")), 1).groups
-    == [Group { representative: shape_of("###"), size: 3 }]
+  scans = scans_of(page_of("####.###.###"))
+  expect group_shapes(scans, 1).groups.map(group => (scans.shape(group.representative), group.size))
+    == [(shape_of("###"), 3)]
 }
 
 test "a blank page has no groups" { expect grouped("... ...", 3).is_empty() }
@@ -46,8 +49,9 @@ fn expect_rules(scans: Scans, tolerance: Int) {
     shape = scans.shape(mark.shape)
     var qualified = List<(Int, Int)>()
     for number, group in grouping.groups {
-      if group.representative.holes != shape.holes { continue }
-      if plain_distance(shape, group.representative) is some(distance) and distance <= tolerance {
+      representative = scans.shape(group.representative)
+      if representative.holes != shape.holes { continue }
+      if plain_distance(shape, representative) is some(distance) and distance <= tolerance {
         qualified.push((distance, number))
       }
     }
@@ -55,7 +59,7 @@ fn expect_rules(scans: Scans, tolerance: Int) {
     membership = grouping.memberships[mark.shape]
     expect qualified.min() == (membership.distance, membership.group)
     sizes[membership.group] += 1
-    if shape == grouping.groups[membership.group].representative {
+    if shape == scans.shape(grouping.groups[membership.group].representative) {
       representatives_seen.add(membership.group)
       expect qualified.size == 1  // No two representatives could have been one group.
     }
@@ -74,4 +78,49 @@ test "each mark is in the closest group that qualifies" (seed: u32) {
   })
 
   expect_rules(scans_of(page), rng.below(2 * cell))
+}
+
+// The plain version chooses all the representatives first, and then compares each shape with each.
+fn plain_grouping(scans: Scans, tolerance: Distance) -> Grouping {
+  shapes = List.filled_by(scans.shape_count(), number => scans.shape(number))
+  var groups = List<Group>()
+  for number in List.filled_by(shapes.size, at => at).sorted_by(at => -scans.copies(at)) {
+    if plain_closest(shapes, number, groups, tolerance) is none {
+      groups.push(Group { representative: number, size: 0 })
+    }
+  }
+
+  memberships = List.filled_by(shapes.size, number => {
+    plain_closest(shapes, number, groups, tolerance) else panic("every shape is covered")
+  })
+
+  for number, membership in memberships { groups[membership.group].size += scans.copies(number) }
+  Grouping { tolerance, groups, memberships }
+}
+
+fn plain_closest(
+  shapes: [Shape],
+  number: Size,
+  groups: [Group],
+  tolerance: Distance,
+) -> Membership? {
+  overlay = Overlay.new(shapes[number])
+  var qualified = List<Membership>()
+  for group, chosen in groups {
+    other = shapes[chosen.representative]
+    if other.holes == shapes[number].holes
+        and overlay.distance(other, tolerance) is some(distance) {
+      qualified.push(Membership { group, distance })
+    }
+  }
+
+  qualified.min_by(membership => (membership.distance, membership.group))
+}
+
+test "noisy letters of any size are grouped as by the plain version" (seed: u32) {
+  var rng = random.new(seed)
+  (width, height) = cell_sizes[rng.below(cell_sizes.size)]
+  scans = scans_of(noisy_copies(width, height, 20, edit rng))
+  tolerance = rng.below(24)
+  expect group_shapes(scans, tolerance) == plain_grouping(scans, tolerance)
 }

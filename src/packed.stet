@@ -61,6 +61,37 @@ pub inline fn vector_from(words: [u64], position: Size) -> Vector {
   vector
 }
 
+// Returns one of the vectors of a string of `count` words, without whatever follows the string.
+pub inline fn vector_of(words: [u64], count: Size, number: Size) -> Vector {
+  var vector = load(words, 8 * number)
+  remaining = u64(count - 8 * number)
+  for k in 0..8 {
+    vector[k] = if u64(k) < remaining { vector[k] } else { 0 }
+  }
+
+  vector
+}
+
+// Returns `length` vectors of the shape for each move, which is at most two pixels right and down.
+pub simd fn moved_copies(
+  shape: Shape,
+  pitch: Size,
+  length: Size,
+  moves: [(Int, Int)],
+) -> List<Vector> {
+  var canvas = List.filled(8 * length + 24, u64(0))
+  paint_shape(edit canvas[8..], shape, pitch)
+  var copies = List<Vector>()
+  copies.reserve(moves.size * length)
+  for (right, down) in moves {
+    for at in 0..length {
+      copies.push(vector_from(canvas, 512 * (at + 1) - right - down * pitch))
+    }
+  }
+
+  copies
+}
+
 pub inline fn sum(vector: Vector) -> u64 {
   var total = u64(0)
   for k in 0..8 { total = total +% vector[k] }

@@ -63,7 +63,7 @@ fn cards(scans: Scans, grouping: Grouping, norms: Norms, numbers: [Int]) -> List
 
   numbers.map(number => {
     group = grouping.groups[number]
-    shape = group.representative
+    shape = scans.shape(group.representative)
     var caption: List<Text> = [
       "#{number + 1}: {group.size.with_noun("mark")}",
       "{shape.width}x{shape.height}, {shape.holes.with_noun("hole")}",
