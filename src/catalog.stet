@@ -121,6 +121,30 @@ pub inline fn Catalog.add_painted(
   number
 }
 
+// Adds another catalog's shapes by taking over its chunks, and returns the number that each has
+// here.
+pub fn Catalog.append(edit self, take other: Catalog) -> List<u32> {
+  (first_chunk, known) = (@chunks.size, @shapes.size)
+  var is_needed = List.filled(other.chunks.size, false)
+  @chunks.append(take other.chunks)
+  @used = chunk_size
+  numbers = List.filled_by(other.shapes.size, at => match other.shapes[at] {
+    :large(position) => @add(other.large.key_at(position))
+    :small(entry) => {
+      number =
+        @number_of(Entry { ..entry, chunk: u32(first_chunk + entry.chunk) }, other.hashes[at])
+      if number >= known { is_needed[entry.chunk] = true }
+      number
+    }
+  })
+
+  for at, is_kept in is_needed {
+    if not is_kept { @chunks[first_chunk + at] = [] }
+  }
+
+  numbers
+}
+
 // Looks up a shape whose words are in a chunk already, and gives it a number if it's new.
 inline fn Catalog.number_of(edit self, entry: Entry, hash: u32) -> u32 {
   mask = @slots.size - 1

@@ -40,6 +40,23 @@ pub fn plain_pbm(page: Bitmap) -> Text {
   text
 }
 
+// The padding is black, since a reader has to ignore it.
+pub fn raw_pbm(page: Bitmap) -> List<u8> {
+  var file = concat(["P4\n{page.width} {page.height}\n"])
+  for y in 0..page.height {
+    for first in 0..page.width by 8 {
+      var byte = u8(0)
+      for x in first..first + 8 {
+        byte = 2 * byte + u8(Int(x >= page.width or is_black(page, x, y)))
+      }
+
+      file.push(byte)
+    }
+  }
+
+  file
+}
+
 pub fn largest_shape(page: Bitmap) -> Shape {
   var largest = Shape.blank()
   separate.each_mark(page, (_, _, shape) => if shape.ink > largest.ink { largest = shape })
@@ -48,9 +65,17 @@ pub fn largest_shape(page: Bitmap) -> Shape {
 
 pub fn shape_of(drawing: Str) -> Shape { largest_shape(page_of(drawing)) }
 
+pub fn add_page(edit scans: Scans, file: Str, page: Bitmap) {
+  var y = 0
+  scans.add_page(file, page.width, page.height, (edit words) => {
+    words.extend(page.words.chunk(y, words_per_row(page.width)))
+    y += 1
+  })
+}
+
 pub fn scans_of(page: Bitmap) -> Scans {
   var scans = Scans.new()
-  scans.add_page("", page)
+  add_page(edit scans, "", page)
   scans
 }
 

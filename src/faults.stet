@@ -1,6 +1,7 @@
 // Finds the rows and columns of a page where unusual shapes cluster.
+import ./bands { Mark }
 import ./clusters { Band, Extent, Span }
-import ./scans { Mark, Page, Scans }
+import ./scans { Page, Scans }
 import ./typical { Norms }
 
 pub table Axis | noun: Str {

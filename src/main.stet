@@ -2,10 +2,12 @@
 //
 // Reads scanned pages from the files, or from standard input if there are none.
 import cli
+import cores
 import io
 import system
 import ./groups
 import ./netpbm
+import ./pages { BadScan }
 import ./report
 import ./scans { Scans }
 import ./typical
@@ -29,34 +31,39 @@ Options is cli.Cli {
   threshold as "--threshold PERCENT"
 }
 
-type BadScan { name: Text, page_in_file: Int, problem: netpbm.Problem }
+fn read_scans(files: [cli.FileOrDash], threshold: netpbm.Threshold) -> Scans {
+  if files.is_empty() { return pages.read_file("standard input", none, threshold) }
 
-fn read_scan(name: Str, path: Path?, threshold: netpbm.Threshold, edit scans: Scans) {
-  contents = io.reader_or_stdin(path).read_all()
-  var rest = contents[..], page_in_file = 1
-  loop {
-    (page, after) = netpbm.read_page(rest, threshold) catch problem {
-      fail BadScan { name, page_in_file, problem }
-    }
-
-    scans.add_page(name, page)
-    if after.is_empty() { return }
-    rest = after
-    page_in_file += 1
+  // Streams are read in turn, since two of them may be the same one, or have the same writer.
+  if files.size > 1 and files.all(is_regular) {
+    return cores.fold(
+      files,
+      :in_order,
+      Scans.new(),
+      file => read_operand(file, threshold),
+      (edit scans, take later) => scans.append(later),
+    )
   }
+
+  var scans = read_operand(files[0], threshold)
+  for file in files[1..] { scans.append(read_operand(file, threshold)) }
+  scans
+}
+
+fn read_operand(file: cli.FileOrDash, threshold: netpbm.Threshold) -> Scans {
+  name = if file.file() is none { "standard input" } else { file.text() }
+  pages.read_file(name, file.path(), threshold)
+}
+
+// If a file can't be looked at, the error is left for when it's read.
+fn is_regular(file: cli.FileOrDash) -> Bool {
+  path = file.path() else return false
+  stat = io.stat(path) catch _ { return false }
+  stat?.kind == :file
 }
 
 fn run(options: Options) -> Text {
-  var scans = Scans.new()
-  if options.files.is_empty() {
-    read_scan("standard input", none, options.threshold, edit scans)
-  }
-
-  for file in options.files {
-    name = if file.file() is none { "standard input" } else { file.text() }
-    read_scan(name, file.path(), options.threshold, edit scans)
-  }
-
+  scans = read_scans(options.files, options.threshold)
   grouping = match options.tolerance {
     some(tolerance) => groups.group_shapes(scans, tolerance)
     none => typical.group_above_noise(scans)

@@ -6,7 +6,17 @@ import ./drawings {
 }
 
 fn with_tool(scene: fn()) {
-  scenarios.run(main, autostart: false, files: [("dot.pbm", "P1 1 1 1")], scene)
+  scenarios.run(
+    main,
+    autostart: false,
+    files: [
+      ("dot.pbm", "P1 1 1 1"),
+      ("bar.pbm", "P1 4 1 1101"),
+      ("short.pbm", "P1 2 1 1"),
+      ("text", "x"),
+    ],
+    scene,
+  )
 }
 
 test "pages come from files or standard input, and share their groups" with scenarios {
@@ -25,6 +35,18 @@ test "--marks lists each mark with its group" with scenarios {
         + "1\t0\t0\t1\t1\t0\t1\t1\t0\n"
         + "2\t0\t0\t2\t1\t0\t2\t1\t1\n"
         + "2\t3\t0\t3\t3\t1\t8\t2\t0\n"
+  })
+}
+
+test "files that are read at once keep their order, and the first damaged one is named"
+    with scenarios {
+  with_tool(() => {
+    expect run_command("--marks -t 0 bar.pbm dot.pbm bar.pbm")
+      == run_command("--marks -t 0", input: "P1 4 1 1101 P1 1 1 1 P1 4 1 1101")
+    expect run_command("dot.pbm short.pbm text {each("bar.pbm", "missing")}") == CommandResult {
+      exit_code: 1,
+      stderr: "shapesort: short.pbm, page 1: it ends before its last row\n",
+    }
   })
 }
 

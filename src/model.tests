@@ -1,5 +1,19 @@
-// The rules of grouping in their slow and obvious form, a pixel at a time.
+// Reading and comparing in their slow and obvious forms.
+import ./bitmap { Bitmap }
+import ./netpbm { Threshold }
 import ./shape { Shape }
+
+// Reads the page that a whole file starts with. Also returns the rest, which is empty after the
+// last.
+pub fn read_page(input: [u8], threshold: Threshold = 50) -> (Bitmap, [u8]) {
+  (header, used) = netpbm.read_header(input)
+  var rest = input[used..], words = List<u64>()
+  for _ in 0..header.height {
+    rest = rest[netpbm.read_row(rest, header, threshold, edit words)..]
+  }
+
+  (Bitmap { width: header.width, height: header.height, words }, rest[netpbm.read_blanks(rest)..])
+}
 
 fn pixels_of(shape: Shape, right: Int, down: Int) -> Set<(Int, Int)> {
   var pixels = Set<(Int, Int)>()

@@ -1,6 +1,7 @@
 // Reads the Netpbm files that scanning programs write. A file holds one or more pages, each a
 // header in text followed by its pixels.
-import ./bitmap { Bitmap, Side, words_per_row }
+import masks
+import ./bitmap { Side, words_per_row }
 
 must not panic
 
@@ -23,24 +24,42 @@ type White = Int where 1 <= it <= 65535
 
 type Channels = Int where it == 1 or it == 3
 
-// Reads the page that the input starts with. Also returns the rest, which is empty after the last.
-pub fn read_page(input: [u8], threshold: Threshold = 50) -> (Bitmap, [u8]) fails Problem {
+// `kind` is the digit after the P.
+pub type Header { pub readonly width: Side, pub readonly height: Side, kind: u8, white: White }
+
+// This and the two below read from the start of the input, and return how many bytes they used.
+pub fn read_header(input: [u8]) -> (Header, Int) fails Problem {
   ['P', kind, ..] = input else fail :not_netpbm
   if kind is not '1'..='6' { fail :not_netpbm }
   var reader = Reader { rest: input[2..] }
   width = reader.side()
   height = reader.side()
-  words = match kind {
-    '1' => reader.plain_bits(width, height)
-    '2' => reader.plain_samples(width, height, 1, threshold)
-    '3' => reader.plain_samples(width, height, 3, threshold)
-    '4' => reader.raw_bits(width, height)
-    '5' => reader.raw_samples(width, height, 1, threshold)
-    else => reader.raw_samples(width, height, 3, threshold)
+  white = if kind is '1' | '4' { 1 } else { reader.white() }
+  if kind >= '4' { reader.end_header() }
+  (Header { width, height, kind, white }, input.size - reader.rest.size)
+}
+
+// Adds a row to the words, as a Bitmap has it.
+pub fn read_row(input: [u8], header: Header, threshold: Threshold, edit words: List<u64>) -> Int
+    fails Problem {
+  var reader = Reader { rest: input }
+  match header.kind {
+    '1' => reader.plain_bits(header.width, edit words)
+    '2' => reader.plain_samples(header, 1, threshold, edit words)
+    '3' => reader.plain_samples(header, 3, threshold, edit words)
+    '4' => reader.raw_bits(header.width, edit words)
+    '5' => reader.raw_samples(header, 1, threshold, edit words)
+    else => reader.raw_samples(header, 3, threshold, edit words)
   }
 
+  input.size - reader.rest.size
+}
+
+// Whitespace and comments may follow a page.
+pub fn read_blanks(input: [u8]) -> Int {
+  var reader = Reader { rest: input }
   reader.skip_blanks()
-  (Bitmap { width, height, words }, reader.rest)
+  input.size - reader.rest.size
 }
 
 type Reader { rest: [u8] }
@@ -97,23 +116,17 @@ fn Reader.bytes(edit self, count: Int) -> [u8] fails Problem {
 
 // A raw row has its leftmost pixel in a byte's top bit, and is padded to a whole byte with
 // anything.
-fn Reader.raw_bits(edit self, width: Side, height: Side) -> List<u64> fails Problem {
-  @end_header()
+fn Reader.raw_bits(edit self, width: Side, edit words: List<u64>) fails Problem {
   last_word_mask = u64.max_value() >> (64 * words_per_row(width) - width)
-  var words = List<u64>()
-  for _ in 0..height {
-    row = @bytes((width + 7) / 8)
-    for at in 0..row.size by 8 {
-      word = row[at..].load_le64_padded().swap_bytes().reverse_bits()
-      words.push(if at + 8 < row.size { word } else { word & last_word_mask })
-    }
+  row = @bytes((width + 7) / 8)
+  for at in 0..row.size by 8 {
+    word = row[at..].load_le64_padded().swap_bytes().reverse_bits()
+    words.push(if at + 8 < row.size { word } else { word & last_word_mask })
   }
-
-  words
 }
 
-fn Reader.plain_bits(edit self, width: Side, height: Side) -> List<u64> fails Problem {
-  pack_rows(width, height, () => {
+fn Reader.plain_bits(edit self, width: Side, edit words: List<u64>) fails Problem {
+  pack_row(width, edit words, () => {
     @skip_blanks()
     match @byte() {
       '0' => false
@@ -125,13 +138,13 @@ fn Reader.plain_bits(edit self, width: Side, height: Side) -> List<u64> fails Pr
 
 fn Reader.plain_samples(
   edit self,
-  width: Side,
-  height: Side,
+  header: Header,
   channels: Channels,
   threshold: Threshold,
-) -> List<u64> fails Problem {
-  white = @white()
-  pack_rows(width, height, () => is_dark(channels, white, threshold, () => {
+  edit words: List<u64>,
+) fails Problem {
+  (width, white) = (header.width, header.white)
+  pack_row(width, edit words, () => is_dark(channels, white, threshold, () => {
     value = @number() else fail Problem.bad_pixel
     u16.of(value) else fail Problem.bad_pixel
   }))
@@ -139,21 +152,17 @@ fn Reader.plain_samples(
 
 fn Reader.raw_samples(
   edit self,
-  width: Side,
-  height: Side,
+  header: Header,
   channels: Channels,
   threshold: Threshold,
-) -> List<u64> fails Problem {
-  white = @white()
-  @end_header()
+  edit words: List<u64>,
+) fails Problem {
+  (width, white) = (header.width, header.white)
   if channels == 1 and white == 255 {
-    lightest_black = u8((255 * threshold - 1) / 100)
-    var words = List<u64>()
-    for _ in 0..height { pack_gray_row(@bytes(width), lightest_black, edit words) }
-    return words
+    return pack_gray_row(@bytes(width), u8((255 * threshold - 1) / 100), edit words)
   }
 
-  pack_rows(width, height, () => is_dark(channels, white, threshold, () => {
+  pack_row(width, edit words, () => is_dark(channels, white, threshold, () => {
     if white < 256 { u16(@byte()) } else { @bytes(2).load_be16(0) }
   }))
 }
@@ -173,34 +182,36 @@ inline fn is_dark(
 
 // The fast path for 8-bit gray, which is what most scanners give.
 simd fn pack_gray_row(row: [u8], lightest_black: u8, edit words: List<u64>) {
-  var at: Size = 0
-  while at + 64 <= row.size {
+  if row.size < 64 {
     var word = u64(0)
-    for bit in 0..64 {
-      word |= if row[at + bit] <= lightest_black { u64(1) << bit } else { 0 }
-    }
-
-    words.push(word)
-    at += 64
+    for bit, sample in row { word |= u64(Int(sample <= lightest_black)) << bit }
+    return words.push(word)
   }
 
-  if at < row.size {
-    var word = u64(0)
-    for bit, sample in row[at..] { word |= u64(Int(sample <= lightest_black)) << bit }
-    words.push(word)
+  (start, whole, rest) = (words.size, row.size / 64, row.size % 64)
+  words.grow_by(whole, 0)
+  for at in 0..whole {
+    words[start + at] = black_pixels(row, 64 * at, lightest_black)
+  }
+
+  if rest > 0 {
+    words.push(black_pixels(row, row.size - 64, lightest_black) >> (64 - rest))
   }
 }
 
-// The words grow as pixels are read, so a header alone can't ask for a lot of memory.
-fn pack_rows<E>(width: Side, height: Side, next_is_black: fn() -> Bool fails E) -> List<u64> {
-  var words = List<u64>()
-  for _ in 0..height {
-    for first in 0..width by 64 {
-      var word = u64(0)
-      for bit in 0..min(64, width - first) { word |= u64(Int(next_is_black())) << bit }
-      words.push(word)
-    }
-  }
+inline fn black_pixels(row: [u8], at: Size, lightest_black: u8) -> u64 {
+  require at + 64 <= row.size
 
-  words
+  var samples = [u8(0); 64]
+  for k in 0..64 { samples[k] = row[at + k] }
+  masks.bitmask_x64(k => samples[k] <= lightest_black)
+}
+
+// The words grow as pixels are read, so a header alone can't ask for a lot of memory.
+fn pack_row<E>(width: Side, edit words: List<u64>, next_is_black: fn() -> Bool fails E) {
+  for first in 0..width by 64 {
+    var word = u64(0)
+    for bit in 0..min(64, width - first) { word |= u64(Int(next_is_black())) << bit }
+    words.push(word)
+  }
 }

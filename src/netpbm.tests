@@ -1,27 +1,12 @@
 import random
-import ./drawings { is_black, page_of, page_where, plain_pbm }
+import ./bitmap { Bitmap }
+import ./drawings { page_of, page_where, plain_pbm, raw_pbm }
+import ./model { read_page }
 
 fn only_page(input: [u8]) -> Bitmap {
   (page, rest) = read_page(input)
   expect rest.is_empty()
   page
-}
-
-// The padding is black, since a reader has to ignore it.
-fn raw_pbm(page: Bitmap) -> List<u8> {
-  var file = concat(["P4\n{page.width} {page.height}\n"])
-  for y in 0..page.height {
-    for first in 0..page.width by 8 {
-      var byte = u8(0)
-      for x in first..first + 8 {
-        byte = 2 * byte + u8(Int(x >= page.width or is_black(page, x, y)))
-      }
-
-      file.push(byte)
-    }
-  }
-
-  file
 }
 
 test "a page reads back the same, at widths around the edges of bytes and words" (seed: u32) {

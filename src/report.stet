@@ -1,9 +1,10 @@
 // What the command prints. Pages and groups are numbered from 1, and rows and columns from 0.
 import printf
+import ./bands { Mark }
 import ./clusters { Span }
 import ./faults { Axis, Fault }
 import ./groups { Grouping }
-import ./scans { Mark, Scans }
+import ./scans { Scans }
 import ./sheet { Card, Style }
 import ./typical { Norms }
 import ./unusual

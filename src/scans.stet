@@ -1,11 +1,9 @@
 // The marks of all the pages that have been read, and their shapes.
-import ./bitmap { Bitmap, Side }
+import ./bands { Mark }
+import ./bitmap { Side }
 import ./catalog { Catalog }
-import ./separate
 import ./shape { Outline, Shape }
 
-// `shape` is a number in the catalog.
-pub data Mark { left: u32, top: u32, shape: u32 }
 pub data Page { file: Text, width: Side, height: Side, marks: List<Mark> }
 
 pub type Scans {
@@ -16,15 +14,31 @@ pub type Scans {
 
 pub fn Scans.new() -> Scans { Scans {} }
 
-pub fn Scans.add_page(edit self, file: Str, bitmap: Bitmap) {
-  var marks = List<Mark>()
-  separate.each_mark(bitmap, (left, top, found) => {
-    marks.push(Mark { left, top, shape: @catalog.add(found) })
-  })
+// Each call of `next_row` adds a row's words to a list.
+pub fn Scans.add_page<E>(
+  edit self,
+  file: Str,
+  width: Side,
+  height: Side,
+  next_row: fn(edit List<u64>) fails E,
+) {
+  marks = bands.find_marks(width, height, edit @catalog, next_row)
+  @count_page(Page { file, width, height, marks })
+}
 
+pub fn Scans.append(edit self, take later: Scans) {
+  numbers = @catalog.append(take later.catalog)
+  for page in take later.pages {
+    var renumbered = page
+    for edit mark in renumbered.marks { mark.shape = numbers[mark.shape] }
+    @count_page(renumbered)
+  }
+}
+
+fn Scans.count_page(edit self, take page: Page) {
   @copies_by_shape.grow_to(@catalog.size(), 0)
-  for mark in marks { @copies_by_shape[mark.shape] += 1 }
-  @pages.push(Page { file, width: bitmap.width, height: bitmap.height, marks })
+  for mark in page.marks { @copies_by_shape[mark.shape] += 1 }
+  @pages.push(page)
 }
 
 // Shapes are numbered in the order that they were first seen.
