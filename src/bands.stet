@@ -1,8 +1,10 @@
-// Finds a page's marks as its rows arrive. No mark crosses a blank row, so only the band of rows
-// since the last blank one is kept, which is usually one line of text.
-import ./bitmap { Bitmap, Side }
+// Finds a page's marks as its rows arrive, a band of rows at a time. A band is usually one line of
+// text. Most of its marks are cut out by cells.stet, and the rest of its ink goes to separate.stet.
+import ./bitmap { Side, words_per_row }
 import ./catalog { Catalog }
-import ./separate
+import ./cells { Band, Cutter, Found }
+import ./packed
+import ./separate { Runs }
 
 // `shape` is a number in the catalog.
 pub data Mark { left: u32, top: u32, shape: u32 }
@@ -15,20 +17,45 @@ pub fn find_marks<E>(
   edit catalog: Catalog,
   next_row: fn(edit List<u64>) fails E,
 ) -> List<Mark> {
-  var marks = List<Mark>(), band = Bitmap { width, height, words: [] }, top = 0
+  stride = words_per_row(width)
+  var cutter = Cutter.new(), runs = Runs.new(), found = List<Found>(), marks = List<Mark>()
+  var words = List<u64>(), top = 0
+
+  // An extra blank row ends the last band.
   for y in 0..=height {
-    start = band.words.size
-    if y < height { next_row(edit band.words) }
-    if has_ink(band.words[start..]) { continue }
-    if top < y {
-      band.words.truncate(start)
-      band.height = y - top
-      separate.each_mark(band, (left, row, shape) => {
-        marks.push(Mark { left, top: u32(top + row), shape: catalog.add(shape) })
-      })
+    if y < height { next_row(edit words) } else { words.grow_by(stride, 0) }
+    inked = count_inked(words.last_items(stride))
+    if not ends_band(y + 1 - top, inked, stride, runs) { continue }
+    if top == y {
+      if inked > 0 { runs.add_row(y, words) }
+    } else {
+      words.push(0)
+      band = Band { words, stride, top, height: y + 1 - top, has_ink_above: not runs.is_empty() }
+      cutter.cut(band, edit catalog, edit found)
+      if not cutter.rest.is_empty() {
+        for row in 0..band.height { runs.add_row(top + row, cutter.rest.chunk(row, stride)) }
+      }
     }
 
-    band.words.clear()
+    if inked == 0 {
+      runs.take_marks((left, row, shape) => {
+        found.push(Found {
+          left,
+          top: row,
+          first: u32(left + shape.first_column()),
+          shape: catalog.add(shape),
+        })
+      })
+
+      found.sort_by_int(mark => Int(mark.top) * width + mark.first)
+      for mark in found {
+        marks.push(Mark { left: mark.left, top: mark.top, shape: mark.shape })
+      }
+
+      found.clear()
+    }
+
+    words.clear()
     top = y + 1
   }
 
@@ -36,8 +63,16 @@ pub fn find_marks<E>(
   marks
 }
 
-simd fn has_ink(words: [u64]) -> Bool {
-  var any = u64(0)
-  for word in words { any |= word }
-  any != 0
+// A band could end anywhere, but it's quickest where that cuts through few marks. A streak or a
+// frame leaves no row blank, so once a mark has been cut, a row with little ink will do.
+inline fn ends_band(height: Int, inked_words: Int, stride: Int, runs: Runs) -> Bool {
+  inked_words == 0
+    or height == packed.max_side
+    or (not runs.is_empty() and inked_words <= 1 + stride / 16)
+}
+
+simd fn count_inked(words: [u64]) -> Int {
+  var count = 0
+  for word in words { count += Int(word != 0) }
+  count
 }

@@ -1,4 +1,4 @@
-// The different shapes that have been seen, numbered from 0 in that order. Marks that are exactly
+// The different shapes that have been added, numbered from 0 in that order. Marks that are exactly
 // alike share one shape, so it's only stored and compared once.
 import ./packed
 import ./shape { Outline, Piece, Shape, strip_width }

@@ -2,8 +2,8 @@
 // or a newline between rows.
 import random
 import ./bitmap { Bitmap, words_per_row }
+import ./model
 import ./scans { Scans }
-import ./separate
 import ./shape { Shape }
 
 pub fn is_black(page: Bitmap, x: Int, y: Int) -> Bool {
@@ -59,7 +59,7 @@ pub fn raw_pbm(page: Bitmap) -> List<u8> {
 
 pub fn largest_shape(page: Bitmap) -> Shape {
   var largest = Shape.blank()
-  separate.each_mark(page, (_, _, shape) => if shape.ink > largest.ink { largest = shape })
+  model.each_mark(page, (_, _, shape) => if shape.ink > largest.ink { largest = shape })
   largest
 }
 

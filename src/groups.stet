@@ -29,11 +29,11 @@ pub fn group_shapes(scans: Scans, tolerance: Distance) -> Grouping {
   }
 
   // A shape with many exact copies is the least likely to be damaged, so those go first.
-  var order = List.filled_by(scans.shape_count(), number => u32(number))
+  var order = copy scans.first_seen
   order.sort_by_int(number => -scans.copies(number))
   var index =
     Index.new(scans.catalog, order, tolerance, number => scans.outline(number), _ => tolerance)
-  var groups = List<Group>(), found = List<Membership?>.filled(order.size, none)
+  var groups = List<Group>(), found = List<Membership?>.filled(scans.shape_count(), none)
   for number in order {
     if found[number] is not none { continue }
     shape = scans.shape(number)

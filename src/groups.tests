@@ -84,7 +84,7 @@ test "each mark is in the closest group that qualifies" (seed: u32) {
 fn plain_grouping(scans: Scans, tolerance: Distance) -> Grouping {
   shapes = List.filled_by(scans.shape_count(), number => scans.shape(number))
   var groups = List<Group>()
-  for number in List.filled_by(shapes.size, at => at).sorted_by(at => -scans.copies(at)) {
+  for number in scans.pages[0].marks.map(mark => mark.shape).sorted_by(at => -scans.copies(at)) {
     if plain_closest(shapes, number, groups, tolerance) is none {
       groups.push(Group { representative: number, size: 0 })
     }

@@ -1,6 +1,7 @@
-// Reading and comparing in their slow and obvious forms.
-import ./bitmap { Bitmap }
+// Reading, separating and comparing in their slow and obvious forms.
+import ./bitmap { Bitmap, words_per_row }
 import ./netpbm { Threshold }
+import ./separate { Runs }
 import ./shape { Shape }
 
 // Reads the page that a whole file starts with. Also returns the rest, which is empty after the
@@ -13,6 +14,16 @@ pub fn read_page(input: [u8], threshold: Threshold = 50) -> (Bitmap, [u8]) {
   }
 
   (Bitmap { width: header.width, height: header.height, words }, rest[netpbm.read_blanks(rest)..])
+}
+
+// Separates a whole page by its runs.
+pub fn each_mark(page: Bitmap, visit: fn(u32, u32, Shape)) {
+  var runs = Runs.new()
+  for y in 0..page.height {
+    runs.add_row(y, page.words.chunk(y, words_per_row(page.width)))
+  }
+
+  runs.take_marks(visit)
 }
 
 fn pixels_of(shape: Shape, right: Int, down: Int) -> Set<(Int, Int)> {

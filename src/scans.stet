@@ -6,9 +6,11 @@ import ./shape { Outline, Shape }
 
 pub data Page { file: Text, width: Side, height: Side, marks: List<Mark> }
 
+// `first_seen` has each shape's number, in the order of their first marks.
 pub type Scans {
   pub readonly pages: List<Page> = [],
   pub readonly catalog: Catalog = Catalog.new(),
+  pub readonly first_seen: List<u32> = [],
   copies_by_shape: List<Size> = [],
 }
 
@@ -37,11 +39,14 @@ pub fn Scans.append(edit self, take later: Scans) {
 
 fn Scans.count_page(edit self, take page: Page) {
   @copies_by_shape.grow_to(@catalog.size(), 0)
-  for mark in page.marks { @copies_by_shape[mark.shape] += 1 }
+  for mark in page.marks {
+    if @copies_by_shape[mark.shape] == 0 { @first_seen.push(mark.shape) }
+    @copies_by_shape[mark.shape] += 1
+  }
+
   @pages.push(page)
 }
 
-// Shapes are numbered in the order that they were first seen.
 pub fn Scans.shape_count(self) -> Size { @catalog.size() }
 pub fn Scans.shape(self, number: Size) -> Shape { @catalog.shape(number) }
 pub inline fn Scans.outline(self, number: Size) -> Outline { @catalog.outline(number) }

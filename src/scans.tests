@@ -24,7 +24,7 @@ test "files that are read apart and joined are as if read in turn" (seed: u32) {
     if rng.chance(0.8) { joined.append(scans_of(page)) } else { add_page(edit joined, "", page) }
   }
 
-  expect joined.pages == in_turn.pages and joined.shape_count() == in_turn.shape_count()
+  expect joined.pages == in_turn.pages and joined.first_seen == in_turn.first_seen
   for number in 0..joined.shape_count() {
     expect joined.shape(number) == in_turn.shape(number)
     expect joined.copies(number) == in_turn.copies(number)

@@ -4,7 +4,6 @@
 // The work is done on runs of black pixels, which a union-find joins to those that they touch in
 // the row above. A join between two runs that were already connected closes a loop of ink around a
 // new hole, so holes are counted without looking at any white pixel.
-import ./bitmap { Bitmap, words_per_row }
 import ./shape { Shape }
 
 type Run {
@@ -15,10 +14,18 @@ type Run {
   link: Size,  // An earlier run of the same mark or else itself, until chain_marks changes it.
 }
 
+// `above` is where the last row's runs start.
+pub type Runs { all: List<Run> = [], above: Size = 0 }
+
+pub fn Runs.new() -> Runs { Runs {} }
+
+pub fn Runs.is_empty(self) -> Bool { @all.is_empty() }
+
 // Calls visit with each mark's left column, top row and shape, in the order that a reader going
-// row by row would meet them.
-pub fn each_mark(page: Bitmap, visit: fn(u32, u32, Shape)) {
-  var runs = connected_runs(page), shape = Shape.blank()
+// row by row would meet them, and leaves no runs.
+pub fn Runs.take_marks(edit self, visit: fn(u32, u32, Shape)) {
+  var runs = @all.take(), shape = Shape.blank()
+  @above = 0
   for first in chain_marks(edit runs) {
     top = runs[first].row
     var left = u32.max_value(), right = u32(0), bottom = top, holes = 0
@@ -40,42 +47,38 @@ pub fn each_mark(page: Bitmap, visit: fn(u32, u32, Shape)) {
   }
 }
 
-fn connected_runs(page: Bitmap) -> List<Run> {
-  var runs = List<Run>(), above = 0
-  for y in 0..page.height {
-    row_start = runs.size
-    each_run(page, y, (start, end) => {
-      // An end is one past the last pixel, so a run above that ends at `start` touches by a corner.
-      while above < row_start and runs[above].end < start { above += 1 }
-      var root = runs.size, holes_closed = u32(0), touched = above
-      while touched < row_start and runs[touched].start <= end {
-        other = find_root(edit runs, touched)
-        if touched == above {
-          root = other
-        } else if other == root {
-          holes_closed += 1
-        } else {
-          runs[max(root, other)].link = min(root, other)
-          root = min(root, other)
-        }
-
-        touched += 1
+// Rows have to be added in order, with none left out until the marks are taken.
+pub simd fn Runs.add_row(edit self, y: Int, words: [u64]) {
+  edit runs = @all
+  row_start = runs.size
+  var above = replace(edit @above, row_start)
+  each_run(words, (start, end) => {
+    // An end is one past the last pixel, so a run above that ends at `start` touches by a corner.
+    while above < row_start and runs[above].end < start { above += 1 }
+    var root = runs.size, holes_closed = u32(0), touched = above
+    while touched < row_start and runs[touched].start <= end {
+      other = find_root(edit runs, touched)
+      if touched == above {
+        root = other
+      } else if other == root {
+        holes_closed += 1
+      } else {
+        runs[max(root, other)].link = min(root, other)
+        root = min(root, other)
       }
 
-      runs.push(Run { row: u32(y), start: u32(start), end: u32(end), holes_closed, link: root })
-    })
+      touched += 1
+    }
 
-    above = row_start
-  }
-
-  runs
+    runs.push(Run { row: u32(y), start: u32(start), end: u32(end), holes_closed, link: root })
+  })
 }
 
 // Calls visit with the first column of each run of black pixels in a row, and the one after its
 // last.
-inline fn each_run(page: Bitmap, y: Int, visit: fn(Int, Int)) {
+pub inline fn each_run(words: [u64], visit: fn(Int, Int)) {
   var start = 0, carry = u64(0)
-  for index, word in page.words.chunk(y, words_per_row(page.width)) {
+  for index, word in words {
     // A bit is set for each pixel that differs from the one on its left.
     var changes = word ^ ((word <<% 1) | carry)
     carry = word >> 63
@@ -86,7 +89,7 @@ inline fn each_run(page: Bitmap, y: Int, visit: fn(Int, Int)) {
     }
   }
 
-  if carry == 1 { visit(start, page.width) }
+  if carry == 1 { visit(start, 64 * words.size) }
 }
 
 // Returns the earliest run that's known to be connected to this one, and halves the path there.

@@ -40,6 +40,11 @@ pub inline fn Shape.add_run(edit self, row: u32, start: u32, end: u32) {
   }
 }
 
+// Returns the column of the first black pixel in the top row.
+pub fn Shape.first_column(self) -> Int {
+  Int(@pieces[0].strip) * strip_width + @pieces[0].bits.trailing_zeros()
+}
+
 // Calls visit with the column and row of each black pixel.
 pub fn Shape.each_pixel(self, visit: fn(Int, Int)) {
   for piece in @pieces {
