@@ -57,7 +57,12 @@ pub fn Catalog.large_shape(self, number: Size) -> read Shape {
 // Returns a shape's words, and whatever follows them in their chunk.
 pub inline fn Catalog.words(self, entry: Entry) -> [u64] { @chunks[entry.chunk][entry.offset..] }
 
-fn Catalog.unpack(self, entry: Entry) -> Shape {
+pub inline fn Catalog.prefetch(self, entry: Entry) {
+  words = @words(entry)
+  for line in 0..8 { words.prefetch(8 * line) }
+}
+
+pub fn Catalog.unpack(self, entry: Entry) -> Shape {
   (words, width, pitch) = (@words(entry), Int(entry.width), packed.pitch_of(entry.width))
   var pieces = List<Piece>()
   pieces.reserve(entry.height)

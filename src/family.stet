@@ -1,12 +1,15 @@
-// Small shapes from one bucket, laid out so that a probe is tested against sixteen at once.
+// Small shapes from one bucket that are alike, as the copies of a letter are. They're kept in
+// blocks of sixteen that lie close together around a pivot. A search skips most blocks by where
+// they lie, rules out most of the rest by fingerprints, and compares the rows of what's left.
 import masks
 import ./catalog { Catalog, Entry }
 import ./fingerprint { Fingerprints }
 import ./packed
+import ./pivot { Pivot, Point }
 import ./probe { Probe }
 
 // A search finds a member if it's within `limit`, which is -1 once it's no longer wanted.
-pub data Member { id: u32, entry: Entry, limit: i32 }
+pub data Member { id: u32, entry: Entry, limit: i32, point: Point = [0; 3] }
 
 // No shape that lines up with a small one is this far from it, so a higher limit means the same.
 const farthest = 1 << 20
@@ -17,9 +20,73 @@ pub fn Member.new(id: Size, entry: Entry, limit: Int) -> Member {
 
 type Block { fingerprints: Fingerprints, limits: [i32; 16], ids: [u32; 16], entries: [Entry; 16] }
 
-pub type Family { blocks: List<Block> }
+// For each of sixteen blocks, a box around the points from which any member could be found.
+type Reaches { low: [[i32; 16]; 3], high: [[i32; 16]; 3] }
 
-pub simd fn Family.new(catalog: Catalog, members: [Member]) -> Family {
+pub type Family { pivot: Pivot, blocks: List<Block>, reaches: List<Reaches> }
+
+const sample_size = 32
+
+// Splits a bucket, which may have several letters in it.
+pub simd fn families_of(catalog: Catalog, members: [Member]) -> List<Family> {
+  first = members[0].entry
+  length = packed.word_count(first.width, Int(first.height).round_up(4)).ceil_div(8)
+  var pivots = List<Pivot>()
+  samples = min(members.size.ceil_div(32), sample_size)
+  for sample in 0..samples {
+    entry = members[sample * members.size / samples].entry
+    if pivots.is_empty() or 2 * nearest(catalog, pivots, entry).1 > entry.ink {
+      pivots.push(Pivot.new(catalog.unpack(entry), length))
+    }
+  }
+
+  var parts = List.filled(pivots.size, List<Member>())
+  for at, member in members {
+    if members.get(at + 8) is some(later) { catalog.prefetch(later.entry) }
+    part = if pivots.size == 1 { 0 } else { nearest(catalog, pivots, member.entry).0 }
+    words = catalog.words(member.entry)
+    count = packed.word_count(member.entry.width, member.entry.height)
+    point = pivots[part].locate(
+      member.entry.ink,
+      count.ceil_div(8),
+      vector => packed.vector_of(words, count, vector),
+    )
+    parts[part].push(Member { ..member, point })
+  }
+
+  var families = List<Family>()
+  for at, edit part in parts {
+    arrange(edit part)
+    families.push(Family.new(catalog, pivots[at], part))
+  }
+
+  families
+}
+
+inline fn nearest(catalog: Catalog, pivots: [Pivot], entry: Entry) -> (Int, Int) {
+  words = catalog.words(entry)
+  count = packed.word_count(entry.width, entry.height)
+  var best = Int.max_value()
+  for at, pivot in pivots {
+    distance =
+      pivot.distance(entry.ink, count.ceil_div(8), vector => packed.vector_of(words, count, vector))
+    best = min(best, distance * sample_size + at)
+  }
+
+  (best % sample_size, best / sample_size)
+}
+
+// Sorts members into columns of whole blocks, and each column from top to bottom.
+fn arrange(edit members: [Member]) {
+  if members.size <= 16 { return }
+  members.sort_by_int(member => member.point[0])
+  column = 16 * members.size.ceil_div(16).isqrt()
+  for at in 0..members.size.ceil_div(column) {
+    members.chunk_up_to(at, column).sort_by_int(member => member.point[1])
+  }
+}
+
+simd fn Family.new(catalog: Catalog, take pivot: Pivot, members: [Member]) -> Family {
   var blocks = List.filled(members.size.ceil_div(16), Block {
     fingerprints: Fingerprints.new(),
     limits: [-1; 16],
@@ -27,7 +94,13 @@ pub simd fn Family.new(catalog: Catalog, members: [Member]) -> Family {
     entries: [members[0].entry; 16],
   })
 
+  var reaches = List.filled(blocks.size.ceil_div(16), Reaches {
+    low: [[farthest; 16]; 3],
+    high: [[-farthest; 16]; 3],
+  })
+
   for at, member in members {
+    if members.get(at + 8) is some(later) { catalog.prefetch(later.entry) }
     words = catalog.words(member.entry)
     count = packed.word_count(member.entry.width, member.entry.height)
     edit block = blocks[at / 16]
@@ -38,9 +111,34 @@ pub simd fn Family.new(catalog: Catalog, members: [Member]) -> Family {
     )
     (block.limits[lane], block.ids[lane], block.entries[lane]) =
       (member.limit, member.id, member.entry)
+    edit reach = reaches[at / 256]
+    for axis in 0..3 {
+      reach.low[axis][at / 16 % 16] =
+        min(reach.low[axis][at / 16 % 16], member.point[axis] - member.limit)
+      reach.high[axis][at / 16 % 16] =
+        max(reach.high[axis][at / 16 % 16], member.point[axis] + member.limit)
+    }
   }
 
-  Family { blocks }
+  Family { pivot, blocks, reaches }
+}
+
+inline fn Reaches.around(self, point: Point) -> u16 {
+  var inside = u16.max_value()
+  for axis in 0..3 {
+    inside &= masks.bitmask_x16(k => @low[axis][k] <= point[axis])
+    inside &= masks.bitmask_x16(k => @high[axis][k] >= point[axis])
+  }
+
+  inside
+}
+
+inline fn each_lane(mask: u16, visit: fn(Int)) {
+  var rest = u64(mask)
+  while rest != 0 {
+    visit(masks.first_set_bit(rest))
+    rest = masks.clear_first_set_bit(rest)
+  }
 }
 
 // See Index.search.
@@ -51,18 +149,20 @@ pub inline fn Family.search(
   visit: fn(Size, Int) -> Int,
 ) {
   for place in 0..9 {
-    for edit block in @blocks {
-      var near = u64(block.fingerprints.near(probe.fingerprints[place], block.limits))
-      while near != 0 {
-        lane = masks.first_set_bit(near)
-        near = masks.clear_first_set_bit(near)
-        entry = block.entries[lane]
-        if not probe.lines_up(place, entry.width, entry.height) { continue }
-        distance = probe.distance(place, entry, catalog.words(entry))
-        if distance <= block.limits[lane] {
-          block.limits[lane] = i32(min(visit(block.ids[lane], distance), farthest))
-        }
-      }
+    pixels = probe.pixels(place)
+    point = @pivot.locate(probe.ink, pixels.size, at => pixels[at])
+    for first, reaches in @reaches {
+      each_lane(reaches.around(point), nth => {
+        edit block = @blocks[16 * first + nth]
+        each_lane(block.fingerprints.near(probe.fingerprints[place], block.limits), lane => {
+          entry = block.entries[lane]
+          if not probe.lines_up(place, entry.width, entry.height) { return }
+          distance = probe.distance(place, entry, catalog.words(entry))
+          if distance <= block.limits[lane] {
+            block.limits[lane] = i32(min(visit(block.ids[lane], distance), farthest))
+          }
+        })
+      })
     }
   }
 }

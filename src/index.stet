@@ -13,7 +13,7 @@ import ./shape { Outline, Shape }
 type LargeMember { id: Size, number: Size, limit: Int }
 
 // A bucket never straddles two pitches, or the largest size that's packed.
-type Bucket = small(pitch: Size, family: Family) | large(List<LargeMember>)
+type Bucket = small(pitch: Size, families: List<Family>) | large(List<LargeMember>)
 
 pub type Index { buckets: Buckets, contents: List<Bucket> }
 
@@ -45,7 +45,7 @@ pub fn Index.new(
       Member.new(id, entry, limit_of(numbers[id]))
     })
 
-    Bucket.small(packed.pitch_of(first.width), Family.new(catalog, members))
+    Bucket.small(packed.pitch_of(first.width), family.families_of(catalog, members))
   })
 
   Index { buckets, contents }
@@ -66,9 +66,11 @@ pub simd fn Index.search(
   var probe: Probe? = none, overlay: Overlay? = none
   for bucket in @buckets.neighbors(Outline { ..shape.outline(), holes }) {
     match edit @contents[bucket] {
-      :small(pitch, family) => {
+      :small(pitch, families) => {
         if probe?.pitch != pitch { probe = Probe.new(shape, pitch) }
-        if probe is some(ready) { family.search(catalog, ready, visit) }
+        if probe is some(ready) {
+          for edit one in families { one.search(catalog, ready, visit) }
+        }
       }
       :large(members) => for edit member in members {
         if member.limit < 0 { continue }

@@ -1,5 +1,5 @@
 import random
-import ./drawings { cell_sizes, noisy_copies, scans_of }
+import ./drawings { cell_sizes, noisy_copies, page_where, scans_of }
 
 test "a search finds just the members within their limits, at their true distances" (seed: u32) {
   var rng = random.new(seed)
@@ -26,4 +26,31 @@ test "a search finds just the members within their limits, at their true distanc
 
   index.search(scans.catalog, shape, shape.holes, (_, _) => -1)
   index.search(scans.catalog, shape, shape.holes, (_, _) => panic("they've all been dropped"))
+}
+
+test "nothing is missed in a bucket with several families of many blocks" {
+  var rng = random.new(1)
+  scans = scans_of(page_where(12 * 900, 11, (page_x, y) => {
+    (x, is_upright) = (page_x % 12, page_x / 12 % 5 < 4)
+    off_stroke = if is_upright { min(x, 10 - y) } else { min(10 - x, y) }
+    x < 11 and (off_stroke is 1 | 2 or (off_stroke is 0 | 3 and rng.chance(0.07)))
+  }))
+
+  numbers = List.filled_by(scans.shape_count(), number => u32(number))
+  var index = Index.new(scans.catalog, numbers, 99, at => scans.outline(at), at => at % 7)
+  :small(_, families) = index.contents[0] else panic("these shapes are small")
+  expect families.size > 1
+  shapes = numbers.map(number => scans.shape(number))
+  for shape in shapes[..10] {
+    var found = Set<Int>()
+    index.search(scans.catalog, shape, 0, (id, _) => {
+      found.add(id)
+      id % 7
+    })
+
+    overlay = Overlay.new(shape)
+    for id, member in shapes {
+      expect found.has(id) == (overlay.distance(member, id % 7) is not none)
+    }
+  }
 }

@@ -26,7 +26,7 @@ pub type Probe {
   pub readonly fingerprints: [Fingerprint; 9],
   width: Int,
   height: Int,
-  ink: Size,
+  pub readonly ink: Size,
   length: Size,
   copies: List<Vector>,
 }
