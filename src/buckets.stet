@@ -36,11 +36,20 @@ pub inline fn Buckets.add(edit self, shape: Outline) -> Size {
 // Returns the shape's own bucket and its neighbors, the narrower first. There are at most 12.
 pub fn Buckets.neighbors(self, shape: Outline) -> List<Size> {
   (low, high) = neighborhood(shape, @tolerance)
+  @between(low, high)
+}
+
+// Returns the neighbors of all the outlines from `least` to `most`, which have as many holes.
+pub fn Buckets.neighbors_of_any(self, least: Outline, most: Outline) -> List<Size> {
+  @between(neighborhood(least, @tolerance).0, neighborhood(most, @tolerance).1)
+}
+
+fn Buckets.between(self, low: Features, high: Features) -> List<Size> {
   var found = List<Size>()
   for width in low.width..=high.width {
     for height in low.height..=high.height {
       for ink in low.ink..=high.ink {
-        at = find_slot(@slots, Features { width, height, holes: shape.holes, ink })
+        at = find_slot(@slots, Features { width, height, holes: low.holes, ink })
         if @slots[at] is some(slot) { found.push(slot.bucket) }
       }
     }
