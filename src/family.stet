@@ -6,7 +6,7 @@ import ./catalog { Catalog, Entry }
 import ./fingerprint { Fingerprints }
 import ./packed
 import ./pivot { Pivot, Point }
-import ./probe { Probe }
+import ./probe { Place, Probe }
 
 // A search finds a member if it's within `limit`, which is -1 once it's no longer wanted.
 pub data Member { id: u32, entry: Entry, limit: i32, point: Point = [0; 3] }
@@ -23,7 +23,13 @@ type Block { fingerprints: Fingerprints, limits: [i32; 16], ids: [u32; 16], entr
 // For each of sixteen blocks, a box around the points from which any member could be found.
 type Reaches { low: [[i32; 16]; 3], high: [[i32; 16]; 3] }
 
-pub type Family { pivot: Pivot, blocks: List<Block>, reaches: List<Reaches> }
+pub type Family {
+  pivot: Pivot,
+  blocks: List<Block>,
+  reaches: List<Reaches>,
+  smallest: (Int, Int),
+  largest: (Int, Int),
+}
 
 const sample_size = 32
 
@@ -120,7 +126,13 @@ simd fn Family.new(catalog: Catalog, take pivot: Pivot, members: [Member]) -> Fa
     }
   }
 
-  Family { pivot, blocks, reaches }
+  var smallest = (packed.max_side, packed.max_side), largest = (0, 0)
+  for member in members {
+    smallest = (min(smallest.0, member.entry.width), min(smallest.1, member.entry.height))
+    largest = (max(largest.0, member.entry.width), max(largest.1, member.entry.height))
+  }
+
+  Family { pivot, blocks, reaches, smallest, largest }
 }
 
 inline fn Reaches.around(self, point: Point) -> u16 {
@@ -141,28 +153,38 @@ inline fn each_lane(mask: u16, visit: fn(Int)) {
   }
 }
 
-// See Index.search.
-pub inline fn Family.search(
-  edit self,
-  catalog: Catalog,
-  probe: Probe,
-  visit: fn(Size, Int) -> Int,
-) {
+// Calls visit with the position and place of each member that fingerprints don't rule out.
+pub inline fn Family.each_candidate(self, probe: Probe, visit: fn(Size, Place)) {
   for place in 0..9 {
+    if not probe.lines_up(place, @smallest, @largest) { continue }
     pixels = probe.pixels(place)
     point = @pivot.locate(probe.ink, pixels.size, at => pixels[at])
     for first, reaches in @reaches {
-      each_lane(reaches.around(point), nth => {
-        edit block = @blocks[16 * first + nth]
-        each_lane(block.fingerprints.near(probe.fingerprints[place], block.limits), lane => {
-          entry = block.entries[lane]
-          if not probe.lines_up(place, entry.width, entry.height) { return }
-          distance = probe.distance(place, entry, catalog.words(entry))
-          if distance <= block.limits[lane] {
-            block.limits[lane] = i32(min(visit(block.ids[lane], distance), farthest))
-          }
-        })
+      var near = [u16(0); 16]
+      reached = reaches.around(point)
+      if reached == 0 { continue }
+      var any_near = u16(0)
+      each_lane(reached, nth => {
+        block = @blocks[16 * first + nth]
+        near[nth] = block.fingerprints.near(probe.fingerprints[place], block.limits)
+        any_near |= u16(Int(near[nth] != 0)) << nth
       })
+
+      each_lane(
+        any_near,
+        nth => each_lane(near[nth], lane => visit(256 * first + 16 * nth + lane, place)),
+      )
     }
   }
+}
+
+pub inline fn Family.member(self, position: Size) -> Member {
+  block = @blocks[position / 16]
+  lane = position % 16
+  Member { id: block.ids[lane], entry: block.entries[lane], limit: block.limits[lane] }
+}
+
+pub inline fn Family.lower_limit(edit self, position: Size, limit: Int) {
+  edit held = @blocks[position / 16].limits[position % 16]
+  held = i32(min(limit, held))
 }

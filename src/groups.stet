@@ -4,7 +4,7 @@
 // searches for all the shapes that it's closer to than their representatives so far, and takes them
 // over. So there's a search for each group, and not for each shape.
 import parallel
-import ./index { Index }
+import ./index { Hit, Index, batch_size }
 import ./islands
 import ./overlay { Distance }
 import ./scans { Scans }
@@ -33,7 +33,8 @@ pub fn group_shapes(scans: Scans, tolerance: Distance) -> Grouping {
   // A shape with many exact copies is the least likely to be damaged, so those go first.
   var order = copy scans.first_seen
   order.sort_by_int(number => -scans.copies(number))
-  parts = islands.split(order, tolerance, number => scans.outline(number))
+  var parts = islands.split(order, tolerance, number => scans.outline(number))
+  parts.sort_by_int(numbers => -numbers.size)
   matches = parallel.map(parts, numbers => match_island(scans, numbers, tolerance))
 
   // Until the groups are numbered, each goes by its representative's shape.
@@ -67,14 +68,40 @@ fn match_island(scans: Scans, numbers: [u32], tolerance: Distance) -> List<Membe
   var index =
     Index.new(scans.catalog, numbers, tolerance, number => scans.outline(number), _ => tolerance)
   var found = List<Membership?>.filled(numbers.size, none)
-  for at, number in numbers {
-    if found[at] is not none { continue }
-    shape = scans.shape(number)
-    index.search(scans.catalog, shape, shape.holes, (id, distance) => {
-      found[id] = Membership { group: number, distance }
-      distance - 1  // A tie goes to the representative that was chosen first.
-    })
+  var next = 0, chosen = 0, batch = List<Size>()
+  while next < numbers.size {
+    batch.clear()
+    while next < numbers.size and batch.size < batch_size(chosen) {
+      if found[next] is none { batch.push(next) }
+      next += 1
+    }
+
+    hits =
+      index.search(scans.catalog, batch.map(id => numbers[id]), number => scans.outline(number))
+    is_chosen = choose(batch, hits)
+    chosen += is_chosen.count(is_one => is_one)
+    for hit in hits {
+      if not is_chosen[hit.query] { continue }
+
+      // A tie goes to the representative that was chosen first.
+      if found[hit.id] is some(held) and held.distance <= hit.distance { continue }
+      found[hit.id] = Membership { group: numbers[batch[hit.query]], distance: hit.distance }
+      index.lower_limit(hit, hit.distance - 1)
+    }
   }
 
   found.map(membership => membership else panic("a representative finds itself"))
+}
+
+// Returns which of a batch become representatives: those that no earlier one of them has hit. The
+// batch has their ids, in rising order.
+fn choose(batch: [Size], hits: [Hit]) -> List<Bool> {
+  var is_chosen = List.filled(batch.size, true)
+  rivals = hits.filter(hit => batch[hit.query] < hit.id <= batch[batch.size - 1])
+  for hit in rivals.sorted_by(hit => hit.query) {
+    at = batch.partition_point(id => id < hit.id)
+    if is_chosen[hit.query] and batch[at] == hit.id { is_chosen[at] = false }
+  }
+
+  is_chosen
 }

@@ -124,3 +124,11 @@ test "noisy letters of any size are grouped as by the plain version" (seed: u32)
   tolerance = rng.below(24)
   expect group_shapes(scans, tolerance) == plain_grouping(scans, tolerance)
 }
+
+test "so are enough shapes to be searched for in large batches" {
+  var rng = random.new(each(1, 2))
+  scans = scans_of(page_where(120, 90, (x, y) => x % 5 != 0 and y % 6 != 0 and rng.chance(0.7)))
+  grouping = group_shapes(scans, 3)
+  expect batch_size(grouping.groups.size) > 10
+  expect grouping == plain_grouping(scans, 3)
+}

@@ -10,12 +10,13 @@ test "a search finds just the members within their limits, at their true distanc
   limits = numbers.map(_ => tolerance - rng.below(4))
   var index =
     Index.new(scans.catalog, numbers, tolerance, at => scans.outline(at), at => limits[at])
-  shape = scans.shape(rng.below(numbers.size))
+  query = numbers[rng.below(numbers.size)]
+  shape = scans.shape(query)
+  hits = index.search(scans.catalog, [query], at => scans.outline(at))
   var found = List<Int?>.filled(numbers.size, none)
-  index.search(scans.catalog, shape, shape.holes, (id, distance) => {
-    found[id] = min(found[id] else distance, distance)
-    limits[id]
-  })
+  for hit in hits {
+    found[hit.id] = min(found[hit.id] else hit.distance, hit.distance)
+  }
 
   overlay = Overlay.new(shape)
   for id, distance in found {
@@ -24,8 +25,8 @@ test "a search finds just the members within their limits, at their true distanc
       == if member.holes == shape.holes { overlay.distance(member, limits[id]) } else { none }
   }
 
-  index.search(scans.catalog, shape, shape.holes, (_, _) => -1)
-  index.search(scans.catalog, shape, shape.holes, (_, _) => panic("they've all been dropped"))
+  for hit in hits { index.lower_limit(hit, -1) }
+  expect index.search(scans.catalog, [query], at => scans.outline(at)).is_empty()
 }
 
 test "nothing is missed in a bucket with several families of many blocks" {
@@ -37,17 +38,12 @@ test "nothing is missed in a bucket with several families of many blocks" {
   }))
 
   numbers = List.filled_by(scans.shape_count(), number => u32(number))
-  var index = Index.new(scans.catalog, numbers, 99, at => scans.outline(at), at => at % 7)
-  :small(_, families) = index.contents[0] else panic("these shapes are small")
-  expect families.size > 1
+  index = Index.new(scans.catalog, numbers, 99, at => scans.outline(at), at => at % 7)
+  expect index.first_shelves[1] > 1
   shapes = numbers.map(number => scans.shape(number))
-  for shape in shapes[..10] {
-    var found = Set<Int>()
-    index.search(scans.catalog, shape, 0, (id, _) => {
-      found.add(id)
-      id % 7
-    })
-
+  hits = index.search(scans.catalog, numbers[..10], at => scans.outline(at))
+  for query, shape in shapes[..10] {
+    found = Set.of(hits.filter(hit => hit.query == query).map(hit => Int(hit.id)))
     overlay = Overlay.new(shape)
     for id, member in shapes {
       expect found.has(id) == (overlay.distance(member, id % 7) is not none)

@@ -47,14 +47,22 @@ pub simd fn Probe.new(shape: Shape, pitch: Size) -> Probe {
 
 pub inline fn Probe.pixels(self, place: Place) -> [Vector] { @copies.chunk(place, @length) }
 
-// Whether all four edges are within a pixel of those of a shape of this size.
-pub inline fn Probe.lines_up(self, place: Place, width: Int, height: Int) -> Bool {
+// Whether all four edges are within a pixel of those of a shape whose size is in this range.
+pub inline fn Probe.lines_up(
+  self,
+  place: Place,
+  smallest: (Int, Int),
+  largest: (Int, Int),
+) -> Bool {
   (right, down) = moves[place]
-  ((@width + right - width).abs() <= 1) & ((@height + down - height).abs() <= 1)
+  smallest.0 - 1 <= @width + right <= largest.0 + 1
+    and smallest.1 - 1 <= @height + down <= largest.1 + 1
 }
 
-// Counts the pixels that differ, in a place where the two line up.
-pub inline fn Probe.distance(self, place: Place, other: Entry, words: [u64]) -> Int {
+// Counts the pixels that differ, or returns none if the two don't line up in this place.
+pub inline fn Probe.distance(self, place: Place, other: Entry, words: [u64]) -> Int? {
+  size: (Int, Int) = (other.width, other.height)
+  if not @lines_up(place, size, size) { return none }
   count = packed.word_count(other.width, other.height)
   var shared = [u64(0); 8]
   for at, over in @pixels(place)[..count.ceil_div(8)] {

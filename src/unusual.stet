@@ -4,7 +4,7 @@
 // Being in a rare group isn't enough. Noise splits a letter's copies into a large group and a few
 // small ones, and if that letter is only printed in one column, a good scan would be blamed.
 import ./groups { Grouping }
-import ./index { Index }
+import ./index { Index, batch_size }
 import ./overlay { Distance }
 import ./scans { Scans }
 import ./shape { Outline }
@@ -23,23 +23,31 @@ pub fn unusual_shapes(scans: Scans, grouping: Grouping, norms: Norms) -> List<Bo
     scans.catalog,
     rare,
     max_allowance(grouping.tolerance),
-    number => Outline { ..scans.outline(number), holes: 0 },
+    number => without_holes(scans, number),
     number => allowance(scans.outline(number), grouping.tolerance, norms),
   )
 
-  for group in grouping.groups {
-    if norms.is_rare(group) { continue }
-    common = scans.shape(group.representative)
-    index.search(scans.catalog, common, 0, (id, _) => {
+  common = grouping.groups
+    .filter(group => not norms.is_rare(group))
+    .map(group => u32(group.representative))
+  var searched = 0
+  while searched < common.size {
+    batch = common[searched..].first_items(batch_size(searched))
+    for hit in index.search(scans.catalog, batch, number => without_holes(scans, number)) {
       // Extra holes are excused, since noise leaves pinholes in a stroke. A cut loop isn't.
-      near = scans.outline(rare[id])
-      if near.holes < common.holes { return allowance(near, grouping.tolerance, norms) }
-      is_unusual[rare[id]] = false
-      -1
-    })
+      if scans.outline(rare[hit.id]).holes < scans.outline(batch[hit.query]).holes { continue }
+      is_unusual[rare[hit.id]] = false
+      index.lower_limit(hit, -1)
+    }
+
+    searched += batch.size
   }
 
   is_unusual
+}
+
+fn without_holes(scans: Scans, number: Size) -> Outline {
+  Outline { ..scans.outline(number), holes: 0 }
 }
 
 // How far noise may take a shape from its kind. An m has a longer outline than an e, so a shape
