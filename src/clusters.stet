@@ -22,8 +22,9 @@ pub data Band { span: Span, marks: Size, unusual: Size, blank: Span? }
 
 // `letter_size` is how many lines a typical mark crosses.
 pub fn find_bands(line_count: Size, letter_size: Size, extents: [Extent]) -> List<Band> {
-  all = Tally.new(line_count, extents, _ => true)
   unusual = Tally.new(line_count, extents, extent => extent.is_unusual)
+  if unusual.most_on_one_line() < min_unusual { return [] }
+  all = Tally.new(line_count, extents, _ => true)
   page = Span { start: 0, end: line_count }
   whole = Share { unusual: unusual.count(page), marks: all.count(page) }
 
@@ -108,6 +109,12 @@ fn Tally.new(line_count: Size, extents: [Extent], is_counted: fn(Extent) -> Bool
 }
 
 fn Tally.count(self, span: Span) -> Size { @begun[span.end] - @ended[span.start] }
+
+fn Tally.most_on_one_line(self) -> Size {
+  var most = 0
+  for start in 0..@begun.size - 1 { most = max(most, @count(Span { start, end: start + 1 })) }
+  most
+}
 
 fn Tally.first_blank(self, span: Span) -> Span? {
   for start in span.start..span.end {

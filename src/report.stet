@@ -1,4 +1,5 @@
 // What the command prints. Pages and groups are numbered from 1, and rows and columns from 0.
+import parallel
 import printf
 import ./bands { Mark }
 import ./clusters { Span }
@@ -12,11 +13,13 @@ import ./unusual
 // The findings come last, so that they're still on the screen after a long sheet.
 pub fn full(scans: Scans, grouping: Grouping, norms: Norms, max_shown: Size) -> Text {
   is_unusual = unusual.unusual_shapes(scans, grouping, norms)
+  faults_by_page =
+    parallel.map(scans.pages, page => faults.find_faults(scans, page, is_unusual, norms))
   var text = summary(scans, grouping) + "\n" + sheets(scans, grouping, norms, max_shown)
   for index, page in scans.pages {
     text.add("Page {index + 1} ({printf.replace_control_chars(page.file)}), ")
     text.add("{page.width} x {page.height} pixels, {page.marks.size.with_noun("mark")}:\n")
-    found = faults.find_faults(scans, page, is_unusual, norms)
+    found = faults_by_page[index]
     if page.marks.is_empty() {
       text.add("  blank, or too faint for --threshold\n")
     } else if norms.rare_size == 0 {
@@ -55,13 +58,7 @@ fn sheets(scans: Scans, grouping: Grouping, norms: Norms, max_shown: Size) -> Te
 
 // A rare group's caption also says where its first mark is.
 fn cards(scans: Scans, grouping: Grouping, norms: Norms, numbers: [Int]) -> List<Card> {
-  var first_marks = List<(Int, Mark)?>.filled(grouping.groups.size, none)
-  for index, page in reverse scans.pages {
-    for mark in reverse page.marks {
-      first_marks[grouping.memberships[mark.shape].group] = (index, mark)
-    }
-  }
-
+  first_marks = first_marks_of(scans, grouping, numbers)
   numbers.map(number => {
     group = grouping.groups[number]
     shape = scans.shape(group.representative)
@@ -77,6 +74,22 @@ fn cards(scans: Scans, grouping: Grouping, norms: Norms, numbers: [Int]) -> List
 
     Card.new(shape, Style.for_letters(norms.height), caption)
   })
+}
+
+// Returns each group's first mark and its page, going only as far as it takes to find those wanted.
+fn first_marks_of(scans: Scans, grouping: Grouping, wanted: [Int]) -> List<(Int, Mark)?> {
+  var first_marks = List<(Int, Mark)?>.filled(grouping.groups.size, none), found = 0
+  for index, page in scans.pages {
+    for mark in page.marks {
+      edit first = first_marks[grouping.memberships[mark.shape].group]
+      if first is none { first = (index, mark) }
+    }
+
+    while found < wanted.size and first_marks[wanted[found]] is not none { found += 1 }
+    if found == wanted.size { break }
+  }
+
+  first_marks
 }
 
 fn describe(fault: Fault) -> Text {

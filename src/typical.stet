@@ -1,7 +1,11 @@
 // Measures what's typical of the scans, so that the defaults suit any resolution and any scanner.
+import parallel
 import ./groups { Group, Grouping, group_shapes }
+import ./histogram { Histogram }
 import ./scans { Scans }
 import ./shape { Outline }
+
+const shapes_per_job = 1 << 14
 
 // Groups the marks with a tolerance that's just above the scans' noise.
 //
@@ -35,20 +39,19 @@ pub fn Norms.is_rare(self, group: Group) -> Bool { group.size <= @rare_size }
 
 // Returns the median over all marks, of a measure that's given a shape's number. A dusty page can
 // have more specks than letters, so specks are left out unless there's nothing else.
-fn median(scans: Scans, measure: fn(Size) -> Int) -> Int? {
-  var has_letters = false
-  for number in 0..scans.shape_count() {
-    has_letters = has_letters or not is_speck(scans.outline(number))
-  }
-
-  var values = List<Int>()
-  for number in 0..scans.shape_count() {
-    if has_letters and is_speck(scans.outline(number)) { continue }
-    values.grow_by(scans.copies(number), measure(number))
-  }
-
-  values.sort_by_int(value => value)
-  values.get(values.size / 2)
+fn median(scans: Scans, measure: pure fn(Size) -> Int) -> Int? {
+  has_letters = scans.first_seen.any(number => not is_speck(scans.outline(number)))
+  parallel
+    .fold(
+      scans.shape_count(),
+      1 + scans.shape_count() / shapes_per_job,
+      Histogram.new(),
+      (edit histogram, number) => if not (has_letters and is_speck(scans.outline(number))) {
+        histogram.add(measure(number), scans.copies(number))
+      },
+      (edit histogram, take part) => histogram.add_all(part),
+    )
+    .median()
 }
 
 fn is_speck(shape: Outline) -> Bool { shape.width < 4 and shape.height < 4 }
