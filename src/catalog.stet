@@ -18,11 +18,12 @@ pub type Catalog {
   chunks: List<List<u64>> = [],
   used: Size = chunk_size,
   large: Map<Shape, u32> = Map(),
-  hashes: List<u32> = [],
-  slots: List<u32> = List.filled(64, empty),
+  slots: List<Slot> = List.filled(128, empty),
 }
 
-const empty = u32.max_value()
+data Slot { hash: u32, number: u32 }
+
+const empty = Slot { hash: 0, number: u32.max_value() }
 
 pub fn Catalog.new() -> Catalog { Catalog {} }
 
@@ -59,7 +60,8 @@ pub inline fn Catalog.words(self, entry: Entry) -> [u64] { @chunks[entry.chunk][
 
 pub inline fn Catalog.prefetch(self, entry: Entry) {
   words = @words(entry)
-  for line in 0..8 { words.prefetch(8 * line) }
+  last = packed.word_count(entry.width, entry.height).round_up(8) - 1
+  for line in 0..9 { words.prefetch(min(8 * line, last)) }
 }
 
 pub fn Catalog.unpack(self, entry: Entry) -> Shape {
@@ -90,7 +92,6 @@ pub fn Catalog.add(edit self, shape: Shape) -> u32 {
   if @large.get(shape) is some(number) { return number }
   number = u32(@shapes.size)
   @shapes.push(:large(u32(@large.size)))
-  @hashes.push(0)
   @large[shape] = number
   number
 }
@@ -130,14 +131,16 @@ pub inline fn Catalog.add_painted(
 // here.
 pub fn Catalog.append(edit self, take other: Catalog) -> List<u32> {
   (first_chunk, known) = (@chunks.size, @shapes.size)
+  var hashes = List.filled(other.shapes.size + 1, u32(0))  // The last is for the empty slots.
+  for slot in other.slots { hashes[min(slot.number, other.shapes.size)] = slot.hash }
   var is_needed = List.filled(other.chunks.size, false)
   @chunks.append(take other.chunks)
   @used = chunk_size
   numbers = List.filled_by(other.shapes.size, at => match other.shapes[at] {
     :large(position) => @add(other.large.key_at(position))
     :small(entry) => {
-      number =
-        @number_of(Entry { ..entry, chunk: u32(first_chunk + entry.chunk) }, other.hashes[at])
+      if hashes.get(at + 16) is some(later) { @slots.prefetch(Int(later) & (@slots.size - 1)) }
+      number = @number_of(Entry { ..entry, chunk: u32(first_chunk + entry.chunk) }, hashes[at])
       if number >= known { is_needed[entry.chunk] = true }
       number
     }
@@ -154,15 +157,15 @@ pub fn Catalog.append(edit self, take other: Catalog) -> List<u32> {
 inline fn Catalog.number_of(edit self, entry: Entry, hash: u32) -> u32 {
   mask = @slots.size - 1
   var at = Int(hash) & mask
-  while @slots[at] != empty {
-    if @hashes[@slots[at]] == hash and @is_copy(entry, @slots[at]) { return @slots[at] }
+  while @slots[at].number != empty.number {
+    slot = @slots[at]
+    if slot.hash == hash and @is_copy(entry, slot.number) { return slot.number }
     at = (at + 1) & mask
   }
 
   number = u32(@shapes.size)
-  @slots[at] = number
+  @slots[at] = Slot { hash, number }
   @shapes.push(:small(entry))
-  @hashes.push(hash)
   if 2 * @shapes.size > @slots.size { @grow_table() }
   number
 }
@@ -175,12 +178,19 @@ fn Catalog.is_copy(self, entry: Entry, number: Size) -> Bool {
 }
 
 fn Catalog.grow_table(edit self) {
-  @slots = List.filled(2 * @slots.size, empty)
+  var full = replace(edit @slots, List.filled(4 * @slots.size, empty)), count = 0
+  for at in 0..full.size {
+    full[count] = full[at]
+    count += Int(full[at].number != empty.number)
+  }
+
   mask = @slots.size - 1
-  for number, hash in @hashes {
-    if @shapes[number] is :large(_) { continue }
-    var at = Int(hash) & mask
-    while @slots[at] != empty { at = (at + 1) & mask }
-    @slots[at] = u32(number)
+  for slot in full[..count] {
+    var at = Int(slot.hash) & mask
+    while @slots[at].number != empty.number { at = (at + 1) & mask }
+    @slots[at] = slot
   }
 }
+
+// Frees the hash table. No shapes can be added after this.
+pub fn Catalog.close(edit self) { @slots = [] }

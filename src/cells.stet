@@ -134,6 +134,15 @@ inline fn Part.cut_out(self, band: Band, flood: Flood, edit catalog: Catalog) ->
   (left, right) = if @fills_cell { (0, @cell.right - @cell.left) } else { @inked_span(flood) }
   pitch = packed.pitch_of(right - left)
   shape = catalog.add_painted(right - left, @bottom - @top, (edit words) => {
+    if right <= strip_step and pitch < 64 {
+      return packed.paint_rows(
+        edit words,
+        pitch,
+        @bottom - @top,
+        row => flood.ink_at(@cell.lane, @top + row) >> left,
+      )
+    }
+
     for strip in left / strip_step..right.ceil_div(strip_step) {
       start = strip * strip_step - left
       for row in @top..@bottom {

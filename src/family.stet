@@ -6,7 +6,7 @@ import ./catalog { Catalog, Entry }
 import ./fingerprint { Fingerprints }
 import ./packed
 import ./pivot { Pivot, Point }
-import ./probe { Place, Probe }
+import ./probe { Probe }
 
 // A search finds a member if it's within `limit`, which is -1 once it's no longer wanted.
 pub data Member { id: u32, entry: Entry, limit: i32, point: Point = [0; 3] }
@@ -20,11 +20,16 @@ pub fn Member.new(id: Size, entry: Entry, limit: Int) -> Member {
 
 type Block { fingerprints: Fingerprints, limits: [i32; 16], ids: [u32; 16], entries: [Entry; 16] }
 
-// For each of sixteen blocks, a box around the points from which any member could be found.
-type Reaches { low: [[i32; 16]; 3], high: [[i32; 16]; 3] }
+// For each of 64 blocks, a box around the points from which any member could be found.
+type Reaches { low: [[i16; 64]; 3], high: [[i16; 64]; 3] }
 
+// Clamping keeps numbers in order, so a point that's in a box stays in it.
+inline fn coordinate(value: i32) -> i16 { i16(value.clamp(-32768, 32767)) }
+
+// No member can be found from beyond `radius` of the pivot. The sizes are widths and heights.
 pub type Family {
   pivot: Pivot,
+  radius: Int,
   blocks: List<Block>,
   reaches: List<Reaches>,
   smallest: (Int, Int),
@@ -100,10 +105,27 @@ simd fn Family.new(catalog: Catalog, take pivot: Pivot, members: [Member]) -> Fa
     entries: [members[0].entry; 16],
   })
 
-  var reaches = List.filled(blocks.size.ceil_div(16), Reaches {
-    low: [[farthest; 16]; 3],
-    high: [[-farthest; 16]; 3],
+  var reaches = List.filled(blocks.size.ceil_div(64), Reaches {
+    low: [[32767; 64]; 3],
+    high: [[-32768; 64]; 3],
   })
+
+  var radius = 0
+  for number in 0..blocks.size {
+    var low = [i32(farthest); 3], high = [i32(-farthest); 3]
+    for member in members.chunk_up_to(number, 16) {
+      for axis in 0..3 {
+        low[axis] = min(low[axis], member.point[axis] - member.limit)
+        high[axis] = max(high[axis], member.point[axis] + member.limit)
+      }
+    }
+
+    radius = max(radius, high[2])
+    for axis in 0..3 {
+      reaches[number / 64].low[axis][number % 64] = coordinate(low[axis])
+      reaches[number / 64].high[axis][number % 64] = coordinate(high[axis])
+    }
+  }
 
   for at, member in members {
     if members.get(at + 8) is some(later) { catalog.prefetch(later.entry) }
@@ -117,13 +139,6 @@ simd fn Family.new(catalog: Catalog, take pivot: Pivot, members: [Member]) -> Fa
     )
     (block.limits[lane], block.ids[lane], block.entries[lane]) =
       (member.limit, member.id, member.entry)
-    edit reach = reaches[at / 256]
-    for axis in 0..3 {
-      reach.low[axis][at / 16 % 16] =
-        min(reach.low[axis][at / 16 % 16], member.point[axis] - member.limit)
-      reach.high[axis][at / 16 % 16] =
-        max(reach.high[axis][at / 16 % 16], member.point[axis] + member.limit)
-    }
   }
 
   var smallest = (packed.max_side, packed.max_side), largest = (0, 0)
@@ -132,49 +147,61 @@ simd fn Family.new(catalog: Catalog, take pivot: Pivot, members: [Member]) -> Fa
     largest = (max(largest.0, member.entry.width), max(largest.1, member.entry.height))
   }
 
-  Family { pivot, blocks, reaches, smallest, largest }
+  Family { pivot, radius, blocks, reaches, smallest, largest }
 }
 
-inline fn Reaches.around(self, point: Point) -> u16 {
-  var inside = u16.max_value()
+inline fn Reaches.around(self, point: Point) -> u64 {
+  var inside = u64.max_value()
   for axis in 0..3 {
-    inside &= masks.bitmask_x16(k => @low[axis][k] <= point[axis])
-    inside &= masks.bitmask_x16(k => @high[axis][k] >= point[axis])
+    along = coordinate(point[axis])
+    inside &= masks.bitmask_x64(k => @low[axis][k] <= along)
+    inside &= masks.bitmask_x64(k => @high[axis][k] >= along)
   }
 
   inside
 }
 
-inline fn each_lane(mask: u16, visit: fn(Int)) {
-  var rest = u64(mask)
-  while rest != 0 {
-    visit(masks.first_set_bit(rest))
-    rest = masks.clear_first_set_bit(rest)
-  }
-}
+// The lanes of a block that fingerprints don't rule out, for one of a search's probes in one place.
+pub data Suspects { query: u32, block: u32, lanes: u16, place: u8 }
 
-// Calls visit with the position and place of each member that fingerprints don't rule out.
-pub inline fn Family.each_candidate(self, probe: Probe, visit: fn(Size, Place)) {
+pub simd fn Family.add_suspects(self, probe: Probe, query: u32, edit suspects: List<Suspects>) {
+  smear = probe.smear()
+  if @pivot.distance(probe.ink, smear.size, at => smear[at]) > @radius { return }
+  var found = [u32(0); 64]
   for place in 0..9 {
     if not probe.lines_up(place, @smallest, @largest) { continue }
     pixels = probe.pixels(place)
     point = @pivot.locate(probe.ink, pixels.size, at => pixels[at])
     for first, reaches in @reaches {
-      var near = [u16(0); 16]
-      reached = reaches.around(point)
-      if reached == 0 { continue }
-      var any_near = u16(0)
-      each_lane(reached, nth => {
-        block = @blocks[16 * first + nth]
-        near[nth] = block.fingerprints.near(probe.fingerprints[place], block.limits)
-        any_near |= u16(Int(near[nth] != 0)) << nth
-      })
+      var reached = reaches.around(point), count = 0
+      for _ in 0..reached.count_ones() {
+        nth = masks.first_set_bit(reached)
+        block = @blocks[64 * first + nth]
+        reached = masks.clear_first_set_bit(reached)
+        lanes = block.fingerprints.near(probe.fingerprints[place], block.limits)
 
-      each_lane(
-        any_near,
-        nth => each_lane(near[nth], lane => visit(256 * first + 16 * nth + lane, place)),
-      )
+        // Whether there are any can't be predicted, so this has no branch.
+        found[count] = u32(nth) << 16 | lanes
+        count += Int(lanes != 0)
+      }
+
+      for both in found[..count] {
+        suspects.push(Suspects {
+          query,
+          block: u32(64 * first) + (both >> 16),
+          lanes: u16.wrap(both),
+          place: u8(place),
+        })
+      }
     }
+  }
+}
+
+pub inline fn Suspects.each_position(self, visit: fn(Size)) {
+  var rest = u64(@lanes)
+  while rest != 0 {
+    visit(16 * Int(@block) + masks.first_set_bit(rest))
+    rest = masks.clear_first_set_bit(rest)
   }
 }
 

@@ -5,10 +5,10 @@
 import parallel
 import ./buckets { Buckets }
 import ./catalog { Catalog }
-import ./family { Family, Member }
+import ./family { Family, Member, Suspects }
 import ./overlay { Distance, Overlay }
 import ./packed
-import ./probe { Place, Probe }
+import ./probe { Probe }
 import ./shape { Outline }
 
 type LargeMember { id: u32, number: Size, limit: Int }
@@ -111,12 +111,13 @@ pub fn Index.search(
 }
 
 fn Index.prepare(self, catalog: Catalog, number: Size, outline: Outline) -> Query {
+  shape = catalog.shape(number)
   var shelves = List<Size>(), probes = List<Probe>()
   for bucket in @buckets.neighbors(outline) {
     for shelf in @first_shelves[bucket]..@first_shelves[bucket + 1] {
       shelves.push(shelf)
       if @shelves[shelf] is :small(pitch, _) and probes.last()?.pitch != pitch {
-        probes.push(Probe.new(catalog.shape(number), pitch))
+        probes.push(Probe.new(shape, pitch))
       }
     }
   }
@@ -124,7 +125,7 @@ fn Index.prepare(self, catalog: Catalog, number: Size, outline: Outline) -> Quer
   Query { number, shelves, probes }
 }
 
-data Candidate { query: u32, position: u32, place: Place }
+data Candidate { query: u32, position: u32, place: u8 }
 
 simd fn search_small(
   catalog: Catalog,
@@ -133,10 +134,14 @@ simd fn search_small(
   queries: [Query],
   visits: [Visit],
 ) -> List<Hit> {
-  var candidates = List<Candidate>()
+  var suspects = List<Suspects>(), candidates = List<Candidate>()
   for visit in visits {
-    alike.each_candidate(queries[visit.query].probe(pitch), (position, place) => {
-      candidates.push(Candidate { query: visit.query, position: u32(position), place })
+    alike.add_suspects(queries[visit.query].probe(pitch), visit.query, edit suspects)
+  }
+
+  for near in suspects {
+    near.each_position(position => {
+      candidates.push(Candidate { query: near.query, position: u32(position), place: near.place })
     })
   }
 

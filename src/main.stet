@@ -63,7 +63,8 @@ fn is_regular(file: cli.FileOrDash) -> Bool {
 }
 
 fn run(options: Options) -> Text {
-  scans = read_scans(options.files, options.threshold)
+  var scans = read_scans(options.files, options.threshold)
+  scans.close()
   grouping = match options.tolerance {
     some(tolerance) => groups.group_shapes(scans, tolerance)
     none => typical.group_above_noise(scans)

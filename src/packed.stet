@@ -29,7 +29,29 @@ pub inline fn paint(edit words: [u64], position: Size, bits: u64) {
   words[(position >> 6) + 1] |= bits >> 1 >> (63 - (position & 63))
 }
 
+// Packs rows that are each less than a word into blank words. That's quicker than `paint`, since
+// it never reads back a word that it has just written.
+pub inline fn paint_rows(edit words: [u64], pitch: Int, height: Size, row_at: fn(Size) -> u64) {
+  require 0 < pitch < 64
+
+  var position: Size = 0, word = u64(0)
+  for row in 0..height {
+    turned = row_at(row).rotate_left(position & 63)
+    fitting = row_at(row) <<% (position & 63)
+    word |= fitting
+    words[position >> 6] = word
+    word = if (position & 63) + pitch >= 64 { turned ^ fitting } else { word }
+    position += pitch
+  }
+
+  words[position >> 6] = word
+}
+
 pub fn paint_shape(edit words: [u64], shape: Shape, pitch: Int) {
+  if shape.width < pitch < strip_width {
+    return paint_rows(edit words, pitch, shape.height, row => shape.pieces[row].bits)
+  }
+
   for piece in shape.pieces {
     paint(edit words, Int(piece.row) * pitch + Int(piece.strip) * strip_width, piece.bits)
   }
@@ -82,7 +104,7 @@ pub simd fn moved_copies(
   var canvas = List.filled(8 * length + 24, u64(0))
   paint_shape(edit canvas[8..], shape, pitch)
   var copies = List<Vector>()
-  copies.reserve(moves.size * length)
+  copies.reserve((moves.size + 1) * length)  // A probe adds one more.
   for (right, down) in moves {
     for at in 0..length {
       copies.push(vector_from(canvas, 512 * (at + 1) - right - down * pitch))

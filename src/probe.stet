@@ -20,7 +20,7 @@ const moves: [(Int, Int); 9] = [
   (1, 1),
 ]
 
-// `copies` has `length` vectors for each place.
+// `copies` has `length` vectors for each place, and then as many for all nine laid over each other.
 pub type Probe {
   pub readonly pitch: Size,
   pub readonly fingerprints: [Fingerprint; 9],
@@ -35,7 +35,16 @@ pub type Probe {
 // sticks out on either side lands in their blank column, and one above them is dropped.
 pub simd fn Probe.new(shape: Shape, pitch: Size) -> Probe {
   length = (pitch * (shape.height + 2)).ceil_div(512)
-  copies = packed.moved_copies(shape, pitch, length, moves)
+  var copies = packed.moved_copies(shape, pitch, length, moves)
+  for at in 0..length {
+    var smear = [u64(0); 8]
+    for place in 0..9 {
+      for k in 0..8 { smear[k] |= copies[place * length + at][k] }
+    }
+
+    copies.push(smear)
+  }
+
   var fingerprints = [[u32(0); 16]; 9]
   for place in 0..9 {
     fingerprints[place] = fingerprint.of(length, at => copies[place * length + at])
@@ -46,6 +55,9 @@ pub simd fn Probe.new(shape: Shape, pitch: Size) -> Probe {
 }
 
 pub inline fn Probe.pixels(self, place: Place) -> [Vector] { @copies.chunk(place, @length) }
+
+// Returns the pixels that the shape has in any place.
+pub inline fn Probe.smear(self) -> [Vector] { @copies.chunk(9, @length) }
 
 // Whether all four edges are within a pixel of those of a shape whose size is in this range.
 pub inline fn Probe.lines_up(

@@ -37,6 +37,9 @@ pub fn Scans.append(edit self, take later: Scans) {
   }
 }
 
+// Frees what's only needed to add pages.
+pub fn Scans.close(edit self) { @catalog.close() }
+
 fn Scans.count_page(edit self, take page: Page) {
   @copies_by_shape.grow_to(@catalog.size(), 0)
   for mark in page.marks {
