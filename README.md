@@ -58,33 +58,36 @@ tolerance. On a noisy scan one lost row may only just do that, so try a lower on
 
 | File in src/ | Its job |
 |-|-|
-| netpbm | Packs a page into 64-bit words |
-| separate | Joins runs of black pixels into marks, and counts their holes |
+| netpbm, pages | Read a file a row at a time, into 64-bit words |
+| bands, cells, flood | Cut out the marks that stand apart, by flooding many at once |
+| separate | Joins the remaining runs of black pixels into marks |
+| packed, catalog, scans | Keep each different shape once, as a string of bits |
 | buckets | The hash table, keyed by width, height, holes and rough ink. A search probes at most 12 buckets |
-| fingerprint | Rules out most of a bucket's members by one word each |
-| overlay | Compares packed rows, in up to nine positions |
-| groups | Chooses representatives, and gives each shape to the closest |
-| typical, unusual | Choose the defaults, and say which shapes stand out |
+| index, family, pivot, fingerprint | Rule out most of a bucket's members, sixteen at a time |
+| probe, overlay | Compare packed rows in up to nine positions, for small shapes and for large ones |
+| islands, groups | Choose representatives, and give each shape to the closest |
+| histogram, typical, unusual | Choose the defaults, and say which shapes stand out |
 | clusters, faults | Find the bands of rows and columns, and streaks |
 | sheet, report | Write the output |
 
-On four cores, ten A4 pages of letters at 600 dpi take about 0.2 s. The slowest page that was tried,
-two million marks of static, takes about 7 s.
+On four cores with AVX-512, the 40 gray A4 pages that bench/stack.c writes take about 0.11 s and
+100 MB once they're in the disk cache, or 0.2 s with only AVX2. The slowest page that was tried,
+800,000 marks of static, takes about 3.5 s.
 
 ## What's proved, and what's tested
 
 Proved:
-- No file can make the image reader index out of range, overflow or panic.
-- Grouping gives each shape exactly one group, with a measured distance that's within the tolerance.
-  That the measure is the true number of differing pixels is only tested.
+- No input can make the parser of headers and rows index out of range, overflow or panic. The code
+  that feeds it a file in pieces is only tested.
 - The range of buckets to probe includes the bucket of every shape that's near enough in size and
   ink to qualify. Finding those buckets in the table is only tested.
 
-Checked on every run: a shape's representative has as many holes as it has. It's proved that no
-grouping gets past that check.
+Checked on every run: a shape's representative has as many holes as it has.
 
 Tested:
-- Marks and holes, against flood filling, on every page of 4 by 3 pixels and on random ones.
+- That each shape gets exactly one group, and is within the tolerance of its representative.
+- Cutting marks out, against joining runs alone. Unusual shapes, against a search without buckets.
+- Joining runs into marks and counting holes, against flood filling, on every page of 4 by 3 pixels and on random ones.
 - Distances and fingerprints, against a count of pixels one by one.
 - That the closest representative wins, against a search of them all without buckets.
 - Reading each format, and refusing damaged files.
