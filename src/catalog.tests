@@ -1,5 +1,5 @@
 import random
-import ./drawings { largest_shape, page_where }
+import ./drawings { largest_shape, page_where, shape_of }
 
 // A ragged shape of exactly this size, since its first row and column are black.
 fn ragged(width: Int, height: Int, edit rng: random.Rng) -> Shape {
@@ -37,4 +37,22 @@ test "the largest packed shapes have room for their ink and holes" {
   var catalog = Catalog.new()
   number = catalog.add(shape)
   expect catalog.shape(number) == shape
+}
+
+test "two marks of one size with the same hash are two shapes, in one file or in two" {
+  first = shape_of("####### ###...# ####### ###.##. ####### ##..... #######")
+  second = shape_of("####### #...### ####### #.#.### ####### #..###. #######")
+  var catalog = Catalog.new(), other = Catalog.new()
+  expect catalog.add(first) == 0
+  if each(false, true) {
+    expect other.add(second) == 0
+    expect catalog.append(other) == [1]
+  }
+
+  expect catalog.add(second) == 1 and catalog.add(first) == 0
+  expect catalog.shape(0) == first and catalog.shape(1) == second
+
+  // If the hash changes, this test needs a new pair. Some 80,000 random shapes will have one.
+  hashes = catalog.slots.filter(slot => slot != empty).map(slot => slot.hash)
+  expect hashes.size == 2 and hashes[0] == hashes[1]
 }

@@ -1,5 +1,5 @@
 import random
-import ./drawings { cell_sizes, noisy_copies, page_of, page_where, scans_of, shape_of }
+import ./drawings { add_page, cell_sizes, noisy_copies, page_of, page_where, scans_of, shape_of }
 import ./model { plain_distance }
 import ./overlay { Overlay }
 import ./shape { Shape }
@@ -36,6 +36,18 @@ test "the shape with the most exact copies represents its group" {
   scans = scans_of(page_of("####.###.###"))
   expect group_shapes(scans, 1).groups.map(group => (scans.shape(group.representative), group.size))
     == [(shape_of("###"), 3)]
+}
+
+fn representative_widths(scans: Scans, tolerance: Distance) -> List<Int> {
+  group_shapes(scans, tolerance).groups.map(group => scans.outline(group.representative).width)
+}
+
+test "one more copy is enough to be chosen first, however many there are and in whichever file" {
+  copies = each(1, 2, 3, 255, 256)
+  var scans = scans_of(page_of("####.".repeat(copies) + "###"))
+  scans.append(scans_of(page_of("###.".repeat(copies))))
+  expect representative_widths(scans, 0) == [3, 4]
+  expect representative_widths(scans, 1) == [3]
 }
 
 test "a blank page has no groups" { expect grouped("... ...", 3).is_empty() }
@@ -83,8 +95,10 @@ test "each mark is in the closest group that qualifies" (seed: u32) {
 // The plain version chooses all the representatives first, and then compares each shape with each.
 fn plain_grouping(scans: Scans, tolerance: Distance) -> Grouping {
   shapes = List.filled_by(scans.shape_count(), number => scans.shape(number))
+  marks = scans.pages.flat_map(page => page.marks.map(mark => mark.shape))
+  copies = List.filled_by(shapes.size, number => marks.count(shape => shape == number))
   var groups = List<Group>()
-  for number in scans.pages[0].marks.map(mark => mark.shape).sorted_by(at => -scans.copies(at)) {
+  for number in marks.sorted_by(number => -copies[number]) {
     if plain_closest(shapes, number, groups, tolerance) is none {
       groups.push(Group { representative: number, size: 0 })
     }
@@ -94,7 +108,7 @@ fn plain_grouping(scans: Scans, tolerance: Distance) -> Grouping {
     plain_closest(shapes, number, groups, tolerance) else panic("every shape is covered")
   })
 
-  for number, membership in memberships { groups[membership.group].size += scans.copies(number) }
+  for number, membership in memberships { groups[membership.group].size += copies[number] }
   Grouping { tolerance, groups, memberships }
 }
 
@@ -121,6 +135,19 @@ test "noisy letters of any size are grouped as by the plain version" (seed: u32)
   var rng = random.new(seed)
   (width, height) = cell_sizes[rng.below(cell_sizes.size)]
   scans = scans_of(noisy_copies(width, height, 20, edit rng))
+  tolerance = rng.below(24)
+  expect group_shapes(scans, tolerance) == plain_grouping(scans, tolerance)
+}
+
+test "so is a stack of files, where some pages come up several times" (seed: u32) {
+  var rng = random.new(seed), scans = Scans.new()
+  (width, height) = cell_sizes[rng.below(cell_sizes.size)]
+  pages = List.filled_by(3, _ => noisy_copies(width, height, 5, edit rng))
+  for _ in 0..8 {
+    page = pages[rng.below(pages.size)]
+    if rng.chance(0.7) { scans.append(scans_of(page)) } else { add_page(edit scans, "", page) }
+  }
+
   tolerance = rng.below(24)
   expect group_shapes(scans, tolerance) == plain_grouping(scans, tolerance)
 }
