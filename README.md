@@ -58,7 +58,7 @@ tolerance. On a noisy scan one lost row may only just do that, so try a lower on
 
 | File in src/ | Its job |
 |-|-|
-| netpbm, pages | Read a file a row at a time, into 64-bit words |
+| netpbm, pieces, pages | Read a file a row at a time, into 64-bit words |
 | bands, cells, flood | Cut out the marks that stand apart, by flooding many at once |
 | separate | Joins the remaining runs of black pixels into marks |
 | packed, catalog, scans | Keep each different shape once, as a string of bits |
@@ -77,8 +77,8 @@ On four cores with AVX-512, the 40 gray A4 pages that bench/stack.c writes take 
 ## What's proved, and what's tested
 
 Proved:
-- No input can make the parser of headers and rows index out of range, overflow or panic. The code
-  that feeds it a file in pieces is only tested.
+- No file can make reading it index out of range, overflow or panic, wherever it's cut into pieces.
+  That stops where a row is handed on to have its marks cut out.
 - The range of buckets to probe includes the bucket of every shape that's near enough in size and
   ink to qualify. Finding those buckets in the table is only tested.
 

@@ -29,6 +29,8 @@ pub type Header { pub readonly width: Side, pub readonly height: Side, kind: u8,
 
 // This and the two below read from the start of the input, and return how many bytes they used.
 pub fn read_header(input: [u8]) -> (Header, Int) fails Problem {
+  claim if succeeds { 0 <= result.1 <= input.size }
+
   ['P', kind, ..] = input else fail :not_netpbm
   if kind is not '1'..='6' { fail :not_netpbm }
   var reader = Reader { rest: input[2..] }
@@ -42,6 +44,8 @@ pub fn read_header(input: [u8]) -> (Header, Int) fails Problem {
 // Adds a row to the words, as a Bitmap has it.
 pub fn read_row(input: [u8], header: Header, threshold: Threshold, edit words: List<u64>) -> Int
     fails Problem {
+  claim if succeeds { 0 <= result <= input.size }
+
   var reader = Reader { rest: input }
   match header.kind {
     '1' => reader.plain_bits(header.width, edit words)
@@ -57,6 +61,8 @@ pub fn read_row(input: [u8], header: Header, threshold: Threshold, edit words: L
 
 // Whitespace and comments may follow a page.
 pub fn read_blanks(input: [u8]) -> Int {
+  claim 0 <= result <= input.size
+
   var reader = Reader { rest: input }
   reader.skip_blanks()
   input.size - reader.rest.size

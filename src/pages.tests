@@ -6,9 +6,8 @@ import ./model
 type Trickle { bytes: List<u8>, start: Size = 0, end: Size = 0 }
 
 Trickle is Source {
-  fn buffer(edit self, wanted: Int) -> Int fails io.Error {
+  fn buffer(edit self, wanted: Int) fails io.Error {
     @end = (@start + wanted).clamp(@end, @bytes.size)
-    @end - @start
   }
 
   fn unread(self) -> [u8] { @bytes[@start..@end] }
