@@ -1,5 +1,8 @@
 // The pixels of one mark, without its place on the page.
 import ./bitmap { Side }
+import ./picture { Picture }
+
+part proofs/shape
 
 // Rows are cut into strips of this many columns, which leaves room in a word for the pixel on
 // either side when two shapes are overlaid.
@@ -11,6 +14,42 @@ pub data Piece { bits: u64, row: u32, strip: u32 }
 // Only pieces with ink are kept, in reading order. So a letter takes one piece for each row, and a
 // page's frame or a long diagonal takes memory for its ink and not for the area that it spans.
 pub data Shape { width: Side, height: Side, holes: Size, ink: Size, pieces: List<Piece> }
+
+pub spec fn Piece.covers(self, x: Int, y: Int) -> Bool {
+  y == @row and has_bit(@bits, x - strip_width * Int(@strip))
+}
+
+pub spec fn Shape.picture(self) -> Picture {
+  opaque
+
+  claim result.width == @width and result.height == @height and result.holes == @holes
+
+  picture.draw(@width, @height, @holes, (x, y) => is_covered(@pieces, x, y))
+}
+
+pub spec fn is_covered(pieces: [Piece], x: Int, y: Int) -> Bool {
+  any piece in pieces { piece.covers(x, y) }
+}
+
+// The pieces are in reading order and inside the shape's box, and `ink` counts their pixels.
+pub spec fn Shape.is_sound(self) -> Bool {
+  are_laid_out(@pieces, @width, @height) and @ink == @picture().ink()
+}
+
+pub spec fn are_laid_out(pieces: [Piece], width: Int, height: Int) -> Bool {
+  (every piece in pieces { piece.is_inside(width, height) }) and every j in 0..pieces.size {
+    every i in 0..j { pieces[i].is_before(pieces[j]) }
+  }
+}
+
+pub spec fn Piece.is_inside(self, width: Int, height: Int) -> Bool {
+  room = min(width - strip_width * Int(@strip), strip_width)
+  @row < height and room > 0 and every k in 0..64 { k < room or not has_bit(@bits, k) }
+}
+
+pub spec fn Piece.is_before(self, other: Piece) -> Bool {
+  @row < other.row or (@row == other.row and @strip < other.strip)
+}
 
 // All that's known of a shape without looking at its pixels.
 pub data Outline { width: Side, height: Side, holes: Size, ink: Size }

@@ -1,0 +1,227 @@
+part of picture
+
+// How many pixels are black in both, once this one is moved.
+pub spec fn Picture.overlap(self, other: Picture, right: Int, down: Int) -> Int {
+  opaque
+  count_pixels(0, other.width, 0, other.height, (x, y) => {
+    @is_black(x - right, y - down) and other.is_black(x, y)
+  })
+}
+
+pub proof fn drawn_pixel(
+  width: Size,
+  height: Size,
+  holes: Int,
+  f: fn(Int, Int) -> Bool,
+  x: Int,
+  y: Int,
+) {
+  claim draw(width, height, holes, f).is_black(x, y)
+    == (0 <= x < width and 0 <= y < height and f(x, y))
+}
+
+// Two ranges have the same sum if they have the same items, apart from zeros and an offset.
+pub proof fn moved_sum(
+  from: Int,
+  to: Int,
+  f: fn(Int) -> Int,
+  start: Int,
+  end: Int,
+  g: fn(Int) -> Int,
+  by: Int,
+) {
+  require start <= from + by <= to + by <= end
+  require every i in start..end {
+    g(i) == if from <= i - by < to { f(i - by) } else { 0 }
+  }
+
+  decreases end - start
+  claim range_list(start, end).sum(g) == range_list(from, to).sum(f)
+
+  if start < end {
+    if to + by < end {
+      moved_sum(from, to, f, start, end - 1, g, by)
+    } else if from < to {
+      moved_sum(from, to - 1, f, start, end - 1, g, by)
+    } else {
+      moved_sum(from - 1, to - 1, f, start, end - 1, g, by)
+    }
+  }
+}
+
+pub proof fn moved_count(
+  from: Int,
+  to: Int,
+  f: fn(Int) -> Bool,
+  start: Int,
+  end: Int,
+  g: fn(Int) -> Bool,
+  by: Int,
+) {
+  require start <= from + by <= to + by <= end
+  require every i in start..end { g(i) == (from <= i - by < to and f(i - by)) }
+  claim range_list(start, end).count(g) == range_list(from, to).count(f)
+
+  moved_sum(from, to, i => Int(f(i)), start, end, i => Int(g(i)), by)
+}
+
+// The same for a rectangle of `width` by `height`, which is moved inside a frame around another.
+proof fn moved_pixels(
+  width: Int,
+  height: Int,
+  f: fn(Int, Int) -> Bool,
+  frame_width: Int,
+  frame_height: Int,
+  g: fn(Int, Int) -> Bool,
+  right: Int,
+  down: Int,
+) {
+  require -1 <= right <= width + right <= frame_width + 1
+  require -1 <= down <= height + down <= frame_height + 1
+  require every y in -1..frame_height + 1 {
+    every x in -1..frame_width + 1 {
+      g(x, y) == (0 <= x - right < width and 0 <= y - down < height and f(x - right, y - down))
+    }
+  }
+
+  claim count_pixels(-1, frame_width + 1, -1, frame_height + 1, g)
+    == count_pixels(0, width, 0, height, f)
+
+  prove every y in -1..frame_height + 1 {
+    range_list(-1, frame_width + 1).count(x => g(x, y))
+      == if 0 <= y - down < height { range_list(0, width).count(x => f(x, y - down)) } else { 0 }
+  } by {
+    if 0 <= y - down < height {
+      moved_count(0, width, x => f(x, y - down), -1, frame_width + 1, x => g(x, y), right)
+    }
+  }
+
+  moved_sum(
+    0,
+    height,
+    y => range_list(0, width).count(x => f(x, y)),
+    -1,
+    frame_height + 1,
+    y => range_list(-1, frame_width + 1).count(x => g(x, y)),
+    down,
+  )
+}
+
+pub proof fn count_in_two_parts(
+  width: Int,
+  height: Int,
+  whole: fn(Int, Int) -> Bool,
+  f: fn(Int, Int) -> Bool,
+  g: fn(Int, Int) -> Bool,
+) {
+  require every y in 0..height {
+    every x in 0..width { Int(whole(x, y)) == Int(f(x, y)) + Int(g(x, y)) }
+  }
+
+  claim count_pixels(0, width, 0, height, whole)
+    == count_pixels(0, width, 0, height, f) + count_pixels(0, width, 0, height, g)
+}
+
+proof fn count_either(
+  left: Int,
+  right: Int,
+  top: Int,
+  bottom: Int,
+  f: fn(Int, Int) -> Bool,
+  g: fn(Int, Int) -> Bool,
+) {
+  spec both = count_pixels(left, right, top, bottom, (x, y) => f(x, y) and g(x, y))
+  claim count_pixels(left, right, top, bottom, (x, y) => f(x, y) != g(x, y))
+    == count_pixels(left, right, top, bottom, f)
+      + count_pixels(left, right, top, bottom, g)
+      - 2 * both
+  claim 0 <= both <= count_pixels(left, right, top, bottom, f)
+  claim both <= count_pixels(left, right, top, bottom, g)
+}
+
+// This is how the code counts differences.
+pub proof fn differences_by_overlap(a: Picture, b: Picture, right: Int, down: Int) {
+  require a.lines_up(b, right, down)
+  claim a.differences(b, right, down) == a.ink() + b.ink() - 2 * a.overlap(b, right, down)
+  claim 0 <= a.overlap(b, right, down) <= min(a.ink(), b.ink())
+
+  count_either(
+    -1,
+    b.width + 1,
+    -1,
+    b.height + 1,
+    (x, y) => a.is_black(x - right, y - down),
+    (x, y) => b.is_black(x, y),
+  )
+  moved_pixels(
+    a.width,
+    a.height,
+    (x, y) => a.is_black(x, y),
+    b.width,
+    b.height,
+    (x, y) => a.is_black(x - right, y - down),
+    right,
+    down,
+  )
+  moved_pixels(
+    b.width,
+    b.height,
+    (x, y) => b.is_black(x, y),
+    b.width,
+    b.height,
+    (x, y) => b.is_black(x, y),
+    0,
+    0,
+  )
+  moved_pixels(
+    b.width,
+    b.height,
+    (x, y) => a.is_black(x - right, y - down) and b.is_black(x, y),
+    b.width,
+    b.height,
+    (x, y) => a.is_black(x - right, y - down) and b.is_black(x, y),
+    0,
+    0,
+  )
+}
+
+pub proof fn ink_fits(a: Picture) { claim 0 <= a.ink() <= a.width * a.height }
+
+pub proof fn distance_is_least(a: Picture, b: Picture) {
+  claim every right in -1..2 {
+    every down in -1..2 { a.distance(b) <= a.differences(b, right, down) }
+  }
+
+  claim any right in -1..2 {
+    any down in -1..2 { a.distance(b) == a.differences(b, right, down) }
+  }
+}
+
+// Shapes that are near have nearly the same size and ink.
+pub proof fn distance_bounds(a: Picture, b: Picture) {
+  claim a.distance(b) >= 0
+  claim if a.distance(b) < too_far() {
+    (a.width - b.width).abs() <= 2
+      and (a.height - b.height).abs() <= 2
+      and (a.ink() - b.ink()).abs() <= a.distance(b)
+  }
+
+  prove every right in -1..2 {
+    every down in -1..2 {
+      a.differences(b, right, down) == too_far()
+        or a.lines_up(b, right, down) and (a.ink() - b.ink()).abs() <= a.differences(b, right, down)
+    }
+  } by {
+    if a.lines_up(b, right, down) { differences_by_overlap(a, b, right, down) }
+  }
+
+  distance_is_least(a, b)
+}
+
+pub proof fn distance_to_itself(a: Picture) {
+  claim a.distance(a) == 0
+
+  distance_bounds(a, a)
+  prove a.differences(a, 0, 0) == 0
+  distance_is_least(a, a)
+}
