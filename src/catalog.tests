@@ -56,3 +56,20 @@ test "two marks of one size with the same hash are two shapes, in one file or in
   hashes = catalog.slots.filter(slot => slot != empty).map(slot => slot.hash)
   expect hashes.size == 2 and hashes[0] == hashes[1]
 }
+
+// The proofs start from these two checks, which the catalog makes of each mark.
+test "ink outside a mark's box is noticed" {
+  for position in 0..64 {
+    is_inside = position < 10 and position % 5 < 3
+    expect packed.stays_in_box([u64(1) << position, 0], 3, 2) == is_inside
+  }
+}
+
+test "so are pieces that are out of order, outside the box or miscounted" {
+  ring = shape_of("### #.# ###")
+  expect ring.passes_check()
+  expect not Shape { ..ring, pieces: ring.pieces.reversed() }.passes_check()
+  expect not Shape { ..ring, width: 2 }.passes_check()
+  expect not Shape { ..ring, height: 2 }.passes_check()
+  expect not Shape { ..ring, ink: 9 }.passes_check()
+}

@@ -3,7 +3,10 @@
 //
 // The pixel in column x of row y is bit y * pitch + x. The pitch is more than the width, so a blank
 // column parts each row from the next, and moving a shape only shifts its string.
+import ./picture { Picture }
 import ./shape { Shape, strip_width }
+
+part proofs/packed
 
 // A larger shape may be mostly white, as a page's frame is, so it stays in pieces.
 pub const max_side = 252
@@ -19,9 +22,66 @@ pub type Vector = [u64; 8]
 pub fn fits(width: Int, height: Int) -> Bool { width <= max_side and height <= max_side }
 
 // It's odd, so that the pixels of a column fall on different bits of a fingerprint.
-pub fn pitch_of(width: Int) -> Int { width.round_up(width_step) + 1 }
+pub fn pitch_of(width: Int) -> Int {
+  claim if width >= 0 { result == pitch_for(width) }
 
-pub fn word_count(width: Int, height: Int) -> Size { (pitch_of(width) * height + 63) >> 6 }
+  width.round_up(width_step) + 1
+}
+
+pub fn word_count(width: Int, height: Int) -> Size {
+  claim if width >= 0 { result == words_for(width, height) }
+
+  (pitch_of(width) * height + 63) >> 6
+}
+
+pub spec fn is_small(width: Int, height: Int) -> Bool { width <= max_side and height <= max_side }
+
+pub spec fn pitch_for(width: Int) -> Int { (width + width_step - 1) / width_step * width_step + 1 }
+
+pub spec fn words_for(width: Int, height: Int) -> Int { (pitch_for(width) * height + 63) / 64 }
+
+// To a proof, a string is blank before its start and after its end.
+pub spec fn word_at(string: [u64], at: Int) -> u64 {
+  if 0 <= at < string.size { string[at] } else { 0 }
+}
+
+pub spec fn bit_at(string: [u64], position: Int) -> Bool {
+  opaque
+
+  claim if result { 0 <= position < 64 * string.size }
+
+  position >= 0 and has_bit(word_at(string, position / 64), position % 64)
+}
+
+pub spec fn ones(string: [u64]) -> Int { ones_before(string, string.size) }
+
+pub spec fn ones_before(string: [u64], end: Int) -> Int {
+  claim 0 <= result <= 64 * max(end, 0)
+
+  if end <= 0 {
+    0
+  } else {
+    ones_before(string, end - 1) + word_at(string, end - 1).count_ones()
+  }
+}
+
+pub spec fn picture_of(string: [u64], width: Size, height: Size, holes: Int) -> Picture {
+  opaque
+
+  claim result.width == width and result.height == height and result.holes == holes
+
+  picture.draw(width, height, holes, (x, y) => bit_at(string, y * pitch_for(width) + x))
+}
+
+// The string has no ink in the blank columns, or below the last row.
+pub spec fn is_boxed(string: [u64], width: Size, height: Size) -> Bool {
+  opaque
+  string.size == words_for(width, height) and every position in 0..64 * string.size {
+    if bit_at(string, position) {
+      position % pitch_for(width) < width and position / pitch_for(width) < height
+    }
+  }
+}
 
 // Inks up to 64 pixels, from a position on.
 pub inline fn paint(edit words: [u64], position: Size, bits: u64) {
@@ -59,12 +119,15 @@ pub fn paint_shape(edit words: [u64], shape: Shape, pitch: Int) {
 
 // Returns the 64 pixels from a position on.
 pub inline fn word_from(words: [u64], position: Size) -> u64 {
+  claim every k in 0..64 { has_bit(result, k) == bit_at(words, position + k) }
+
   (at, shift) = (position >> 6, position & 63)
   (words[at] >> shift) | (words[at + 1] <<% 1 <<% (63 - shift))
 }
 
 pub inline fn load(words: [u64], at: Size) -> Vector {
   require at + 8 <= words.size
+  claim every k in 0..8 { result[k] == words[at + k] }
 
   var vector = [u64(0); 8]
   for k in 0..8 { vector[k] = words[at + k] }
@@ -85,6 +148,10 @@ pub inline fn vector_from(words: [u64], position: Size) -> Vector {
 
 // Returns one of the vectors of a string of `count` words, without whatever follows the string.
 pub inline fn vector_of(words: [u64], count: Size, number: Size) -> Vector {
+  claim if count <= words.size {
+    every k in 0..8 { result[k] == word_at(words[..count], 8 * number + k) }
+  }
+
   var vector = load(words, 8 * number)
   remaining = u64(count - 8 * number)
   for k in 0..8 {
@@ -115,9 +182,35 @@ pub simd fn moved_copies(
 }
 
 pub inline fn sum(vector: Vector) -> u64 {
+  claim if lane_sum(vector) < 1 << 64 { result == lane_sum(vector) }
+
   var total = u64(0)
   for k in 0..8 { total = total +% vector[k] }
   total
+}
+
+// Whether a mark's words, and the one after them, have no ink outside its box.
+pub inline fn stays_in_box(words: [u64], width: Size, height: Size) -> Bool {
+  spec count = words_for(width, height)
+  claim if result {
+    count <= words.size and is_boxed(words[..count], width, height)
+  }
+
+  pitch = pitch_of(width)
+  blank_columns = (u64(1) << (pitch - width)) - 1
+  var stray = u64(0)
+  for row in 0..height {
+    invariant if stray & blank_columns == 0 { has_blank_columns(words, width, row) }
+
+    after_row = word_from(words, row * pitch + width)
+    proof blank_after_row(words, width, row, stray, after_row)
+    stray |= after_row
+  }
+
+  after_last = word_from(words, height * pitch)
+  if stray & blank_columns != 0 or after_last != 0 { return false }
+  proof boxed_if_blank(words, width, height)
+  true
 }
 
 // Returns the ink and the holes of a mark, whose `count` words are followed by blank ones.
@@ -125,12 +218,18 @@ pub inline fn sum(vector: Vector) -> u64 {
 // Of the corners that face down and right, a mark's outer edge has one more that bulges than is
 // hollow, and the edge of each hole has one fewer.
 pub simd fn measure(words: [u64], count: Size, pitch: Size) -> (Int, Int) {
+  require count <= words.size
+  claim result.0 == ones(words[..count])
+
   var ink = [u64(0); 8], bulges = [u64(0); 8], hollows = [u64(0); 8]
-  for at in 0..count by 8 {
-    here = load(words, at)
-    right = vector_from(words, 64 * at + 1)
-    below = vector_from(words, 64 * at + pitch)
-    diagonal = vector_from(words, 64 * at + pitch + 1)
+  for at in 0..count.ceil_div(8) {
+    invariant lane_sum(ink) == ones_before(words[..count], 8 * at)
+
+    here = vector_of(words, count, at)
+    right = vector_from(words, 512 * at + 1)
+    below = vector_from(words, 512 * at + pitch)
+    diagonal = vector_from(words, 512 * at + pitch + 1)
+    proof ones_of_vector(words[..count], at, here)
     for k in 0..8 {
       ink[k] += u64(here[k].count_ones())
       bulges[k] += u64((here[k] & ~(right[k] | below[k] | diagonal[k])).count_ones())
@@ -138,6 +237,7 @@ pub simd fn measure(words: [u64], count: Size, pitch: Size) -> (Int, Int) {
     }
   }
 
+  proof no_ones_after_end(words[..count], 8 * count.ceil_div(8))
   (Int(sum(ink)), 1 + Int(sum(hollows)) - Int(sum(bulges)))
 }
 

@@ -51,8 +51,37 @@ pub spec fn Piece.is_before(self, other: Piece) -> Bool {
   @row < other.row or (@row == other.row and @strip < other.strip)
 }
 
+// Tests what `is_sound` says.
+pub fn Shape.passes_check(self) -> Bool {
+  claim if result { @is_sound() }
+
+  var ink = 0
+  for at, piece in @pieces {
+    invariant are_laid_out(@pieces[..at], @width, @height)
+    invariant ink == @pieces[..at].sum(each => each.bits.count_ones())
+
+    room = min(@width - strip_width * Int(piece.strip), strip_width)
+    if piece.row >= @height or room <= 0 or piece.bits >> room != 0 { return false }
+    if at > 0 and (@pieces[at - 1].row, @pieces[at - 1].strip) >= (piece.row, piece.strip) {
+      return false
+    }
+
+    ink += piece.bits.count_ones()
+  }
+
+  proof ink_by_pieces(self)
+  ink == @ink
+}
+
 // All that's known of a shape without looking at its pixels.
 pub data Outline { width: Side, height: Side, holes: Size, ink: Size }
+
+pub spec fn Outline.is_of(self, drawn: Picture) -> Bool {
+  @width == drawn.width
+    and @height == drawn.height
+    and @holes == drawn.holes
+    and @ink == drawn.ink()
+}
 
 pub fn Shape.outline(self) -> Outline {
   Outline { width: @width, height: @height, holes: @holes, ink: @ink }

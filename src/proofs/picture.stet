@@ -20,6 +20,20 @@ pub proof fn drawn_pixel(
     == (0 <= x < width and 0 <= y < height and f(x, y))
 }
 
+pub proof fn same_drawing(
+  width: Size,
+  height: Size,
+  holes: Int,
+  f: fn(Int, Int) -> Bool,
+  g: fn(Int, Int) -> Bool,
+) {
+  require every y in 0..height {
+    every x in 0..width { f(x, y) == g(x, y) }
+  }
+
+  claim draw(width, height, holes, f) == draw(width, height, holes, g)
+}
+
 // Two ranges have the same sum if they have the same items, apart from zeros and an offset.
 pub proof fn moved_sum(
   from: Int,

@@ -1,0 +1,200 @@
+part of packed
+
+pub spec fn lane_sum(v: Vector) -> Int { v[0] + v[1] + v[2] + v[3] + v[4] + v[5] + v[6] + v[7] }
+
+pub spec fn is_vector_of(string: [u64], number: Int, vector: Vector) -> Bool {
+  every k in 0..8 { vector[k] == word_at(string, 8 * number + k) }
+}
+
+pub spec fn vector_ones(v: Vector) -> Int {
+  v[0].count_ones()
+    + v[1].count_ones()
+    + v[2].count_ones()
+    + v[3].count_ones()
+    + v[4].count_ones()
+    + v[5].count_ones()
+    + v[6].count_ones()
+    + v[7].count_ones()
+}
+
+proof fn ones_of_vector(string: [u64], number: Int, vector: Vector) {
+  require number >= 0, is_vector_of(string, number, vector)
+  claim ones_before(string, 8 * number + 8)
+      == ones_before(string, 8 * number) + vector_ones(vector) by {
+    unfold ones_before(string, 8 * number + 8) 8
+  }
+}
+
+pub proof fn no_ones_after_end(string: [u64], end: Int) {
+  require end >= string.size
+  claim ones_before(string, end) == ones(string)
+}
+
+spec fn has_blank_columns(words: [u64], width: Int, rows: Int) -> Bool {
+  opaque
+  every y in 0..rows {
+    every x in width..pitch_for(width) { not bit_at(words, y * pitch_for(width) + x) }
+  }
+}
+
+proof fn blank_after_row(words: [u64], width: Size, row: Int, stray: u64, after_row: u64) {
+  spec blank_columns = (u64(1) << (pitch_for(width) - width)) - 1
+
+  require every k in 0..64 {
+    has_bit(after_row, k) == bit_at(words, row * pitch_for(width) + width + k)
+  }
+
+  require if stray & blank_columns == 0 { has_blank_columns(words, width, row) }
+
+  claim if (stray | after_row) & blank_columns == 0 { has_blank_columns(words, width, row + 1) }
+
+  if (stray | after_row) & blank_columns == 0 {
+    prove stray & blank_columns == 0
+    prove every x in width..pitch_for(width) { not has_bit(after_row, x - width) }
+  }
+}
+
+proof fn blank_pixel(words: [u64], width: Size, height: Size, x: Int, y: Int) {
+  require has_blank_columns(words, width, height)
+  claim if 0 <= y < height and width <= x < pitch_for(width) {
+    not bit_at(words, y * pitch_for(width) + x)
+  }
+}
+
+proof fn boxed_if_blank(words: [u64], width: Size, height: Size) {
+  spec count = words_for(width, height)
+  spec pitch = pitch_for(width)
+
+  require count <= words.size, has_blank_columns(words, width, height)
+  require every k in 0..64 { not bit_at(words, height * pitch + k) }
+
+  claim is_boxed(words[..count], width, height)
+
+  prove every position in 0..64 * count {
+    if bit_at(words[..count], position) { position % pitch < width and position / pitch < height }
+  } by {
+    prove bit_at(words, position)
+    quotient_bound(position, pitch, height)
+    prove position < height * pitch by {
+      if position >= height * pitch {
+        prove not bit_at(words, height * pitch + (position - height * pitch))
+      }
+    }
+
+    blank_pixel(words, width, height, position % pitch, position / pitch)
+  }
+}
+
+// How many of the first `end` positions pass a test.
+pub spec fn count_bits(end: Int, passes: fn(Int) -> Bool) -> Int {
+  range_list(0, end).count(passes)
+}
+
+// A word's ones can be counted by position.
+pub proof fn count_word(word: u64, at: Int, passes: fn(Int) -> Bool) {
+  require at >= 0, every k in 0..64 { has_bit(word, k) == passes(64 * at + k) }
+  claim count_bits(64 * at + 64, passes) == count_bits(64 * at, passes) + word.count_ones()
+
+  shape.ones_are_bits(word)
+  prove every i in 64 * at..64 * at + 64 { passes(i) == has_bit(word, i - 64 * at) }
+  picture.moved_count(0, 64, k => has_bit(word, k), 64 * at, 64 * at + 64, passes, 64 * at)
+}
+
+pub proof fn bits_of_word(string: [u64], at: Int) {
+  claim every k in 0..64 {
+    bit_at(string, 64 * at + k) == has_bit(word_at(string, at), k)
+  }
+}
+
+pub proof fn ones_by_position(string: [u64], end: Int) {
+  require end >= 0
+  decreases end
+  claim ones_before(string, end) == count_bits(64 * end, position => bit_at(string, position))
+
+  if end > 0 {
+    ones_by_position(string, end - 1)
+    bits_of_word(string, end - 1)
+    count_word(word_at(string, end - 1), end - 1, position => bit_at(string, position))
+  }
+}
+
+proof fn count_rows(width: Int, pitch: Int, height: Int, passes: fn(Int) -> Bool) {
+  require 0 <= width < pitch, height >= 0
+  require every position in 0..pitch * height {
+    if passes(position) { position % pitch < width }
+  }
+
+  decreases height
+  claim count_bits(pitch * height, passes)
+    == picture.count_pixels(0, width, 0, height, (x, y) => passes(y * pitch + x))
+
+  if height > 0 {
+    start = pitch * (height - 1)
+    count_rows(width, pitch, height - 1, passes)
+    prove every i in start..start + pitch { passes(i) == (i - start < width and passes(i)) } by {
+      index_splits(height - 1, i - start, pitch)
+    }
+
+    picture.moved_count(
+      0,
+      width,
+      x => passes((height - 1) * pitch + x),
+      start,
+      start + pitch,
+      passes,
+      start,
+    )
+  }
+}
+
+// Counting some of a string's ink by position is the same as counting it by row and column.
+pub proof fn count_in_box(string: [u64], width: Size, height: Size, passes: fn(Int) -> Bool) {
+  spec pitch = pitch_for(width)
+
+  require is_boxed(string, width, height)
+  require every position in 0..64 * string.size {
+    if passes(position) { bit_at(string, position) }
+  }
+
+  claim count_bits(64 * string.size, passes)
+    == picture.count_pixels(0, width, 0, height, (x, y) => passes(y * pitch + x))
+
+  count_rows(width, pitch, height, passes)
+  prove every position in 0..64 * string.size {
+    if passes(position) { position < pitch * height }
+  } by {
+    quotient_bound(position, pitch, height)
+  }
+
+  picture.moved_count(0, pitch * height, passes, 0, 64 * string.size, passes, 0)
+}
+
+pub proof fn packed_pixel(string: [u64], width: Size, height: Size, holes: Int, x: Int, y: Int) {
+  claim picture_of(string, width, height, holes).is_black(x, y)
+    == (0 <= x < width and 0 <= y < height and bit_at(string, y * pitch_for(width) + x))
+
+  picture.drawn_pixel(
+    width,
+    height,
+    holes,
+    (a, b) => bit_at(string, b * pitch_for(width) + a),
+    x,
+    y,
+  )
+}
+
+pub proof fn ones_are_ink(string: [u64], width: Size, height: Size, holes: Int) {
+  require is_boxed(string, width, height)
+  claim picture_of(string, width, height, holes).ink() == ones(string)
+
+  ones_by_position(string, string.size)
+  count_in_box(string, width, height, position => bit_at(string, position))
+  prove every y in 0..height {
+    every x in 0..width {
+      picture_of(string, width, height, holes).is_black(x, y)
+        == bit_at(string, y * pitch_for(width) + x)
+    }
+  } by {
+    packed_pixel(string, width, height, holes, x, y)
+  }
+}
