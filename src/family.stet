@@ -57,11 +57,7 @@ pub simd fn families_of(catalog: Catalog, members: [Member]) -> List<Family> {
     part = if pivots.size == 1 { 0 } else { nearest(catalog, pivots, member.entry).0 }
     words = catalog.words(member.entry)
     count = packed.word_count(member.entry.width, member.entry.height)
-    point = pivots[part].locate(
-      member.entry.ink,
-      count.ceil_div(8),
-      vector => packed.vector_of(words, count, vector),
-    )
+    point = pivots[part].locate(member.entry.ink, words, count)
     parts[part].push(Member { ..member, point })
   }
 
@@ -79,8 +75,7 @@ inline fn nearest(catalog: Catalog, pivots: [Pivot], entry: Entry) -> (Int, Int)
   count = packed.word_count(entry.width, entry.height)
   var best = Int.max_value()
   for at, pivot in pivots {
-    distance =
-      pivot.distance(entry.ink, count.ceil_div(8), vector => packed.vector_of(words, count, vector))
+    distance = pivot.distance(entry.ink, words, count)
     best = min(best, distance * sample_size + at)
   }
 
@@ -133,10 +128,7 @@ simd fn Family.new(catalog: Catalog, take pivot: Pivot, members: [Member]) -> Fa
     count = packed.word_count(member.entry.width, member.entry.height)
     edit block = blocks[at / 16]
     lane = at % 16
-    block.fingerprints.put(
-      lane,
-      fingerprint.of(count.ceil_div(8), vector => packed.vector_of(words, count, vector)),
-    )
+    block.fingerprints.put(lane, fingerprint.of(words, count))
     (block.limits[lane], block.ids[lane], block.entries[lane]) =
       (member.limit, member.id, member.entry)
   }
@@ -166,12 +158,12 @@ pub data Suspects { query: u32, block: u32, lanes: u16, place: u8 }
 
 pub simd fn Family.add_suspects(self, probe: Probe, query: u32, edit suspects: List<Suspects>) {
   smear = probe.smear()
-  if @pivot.distance(probe.ink, smear.size, at => smear[at]) > @radius { return }
+  if @pivot.distance(probe.ink, smear, smear.size) > @radius { return }
   var found = [u32(0); 64]
   for place in 0..9 {
     if not probe.lines_up(place, @smallest, @largest) { continue }
     pixels = probe.pixels(place)
-    point = @pivot.locate(probe.ink, pixels.size, at => pixels[at])
+    point = @pivot.locate(probe.ink, pixels, pixels.size)
     for first, reaches in @reaches {
       var reached = reaches.around(point), count = 0
       for _ in 0..reached.count_ones() {

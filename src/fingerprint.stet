@@ -4,15 +4,15 @@
 // Each pixel flips one bit. So two fingerprints differ in no more bits than their shapes do in
 // pixels, and in nearly as many if the shapes are alike.
 import masks
-import ./packed { Vector }
+import ./packed
 
 pub type Fingerprint = [u32; 16]
 
-// `vector` gives each of the shape's `count` vectors.
-pub inline fn of(count: Size, vector: fn(Size) -> Vector) -> Fingerprint {
+// The shape is the first `count` words.
+pub inline fn of(words: [u64], count: Size) -> Fingerprint {
   var folded = [u64(0); 8], halves = [u32(0); 16]
-  for at in 0..count {
-    pixels = vector(at)
+  for at in 0..count.ceil_div(8) {
+    pixels = packed.vector_of(words, count, at)
     for k in 0..8 { folded[k] ^= pixels[k] }
   }
 

@@ -4,9 +4,9 @@
 // The pixel in column x of row y is bit y * pitch + x. The pitch is more than the width, so a blank
 // column parts each row from the next, and moving a shape only shifts its string.
 import ./picture { Picture }
-import ./shape { Shape, strip_width }
+import ./shape { Piece, Shape, strip_width }
 
-part proofs/packed
+part proofs/packed, proofs/painting
 
 // A larger shape may be mostly white, as a page's frame is, so it stays in pieces.
 pub const max_side = 252
@@ -65,6 +65,16 @@ pub spec fn ones_before(string: [u64], end: Int) -> Int {
   }
 }
 
+// How many ones two strings share.
+pub spec fn common(a: [u64], b: [u64]) -> Int { common_before(a, b, min(a.size, b.size)) }
+
+pub spec fn common_before(a: [u64], b: [u64], end: Int) -> Int {
+  claim 0 <= result <= 64 * max(end, 0)
+
+  if end <= 0 { return 0 }
+  common_before(a, b, end - 1) + (word_at(a, end - 1) & word_at(b, end - 1)).count_ones()
+}
+
 pub spec fn picture_of(string: [u64], width: Size, height: Size, holes: Int) -> Picture {
   opaque
 
@@ -85,34 +95,64 @@ pub spec fn is_boxed(string: [u64], width: Size, height: Size) -> Bool {
 
 // Inks up to 64 pixels, from a position on.
 pub inline fn paint(edit words: [u64], position: Size, bits: u64) {
+  claim every at in 0..64 * words.size {
+    bit_at(words, at) == (bit_at(old words, at) or has_bit(bits, at - position))
+  }
+
   words[position >> 6] |= bits <<% (position & 63)
   words[(position >> 6) + 1] |= bits >> 1 >> (63 - (position & 63))
+  proof painted_bits(old words, words, position, bits)
 }
 
 // Packs rows that are each less than a word into blank words. That's quicker than `paint`, since
 // it never reads back a word that it has just written.
 pub inline fn paint_rows(edit words: [u64], pitch: Int, height: Size, row_at: fn(Size) -> u64) {
   require 0 < pitch < 64
+  spec rows = range_list(0, height).map(row => row_at(row))
+  spec is_ready = is_blank(old words) and every bits in rows { bits >> pitch == 0 }
+  claim if is_ready {
+    every at in 0..64 * words.size { bit_at(words, at) == bit_of_rows(rows, pitch, at) }
+  }
 
   var position: Size = 0, word = u64(0)
   for row in 0..height {
-    turned = row_at(row).rotate_left(position & 63)
-    fitting = row_at(row) <<% (position & 63)
+    invariant position == row * pitch
+    invariant if is_ready { has_rows(words, word, rows, pitch, position) }
+
+    spec before = words
+    spec carried = word
+    bits = row_at(row)
+    turned = bits.rotate_left(position & 63)
+    fitting = bits <<% (position & 63)
     word |= fitting
     words[position >> 6] = word
     word = if (position & 63) + pitch >= 64 { turned ^ fitting } else { word }
+    proof if is_ready { painted_row(before, carried, words, word, rows, pitch, row) }
     position += pitch
   }
 
+  spec before = words
   words[position >> 6] = word
+  proof if is_ready { painted_last_word(before, word, words, rows, pitch) }
 }
 
 pub fn paint_shape(edit words: [u64], shape: Shape, pitch: Int) {
-  if shape.width < pitch < strip_width {
+  claim if shape.is_sound() and is_blank(old words) {
+    every at in 0..64 * words.size { bit_at(words, at) == is_painted(shape.pieces, pitch, at) }
+  }
+
+  if shape.width < pitch < strip_width and shape.pieces.size == shape.height {
+    proof if shape.is_sound() { one_piece_a_row(shape, pitch, words.size) }
     return paint_rows(edit words, pitch, shape.height, row => shape.pieces[row].bits)
   }
 
-  for piece in shape.pieces {
+  for done, piece in shape.pieces {
+    invariant if is_blank(old words) {
+      every at in 0..64 * words.size {
+        bit_at(words, at) == is_painted(shape.pieces[..done], pitch, at)
+      }
+    }
+
     paint(edit words, Int(piece.row) * pitch + Int(piece.strip) * strip_width, piece.bits)
   }
 }
@@ -136,6 +176,9 @@ pub inline fn load(words: [u64], at: Size) -> Vector {
 
 // Returns the 512 pixels from a position on.
 pub inline fn vector_from(words: [u64], position: Size) -> Vector {
+  claim position + 512 <= 64 * words.size
+  claim every k in 0..8 { result[k] == window(words, position + 64 * k) }
+
   (at, shift) = (position >> 6, position & 63)
   var vector = load(words, at)
   next = load(words, at + 1)
@@ -161,24 +204,70 @@ pub inline fn vector_of(words: [u64], count: Size, number: Size) -> Vector {
   vector
 }
 
-// Returns `length` vectors of the shape for each move, which is at most two pixels right and down.
+// Returns `length` vectors' worth of the shape for each move, which is at most two pixels right and
+// down.
 pub simd fn moved_copies(
   shape: Shape,
   pitch: Size,
   length: Size,
   moves: [(Int, Int)],
-) -> List<Vector> {
+) -> List<u64> {
+  claim result.size == moves.size * (8 * length)
+  claim if shape.is_sound() {
+    every nth, move in moves {
+      is_moved(part_of(result, nth, 8 * length), shape.pieces, pitch, move)
+    }
+  }
+
   var canvas = List.filled(8 * length + 24, u64(0))
   paint_shape(edit canvas[8..], shape, pitch)
-  var copies = List<Vector>()
-  copies.reserve((moves.size + 1) * length)  // A probe adds one more.
-  for (right, down) in moves {
+  proof if shape.is_sound() { painted_canvas(canvas, shape.pieces, pitch) }
+  var copies = List<u64>()
+  copies.reserve((moves.size + 1) * 8 * length)  // A probe adds one more.
+  for nth, (right, down) in moves {
+    invariant copies.size == nth * (8 * length)
+    invariant if shape.is_sound() {
+      every done in 0..nth {
+        is_moved(part_of(copies, done, 8 * length), shape.pieces, pitch, moves[done])
+      }
+    }
+
+    spec before = copies
+    start = 512 - right - down * pitch
     for at in 0..length {
-      copies.push(vector_from(canvas, 512 * (at + 1) - right - down * pitch))
+      invariant copies.size == before.size + 8 * at and before.is_prefix_of(copies)
+      invariant at == 0 or 0 <= start <= 64 * canvas.size - 512 * at
+      invariant every i in 0..8 * at { copies[before.size + i] == window(canvas, start + 64 * i) }
+
+      copies.extend(vector_from(canvas, start + 512 * at))
+    }
+
+    proof parts_are_kept(before, copies, nth, 8 * length)
+    proof if shape.is_sound() {
+      moved_by_windows(copies[before.size..], canvas, shape.pieces, pitch, (right, down))
     }
   }
 
   copies
+}
+
+// Counts the pixels that two strings share. The second is `count` words, and the first is at least
+// as many whole vectors.
+pub inline fn count_common(over: [u64], words: [u64], count: Size) -> Int {
+  require count <= words.size
+  claim result == common(over, words[..count])
+
+  var shared = [u64(0); 8]
+  for at in 0..count.ceil_div(8) {
+    invariant lane_sum(shared) == common_before(over, words[..count], 8 * at)
+
+    (above, under) = (load(over, 8 * at), vector_of(words, count, at))
+    proof common_of_vectors(over, words[..count], at, above, under)
+    for k in 0..8 { shared[k] += u64((above[k] & under[k]).count_ones()) }
+  }
+
+  proof none_common_after_end(over, words[..count], 8 * count.ceil_div(8))
+  Int(sum(shared))
 }
 
 pub inline fn sum(vector: Vector) -> u64 {

@@ -19,32 +19,32 @@ pub fn Pivot.new(shape: Shape, length: Size) -> Pivot {
   copies = packed.moved_copies(shape, packed.pitch_of(shape.width), length, moves)
   masks = List.filled_by(length, at => {
     [
-      copies[at],
-      copies[length + at],
-      copies[2 * length + at],
-      copies[3 * length + at],
-      copies[4 * length + at],
+      packed.load(copies, 8 * at),
+      packed.load(copies, 8 * (length + at)),
+      packed.load(copies, 8 * (2 * length + at)),
+      packed.load(copies, 8 * (3 * length + at)),
+      packed.load(copies, 8 * (4 * length + at)),
     ]
   })
 
   Pivot { ink: shape.ink, masks }
 }
 
-// `vector` gives each of a shape's `count` vectors.
-pub inline fn Pivot.distance(self, ink: Size, count: Size, vector: fn(Size) -> Vector) -> Int {
+// The shape is the first `count` words.
+pub inline fn Pivot.distance(self, ink: Size, words: [u64], count: Size) -> Int {
   var shared = [u64(0); 8]
-  for at, masks in @masks.first_items(count) {
-    pixels = vector(at)
+  for at, masks in @masks.first_items(count.ceil_div(8)) {
+    pixels = packed.vector_of(words, count, at)
     for k in 0..8 { shared[k] += u64((pixels[k] & masks[0][k]).count_ones()) }
   }
 
   ink + @ink - 2 * Int(packed.sum(shared))
 }
 
-pub inline fn Pivot.locate(self, ink: Size, count: Size, vector: fn(Size) -> Vector) -> Point {
+pub inline fn Pivot.locate(self, ink: Size, words: [u64], count: Size) -> Point {
   var shared = [0; 8], right = [0; 8], down = [0; 8]
-  for at, masks in @masks.first_items(count) {
-    pixels = vector(at)
+  for at, masks in @masks.first_items(count.ceil_div(8)) {
+    pixels = packed.vector_of(words, count, at)
     for k in 0..8 {
       shared[k] += (pixels[k] & masks[0][k]).count_ones()
       right[k] += (pixels[k] & masks[1][k]).count_ones() - (pixels[k] & masks[2][k]).count_ones()

@@ -198,3 +198,45 @@ pub proof fn ones_are_ink(string: [u64], width: Size, height: Size, holes: Int) 
     packed_pixel(string, width, height, holes, x, y)
   }
 }
+
+pub spec fn vector_common(a: Vector, b: Vector) -> Int {
+  (a[0] & b[0]).count_ones()
+    + (a[1] & b[1]).count_ones()
+    + (a[2] & b[2]).count_ones()
+    + (a[3] & b[3]).count_ones()
+    + (a[4] & b[4]).count_ones()
+    + (a[5] & b[5]).count_ones()
+    + (a[6] & b[6]).count_ones()
+    + (a[7] & b[7]).count_ones()
+}
+
+pub proof fn common_of_vectors(a: [u64], b: [u64], number: Int, of_a: Vector, of_b: Vector) {
+  require number >= 0, is_vector_of(a, number, of_a), is_vector_of(b, number, of_b)
+  claim common_before(a, b, 8 * number + 8)
+      == common_before(a, b, 8 * number) + vector_common(of_a, of_b) by {
+    unfold common_before(a, b, 8 * number + 8) 8
+  }
+}
+
+pub proof fn none_common_after_end(a: [u64], b: [u64], end: Int) {
+  require end >= min(a.size, b.size)
+  claim common_before(a, b, end) == common(a, b)
+}
+
+pub proof fn common_by_position(a: [u64], b: [u64], end: Int) {
+  require end >= 0
+  decreases end
+  claim common_before(a, b, end)
+    == count_bits(64 * end, position => bit_at(a, position) and bit_at(b, position))
+
+  if end > 0 {
+    common_by_position(a, b, end - 1)
+    bits_of_word(a, end - 1)
+    bits_of_word(b, end - 1)
+    count_word(
+      word_at(a, end - 1) & word_at(b, end - 1),
+      end - 1,
+      position => bit_at(a, position) and bit_at(b, position),
+    )
+  }
+}
