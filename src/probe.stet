@@ -4,6 +4,7 @@ import ./catalog { Entry }
 import ./fingerprint { Fingerprint }
 import ./packed { common, part_of }
 import ./picture { Picture }
+import ./pivot { Pivot }
 import ./shape { Shape }
 
 part proofs/probe
@@ -41,6 +42,8 @@ pub type Probe {
   claim 512 * @length >= @pitch * (@height + 2) and @copies.size == 80 * @length
   claim every place in 0..9 {
     packed.is_moved(part_of(@copies, place, 8 * @length), @source.pieces, @pitch, moves[place])
+      and packed.is_within(part_of(@copies, place, 8 * @length), part_of(@copies, 9, 8 * @length))
+      and fingerprint.is_of(@fingerprints[place], part_of(@copies, place, 8 * @length))
   }
 
 pub spec fn Probe.picture(self) -> Picture { @source.picture() }
@@ -64,9 +67,18 @@ pub simd fn Probe.new(shape: Shape, pitch: Size) -> Probe {
   spec moved = copies
   for at in 0..length {
     invariant copies.size == moved.size + 8 * at and moved.is_prefix_of(copies)
+    invariant every place in 0..9 {
+      every i in 0..8 * at {
+        is_in(moved[place * (8 * length) + i], copies[moved.size + i])
+      }
+    }
 
     var smear = [u64(0); 8]
     for place in 0..9 {
+      invariant every done in 0..place {
+        every k in 0..8 { is_in(moved[done * (8 * length) + 8 * at + k], smear[k]) }
+      }
+
       pixels = packed.load(copies, 8 * (place * length + at))
       for k in 0..8 { smear[k] |= pixels[k] }
     }
@@ -77,6 +89,10 @@ pub simd fn Probe.new(shape: Shape, pitch: Size) -> Probe {
   proof packed.parts_are_kept(moved, copies, 9, 8 * length)
   var fingerprints = [[u32(0); 16]; 9]
   for place in 0..9 {
+    invariant every done in 0..place {
+      fingerprint.is_of(fingerprints[done], part_of(copies, done, 8 * length))
+    }
+
     fingerprints[place] = fingerprint.of(copies.chunk(place, 8 * length), 8 * length)
   }
 

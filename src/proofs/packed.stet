@@ -240,3 +240,49 @@ pub proof fn common_by_position(a: [u64], b: [u64], end: Int) {
     )
   }
 }
+
+pub proof fn common_is_mutual(a: [u64], b: [u64]) { claim common(a, b) == common(b, a) }
+
+proof fn word_covers_little_more(a: u64, b: u64, mask: u64) {
+  claim (a & mask).count_ones() - (b & mask).count_ones() <= a.count_ones() - (a & b).count_ones()
+}
+
+proof fn covers_little_more_before(a: [u64], b: [u64], mask: [u64], end: Int) {
+  decreases end
+  claim common_before(a, mask, end) - common_before(b, mask, end)
+    <= ones_before(a, end) - common_before(a, b, end)
+
+  if end > 0 {
+    covers_little_more_before(a, b, mask, end - 1)
+    word_covers_little_more(word_at(a, end - 1), word_at(b, end - 1), word_at(mask, end - 1))
+  }
+}
+
+// A mask covers more of one string than of another only by ones that the other lacks.
+pub proof fn covers_little_more(a: [u64], b: [u64], mask: [u64]) {
+  claim common(a, mask) - common(b, mask) <= ones(a) - common(a, b)
+
+  end = max(a.size, b.size)
+  covers_little_more_before(a, b, mask, end)
+  no_ones_after_end(a, end)
+  none_common_after_end(a, mask, end)
+  none_common_after_end(b, mask, end)
+  none_common_after_end(a, b, end)
+}
+
+pub spec fn is_within(part: [u64], whole: [u64]) -> Bool {
+  part.size == whole.size and every at, word in part { word & whole[at] == word }
+}
+
+proof fn within_before(part: [u64], whole: [u64], end: Int) {
+  require is_within(part, whole)
+  claim common_before(part, whole, end) == ones_before(part, end)
+}
+
+pub proof fn whole_covers_more(part: [u64], whole: [u64], mask: [u64]) {
+  require is_within(part, whole)
+  claim common(part, mask) <= common(whole, mask)
+
+  within_before(part, whole, part.size)
+  covers_little_more(part, whole, mask)
+}
