@@ -4,6 +4,8 @@ import ./overlay { Distance, max_size_difference }
 import ./packed
 import ./shape { Outline }
 
+part proofs/buckets
+
 // With steps of this size, the widths or heights that can be overlaid on a shape span two buckets,
 // and a bucket's shapes are all packed alike.
 const size_step = packed.width_step
@@ -16,40 +18,116 @@ data Features { width: Size, height: Size, holes: Size, ink: Size }
 data Slot { features: Features, bucket: Size }
 
 // It uses open addressing. The number of slots is a power of two, and at least half are empty.
-pub type Buckets { tolerance: Distance, slots: List<Slot?>, count: Size }
+pub type Buckets {
+  pub readonly tolerance: Distance,
+  pub readonly count: Size,
+  slots: List<Slot?>,
+  keys: ProofOnly<List<Features>>,
+}
+  claim is_table(@slots) and @keys.size == @count
+
+  // The table has each bucket's features, and nothing else.
+  claim every bucket, features in @keys {
+    @slots.has(some(Slot { features, bucket: Size(bucket) }))
+  }
+  claim every slot in @slots {
+    if slot is some(full) { @keys.get(full.bucket) == full.features }
+  }
+
+// Whether a shape belongs in this bucket.
+pub spec fn Buckets.is_home(self, bucket: Int, shape: Outline) -> Bool {
+  @keys.get(bucket) == features_of(shape, @tolerance)
+}
+
+// Whether two shapes are near enough in size and ink to be within the tolerance.
+pub spec fn may_be_near(shape: Outline, other: Outline, tolerance: Int) -> Bool {
+  (shape.width - other.width).abs() <= 2
+    and (shape.height - other.height).abs() <= 2
+    and (shape.ink - other.ink).abs() <= tolerance
+    and shape.holes == other.holes
+}
 
 pub fn Buckets.new(tolerance: Distance) -> Buckets {
-  Buckets { tolerance, slots: List.filled(initial_slots, none), count: 0 }
+  claim result.tolerance == tolerance and result.count == 0
+
+  Buckets { tolerance, count: 0, slots: List.filled(initial_slots, none), keys: proof_only([]) }
 }
 
 // Returns the shape's bucket, which is the next number if it's the first shape there.
 pub inline fn Buckets.add(edit self, shape: Outline) -> Size {
+  claim @is_home(result, shape) and @tolerance == old @tolerance
+  claim result <= old @count and @count == max(old @count, result + 1)
+  claim @extends(old self)
+
   features = features_of(shape, @tolerance)
   at = find_slot(@slots, features)
   if @slots[at] is some(slot) { return slot.bucket }
   @slots[at] = Slot { features, bucket: @count }
+  @keys = proof_only(@keys + [features])
   @count += 1
-  if 2 * @count > @slots.size { @grow() }
+  if 2 * @count > @slots.size { @slots = grown(@slots) }
   @count - 1
+}
+
+pub spec fn Buckets.extends(self, earlier: Buckets) -> Bool {
+  @tolerance == earlier.tolerance and earlier.keys.is_prefix_of(@keys)
 }
 
 // Returns the shape's own bucket and its neighbors, the narrower first. There are at most 12.
 pub fn Buckets.neighbors(self, shape: Outline) -> List<Size> {
+  claim every bucket in result { bucket < @count }
+  claim every bucket in 0..@count {
+    every other: Outline {
+      if @is_home(bucket, other) {
+        if result.has(Size(bucket)) {
+          other.holes == shape.holes
+        } else {
+          not may_be_near(shape, other, @tolerance)
+        }
+      }
+    }
+  }
+
   (low, high) = neighborhood(shape, @tolerance)
+  prove every other: Outline {
+    if may_be_near(shape, other, @tolerance) {
+      is_between(features_of(other, @tolerance), (low, high))
+    }
+  } by {
+    neighborhood_misses_nothing(shape, other, @tolerance)
+  }
+
   @between(low, high)
 }
 
 // Returns the neighbors of all the outlines from `least` to `most`, which have as many holes.
 pub fn Buckets.neighbors_of_any(self, least: Outline, most: Outline) -> List<Size> {
+  claim every bucket in 0..@count {
+    if @borders(bucket, least, most) { result.has(Size(bucket)) }
+  }
+
   @between(neighborhood(least, @tolerance).0, neighborhood(most, @tolerance).1)
 }
 
 fn Buckets.between(self, low: Features, high: Features) -> List<Size> {
+  claim is_found_before(result, @keys, low, high, (high.width + 1, 0, 0))
+
   var found = List<Size>()
-  for width in low.width..=high.width {
-    for height in low.height..=high.height {
-      for ink in low.ink..=high.ink {
-        at = find_slot(@slots, Features { width, height, holes: low.holes, ink })
+  for width in low.width..high.width + 1 {
+    invariant is_found_before(found, @keys, low, high, (width, 0, 0))
+
+    for height in low.height..high.height + 1 {
+      invariant is_found_before(found, @keys, low, high, (width, height, 0))
+
+      for ink in low.ink..high.ink + 1 {
+        invariant is_found_before(found, @keys, low, high, (width, height, ink))
+
+        features = Features { width, height, holes: low.holes, ink }
+        at = find_slot(@slots, features)
+        prove every bucket, key in @keys {
+          if key == features { @slots[at] == Slot { features, bucket: Size(bucket) } }
+        }
+
         if @slots[at] is some(slot) { found.push(slot.bucket) }
       }
     }
@@ -89,8 +167,7 @@ fn neighborhood(shape: Outline, tolerance: Distance) -> (Features, Features) {
 
 // A shape that's near enough in size and ink to qualify is never filed outside the neighborhood.
 pub proof fn neighborhood_misses_nothing(shape: Outline, other: Outline, tolerance: Distance) {
-  require (shape.width - other.width).abs() <= 2, (shape.height - other.height).abs() <= 2
-  require (shape.ink - other.ink).abs() <= tolerance, shape.holes == other.holes
+  require may_be_near(shape, other, tolerance)
   claim is_between(features_of(other, tolerance), neighborhood(shape, tolerance))
 }
 
@@ -102,23 +179,43 @@ spec fn is_between(features: Features, range: (Features, Features)) -> Bool {
     and low.ink <= features.ink <= high.ink
 }
 
-fn Buckets.grow(edit self) {
-  var larger = List<Slot?>.filled(2 * @slots.size, none)
-  for slot in @slots {
+fn grown(slots: [Slot?]) -> List<Slot?> {
+  proved require is_table(slots)
+  claim is_table(result) and has_all(result, slots) and has_all(slots, result)
+
+  var larger = List<Slot?>.filled(2 * slots.size, none)
+  for done, slot in slots {
+    invariant is_table(larger) and has_all(larger, slots[..done]) and has_all(slots[..done], larger)
+
     if slot is some(full) {
       at = find_slot(larger, full.features)
+      proof features_are_unique(slots)
+      prove larger[at] is none
       larger[at] = slot
     }
   }
 
-  @slots = larger
+  larger
 }
 
 // Returns the slot that has these features, or else the empty one where they belong.
 inline fn find_slot(slots: [Slot?], features: Features) -> Size {
+  proved require is_table(slots)
+  claim result < slots.size and leads_to(slots, features, result)
+  claim if slots[result] is some(slot) { slot.features == features }
+  claim every at, slot in slots {
+    if slot?.features == features { at == result }
+  }
+
   mask = slots.size - 1
   var at = Int(hash(features) & u64(mask))
-  while slots[at] is some(slot) and slot.features != features { at = (at + 1) & mask }
+  while slots[at] is some(slot) and slot.features != features {
+    invariant 0 <= at < slots.size and leads_to(slots, features, at)
+
+    proof mask_wraps(slots.size, at)
+    at = (at + 1) & mask
+  }
+
   at
 }
 

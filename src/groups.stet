@@ -33,7 +33,9 @@ pub fn group_shapes(scans: Scans, tolerance: Distance) -> Grouping {
   // A shape with many exact copies is the least likely to be damaged, so those go first.
   var order = copy scans.first_seen
   order.sort_by_int(number => -scans.copies(number))
-  var parts = islands.split(order, tolerance, number => scans.outline(number))
+  var parts = islands
+    .split(order.size, tolerance, rank => scans.outline(order[rank]))
+    .map(ranks => ranks.map(rank => order[rank]))
   parts.sort_by_int(numbers => -numbers.size)
   matches = parallel.map(parts, numbers => match_island(scans, numbers, tolerance))
 

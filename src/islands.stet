@@ -1,39 +1,77 @@
 // Splits shapes into islands, so that no shape is within the tolerance of one on another island.
 // Each can then be searched on its own core, and mostly in that core's cache.
-import ./buckets { Buckets }
+import ./buckets { Buckets, is_in_range, may_be_near, near_shapes_border }
 import ./overlay { Distance, max_size_difference }
 import ./shape { Outline }
+
+part proofs/islands
 
 // The least and the most of each feature, among a bucket's shapes.
 data Range { low: Outline, high: Outline }
 
-// Each island keeps its numbers in the order that they came.
-pub fn split(
-  numbers: [u32],
-  tolerance: Distance,
-  outline_of: fn(Size) -> Outline,
-) -> List<List<u32>> {
-  var buckets = Buckets.new(tolerance), ranges = List<Range>()
-  filed = numbers.map(number => {
+// The shapes are numbered from 0, and each island lists its numbers in rising order.
+pub fn split(count: Size, tolerance: Distance, outline_of: fn(Size) -> Outline) -> List<List<u32>> {
+  spec shapes = range_list(0, count).map(number => outline_of(Size(number)))
+  claim is_partition(result, count)
+  claim every island in result {
+    every number in island {
+      every other in 0..count {
+        if may_be_near(shapes[number], shapes[other], tolerance) {
+          any each in island { each == other }
+        }
+      }
+    }
+  }
+
+  var buckets = Buckets.new(tolerance), ranges = List<Range>(), filed = List<u32>()
+  filed.reserve(count)
+  for number in 0..count {
+    invariant buckets.tolerance == tolerance and are_filed(shapes[..number], filed, buckets, ranges)
+    invariant every bucket, range in ranges {
+      every shape in shapes {
+        if buckets.is_home(bucket, shape) { shape.holes == range.low.holes }
+      }
+    }
+
     shape = outline_of(number)
     bucket = buckets.add(shape)
     if bucket == ranges.size { ranges.push(Range { low: shape, high: shape }) }
     ranges[bucket].widen(shape)
-    u32(bucket)
-  })
-
-  var islands = List<List<u32>>(), island_of = List<Size?>.filled(ranges.size, none)
-  for at, bucket in filed {
-    island = island_of[bucket] else {
-      mark_island(bucket, islands.size, buckets, ranges, tolerance, edit island_of)
-      islands.push([])
-      islands.size - 1
-    }
-
-    islands[island].push(numbers[at])
+    filed.push(u32(bucket))
   }
 
+  var islands = List<List<u32>>(), island_of = List<Size?>.filled(ranges.size, none)
+  for number, bucket in filed {
+    invariant island_of.size == ranges.size and are_below(island_of, islands.size)
+    invariant is_closed(buckets, ranges, island_of, [])
+    invariant are_listed(islands, filed[..number], island_of)
+
+    if island_of[bucket] is none {
+      mark_island(bucket, islands.size, buckets, ranges, edit island_of)
+      islands.push([])
+    }
+
+    islands[island_of[bucket] else never].push(u32(number))
+  }
+
+  proof near_shapes_are_linked(shapes, filed, buckets, ranges)
   islands
+}
+
+// Each number below `count` is in just one of the islands, which are in rising order.
+pub spec fn is_partition(islands: [List<u32>], count: Int) -> Bool {
+  (every number in 0..count {
+    any island in islands {
+      any each in island { each == number }
+    }
+  })
+    and every nth, island in islands {
+      every at, number in island {
+        number < count
+          and (every earlier in 0..at { island[earlier] < number })
+          and every other in 0..nth { not islands[other].has(number) }
+      }
+    }
 }
 
 fn mark_island(
@@ -41,17 +79,35 @@ fn mark_island(
   island: Size,
   buckets: Buckets,
   ranges: [Range],
-  tolerance: Distance,
   edit island_of: [Size?],
 ) {
+  proved require island_of.size == ranges.size == buckets.count
+  proved require island_of.get(first) is some(none) and are_below(island_of, island)
+  proved require is_closed(buckets, ranges, island_of, [])
+  claim island_of[first] == island and only_adds(old island_of, island_of, island)
+  claim is_closed(buckets, ranges, island_of, [])
+
   island_of[first] = island
   var unexplored: List<Size> = [first]
-  while unexplored.pop() is some(bucket) {
+  while not unexplored.is_empty() {
+    invariant island_of[first] == island and only_adds(old island_of, island_of, island)
+    invariant every bucket in unexplored { island_of.get(bucket) == some(some(island)) }
+    invariant is_closed(buckets, ranges, island_of, unexplored)
+
+    bucket = unexplored.pop() else never
     range = ranges[bucket]
-    for other in buckets.neighbors_of_any(range.low, range.high) {
-      if island_of[other] is none
-          and range.reaches(ranges[other], tolerance)
-          and ranges[other].reaches(range, tolerance) {
+    others = buckets.neighbors_of_any(range.low, range.high)
+    for done, other in others {
+      invariant island_of[first] == island and only_adds(old island_of, island_of, island)
+      invariant island_of[bucket] == island
+      invariant every waiting in unexplored { island_of.get(waiting) == some(some(island)) }
+      invariant is_closed(buckets, ranges, island_of, unexplored + [bucket])
+      invariant every met in others[..done] {
+        met < ranges.size
+          and (island_of[met] is not none or not range.meets(ranges[met], buckets.tolerance))
+      }
+
+      if island_of[other] is none and range.meets(ranges[other], buckets.tolerance) {
         island_of[other] = island
         unexplored.push(other)
       }
@@ -63,6 +119,10 @@ inline fn Range.widen(edit self, shape: Outline) {
   (@low.width, @high.width) = (min(@low.width, shape.width), max(@high.width, shape.width))
   (@low.height, @high.height) = (min(@low.height, shape.height), max(@high.height, shape.height))
   (@low.ink, @high.ink) = (min(@low.ink, shape.ink), max(@high.ink, shape.ink))
+}
+
+fn Range.meets(self, other: Range, tolerance: Distance) -> Bool {
+  @reaches(other, tolerance) and other.reaches(self, tolerance)
 }
 
 // Whether the other range starts no further above this one than near shapes can differ.
