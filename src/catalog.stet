@@ -85,6 +85,17 @@ data Slot { hash: u32, number: u32 }
 
 const empty = Slot { hash: 0, number: u32.max_value() }
 
+pub spec fn Catalog.outline_of(self, number: Int) -> Outline {
+  opaque
+  match @shapes.get(number) {
+    some(:small(entry)) if entry.width > 0 and entry.height > 0 => {
+      Outline { width: entry.width, height: entry.height, holes: entry.holes, ink: entry.ink }
+    }
+    some(:large(position)) if position < @large.size => @large.entry_list()[position].key.outline()
+    else => Outline { width: 1, height: 1, holes: 0, ink: 0 }
+  }
+}
+
 // Whether this has all that an earlier catalog had, under the same numbers.
 pub spec fn Catalog.extends(self, earlier: Catalog) -> Bool {
   earlier.shapes.is_prefix_of(@shapes)
@@ -96,7 +107,7 @@ pub fn Catalog.new() -> Catalog { Catalog {} }
 pub fn Catalog.size(self) -> Size { @shapes.size }
 
 pub inline fn Catalog.outline(self, number: Size) -> Outline {
-  claim result.is_of(@picture(number))
+  claim result == @outline_of(number) and result.is_of(@picture(number))
 
   proof small_shape(self, number)
   match @shapes[number] {

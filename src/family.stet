@@ -392,14 +392,6 @@ inline fn find_lanes(
   count
 }
 
-pub inline fn Suspects.each_position(self, visit: fn(Size)) {
-  var rest = u64(@lanes)
-  while rest != 0 {
-    visit(16 * Int(@block) + masks.first_set_bit(rest))
-    rest = masks.clear_first_set_bit(rest)
-  }
-}
-
 pub inline fn Family.member(self, position: Size) -> Member {
   claim @members().get(position) == result
 

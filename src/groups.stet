@@ -68,7 +68,7 @@ pub fn group_shapes(scans: Scans, tolerance: Distance) -> Grouping {
 // Returns the representative's shape and the distance, for each of an island's shapes.
 fn match_island(scans: Scans, numbers: [u32], tolerance: Distance) -> List<Membership> {
   var index =
-    Index.new(scans.catalog, numbers, tolerance, number => scans.outline(number), _ => tolerance)
+    Index.new(scans.catalog, numbers, :must_match, tolerance, List.filled(numbers.size, tolerance))
   var found = List<Membership?>.filled(numbers.size, none)
   var next = 0, chosen = 0, batch = List<Size>()
   while next < numbers.size {
@@ -78,8 +78,7 @@ fn match_island(scans: Scans, numbers: [u32], tolerance: Distance) -> List<Membe
       next += 1
     }
 
-    hits =
-      index.search(scans.catalog, batch.map(id => numbers[id]), number => scans.outline(number))
+    hits = index.search(scans.catalog, batch.map(id => numbers[id]))
     is_chosen = choose(batch, hits)
     chosen += is_chosen.count(is_one => is_one)
     for hit in hits {

@@ -7,12 +7,11 @@ test "a search finds just the members within their limits, at their true distanc
   scans = scans_of(noisy_copies(width, height, 18, edit rng))
   numbers = List.filled_by(scans.shape_count(), number => u32(number))
   tolerance = [3, 12, 25, 1 << 62][rng.below(4)]
-  limits = numbers.map(_ => tolerance - rng.below(4))
-  var index =
-    Index.new(scans.catalog, numbers, tolerance, at => scans.outline(at), at => limits[at])
+  limits = numbers.map(_ => Distance(tolerance - rng.below(4)))
+  var index = Index.new(scans.catalog, numbers, :must_match, tolerance, limits)
   query = numbers[rng.below(numbers.size)]
   shape = scans.shape(query)
-  hits = index.search(scans.catalog, [query], at => scans.outline(at))
+  hits = index.search(scans.catalog, [query])
   var found = List<Int?>.filled(numbers.size, none)
   for hit in hits {
     found[hit.id] = min(found[hit.id] else hit.distance, hit.distance)
@@ -26,7 +25,7 @@ test "a search finds just the members within their limits, at their true distanc
   }
 
   for hit in hits { index.lower_limit(hit, -1) }
-  expect index.search(scans.catalog, [query], at => scans.outline(at)).is_empty()
+  expect index.search(scans.catalog, [query]).is_empty()
 }
 
 test "nothing is missed in a bucket with several families of many blocks" {
@@ -38,10 +37,10 @@ test "nothing is missed in a bucket with several families of many blocks" {
   }))
 
   numbers = List.filled_by(scans.shape_count(), number => u32(number))
-  index = Index.new(scans.catalog, numbers, 99, at => scans.outline(at), at => at % 7)
+  index = Index.new(scans.catalog, numbers, :must_match, 99, numbers.map(at => Distance(at % 7)))
   expect index.first_shelves[1] > 1
   shapes = numbers.map(number => scans.shape(number))
-  hits = index.search(scans.catalog, numbers[..10], at => scans.outline(at))
+  hits = index.search(scans.catalog, numbers[..10])
   for query, shape in shapes[..10] {
     found = Set.of(hits.filter(hit => hit.query == query).map(hit => Int(hit.id)))
     overlay = Overlay.new(shape)

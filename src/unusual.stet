@@ -19,21 +19,16 @@ pub fn unusual_shapes(scans: Scans, grouping: Grouping, norms: Norms) -> List<Bo
     if is_rare { rare.push(u32(number)) }
   }
 
-  var index = Index.new(
-    scans.catalog,
-    rare,
-    max_allowance(grouping.tolerance),
-    number => without_holes(scans, number),
-    number => allowance(scans.outline(number), grouping.tolerance, norms),
-  )
-
+  allowances = rare.map(number => allowance(scans.outline(number), grouping.tolerance, norms))
+  var index =
+    Index.new(scans.catalog, rare, :ignored, max_allowance(grouping.tolerance), allowances)
   common = grouping.groups
     .filter(group => not norms.is_rare(group))
     .map(group => u32(group.representative))
   var searched = 0
   while searched < common.size {
     batch = common[searched..].first_items(batch_size(searched))
-    for hit in index.search(scans.catalog, batch, number => without_holes(scans, number)) {
+    for hit in index.search(scans.catalog, batch) {
       // Extra holes are excused, since noise leaves pinholes in a stroke. A cut loop isn't.
       if scans.outline(rare[hit.id]).holes < scans.outline(batch[hit.query]).holes { continue }
       is_unusual[rare[hit.id]] = false
@@ -44,10 +39,6 @@ pub fn unusual_shapes(scans: Scans, grouping: Grouping, norms: Norms) -> List<Bo
   }
 
   is_unusual
-}
-
-fn without_holes(scans: Scans, number: Size) -> Outline {
-  Outline { ..scans.outline(number), holes: 0 }
 }
 
 // How far noise may take a shape from its kind. An m has a longer outline than an e, so a shape

@@ -89,3 +89,9 @@ pub proof fn near_shapes_border(
 
   neighborhood_misses_nothing(shape, other, table.tolerance)
 }
+
+// A bucket's shapes have the same pitch.
+pub proof fn packed_alike(table: Buckets, bucket: Int, shape: Outline, other: Outline) {
+  require table.is_home(bucket, shape), table.is_home(bucket, other)
+  claim packed.pitch_for(shape.width) == packed.pitch_for(other.width)
+}

@@ -218,12 +218,14 @@ pub proof fn distance_bounds(a: Picture, b: Picture) {
     (a.width - b.width).abs() <= 2
       and (a.height - b.height).abs() <= 2
       and (a.ink() - b.ink()).abs() <= a.distance(b)
+      and a.distance(b) <= a.ink() + b.ink()
   }
 
   prove every right in -1..2 {
     every down in -1..2 {
       a.differences(b, right, down) == too_far()
-        or a.lines_up(b, right, down) and (a.ink() - b.ink()).abs() <= a.differences(b, right, down)
+        or a.lines_up(b, right, down)
+          and (a.ink() - b.ink()).abs() <= a.differences(b, right, down) <= a.ink() + b.ink()
     }
   } by {
     if a.lines_up(b, right, down) { differences_by_overlap(a, b, right, down) }
