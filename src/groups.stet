@@ -1,13 +1,11 @@
 // Sorts shapes into groups, each with one of its own shapes as its representative.
-//
-// Shapes are taken in turn, and one that no representative qualifies for yet becomes one. It then
-// searches for all the shapes that it's closer to than their representatives so far, and takes them
-// over. So there's a search for each group, and not for each shape.
-import parallel
-import ./index { Hit, Index, batch_size }
-import ./islands
+import ./index { gap }
+import ./matching { Match, Task, is_representative, match_shapes }
 import ./overlay { Distance }
-import ./scans { Scans }
+import ./picture
+import ./scans { Scans, are_distinct, count_marks }
+
+part proofs/groups
 
 // `representative` is a shape's number. `size` counts marks, and not different shapes.
 pub data Group { representative: Size, size: Size }
@@ -20,89 +18,121 @@ pub data Grouping { tolerance: Distance, groups: List<Group>, memberships: List<
 
 pub fn Grouping.group_of(self, shape: Size) -> read Group { @groups[@memberships[shape].group] }
 
+// How many pixels two shapes differ in, where they're overlaid best.
+spec fn distance(scans: Scans, shape: Int, other: Int) -> Int {
+  scans.catalog.picture(shape).distance(scans.catalog.picture(other))
+}
+
+spec fn qualifies(scans: Scans, group: Group, shape: Int, tolerance: Int) -> Bool {
+  scans.catalog.picture(group.representative).holes == scans.catalog.picture(shape).holes
+    and distance(scans, group.representative, shape) <= tolerance
+}
+
 pub fn group_shapes(scans: Scans, tolerance: Distance) -> Grouping {
-  // Every shape has one group. It's within the tolerance, and its representative has as many holes.
-  tested claim result.memberships.size == scans.shape_count()
-  tested claim every number, membership in result.memberships {
+  // Every mark's shape has one group. It's within the tolerance, and its representative has as many
+  // holes. The distance that's recorded is the true one.
+  claim result.tolerance == tolerance and result.memberships.size == scans.shape_count()
+  claim every page in scans.pages {
+    every mark in page.marks { mark.shape < result.memberships.size }
+  }
+
+  claim every shape, membership in result.memberships {
     membership.group < result.groups.size
-      and membership.distance <= tolerance
-      and scans.outline(result.groups[membership.group].representative).holes
-        == scans.outline(number).holes
+      and qualifies(scans, result.groups[membership.group], shape, tolerance)
+      and membership.distance
+        == distance(scans, result.groups[membership.group].representative, shape)
+  }
+
+  // The closest representative wins, and a tie goes to the lower number.
+  claim every shape, membership in result.memberships {
+    every number, group in result.groups {
+      if qualifies(scans, group, shape, tolerance) {
+        other = distance(scans, group.representative, shape)
+        membership.distance < other or (membership.distance == other and membership.group <= number)
+      }
+    }
+  }
+
+  // No group is needless. Each has its own representative, which no earlier one qualifies for.
+  claim every number, group in result.groups {
+    result.memberships.get(group.representative)?.group == number
+      and every earlier in result.groups[..number] {
+        not qualifies(scans, earlier, group.representative, tolerance)
+      }
+  }
+
+  // Groups are in order of their representatives' copies. A shape is only passed over for one that
+  // has at least as many.
+  claim every number, group in result.groups {
+    every earlier in result.groups[..number] {
+      count_marks(scans.pages, earlier.representative)
+        >= count_marks(scans.pages, group.representative)
+    }
+  }
+
+  claim every shape in 0..scans.shape_count() {
+    any group in result.groups {
+      qualifies(scans, group, shape, tolerance)
+        and count_marks(scans.pages, group.representative) >= count_marks(scans.pages, shape)
+    }
+  }
+
+  // A group's size counts the marks of its shapes.
+  claim every number, group in result.groups {
+    group.size == marks_in(scans, result.memberships, number)
   }
 
   // A shape with many exact copies is the least likely to be damaged, so those go first.
-  var order = copy scans.first_seen
-  order.sort_by_int(number => -scans.copies(number))
-  var parts = islands
-    .split(order.size, tolerance, rank => scans.outline(order[rank]))
-    .map(ranks => ranks.map(rank => order[rank]))
-  parts.sort_by_int(numbers => -numbers.size)
-  matches = parallel.map(parts, numbers => match_island(scans, numbers, tolerance))
-
-  // Until the groups are numbered, each goes by its representative's shape.
+  order = scans.by_copies()
+  matches = match_shapes(scans.catalog, order, tolerance)
+  (chosen, group_numbers) = number_groups(matches)
   var memberships = List.filled(scans.shape_count(), Membership { group: 0, distance: 0 })
-  for part, numbers in parts {
-    for at, number in numbers { memberships[number] = matches[part][at] }
+  for id, found in matches {
+    invariant memberships.size == scans.shape_count()
+      and are_entered(memberships, order, matches[..id], group_numbers)
+
+    memberships[order[id]] = Membership {
+      group: group_numbers[found.representative],
+      distance: found.distance,
+    }
   }
 
-  var groups = List<Group>(), group_numbers = List.filled(scans.shape_count(), u32(0))
-  for number in order {
-    if memberships[number].group != number { continue }
-    group_numbers[number] = u32(groups.size)
-    groups.push(Group { representative: number, size: 0 })
-  }
-
-  for number, edit membership in memberships {
-    membership.group = group_numbers[membership.group]
-    edit group = groups[membership.group]
-    if scans.outline(group.representative).holes != scans.outline(number).holes {
-      panic("a bucket's members all have as many holes")
+  var groups = chosen.map(id => Group { representative: order[id], size: 0 })
+  for shape, membership in memberships {
+    invariant groups.size == chosen.size
+    invariant every number, group in groups {
+      group.representative == order[chosen[number]]
+        and group.size == marks_in(scans, memberships[..shape], number)
     }
 
-    group.size += scans.copies(number)
+    groups[membership.group].size += scans.copies(shape)
   }
 
-  Grouping { tolerance, groups, memberships }
+  grouping = Grouping { tolerance, groups, memberships }
+  proof matches_keep_the_rules(scans, grouping, order, matches, chosen, group_numbers)
+  grouping
 }
 
-// Returns the representative's shape and the distance, for each of an island's shapes.
-fn match_island(scans: Scans, numbers: [u32], tolerance: Distance) -> List<Membership> {
-  var index =
-    Index.new(scans.catalog, numbers, :must_match, tolerance, List.filled(numbers.size, tolerance))
-  var found = List<Membership?>.filled(numbers.size, none)
-  var next = 0, chosen = 0, batch = List<Size>()
-  while next < numbers.size {
-    batch.clear()
-    while next < numbers.size and batch.size < batch_size(chosen) {
-      if found[next] is none { batch.push(next) }
-      next += 1
-    }
-
-    hits = index.search(scans.catalog, batch.map(id => numbers[id]))
-    is_chosen = choose(batch, hits)
-    chosen += is_chosen.count(is_one => is_one)
-    for hit in hits {
-      if not is_chosen[hit.query] { continue }
-
-      // A tie goes to the representative that was chosen first.
-      if found[hit.id] is some(held) and held.distance <= hit.distance { continue }
-      found[hit.id] = Membership { group: numbers[batch[hit.query]], distance: hit.distance }
-      index.lower_limit(hit, hit.distance - 1)
-    }
-  }
-
-  found.map(membership => membership else panic("a representative finds itself"))
+spec fn marks_in(scans: Scans, memberships: [Membership], group: Int) -> Int {
+  last = memberships.last() else return 0
+  earlier = memberships[..memberships.size - 1]
+  marks_in(scans, earlier, group)
+    + if last.group == group { count_marks(scans.pages, earlier.size) } else { 0 }
 }
 
-// Returns which of a batch become representatives: those that no earlier one of them has hit. The
-// batch has their ids, in rising order.
-fn choose(batch: [Size], hits: [Hit]) -> List<Bool> {
-  var is_chosen = List.filled(batch.size, true)
-  rivals = hits.filter(hit => batch[hit.query] < hit.id <= batch[batch.size - 1])
-  for hit in rivals.sorted_by(hit => hit.query) {
-    at = batch.partition_point(id => id < hit.id)
-    if is_chosen[hit.query] and batch[at] == hit.id { is_chosen[at] = false }
+// Returns each group's representative, and by id, each representative's group.
+inline fn number_groups(matches: [Match]) -> (List<u32>, List<u32>) {
+  claim result.1.size == matches.size and are_numbered(result.0, result.1, matches)
+
+  var chosen = List<u32>(), group_numbers = List.filled(matches.size, u32(0))
+  for id, found in matches {
+    invariant group_numbers.size == matches.size
+      and are_numbered(chosen, group_numbers, matches[..id])
+
+    if found.representative != id { continue }
+    group_numbers[id] = u32(chosen.size)
+    chosen.push(u32(id))
   }
 
-  is_chosen
+  (chosen, group_numbers)
 }

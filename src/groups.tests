@@ -1,5 +1,6 @@
 import random
 import ./drawings { add_page, cell_sizes, noisy_copies, page_of, page_where, scans_of, shape_of }
+import ./index { batch_size }
 import ./model { plain_distance }
 import ./overlay { Overlay }
 import ./shape { Shape }

@@ -9,13 +9,12 @@ part proofs/islands
 // The least and the most of each feature, among a bucket's shapes.
 data Range { low: Outline, high: Outline }
 
-// The shapes are numbered from 0, and each island lists its numbers in rising order.
-pub fn split(count: Size, tolerance: Distance, outline_of: fn(Size) -> Outline) -> List<List<u32>> {
-  spec shapes = range_list(0, count).map(number => outline_of(Size(number)))
-  claim is_partition(result, count)
+// A shape's number is its position, and each island lists its numbers in rising order.
+pub fn split(shapes: [Outline], tolerance: Distance) -> List<List<u32>> {
+  claim is_partition(result, shapes.size)
   claim every island in result {
     every number in island {
-      every other in 0..count {
+      every other in 0..shapes.size {
         if may_be_near(shapes[number], shapes[other], tolerance) {
           any each in island { each == other }
         }
@@ -24,16 +23,15 @@ pub fn split(count: Size, tolerance: Distance, outline_of: fn(Size) -> Outline) 
   }
 
   var buckets = Buckets.new(tolerance), ranges = List<Range>(), filed = List<u32>()
-  filed.reserve(count)
-  for number in 0..count {
+  filed.reserve(shapes.size)
+  for number, shape in shapes {
     invariant buckets.tolerance == tolerance and are_filed(shapes[..number], filed, buckets, ranges)
     invariant every bucket, range in ranges {
-      every shape in shapes {
-        if buckets.is_home(bucket, shape) { shape.holes == range.low.holes }
+      every other in shapes {
+        if buckets.is_home(bucket, other) { other.holes == range.low.holes }
       }
     }
 
-    shape = outline_of(number)
     bucket = buckets.add(shape)
     if bucket == ranges.size { ranges.push(Range { low: shape, high: shape }) }
     ranges[bucket].widen(shape)

@@ -11,7 +11,7 @@ test "each shape is on one island, in order, with every shape that could be near
   })
 
   numbers = List.filled_by(shapes.size, number => u32(number))
-  found = split(shapes.size, tolerance, number => shapes[number])
+  found = split(shapes, tolerance)
   expect found.flatten().sorted() == numbers
   for island in found {
     expect island.is_sorted()
@@ -30,7 +30,6 @@ test "each shape is on one island, in order, with every shape that could be near
 }
 
 test "shapes in neighboring buckets are parted if they can't be near" {
-  widths = [3, 6, 9, 10]
-  expect split(4, 5, at => Outline { width: widths[at], height: 5, holes: 0, ink: 9 })
-    == [[0], [1], [2, 3]]
+  shapes = [3, 6, 9, 10].map(width => Outline { width, height: 5, holes: 0, ink: 9 })
+  expect split(shapes, 5) == [[0], [1], [2, 3]]
 }

@@ -13,6 +13,29 @@ pub type Scans {
   pub readonly first_seen: List<u32> = [],
   copies_by_shape: List<Size> = [],
 }
+  claim every page in @pages {
+    every mark in page.marks { mark.shape < @copies_by_shape.size }
+  }
+  claim every number, copies in @copies_by_shape { copies == count_marks(@pages, number) }
+  claim lists_those_seen(@first_seen, @copies_by_shape)
+
+pub spec fn count_marks(pages: [Page], shape: Int) -> Int {
+  pages.sum(page => page.marks.count(mark => mark.shape == shape))
+}
+
+spec fn lists_those_seen(numbers: [u32], copies: [Size]) -> Bool {
+  are_distinct(numbers)
+    and (every number in numbers { number < copies.size and copies[number] > 0 })
+    and every number, count in copies {
+      count == 0 or any listed in numbers { listed == number }
+    }
+}
+
+pub spec fn are_distinct(numbers: [u32]) -> Bool {
+  every j in 0..numbers.size {
+    every i in 0..j { numbers[i] != numbers[j] }
+  }
+}
 
 pub fn Scans.new() -> Scans { Scans {} }
 
@@ -42,7 +65,16 @@ pub fn Scans.close(edit self) { @catalog.close() }
 
 fn Scans.count_page(edit self, take page: Page) {
   @copies_by_shape.grow_to(@catalog.size(), 0)
-  for mark in page.marks {
+  prove every number, copies in @copies_by_shape { copies == count_marks(@pages, number) }
+  spec before = @copies_by_shape
+  for at, mark in page.marks {
+    invariant @copies_by_shape.size == before.size
+      and lists_those_seen(@first_seen, @copies_by_shape)
+    invariant every earlier in page.marks[..at] { earlier.shape < before.size }
+    invariant every number, copies in @copies_by_shape {
+      copies == before[number] + page.marks[..at].count(each => each.shape == number)
+    }
+
     if @copies_by_shape[mark.shape] == 0 { @first_seen.push(mark.shape) }
     @copies_by_shape[mark.shape] += 1
   }
@@ -50,7 +82,45 @@ fn Scans.count_page(edit self, take page: Page) {
   @pages.push(page)
 }
 
-pub fn Scans.shape_count(self) -> Size { @catalog.size() }
+// Returns each shape's number, those with the most copies first, and then those that were met
+// first.
+pub fn Scans.by_copies(self) -> List<u32> {
+  claim are_distinct(result) and every number in result { number < @shape_count() }
+  claim every number in 0..@shape_count() {
+    any listed in result { listed == number }
+  }
+
+  claim every j in 0..result.size {
+    every i in 0..j {
+      count_marks(@pages, result[i]) >= count_marks(@pages, result[j])
+    }
+  }
+
+  // Only a page that was given up halfway can leave a shape with no marks.
+  var order = copy @first_seen
+  for number, copies in @copies_by_shape {
+    invariant are_distinct(order) and @first_seen.is_prefix_of(order)
+    invariant every listed in order {
+      listed < @shape_count() and (listed < number or @copies_by_shape[listed] > 0)
+    }
+
+    invariant every earlier in 0..number {
+      any listed in order { listed == earlier }
+    }
+
+    if copies == 0 { order.push(u32(number)) }
+  }
+
+  order.sort_by_int(number => -@copies_by_shape[number])
+  order
+}
+
+pub fn Scans.shape_count(self) -> Size { @copies_by_shape.size }
 pub fn Scans.shape(self, number: Size) -> Shape { @catalog.shape(number) }
 pub inline fn Scans.outline(self, number: Size) -> Outline { @catalog.outline(number) }
-pub fn Scans.copies(self, number: Size) -> Size { @copies_by_shape[number] }
+
+pub fn Scans.copies(self, number: Size) -> Size {
+  claim result == count_marks(@pages, number)
+
+  @copies_by_shape[number]
+}
