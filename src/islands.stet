@@ -9,50 +9,62 @@ part proofs/islands
 // The least and the most of each feature, among a bucket's shapes.
 data Range { low: Outline, high: Outline }
 
-// A shape's number is its position, and each island lists its numbers in rising order.
-pub fn split(shapes: [Outline], tolerance: Distance) -> List<List<u32>> {
-  claim is_partition(result, shapes.size)
+// The shapes that have been added, numbered from 0. `filed` has the bucket of each.
+pub type Survey {
+  pub readonly shapes: ProofOnly<List<Outline>>,
+  buckets: Buckets,
+  ranges: List<Range>,
+  filed: List<u32>,
+}
+  claim are_filed(@shapes, @filed, @buckets, @ranges)
+  claim every bucket, range in @ranges { @buckets.is_home(bucket, range.low) }
+
+pub spec fn Survey.tolerance(self) -> Distance { @buckets.tolerance }
+
+pub fn Survey.new(tolerance: Distance) -> Survey {
+  claim result.shapes == [] and result.tolerance() == tolerance
+
+  Survey { shapes: proof_only([]), buckets: Buckets.new(tolerance), ranges: [], filed: [] }
+}
+
+pub inline fn Survey.add(edit self, shape: Outline) {
+  claim @shapes == old @shapes + [shape] and @tolerance() == (old self).tolerance()
+
+  bucket = @buckets.add(shape)
+  if bucket == @ranges.size { @ranges.push(Range { low: shape, high: shape }) }
+  @ranges[bucket].widen(shape)
+  @filed.push(u32(bucket))
+  @shapes = proof_only(@shapes + [shape])
+}
+
+// Each island lists its shapes' numbers in rising order.
+pub fn Survey.split(self) -> List<List<u32>> {
+  claim is_partition(result, @shapes.size)
   claim every island in result {
     every number in island {
-      every other in 0..shapes.size {
-        if may_be_near(shapes[number], shapes[other], tolerance) {
+      every other, shape in @shapes {
+        if may_be_near(@shapes[number], shape, @tolerance()) {
           any each in island { each == other }
         }
       }
     }
   }
 
-  var buckets = Buckets.new(tolerance), ranges = List<Range>(), filed = List<u32>()
-  filed.reserve(shapes.size)
-  for number, shape in shapes {
-    invariant buckets.tolerance == tolerance and are_filed(shapes[..number], filed, buckets, ranges)
-    invariant every bucket, range in ranges {
-      every other in shapes {
-        if buckets.is_home(bucket, other) { other.holes == range.low.holes }
-      }
-    }
-
-    bucket = buckets.add(shape)
-    if bucket == ranges.size { ranges.push(Range { low: shape, high: shape }) }
-    ranges[bucket].widen(shape)
-    filed.push(u32(bucket))
-  }
-
-  var islands = List<List<u32>>(), island_of = List<Size?>.filled(ranges.size, none)
-  for number, bucket in filed {
-    invariant island_of.size == ranges.size and are_below(island_of, islands.size)
-    invariant is_closed(buckets, ranges, island_of, [])
-    invariant are_listed(islands, filed[..number], island_of)
+  var islands = List<List<u32>>(), island_of = List<Size?>.filled(@ranges.size, none)
+  for number, bucket in @filed {
+    invariant island_of.size == @ranges.size and are_below(island_of, islands.size)
+    invariant is_closed(@buckets, @ranges, island_of, [])
+    invariant are_listed(islands, @filed[..number], island_of)
 
     if island_of[bucket] is none {
-      mark_island(bucket, islands.size, buckets, ranges, edit island_of)
+      mark_island(bucket, islands.size, @buckets, @ranges, edit island_of)
       islands.push([])
     }
 
     islands[island_of[bucket] else never].push(u32(number))
   }
 
-  proof near_shapes_are_linked(shapes, filed, buckets, ranges)
+  proof near_shapes_are_linked(@shapes, @filed, @buckets, @ranges)
   islands
 }
 

@@ -1,5 +1,11 @@
 import random
 
+fn split(shapes: [Outline], tolerance: Distance) -> List<List<u32>> {
+  var survey = Survey.new(tolerance)
+  for shape in shapes { survey.add(shape) }
+  survey.split()
+}
+
 test "each shape is on one island, in order, with every shape that could be near it" (seed: u32) {
   var rng = random.new(seed)
   tolerance = [0, 3, 8, 1 << 62][rng.below(4)]

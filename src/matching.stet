@@ -7,9 +7,10 @@ import parallel
 import ./buckets { may_be_near }
 import ./catalog { Catalog }
 import ./index { Hit, Index, batch_size, gap, has_hit }
-import ./islands { is_partition }
+import ./islands { Survey, is_partition }
 import ./overlay { Distance }
 import ./picture
+import ./shape { Outline }
 
 part proofs/matching
 
@@ -59,10 +60,7 @@ pub fn match_shapes(catalog: Catalog, numbers: [u32], tolerance: Distance) -> Li
   spec task = Task { catalog, numbers, tolerance }
   claim task.is_solved_by(result)
 
-  var parts = islands.split(parallel.map(numbers, number => catalog.outline(number)), tolerance)
-  prove every ids in parts { task.is_island(ids) } by { is_island_by_outlines(task, ids) }
-  parts.sort_by_int(ids => -ids.size)
-  prove is_partition(parts, numbers.size)
+  parts = islands_of(catalog, numbers, tolerance)
   by_part = parallel.map(parts, ids => match_island(catalog, ids.map(id => numbers[id]), tolerance))
   prove every part, ids in parts {
     task.part(ids).is_solved_by(by_part[part]) and by_part[part].size == ids.size
@@ -95,6 +93,30 @@ pub fn match_shapes(catalog: Catalog, numbers: [u32], tolerance: Distance) -> Li
   }
 
   matches
+}
+
+// Returns the ids on each island. The largest come first, so that no core starts on one late.
+fn islands_of(catalog: Catalog, numbers: [u32], tolerance: Distance) -> List<List<u32>> {
+  spec task = Task { catalog, numbers, tolerance }
+  claim is_partition(result, numbers.size) and every ids in result { task.is_island(ids) }
+
+  var survey = Survey.new(tolerance)
+  for id, number in numbers {
+    invariant survey.tolerance() == tolerance and survey.shapes.size == id
+    invariant every earlier, shape in survey.shapes {
+      shape.is_of(catalog.picture(numbers[earlier]))
+    }
+
+    survey.add(catalog.outline(number))
+  }
+
+  var parts = survey.split()
+  prove every ids in parts { task.is_island(ids) } by {
+    is_island_by_outlines(task, survey.shapes, ids)
+  }
+
+  parts.sort_by_int(ids => -ids.size)
+  parts
 }
 
 fn match_island(catalog: Catalog, numbers: [u32], tolerance: Distance) -> List<Match> {

@@ -239,9 +239,8 @@ spec fn Task.is_island(self, ids: [u32]) -> Bool {
   }
 }
 
-proof fn is_island_by_outlines(task: Task, ids: [u32]) {
-  spec outlines = task.numbers.map(number => task.catalog.outline_of(number))
-
+proof fn is_island_by_outlines(task: Task, outlines: [Outline], ids: [u32]) {
+  require outlines.size == task.numbers.size
   require every id, outline in outlines { outline.is_of(task.catalog.picture(task.numbers[id])) }
   require every id in ids {
     id < outlines.size and every other in 0..outlines.size {
