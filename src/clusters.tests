@@ -73,3 +73,78 @@ test "largest_within matches a plain version" (reach: u8, bytes: List<u8>) {
     expect values[max(at - near, 0)..min(at + near + 1, values.size)].max() == largest
   }
 }
+
+// A clean page with a mark on every line, and unusual ones that each cross just one of these.
+fn spans_around(lines: [Int]) -> List<(Int, Int)> {
+  usual =
+    List.filled_by(600, start => Extent { span: Span { start, end: start + 1 }, is_unusual: false })
+  spans_found(
+    usual + lines.map(start => Extent { span: Span { start, end: start + 1 }, is_unusual: true })
+  )
+}
+
+test "three unusual marks on one line are enough, even at the page's edge" {
+  line = each(0, 300, 599)
+  expect spans_around([line, line]).is_empty()
+  expect spans_around([line, line, line]) == [(line, line + 1)]
+}
+
+test "bands are joined across four lines, but not five" {
+  expect spans_around([10, 10, 10, 10, 15, 15, 15, 15]) == [(10, 16)]
+  expect spans_around([10, 10, 10, 10, 16, 16, 16, 16]) == [(10, 11), (16, 17)]
+}
+
+test "a line is blamed once chance would give it on fewer than one page in twenty" {
+  // The rest of the page has one unusual mark in ten, so five in a row come once in 100,000 lines.
+  (line, page) = (Share { unusual: 5, marks: 5 }, Share { unusual: 14, marks: 103 })
+  expect is_cluster(line, page, 4999)
+  expect not is_cluster(line, page, 5001)
+}
+
+fn crosses(extent: Extent, span: Span) -> Bool {
+  extent.span.start < span.end and span.start < extent.span.end
+}
+
+// The plain version counts the marks on each line one by one.
+fn plain_bands(line_count: Int, letter_size: Int, extents: [Extent]) -> List<Band> {
+  unusual = extents.filter(extent => extent.is_unusual)
+  lines = List.filled_by(line_count, start => Span { start, end: start + 1 })
+  marks = lines.map(line => extents.count(extent => crosses(extent, line)))
+  page = Share { unusual: unusual.size, marks: extents.size }
+  blamed = lines.filter(line => {
+    busiest = marks[max(line.start - letter_size, 0)..min(line.end + letter_size, line_count)].max()
+    here = Share { unusual: unusual.count(extent => crosses(extent, line)), marks: busiest else 0 }
+    is_cluster(here, page, line_count)
+  })
+
+  firsts = blamed.filter(line => not blamed.any(other => 0 < line.start - other.start <= 5))
+  lasts = blamed.filter(line => not blamed.any(other => 0 < other.start - line.start <= 5))
+  List.filled_by(firsts.size, at => {
+    span = Span { start: firsts[at].start, end: lasts[at].end }
+    blank = marks[span.start..span.end].find(0).map(offset => {
+      start = span.start + offset
+      Span { start, end: start + (marks[start..].find_where(count => count > 0) else 0) }
+    })
+
+    Band {
+      span,
+      marks: extents.count(extent => crosses(extent, span)),
+      unusual: unusual.count(extent => crosses(extent, span)),
+      blank,
+    }
+  })
+}
+
+test "the bands are the plain version's, for marks of any size in any order" (seed: u32) {
+  var rng = random.new(seed)
+  (line_count, tallest) = (10 + rng.below(70), 1 + rng.below(6))
+  damaged = List.filled_by(3, _ => rng.below(line_count))
+  extents = List.filled_by(rng.below(200), _ => {
+    is_damaged = rng.chance(0.2)
+    start = if is_damaged { damaged[rng.below(3)] } else { rng.below(line_count) }
+    span = Span { start, end: min(start + 1 + rng.below(tallest), line_count) }
+    Extent { span, is_unusual: is_damaged or rng.chance(0.03) }
+  })
+
+  expect find_bands(line_count, tallest, extents) == plain_bands(line_count, tallest, extents)
+}

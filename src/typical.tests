@@ -41,3 +41,29 @@ test "tiny marks are typical if there's nothing else" {
   scans = scans_of(page_of("##.##.#"))
   expect median(scans, number => scans.shape(number).ink) == 2
 }
+
+test "a speck is at most 3 by 3 pixels" {
+  specks = "###.###.###."
+  square = page_of("{specks}#### {specks}#### {specks}#### ............####")
+  wide = page_of("{specks}#### {specks}.... {specks}....")
+  tall = page_of("{specks}# {specks}# {specks}# ............#")
+  for (page, ink) in [(square, 16), (wide, 4), (tall, 4)] {
+    scans = scans_of(page)
+    expect median(scans, number => scans.outline(number).ink) == ink
+  }
+}
+
+test "the tolerance is at most a third of the typical ink" {
+  expect group_above_noise(scans_of(page_of("#####"))).tolerance == 1
+  expect group_above_noise(scans_of(page_of("######"))).tolerance == 2
+}
+
+test "the tolerance is 2 more than three times the typical distance" {
+  // Each block but the first has lost two pixels of its own from its top row.
+  page = page_where(70, 12, (x, y) => {
+    (block, column) = (x / 14, x % 14)
+    column < 12 and not (y == 0 and block > 0 and column / 2 == block)
+  })
+
+  expect group_above_noise(scans_of(page)).tolerance == 8
+}

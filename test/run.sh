@@ -24,3 +24,9 @@ expect_text err 'ends before its last row'
 
 expect_exit 2 "$PROGRAM" missing
 expect_text err 'no such file or folder'
+
+# A report that can't be written is never passed as a success.
+if [ -w /dev/full ]; then
+  expect_exit 3 sh -c '"$PROGRAM" dots.pbm > /dev/full'
+  expect_text err 'the output is incomplete'
+fi
