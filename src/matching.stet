@@ -145,9 +145,14 @@ fn match_island(catalog: Catalog, numbers: [u32], tolerance: Distance) -> List<M
     next = end
   }
 
-  // Every shape has a match by now, since a representative finds itself.
   proof all_are_solved(task, representatives, found)
-  prove every match_found in found { match_found is not none }
+  all_found(found)
+}
+
+// Each shape has been found by a representative, if only by itself.
+inline fn all_found(found: [Match?]) -> List<Match> {
+  proved require every closest in found { closest is not none }
+
   found.map(closest => closest else never)
 }
 

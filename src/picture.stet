@@ -65,3 +65,35 @@ spec fn Picture.best_across(self, other: Picture, down: Int) -> Int {
     @differences(other, 1, down),
   )
 }
+
+// It doesn't matter which of the two is moved.
+pub proof fn distance_is_mutual(a: Picture, b: Picture) {
+  claim a.distance(b) == b.distance(a)
+
+  prove every right in -1..2 {
+    every down in -1..2 {
+      a.differences(b, right, down) == b.differences(a, -right, -down)
+    }
+  } by {
+    differences_are_mutual(a, b, right, down)
+  }
+
+  distance_is_least(a, b)
+  distance_is_least(b, a)
+}
+
+// So with a tolerance of 0, not one pixel may differ.
+pub proof fn no_pixel_is_overlooked(a: Picture, b: Picture, right: Int, down: Int, x: Int, y: Int) {
+  require a.is_black(x - right, y - down) != b.is_black(x, y)
+  claim a.differences(b, right, down) > 0
+
+  if a.lines_up(b, right, down) {
+    pixel_counts(
+      b.width,
+      b.height,
+      (i, j) => a.is_black(i - right, j - down) != b.is_black(i, j),
+      x,
+      y,
+    )
+  }
+}

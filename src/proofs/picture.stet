@@ -241,3 +241,40 @@ pub proof fn distance_to_itself(a: Picture) {
   prove a.differences(a, 0, 0) == 0
   distance_is_least(a, a)
 }
+
+proof fn differences_are_mutual(a: Picture, b: Picture, right: Int, down: Int) {
+  claim a.differences(b, right, down) == b.differences(a, -right, -down)
+
+  if a.lines_up(b, right, down) {
+    differences_by_overlap(a, b, right, down)
+    differences_by_overlap(b, a, -right, -down)
+    moved_pixels(
+      b.width,
+      b.height,
+      (x, y) => a.is_black(x - right, y - down) and b.is_black(x, y),
+      b.width,
+      b.height,
+      (x, y) => a.is_black(x - right, y - down) and b.is_black(x, y),
+      0,
+      0,
+    )
+    moved_pixels(
+      a.width,
+      a.height,
+      (x, y) => b.is_black(x + right, y + down) and a.is_black(x, y),
+      b.width,
+      b.height,
+      (x, y) => a.is_black(x - right, y - down) and b.is_black(x, y),
+      right,
+      down,
+    )
+  }
+}
+
+proof fn pixel_counts(width: Int, height: Int, f: fn(Int, Int) -> Bool, x: Int, y: Int) {
+  require -1 <= x <= width, -1 <= y <= height, f(x, y)
+  claim count_pixels(-1, width + 1, -1, height + 1, f) > 0
+
+  prove range_list(-1, width + 1)[x + 1] == x and range_list(-1, height + 1)[y + 1] == y
+  prove range_list(-1, width + 1).count(i => f(i, y)) > 0
+}
