@@ -83,3 +83,14 @@ test "a damaged gray or color file is refused" {
   expect read_page(each("P5 2 2 255 abc", "P5 1 1 256 \u{0}", "P6 1 1 255 ab")) fails :cut_short
   expect read_page("P{each(2, 3, 5, 6)} 2147483647 2147483647 255\n1") fails :cut_short
 }
+
+test "every gray is black just below each threshold, in a short row and in a long one" {
+  width = each(32, 256)
+  for percent in [1, 20, 50, 99, 100] {
+    for first in 0..256 by width {
+      file = concat(["P5 {width} 1 255\n", List.filled_by(width, x => u8(first + x))])
+      expect read_page(file, percent).0
+        == page_where(width, 1, (x, _) => 100 * (first + x) < percent * 255)
+    }
+  }
+}
