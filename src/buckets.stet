@@ -89,6 +89,8 @@ pub fn Buckets.neighbors(self, shape: Outline) -> List<Size> {
   }
 
   (low, high) = neighborhood(shape, @tolerance)
+
+  // A near shape's features are in this range, and `between` finds every bucket that is.
   prove every other: Outline {
     if may_be_near(shape, other, @tolerance) {
       is_between(features_of(other, @tolerance), (low, high))
@@ -114,20 +116,12 @@ fn Buckets.between(self, low: Features, high: Features) -> List<Size> {
 
   var found = List<Size>()
   for width in low.width..high.width + 1 {
-    invariant is_found_before(found, @keys, low, high, (width, 0, 0))
-
     for height in low.height..high.height + 1 {
-      invariant is_found_before(found, @keys, low, high, (width, height, 0))
-
       for ink in low.ink..high.ink + 1 {
         invariant is_found_before(found, @keys, low, high, (width, height, ink))
 
         features = Features { width, height, holes: low.holes, ink }
         at = find_slot(@slots, features)
-        prove every bucket, key in @keys {
-          if key == features { @slots[at] == Slot { features, bucket: Size(bucket) } }
-        }
-
         if @slots[at] is some(slot) { found.push(slot.bucket) }
       }
     }
@@ -184,13 +178,9 @@ fn grown(slots: [Slot?]) -> List<Slot?> {
   claim is_table(result) and has_all(result, slots) and has_all(slots, result)
 
   var larger = List<Slot?>.filled(2 * slots.size, none)
-  for done, slot in slots {
-    invariant is_table(larger) and has_all(larger, slots[..done]) and has_all(slots[..done], larger)
-
+  for slot in slots {
     if slot is some(full) {
       at = find_slot(larger, full.features)
-      proof features_are_unique(slots)
-      prove larger[at] is none
       larger[at] = slot
     }
   }
@@ -210,6 +200,7 @@ inline fn find_slot(slots: [Slot?], features: Features) -> Size {
   mask = slots.size - 1
   var at = Int(hash(features) & u64(mask))
   while slots[at] is some(slot) and slot.features != features {
+    // A bucket with these features would be behind a run of full slots, so it can't be passed.
     invariant 0 <= at < slots.size and leads_to(slots, features, at)
 
     proof mask_wraps(slots.size, at)

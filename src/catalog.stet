@@ -14,6 +14,10 @@ pub data Entry { chunk: u32, offset: u16, width: u8, height: u8, holes: u16, ink
 
 type Stored = small(Entry) | large(position: u32)
 
+data Slot { hash: u32, number: u32 }
+
+const empty = Slot { hash: 0, number: u32.max_value() }
+
 // `used` counts the words of the last chunk that are taken, and the rest are blank. `slots` is a
 // hash table of the small shapes' numbers, with open addressing. At least half of it is empty.
 pub type Catalog {
@@ -23,6 +27,7 @@ pub type Catalog {
   large: Map<Shape, u32> = Map(),
   slots: List<Slot> = List.filled(128, empty),
 }
+  // Each shape has its ink inside its box, and counted rightly.
   claim @used <= chunk_size
   claim every stored in @shapes { is_kept(stored, @chunks, @used, @large.size) }
   claim every kept in @large.entry_list() {
@@ -32,25 +37,7 @@ pub type Catalog {
   }
   claim every position, kept in @large.entry_list() { @shapes[kept.value] == :large(u32(position)) }
 
-spec fn is_kept(stored: Stored, chunks: [List<u64>], used: Int, large_count: Int) -> Bool {
-  match stored {
-    :small(entry) => {
-      entry.chunk < chunks.size
-        and entry.end() <= chunks[entry.chunk].size
-        and entry.end() <= (if entry.chunk == chunks.size - 1 { used } else { chunk_size })
-        and entry.describes(string_in(chunks, entry))
-    }
-    :large(position) => position < large_count
-  }
-}
-
-spec fn Entry.end(self) -> Int { @offset + packed.words_for(@width, @height) }
-
-spec fn string_in(chunks: [List<u64>], entry: Entry) -> [u64] {
-  if entry.chunk >= chunks.size or entry.end() > chunks[entry.chunk].size { return [] }
-  chunks[entry.chunk][entry.offset..entry.end()]
-}
-
+// A small shape's words are inside its box, and its entry counts their ink.
 pub spec fn Entry.describes(self, string: [u64]) -> Bool {
   packed.is_small(@width, @height)
     and packed.is_boxed(string, @width, @height)
@@ -80,10 +67,6 @@ pub spec fn Catalog.picture(self, number: Int) -> Picture {
     else => picture.draw(0, 0, 0, (_, _) => false)
   }
 }
-
-data Slot { hash: u32, number: u32 }
-
-const empty = Slot { hash: 0, number: u32.max_value() }
 
 pub spec fn Catalog.outline_of(self, number: Int) -> Outline {
   opaque
@@ -165,11 +148,7 @@ pub fn Catalog.unpack(self, entry: Entry) -> Shape {
   var pieces = List<Piece>()
   pieces.reserve(entry.height)
   for row in 0..Int(entry.height) {
-    invariant is_unpacked(pieces, words, entry, row, 0)
-
     for strip in 0..width.ceil_div(strip_width) {
-      invariant is_unpacked(pieces, words, entry, row, strip)
-
       left = strip * strip_width
       mask = (u64(1) << min(width - left, strip_width)) - 1
       word = packed.word_from(words, row * pitch + left)
@@ -177,8 +156,6 @@ pub fn Catalog.unpack(self, entry: Entry) -> Shape {
       proof unpack_piece(pieces, words, entry, piece, word)
       if piece.bits != 0 { pieces.push(piece) }
     }
-
-    proof unpacked_row(pieces, words, entry, row)
   }
 
   unpacked = Shape { width, height: entry.height, holes: entry.holes, ink: entry.ink, pieces }
@@ -230,6 +207,8 @@ pub inline fn Catalog.add_painted(
 
   chunk = @chunks.size - 1
   paint(edit @chunks[chunk][@used..])
+
+  // The code that cuts marks out isn't proved, so the proofs of distances start from this check.
   if not packed.stays_in_box(@chunks[chunk][@used..], width, height) {
     panic("a mark has no ink outside its box")
   }
@@ -269,14 +248,10 @@ pub fn Catalog.append(edit self, take other: Catalog) -> List<u32> {
   @chunks.append(take other.chunks)
   @used = chunk_size
   numbers.reserve(other.shapes.size)
-  proof keeps_pictures(old self, self)
   for at, stored in other.shapes {
     invariant @chunks == old @chunks + theirs.chunks and @used == chunk_size
     invariant is_needed.size == theirs.chunks.size and keeps_chunks(@shapes, first_chunk, is_needed)
     invariant @extends(old self) and numbers.size == at
-    invariant every done, number in numbers {
-      number < @shapes.size and @picture(number) == theirs.picture(done)
-    }
 
     spec before = self
     number = match stored {
@@ -298,16 +273,7 @@ pub fn Catalog.append(edit self, take other: Catalog) -> List<u32> {
 
   spec whole = self
   for at, is_wanted in is_needed {
-    invariant @chunks.size == whole.chunks.size
-    invariant every chunk, words in @chunks {
-      words == whole.chunks[chunk] or (chunk >= first_chunk and not is_needed[chunk - first_chunk])
-    }
-
     if not is_wanted { @chunks[first_chunk + at] = [] }
-  }
-
-  prove every stored in @shapes {
-    if stored is :small(entry) { @chunks[entry.chunk] == whole.chunks[entry.chunk] }
   }
 
   proof keeps_pictures(whole, self)

@@ -76,7 +76,6 @@ pub simd fn families_of(catalog: Catalog, members: [Member]) -> List<Family> {
   pivots = choose_pivots(catalog, members)
   var parts = List.filled(pivots.size, List<Member>())
   for at, member in members {
-    invariant parts.size == pivots.size
     invariant every earlier in members[..at] {
       any part in parts { is_among(earlier.unplaced(), part) }
     }
@@ -166,9 +165,7 @@ simd fn Family.new(catalog: Catalog, take pivot: Pivot, members: [Member]) -> Fa
     largest = (max(largest.0, member.entry.width), max(largest.1, member.entry.height))
   }
 
-  family = Family { pivot, radius, blocks, reaches, smallest, largest, source: proof_only(catalog) }
-  prove every at, member in members { family.members()[at] == member.unplaced() }
-  family
+  Family { pivot, radius, blocks, reaches, smallest, largest, source: proof_only(catalog) }
 }
 
 // Also returns the family's radius.
@@ -188,10 +185,6 @@ inline fn reaches_of(members: [Member]) -> (List<Reaches>, Int) {
     }
 
     (low, high) = box_around(members.chunk_up_to(number, 16))
-    prove every at, member in members { at / 16 != number or is_between(low, high, member) } by {
-      if at / 16 == number { prove members.chunk_up_to(number, 16)[at % 16] == member }
-    }
-
     radius = max(radius, high[2])
     for axis in 0..3 {
       reaches[number / 64].low[axis][number % 64] = coordinate(low[axis])
@@ -206,9 +199,7 @@ inline fn box_around(members: [Member]) -> (Point, Point) {
   claim every member in members { is_between(result.0, result.1, member) }
 
   var low = [i32(farthest); 3], high = [i32(-farthest); 3]
-  for at, member in members {
-    invariant every earlier in members[..at] { is_between(low, high, earlier) }
-
+  for member in members {
     for axis in 0..3 {
       low[axis] = min(low[axis], member.point[axis] - member.limit)
       high[axis] = max(high[axis], member.point[axis] + member.limit)
@@ -298,11 +289,9 @@ pub simd fn Family.add_suspects(self, probe: Probe, query: u32, edit suspects: L
 
   proof near_members_pass(self, probe)
   smear = probe.smear()
-  prove smear[..smear.size] == probe.string(9)
   if @pivot.distance(probe.ink, smear, smear.size) > @radius { return }
   var found = [u32(0); 64]
   for place in 0..9 {
-    invariant adds_for(query, old suspects, suspects)
     invariant every done in 0..place {
       every position in 0..@members().size {
         if @is_near(probe, done, position) { is_suspected(suspects, query, done, position) }
@@ -311,11 +300,8 @@ pub simd fn Family.add_suspects(self, probe: Probe, query: u32, edit suspects: L
 
     if not probe.lines_up(place, @smallest, @largest) { continue }
     pixels = probe.pixels(place)
-    prove pixels[..pixels.size] == probe.string(place)
     point = @pivot.locate(probe.ink, pixels, pixels.size)
-    spec earlier = suspects
     for first, reaches in @reaches {
-      invariant adds_for(query, earlier, suspects)
       invariant every position in 0..@members().size {
         if position / 1024 < first and @is_near(probe, place, position) {
           is_suspected(suspects, query, place, position)

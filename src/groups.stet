@@ -29,13 +29,13 @@ spec fn qualifies(scans: Scans, group: Group, shape: Int, tolerance: Int) -> Boo
 }
 
 pub fn group_shapes(scans: Scans, tolerance: Distance) -> Grouping {
-  // Every mark's shape has one group. It's within the tolerance, and its representative has as many
-  // holes. The distance that's recorded is the true one.
+  // Every shape has one group, and so does every mark.
   claim result.tolerance == tolerance and result.memberships.size == scans.shape_count()
   claim every page in scans.pages {
     every mark in page.marks { mark.shape < result.memberships.size }
   }
 
+  // It's within the tolerance of a representative with as many holes, at the distance that's given.
   claim every shape, membership in result.memberships {
     membership.group < result.groups.size
       and qualifies(scans, result.groups[membership.group], shape, tolerance)
@@ -88,9 +88,6 @@ pub fn group_shapes(scans: Scans, tolerance: Distance) -> Grouping {
   (chosen, group_numbers) = number_groups(matches)
   var memberships = List.filled(scans.shape_count(), Membership { group: 0, distance: 0 })
   for id, found in matches {
-    invariant memberships.size == scans.shape_count()
-      and are_entered(memberships, order, matches[..id], group_numbers)
-
     memberships[order[id]] = Membership {
       group: group_numbers[found.representative],
       distance: found.distance,
@@ -99,7 +96,6 @@ pub fn group_shapes(scans: Scans, tolerance: Distance) -> Grouping {
 
   var groups = chosen.map(id => Group { representative: order[id], size: 0 })
   for shape, membership in memberships {
-    invariant groups.size == chosen.size
     invariant every number, group in groups {
       group.representative == order[chosen[number]]
         and group.size == marks_in(scans, memberships[..shape], number)
@@ -126,9 +122,6 @@ inline fn number_groups(matches: [Match]) -> (List<u32>, List<u32>) {
 
   var chosen = List<u32>(), group_numbers = List.filled(matches.size, u32(0))
   for id, found in matches {
-    invariant group_numbers.size == matches.size
-      and are_numbered(chosen, group_numbers, matches[..id])
-
     if found.representative != id { continue }
     group_numbers[id] = u32(chosen.size)
     chosen.push(u32(id))

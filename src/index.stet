@@ -42,7 +42,8 @@ type LargeMember { id: u32, number: Size, limit: Int }
 // A bucket never straddles two pitches, or the largest size that's packed.
 type Shelf = small(pitch: Size, family: Family) | large(List<LargeMember>)
 
-// A bucket's shelves go from its item of `first_shelves` up to the next.
+// A bucket's shelves go from its item of `first_shelves` up to the next. `limits` has each member's
+// limit as it is now.
 pub type Index {
   holes: Holes,
   buckets: Buckets,
@@ -58,6 +59,8 @@ pub type Index {
   claim every id, limit in @limits { limit <= @contents.first_limits[id] }
   claim @homes.size == @shelves.size and @first_shelves.size == @buckets.count + 1
   claim are_grouped(@homes, @first_shelves)
+
+  // The shelves hold the members and nothing else, each in its bucket.
   claim every at, shelf in @shelves { shelf.is_stocked(@contents, @buckets, @homes[at]) }
   claim every id, limit in @limits {
     any shelf in @shelves { shelf.offers(@contents.catalog, id, limit) }
@@ -88,9 +91,6 @@ pub fn Index.new(
   var buckets = Buckets.new(tolerance), filed = List<List<u32>>()
   for id, number in numbers {
     invariant buckets.tolerance == tolerance and filed.size == buckets.count
-    invariant every earlier in numbers[..id] {
-      catalog.outline_of(earlier).is_of(catalog.picture(earlier))
-    }
 
     invariant every earlier in 0..id {
       any ids in filed {
@@ -103,7 +103,6 @@ pub fn Index.new(
     bucket = buckets.add(holes.applied_to(catalog.outline(number)))
     if bucket == filed.size { filed.push([]) }
     filed[bucket].push(u32(id))
-    prove any each in filed[bucket] { each == id }
   }
 
   prove are_filed(contents, buckets)
@@ -112,18 +111,11 @@ pub fn Index.new(
   }
 
   by_bucket = parallel.map(filed, ids => shelve(catalog, numbers, limits, ids))
-  prove every bucket, more in by_bucket {
-    every shelf in more { shelf.is_stocked(contents, buckets, bucket) }
-  } by {
-    prove shelf.has_only(catalog, numbers, limits, filed[bucket])
-  }
-
   var first_shelves: List<Size> = [0], shelves = List<Shelf>()
   spec var homes = List<Size>()
   for bucket, more in take by_bucket {
     invariant first_shelves.size == bucket + 1 and first_shelves[bucket] == shelves.size
     invariant homes.size == shelves.size and are_grouped(homes, first_shelves)
-    invariant every at, shelf in shelves { shelf.is_stocked(contents, buckets, homes[at]) }
     invariant every ids in filed[..bucket] {
       every id in ids {
         any shelf in shelves { shelf.offers(catalog, id, limits[id]) }
@@ -233,10 +225,6 @@ pub fn Index.search(self, catalog: Catalog, numbers: [u32]) -> List<Hit> {
   }
 
   queries = parallel.map(numbers, number => @prepare(catalog, number))
-  prove every at, query in queries {
-    query.number == numbers[at] and query.is_ready(catalog) and query.visits_neighbors(self)
-  }
-
   visits = visits_of(queries)
   hits = @visit_shelves(catalog, queries, visits)
   prove every hit in hits { is_true(hit, self, numbers) } by {
@@ -274,12 +262,6 @@ fn Index.prepare(self, catalog: Catalog, number: Size) -> Query {
   neighbors = @buckets.neighbors(@holes.applied_to(catalog.outline(number)))
   var shelves = List<Size>(), probes = List<Probe>()
   for done, bucket in neighbors {
-    invariant every probe in probes { probe.picture() == catalog.picture(number) }
-    invariant every shelf in shelves { shelf < @homes.size and neighbors.has(@homes[shelf]) }
-    invariant every shelf, home in @homes {
-      if neighbors[..done].has(home) { shelves.has(Size(shelf)) }
-    }
-
     for shelf in @first_shelves[bucket]..@first_shelves[bucket + 1] {
       invariant every probe in probes { probe.picture() == catalog.picture(number) }
       invariant every each in shelves { each < @homes.size and neighbors.has(@homes[each]) }
@@ -305,13 +287,7 @@ inline fn visits_of(queries: [Query]) -> List<Visit> {
 
   var visits = List<Visit>()
   for at, query in queries {
-    invariant are_visits(visits, queries, at, 0)
-
-    for done, shelf in query.shelves {
-      invariant are_visits(visits, queries, at, done)
-
-      visits.push(Visit { shelf: u32(shelf), query: u32(at) })
-    }
+    for shelf in query.shelves { visits.push(Visit { shelf: u32(shelf), query: u32(at) }) }
   }
 
   visits.sort_by_int(visit => visit.shelf)
@@ -330,31 +306,15 @@ inline fn Index.visit_shelves(
   claim every hit in result { is_explained(hit, catalog, @shelves, queries, visits) }
   claim every visit in visits { is_answered(visit, result, catalog, @shelves, queries) }
 
-  prove every at, shelf in @shelves { shelf.is_sound(catalog) } by {
-    unfold shelf.is_stocked(@contents, @buckets, @homes[at])
-  }
-
   runs = visits.chunks_by(visit => visit.shelf)
   by_shelf =
     parallel.map(runs, callers => @shelves[callers[0].shelf].search(catalog, queries, callers))
-  prove every at, run in runs { is_run(run, by_shelf[at], catalog, @shelves, queries) }
-  prove every run in runs {
-    every visit in run { visits.has(visit) }
-  }
 
   prove every visit in visits {
     any run in runs { run.has(visit) }
   }
 
   hits = by_shelf.flatten()
-  prove every hit in hits {
-    any some_hits in by_shelf { some_hits.has(hit) }
-  }
-
-  prove every some_hits in by_shelf {
-    every hit in some_hits { hits.has(hit) }
-  }
-
   proof runs_are_joined(hits, by_shelf, runs, catalog, @shelves, queries, visits)
   hits
 }
@@ -431,9 +391,7 @@ simd fn search_small(
     }
   }
 
-  prove if is_ready {
-    every visit in visits { are_found(hits, catalog, shelf, queries, visit.query) }
-  } by {
+  proof if is_ready {
     prove every visit in visits { are_found(hits, catalog, shelf, queries, visit.query) } by {
       settled_suspects_are_found(hits, candidates, suspects, catalog, shelf, queries, visit.query)
     }
@@ -479,12 +437,7 @@ fn search_large(
   claim are_answers(result, catalog, shelf, queries, visits)
 
   var hits = List<Hit>()
-  for done, visit in visits {
-    invariant every hit in hits { is_answer(hit, catalog, shelf, queries, visits) }
-    invariant every earlier in visits[..done] {
-      are_found(hits, catalog, shelf, queries, earlier.query)
-    }
-
+  for visit in visits {
     overlay = Overlay.new(catalog.shape(queries[visit.query].number))
     spec before = hits
     spec sought = catalog.picture(queries[visit.query].number)

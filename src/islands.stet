@@ -52,7 +52,6 @@ pub fn Survey.split(self) -> List<List<u32>> {
 
   var islands = List<List<u32>>(), island_of = List<Size?>.filled(@ranges.size, none)
   for number, bucket in @filed {
-    invariant island_of.size == @ranges.size and are_below(island_of, islands.size)
     invariant is_closed(@buckets, @ranges, island_of, [])
     invariant are_listed(islands, @filed[..number], island_of)
 
@@ -101,7 +100,6 @@ fn mark_island(
   var unexplored: List<Size> = [first]
   while not unexplored.is_empty() {
     invariant island_of[first] == island and only_adds(old island_of, island_of, island)
-    invariant every bucket in unexplored { island_of.get(bucket) == some(some(island)) }
     invariant is_closed(buckets, ranges, island_of, unexplored)
 
     bucket = unexplored.pop() else never
@@ -109,8 +107,6 @@ fn mark_island(
     others = buckets.neighbors_of_any(range.low, range.high)
     for done, other in others {
       invariant island_of[first] == island and only_adds(old island_of, island_of, island)
-      invariant island_of[bucket] == island
-      invariant every waiting in unexplored { island_of.get(waiting) == some(some(island)) }
       invariant is_closed(buckets, ranges, island_of, unexplored + [bucket])
       invariant every met in others[..done] {
         met < ranges.size

@@ -17,6 +17,7 @@ part proofs/matching
 // A shape's id is its position among the numbers that were given. `representative` is one.
 pub data Match { representative: u32, distance: Distance }
 
+// What's to be matched. The shapes take their turns in this order.
 pub spec data Task { catalog: Catalog, numbers: List<u32>, tolerance: Distance }
 
 pub spec fn Task.gap(self, representative: Int, id: Int) -> Int {
@@ -68,11 +69,6 @@ pub fn match_shapes(catalog: Catalog, numbers: [u32], tolerance: Distance) -> Li
 
   var matches = List.filled(numbers.size, Match { representative: 0, distance: 0 })
   for part, ids in parts {
-    invariant matches.size == numbers.size
-    invariant every done in 0..part {
-      are_copied(matches, parts[done], by_part[done], parts[done].size)
-    }
-
     for at, found in by_part[part] {
       invariant matches.size == numbers.size and are_copied(matches, ids, by_part[part], at)
       invariant every done in 0..part {
@@ -103,9 +99,6 @@ fn islands_of(catalog: Catalog, numbers: [u32], tolerance: Distance) -> List<Lis
   var survey = Survey.new(tolerance)
   for id, number in numbers {
     invariant survey.tolerance() == tolerance and survey.shapes.size == id
-    invariant every earlier, shape in survey.shapes {
-      shape.is_of(catalog.picture(numbers[earlier]))
-    }
 
     survey.add(catalog.outline(number))
   }
@@ -129,12 +122,12 @@ fn match_island(catalog: Catalog, numbers: [u32], tolerance: Distance) -> List<M
   var next: Size = 0, chosen = 0
   spec var representatives = List<Int>()
   while next < numbers.size {
-    invariant next <= numbers.size and task.is_kept_by(index, found)
+    // Each shape has the best of the representatives so far, and only a closer one can find it.
     invariant task.is_solved_before(next, representatives, found)
+    invariant next <= numbers.size and task.is_kept_by(index, found)
 
     (batch, end) = next_batch(found, next, batch_size(chosen))
     hits = index.search(catalog, batch.map(id => numbers[id]))
-    prove task.are_hits(hits, batch, found)
     is_chosen = choose(batch, hits)
     chosen += is_chosen.count(is_one => is_one)
 
@@ -163,8 +156,6 @@ inline fn next_batch(found: [Match?], start: Size, wanted: Size) -> (List<Size>,
 
   var batch = List<Size>(), next = start
   while next < found.size and batch.size < wanted {
-    invariant is_batch(batch, found, start, next)
-
     if found[next] is none { batch.push(next) }
     next += 1
   }
@@ -182,22 +173,10 @@ fn choose(batch: [Size], hits: [Hit]) -> List<Bool> {
   rivals = hits
     .filter(hit => batch[hit.query] < hit.id <= batch[batch.size - 1])
     .sorted_by(hit => hit.query)
-  prove every hit in rivals {
-    hits.has(hit) and hit.query < batch.size and batch[hit.query] < hit.id
-  }
-
-  prove every hit in hits {
-    if batch[hit.query] < hit.id <= batch[batch.size - 1] { rivals.has(hit) }
-  }
-
   for done, hit in rivals {
     invariant is_choice(is_chosen, batch, rivals[..done])
 
     at = batch.partition_point(id => id < hit.id)
-    prove every other, id in batch {
-      if id == hit.id { other == at }
-    }
-
     if is_chosen[hit.query] and batch[at] == hit.id { is_chosen[at] = false }
   }
 
@@ -217,12 +196,7 @@ inline fn take_over(
   claim are_taken_over(old found, found, hits, batch, is_chosen)
   claim have_room(old index.limits, index.limits, old found, found)
 
-  for done, hit in hits {
-    invariant identical(index.contents, old index.contents)
-      and every later in hits { index.locates(later) }
-    invariant are_taken_over(old found, found, hits[..done], batch, is_chosen)
-    invariant have_room(old index.limits, index.limits, old found, found)
-
+  for hit in hits {
     if not is_chosen[hit.query] { continue }
 
     // A tie goes to the representative that was chosen first.

@@ -30,15 +30,12 @@ pub fn Overlay.new(shape: Shape) -> Overlay {
   strips = (shape.width + max_size_difference).ceil_div(strip_width)
   var words = List.filled(strips * rows, u64(0))
   for done, piece in shape.pieces {
-    invariant words.size == strips * rows
     invariant if shape.is_sound() { lays_out(words, rows, shape.pieces[..done]) }
 
-    spec before = words
     at = Int(piece.strip) * rows + piece.row + 1
     words[at] |= piece.bits << 1
     if piece.strip > 0 { words[at - rows] |= piece.bits <<% (strip_width + 1) }
     if piece.strip + 1 < strips { words[at + rows] |= piece.bits >> (strip_width - 1) }
-    proof if shape.is_sound() { lay_out_piece(before, words, strips, shape, done) }
   }
 
   Overlay {

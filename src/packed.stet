@@ -101,7 +101,6 @@ pub inline fn paint(edit words: [u64], position: Size, bits: u64) {
 
   words[position >> 6] |= bits <<% (position & 63)
   words[(position >> 6) + 1] |= bits >> 1 >> (63 - (position & 63))
-  proof painted_bits(old words, words, position, bits)
 }
 
 // Packs rows that are each less than a word into blank words. That's quicker than `paint`, since
@@ -221,28 +220,17 @@ pub simd fn moved_copies(
 
   var canvas = List.filled(8 * length + 24, u64(0))
   paint_shape(edit canvas[8..], shape, pitch)
-  proof if shape.is_sound() { painted_canvas(canvas, shape.pieces, pitch) }
   var copies = List<u64>()
   copies.reserve((moves.size + 1) * 8 * length)  // A probe adds one more.
-  for nth, (right, down) in moves {
-    invariant copies.size == nth * (8 * length)
-    invariant if shape.is_sound() {
-      every done in 0..nth {
-        is_moved(part_of(copies, done, 8 * length), shape.pieces, pitch, moves[done])
-      }
-    }
-
+  for (right, down) in moves {
     spec before = copies
     start = 512 - right - down * pitch
     for at in 0..length {
       invariant copies.size == before.size + 8 * at and before.is_prefix_of(copies)
-      invariant at == 0 or 0 <= start <= 64 * canvas.size - 512 * at
-      invariant every i in 0..8 * at { copies[before.size + i] == window(canvas, start + 64 * i) }
 
       copies.extend(vector_from(canvas, start + 512 * at))
     }
 
-    proof parts_are_kept(before, copies, nth, 8 * length)
     proof if shape.is_sound() {
       moved_by_windows(copies[before.size..], canvas, shape.pieces, pitch, (right, down))
     }
@@ -291,9 +279,7 @@ pub inline fn stays_in_box(words: [u64], width: Size, height: Size) -> Bool {
   for row in 0..height {
     invariant if stray & blank_columns == 0 { has_blank_columns(words, width, row) }
 
-    after_row = word_from(words, row * pitch + width)
-    proof blank_after_row(words, width, row, stray, after_row)
-    stray |= after_row
+    stray |= word_from(words, row * pitch + width)
   }
 
   after_last = word_from(words, height * pitch)
@@ -318,7 +304,6 @@ pub simd fn measure(words: [u64], count: Size, pitch: Size) -> (Int, Int) {
     right = vector_from(words, 512 * at + 1)
     below = vector_from(words, 512 * at + pitch)
     diagonal = vector_from(words, 512 * at + pitch + 1)
-    proof ones_of_vector(words[..count], at, here)
     for k in 0..8 {
       ink[k] += u64(here[k].count_ones())
       bulges[k] += u64((here[k] & ~(right[k] | below[k] | diagonal[k])).count_ones())

@@ -77,9 +77,6 @@ pub proof fn distance_is_mutual(a: Picture, b: Picture) {
   } by {
     differences_are_mutual(a, b, right, down)
   }
-
-  distance_is_least(a, b)
-  distance_is_least(b, a)
 }
 
 // So with a tolerance of 0, not one pixel may differ.

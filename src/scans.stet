@@ -99,13 +99,8 @@ pub fn Scans.by_copies(self) -> List<u32> {
   // Only a page that was given up halfway can leave a shape with no marks.
   var order = copy @first_seen
   for number, copies in @copies_by_shape {
-    invariant are_distinct(order) and @first_seen.is_prefix_of(order)
     invariant every listed in order {
       listed < @shape_count() and (listed < number or @copies_by_shape[listed] > 0)
-    }
-
-    invariant every earlier in 0..number {
-      any listed in order { listed == earlier }
     }
 
     if copies == 0 { order.push(u32(number)) }

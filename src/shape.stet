@@ -57,9 +57,6 @@ pub fn Shape.passes_check(self) -> Bool {
 
   var ink = 0
   for at, piece in @pieces {
-    invariant are_laid_out(@pieces[..at], @width, @height)
-    invariant ink == @pieces[..at].sum(each => each.bits.count_ones())
-
     room = min(@width - strip_width * Int(piece.strip), strip_width)
     if piece.row >= @height or room <= 0 or piece.bits >> room != 0 { return false }
     if at > 0 and (@pieces[at - 1].row, @pieces[at - 1].strip) >= (piece.row, piece.strip) {

@@ -25,7 +25,6 @@ pub fn unusual_shapes(scans: Scans, grouping: Grouping, norms: Norms) -> List<Bo
     List.filled_by(scans.shape_count(), number => norms.is_rare(grouping.group_of(number)))
   var rare = List<u32>()
   for number, is_rare in is_unusual {
-    invariant every listed in rare { listed < number and is_unusual[listed] }
     invariant every earlier in 0..number {
       not is_unusual[earlier] or any listed in rare { listed == earlier }
     }
@@ -39,7 +38,6 @@ pub fn unusual_shapes(scans: Scans, grouping: Grouping, norms: Norms) -> List<Bo
   is_excused = find_excused(scans, rare, common, grouping.tolerance, norms)
   spec is_rare = is_unusual
   for id, number in rare {
-    invariant is_unusual.size == is_rare.size
     invariant every shape, is_still in is_unusual {
       is_still
         == (is_rare[shape] and not any done in 0..id { rare[done] == shape and is_excused[done] })
@@ -72,25 +70,14 @@ fn find_excused(
 
   allowances = rare.map(number => allowance(scans.outline(number), tolerance, norms))
   var index = Index.new(scans.catalog, rare, :ignored, max_allowance(tolerance), allowances)
-  spec contents = index.contents
   var is_excused = List.filled(rare.size, false), searched: Size = 0
   while searched < common.size {
-    invariant searched <= common.size
-      and is_excused.size == rare.size
-      and identical(index.contents, contents)
     invariant every id, limit in index.limits { is_excused[id] or limit == allowances[id] }
-    invariant every id, is_one in is_excused {
-      is_one
-        == any number in common[..searched] { excuses(scans, number, rare[id], tolerance, norms) }
-    }
 
     batch = common[searched..].first_items(batch_size(searched))
     hits = index.search(scans.catalog, batch)
     spec before = is_excused
     for done, hit in hits {
-      invariant is_excused.size == rare.size and identical(index.contents, contents)
-      invariant every later in hits { index.locates(later) }
-      invariant every id, limit in index.limits { is_excused[id] or limit == allowances[id] }
       invariant every id, is_one in is_excused {
         is_one
           == (before[id] or any earlier in hits[..done] {

@@ -33,15 +33,6 @@ proof fn mask_wraps(size: Size, at: Size) {
   claim (at + 1) & (size - 1) == if at + 1 == size { 0 } else { at + 1 }
 }
 
-proof fn features_are_unique(slots: [Slot?]) {
-  require is_table(slots)
-  claim every i, one in slots {
-    every j, other in slots {
-      if one is some(a) and other is some(b) and a.features == b.features { i == j }
-    }
-  }
-}
-
 // The buckets in a range have been found, as far as this width, height and ink.
 spec fn is_found_before(
   found: [Size],
@@ -86,8 +77,6 @@ pub proof fn near_shapes_border(
     may_be_near(shape, other, table.tolerance),
     is_in_range(shape, least, most)
   claim table.borders(bucket, least, most)
-
-  neighborhood_misses_nothing(shape, other, table.tolerance)
 }
 
 // A bucket's shapes have the same pitch.

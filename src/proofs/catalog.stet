@@ -1,5 +1,24 @@
 part of catalog
 
+spec fn is_kept(stored: Stored, chunks: [List<u64>], used: Int, large_count: Int) -> Bool {
+  match stored {
+    :small(entry) => {
+      entry.chunk < chunks.size
+        and entry.end() <= chunks[entry.chunk].size
+        and entry.end() <= (if entry.chunk == chunks.size - 1 { used } else { chunk_size })
+        and entry.describes(string_in(chunks, entry))
+    }
+    :large(position) => position < large_count
+  }
+}
+
+spec fn Entry.end(self) -> Int { @offset + packed.words_for(@width, @height) }
+
+spec fn string_in(chunks: [List<u64>], entry: Entry) -> [u64] {
+  if entry.chunk >= chunks.size or entry.end() > chunks[entry.chunk].size { return [] }
+  chunks[entry.chunk][entry.offset..entry.end()]
+}
+
 pub proof fn small_shape(catalog: Catalog, number: Int) {
   claim if catalog.entry_of(number) is some(entry) {
     entry.describes(catalog.string(entry))
@@ -45,17 +64,6 @@ proof fn unpack_piece(pieces: [Piece], words: [u64], entry: Entry, piece: Piece,
     piece.row,
     piece.strip + 1,
   )
-
-  prove every k in 0..64 { has_bit(piece.bits, k) == (k < room and has_bit(word, k)) }
-  prove every x in 0..Int(entry.width) {
-    piece.covers(x, piece.row)
-      == (left <= x < left + strip_width and packed.bit_at(words, start + (x - left)))
-  }
-}
-
-proof fn unpacked_row(pieces: [Piece], words: [u64], entry: Entry, row: Int) {
-  require is_unpacked(pieces, words, entry, row, (entry.width + strip_width - 1) / strip_width)
-  claim is_unpacked(pieces, words, entry, row + 1, 0)
 }
 
 proof fn unpacked_whole(unpacked: Shape, words: [u64], entry: Entry, string: [u64]) {

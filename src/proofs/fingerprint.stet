@@ -49,8 +49,6 @@ proof fn fold_all(a: [u64], b: [u64], vectors: Int) {
   if vectors > 0 {
     fold_all(a, b, vectors - 1)
     fold_one_vector(a, b, vectors - 1, 8)
-  } else {
-    unfold folded_gap(a, b, 0, 8) 9
   }
 }
 
@@ -76,7 +74,6 @@ proof fn compare_halves(of_a: [u32], of_b: [u32], a: [u64], b: [u64], vectors: I
     k = lanes - 1
     compare_halves(of_a, of_b, a, b, vectors, k)
     fold_after_end(a, k, vectors)
-    fold_after_end(b, k, vectors)
     halves_add_up(fold(a, k, vectors), fold(b, k, vectors))
   }
 }

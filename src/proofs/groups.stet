@@ -78,10 +78,6 @@ proof fn matches_keep_the_rules(
     }
   }
 
-  prove every id in 0..matches.size {
-    task.has_closest(matches, id) and task.was_judged_in_turn(matches, id)
-  }
-
   prove every number, group in groups {
     every id, shape in order {
       qualifies(scans, group, shape, tolerance) == (task.gap(chosen[number], id) <= tolerance)

@@ -87,13 +87,6 @@ spec fn are_packed_alike(catalog: Catalog, numbers: [u32], ids: [u32]) -> Bool {
 proof fn bucket_is_packed_alike(ids: [u32], contents: Contents, table: Buckets, bucket: Int) {
   require are_filed(contents, table), are_at_home(ids, contents, table, bucket)
   claim are_packed_alike(contents.catalog, contents.numbers, ids)
-
-  prove every id in ids {
-    packed.pitch_for(contents.outline_of(id).width)
-      == packed.pitch_for(contents.outline_of(ids[0]).width)
-  } by {
-    packed_alike(table, bucket, contents.outline_of(id), contents.outline_of(ids[0]))
-  }
 }
 
 spec fn Shelf.has_only(
@@ -138,10 +131,6 @@ proof fn offered_by_family(
     and alike.members().has(member.unplaced())
     and is_listed(member, catalog, numbers, limits, pitch)
   claim shelf.offers(catalog, member.id, limits[member.id])
-
-  if shelf is :small(_, alike) and alike.members().find(member.unplaced()) is some(at) {
-    prove shelf.listings(catalog)[at].reaches(limits[member.id])
-  }
 }
 
 spec fn Query.is_ready(self, catalog: Catalog) -> Bool {
@@ -333,15 +322,6 @@ proof fn some_place_is_best(sought: Picture, listing: Listing) {
   claim any place in 0..9 {
     differences_at(sought, place, listing) == sought.distance(listing.picture)
   }
-
-  picture.distance_is_least(sought, listing.picture)
-  prove every right in -1..2 {
-    every down in -1..2 {
-      any place in 0..9 { moves[place] == (right, down) }
-    }
-  } by {
-    cases right, down
-  }
 }
 
 proof fn settled_suspects_are_found(
@@ -367,17 +347,6 @@ proof fn settled_suspects_are_found(
     prove every place in 0..9 {
       if is_suspected(suspects, query, place, position) {
         has_candidate(candidates, query, place, position)
-      }
-    } by {
-      if suspects.first_where(
-        near => near.query == query and near.place == place and near.has(position)
-      ) is some(near) {
-        prove has_candidate(
-          candidates,
-          query,
-          place,
-          16 * Int(near.block) + (position - 16 * Int(near.block)),
-        )
       }
     }
   }
@@ -459,11 +428,7 @@ proof fn runs_are_joined(
     every hit in some_hits { hits.has(hit) }
   }
 
-  claim every hit in hits { is_explained(hit, catalog, shelves, queries, visits) } by {
-    if by_run.find_where(some_hits => some_hits.has(hit)) is some(at) {
-      prove is_answer(hit, catalog, shelves[runs[at][0].shelf], queries, runs[at])
-    }
-  }
+  claim every hit in hits { is_explained(hit, catalog, shelves, queries, visits) }
 
   claim every visit in visits { is_answered(visit, hits, catalog, shelves, queries) } by {
     if runs.find_where(run => run.has(visit)) is some(at) {
@@ -497,17 +462,12 @@ proof fn explained_hit_is_true(
   claim is_true(hit, index, numbers)
 
   prove index.shelves[hit.shelf].is_stocked(index.contents, index.buckets, index.homes[hit.shelf])
-  prove index.buckets.is_home(index.homes[hit.shelf], index.contents.outline_of(hit.id))
 }
 
 // This is why a small member's limit can stop at `farthest`.
 proof fn small_is_not_far(sought: Picture, small: Picture) {
   require packed.is_small(small.width, small.height), sought.distance(small) < too_far()
   claim sought.distance(small) <= family.farthest
-
-  picture.distance_bounds(sought, small)
-  picture.ink_fits(sought)
-  picture.ink_fits(small)
 }
 
 proof fn near_member_is_hit(
@@ -538,9 +498,6 @@ proof fn near_member_is_hit(
     prove distance == sought.distance(member) < too_far()
     if packed.is_small(member.width, member.height) { small_is_not_far(sought, member) }
     prove shelf.is_stocked(index.contents, index.buckets, index.homes[at])
-    prove any listing in shelf.listings(catalog) {
-      listing.id == id and listing.limit >= distance and listing.picture == member
-    }
 
     prove index.buckets.is_home(index.homes[at], index.contents.outline_of(id))
     prove queries[query].shelves.has(Size(at))
@@ -589,11 +546,6 @@ proof fn lowered_shelf(
         id,
         if id == before.listings(catalog)[position].id { min(limit, held) } else { held },
       )
-    }
-  } by {
-    if before.listings(catalog).find_where(listing => listing.id == id and listing.reaches(held))
-        is some(at) {
-      prove after.listings(catalog)[at].id == id
     }
   }
 

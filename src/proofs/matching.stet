@@ -162,33 +162,12 @@ proof fn batch_is_solved(
   spec now = with_chosen(representatives, batch, is_chosen)
   claim task.is_solved_before(end, now, found)
 
-  prove every id, held in found { task.is_best(now, id, held) } by {
-    prove every query, sought in batch {
-      if is_chosen[query] and task.gap(sought, id) <= task.tolerance {
-        is_no_worse(held, task.gap(sought, id), sought)
-      }
-    }
-  }
+  prove every id, held in found { task.is_best(now, id, held) }
 
   prove every at, id in batch { is_chosen[at] == task.is_uncovered(now, id) } by {
-    prove task.is_best(representatives, id, before[id])
-    prove every query, sought in batch {
-      if is_chosen[at] and is_chosen[query] and sought < id {
-        task.gap(sought, id) > task.tolerance
-      }
-    }
-
     if hits.first_where(hit => rules_out(hit, at, is_chosen, batch)) is some(hit) {
       prove now.has(Int(batch[hit.query]))
     }
-  }
-
-  prove every id in start..end { now.has(id) == task.is_uncovered(now, id) } by {
-    prove task.is_best(representatives, id, before[id])
-  }
-
-  prove every id in 0..start { now.has(id) == task.is_uncovered(now, id) } by {
-    prove task.is_uncovered(now, id) == task.is_uncovered(representatives, id)
   }
 }
 
@@ -214,15 +193,6 @@ proof fn all_are_solved(task: Task, representatives: [Int], found: [Match?]) {
     held is not none and is_representative(matches, id) == representatives.has(id)
   } by {
     gap_bounds(task, matches[id].representative, id)
-    prove task.is_best(representatives, id, held)
-    prove representatives.has(id) == task.is_uncovered(representatives, id)
-  }
-
-  prove every id in 0..matches.size {
-    task.has_closest(matches, id) and task.was_judged_in_turn(matches, id)
-  } by {
-    prove task.is_best(representatives, id, found[id])
-    prove representatives.has(id) == task.is_uncovered(representatives, id)
   }
 }
 
@@ -283,7 +253,6 @@ proof fn island_is_enough(task: Task, matches: [Match], ids: [u32], own: [Match]
   require task.part(ids).is_solved_by(own), are_copied(matches, ids, own, ids.size)
   claim task.has_closest(matches, ids[at]) and task.was_judged_in_turn(matches, ids[at])
 
-  prove task.part(ids).has_closest(own, at) and task.part(ids).was_judged_in_turn(own, at)
   prove every nth, id in ids {
     is_representative(matches, id) == is_representative(own, nth)
       and task.gap(id, ids[at]) == task.part(ids).gap(nth, at)

@@ -9,61 +9,6 @@ spec fn lays_out(words: [u64], rows: Int, pieces: [Piece]) -> Bool {
   }
 }
 
-// A piece's pixels in the word for this row of this strip.
-spec fn share_of(piece: Piece, strip: Int, row: Int) -> u64 {
-  if row != piece.row + 1 { return 0 }
-  if strip == piece.strip { return piece.bits <<% 1 }
-  if strip == piece.strip - 1 { return piece.bits <<% (strip_width + 1) }
-  if strip == piece.strip + 1 { piece.bits >> (strip_width - 1) } else { 0 }
-}
-
-proof fn share_has_pixels(piece: Piece, word: u64, strip: Int, row: Int, k: Int) {
-  require 0 <= k < 64, not has_bit(piece.bits, 62), not has_bit(piece.bits, 63)
-  claim has_bit(word | share_of(piece, strip, row), k)
-    == (has_bit(word, k) or piece.covers(strip_width * strip + k - 1, row - 1))
-}
-
-proof fn lay_out_piece(before: [u64], words: [u64], strips: Int, shape: Shape, done: Int) {
-  spec rows = shape.height + 2
-
-  require shape.is_sound(),
-    0 <= done < shape.pieces.size,
-    lays_out(before, rows, shape.pieces[..done])
-
-  spec piece = shape.pieces[done]
-  spec own = Int(piece.strip) * rows + piece.row + 1
-
-  require words.size == before.size == strips * rows
-  require every at, word in words {
-    word
-      == before[at]
-        | if at == own {
-          piece.bits <<% 1
-        } else if at == own - rows {
-          piece.bits <<% (strip_width + 1)
-        } else if at == own + rows {
-          piece.bits >> (strip_width - 1)
-        } else {
-          0
-        }
-  }
-
-  claim lays_out(words, rows, shape.pieces[..done + 1])
-
-  index_splits(piece.strip, piece.row + 1, rows)
-  index_splits(piece.strip + 1, piece.row + 1, rows)
-  if piece.strip > 0 { index_splits(piece.strip - 1, piece.row + 1, rows) }
-  prove every at, word in words { word == before[at] | share_of(piece, at / rows, at % rows) }
-  prove every at, word in words {
-    every k in 0..64 {
-      has_bit(word, k)
-        == is_covered(shape.pieces[..done + 1], strip_width * (at / rows) + k - 1, at % rows - 1)
-    }
-  } by {
-    share_has_pixels(piece, before[at], at / rows, at % rows, k)
-  }
-}
-
 // How many of a piece's pixels land on white.
 spec fn strays_of(piece: Piece, under: Picture, right: Int, down: Int) -> Int {
   opaque

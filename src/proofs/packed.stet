@@ -6,25 +6,6 @@ pub spec fn is_vector_of(string: [u64], number: Int, vector: Vector) -> Bool {
   every k in 0..8 { vector[k] == word_at(string, 8 * number + k) }
 }
 
-pub spec fn vector_ones(v: Vector) -> Int {
-  v[0].count_ones()
-    + v[1].count_ones()
-    + v[2].count_ones()
-    + v[3].count_ones()
-    + v[4].count_ones()
-    + v[5].count_ones()
-    + v[6].count_ones()
-    + v[7].count_ones()
-}
-
-proof fn ones_of_vector(string: [u64], number: Int, vector: Vector) {
-  require number >= 0, is_vector_of(string, number, vector)
-  claim ones_before(string, 8 * number + 8)
-      == ones_before(string, 8 * number) + vector_ones(vector) by {
-    unfold ones_before(string, 8 * number + 8) 8
-  }
-}
-
 pub proof fn no_ones_after_end(string: [u64], end: Int) {
   require end >= string.size
   claim ones_before(string, end) == ones(string)
@@ -34,23 +15,6 @@ spec fn has_blank_columns(words: [u64], width: Int, rows: Int) -> Bool {
   opaque
   every y in 0..rows {
     every x in width..pitch_for(width) { not bit_at(words, y * pitch_for(width) + x) }
-  }
-}
-
-proof fn blank_after_row(words: [u64], width: Size, row: Int, stray: u64, after_row: u64) {
-  spec blank_columns = (u64(1) << (pitch_for(width) - width)) - 1
-
-  require every k in 0..64 {
-    has_bit(after_row, k) == bit_at(words, row * pitch_for(width) + width + k)
-  }
-
-  require if stray & blank_columns == 0 { has_blank_columns(words, width, row) }
-
-  claim if (stray | after_row) & blank_columns == 0 { has_blank_columns(words, width, row + 1) }
-
-  if (stray | after_row) & blank_columns == 0 {
-    prove stray & blank_columns == 0
-    prove every x in width..pitch_for(width) { not has_bit(after_row, x - width) }
   }
 }
 
@@ -73,14 +37,6 @@ proof fn boxed_if_blank(words: [u64], width: Size, height: Size) {
   prove every position in 0..64 * count {
     if bit_at(words[..count], position) { position % pitch < width and position / pitch < height }
   } by {
-    prove bit_at(words, position)
-    quotient_bound(position, pitch, height)
-    prove position < height * pitch by {
-      if position >= height * pitch {
-        prove not bit_at(words, height * pitch + (position - height * pitch))
-      }
-    }
-
     blank_pixel(words, width, height, position % pitch, position / pitch)
   }
 }
@@ -96,14 +52,7 @@ pub proof fn count_word(word: u64, at: Int, passes: fn(Int) -> Bool) {
   claim count_bits(64 * at + 64, passes) == count_bits(64 * at, passes) + word.count_ones()
 
   shape.ones_are_bits(word)
-  prove every i in 64 * at..64 * at + 64 { passes(i) == has_bit(word, i - 64 * at) }
   picture.moved_count(0, 64, k => has_bit(word, k), 64 * at, 64 * at + 64, passes, 64 * at)
-}
-
-pub proof fn bits_of_word(string: [u64], at: Int) {
-  claim every k in 0..64 {
-    bit_at(string, 64 * at + k) == has_bit(word_at(string, at), k)
-  }
 }
 
 pub proof fn ones_by_position(string: [u64], end: Int) {
@@ -113,7 +62,6 @@ pub proof fn ones_by_position(string: [u64], end: Int) {
 
   if end > 0 {
     ones_by_position(string, end - 1)
-    bits_of_word(string, end - 1)
     count_word(word_at(string, end - 1), end - 1, position => bit_at(string, position))
   }
 }
@@ -160,11 +108,6 @@ pub proof fn count_in_box(string: [u64], width: Size, height: Size, passes: fn(I
     == picture.count_pixels(0, width, 0, height, (x, y) => passes(y * pitch + x))
 
   count_rows(width, pitch, height, passes)
-  prove every position in 0..64 * string.size {
-    if passes(position) { position < pitch * height }
-  } by {
-    quotient_bound(position, pitch, height)
-  }
 
   picture.moved_count(0, pitch * height, passes, 0, 64 * string.size, passes, 0)
 }
@@ -172,15 +115,6 @@ pub proof fn count_in_box(string: [u64], width: Size, height: Size, passes: fn(I
 pub proof fn packed_pixel(string: [u64], width: Size, height: Size, holes: Int, x: Int, y: Int) {
   claim picture_of(string, width, height, holes).is_black(x, y)
     == (0 <= x < width and 0 <= y < height and bit_at(string, y * pitch_for(width) + x))
-
-  picture.drawn_pixel(
-    width,
-    height,
-    holes,
-    (a, b) => bit_at(string, b * pitch_for(width) + a),
-    x,
-    y,
-  )
 }
 
 pub proof fn ones_are_ink(string: [u64], width: Size, height: Size, holes: Int) {
@@ -213,9 +147,7 @@ pub spec fn vector_common(a: Vector, b: Vector) -> Int {
 pub proof fn common_of_vectors(a: [u64], b: [u64], number: Int, of_a: Vector, of_b: Vector) {
   require number >= 0, is_vector_of(a, number, of_a), is_vector_of(b, number, of_b)
   claim common_before(a, b, 8 * number + 8)
-      == common_before(a, b, 8 * number) + vector_common(of_a, of_b) by {
-    unfold common_before(a, b, 8 * number + 8) 8
-  }
+    == common_before(a, b, 8 * number) + vector_common(of_a, of_b)
 }
 
 pub proof fn none_common_after_end(a: [u64], b: [u64], end: Int) {
@@ -231,8 +163,6 @@ pub proof fn common_by_position(a: [u64], b: [u64], end: Int) {
 
   if end > 0 {
     common_by_position(a, b, end - 1)
-    bits_of_word(a, end - 1)
-    bits_of_word(b, end - 1)
     count_word(
       word_at(a, end - 1) & word_at(b, end - 1),
       end - 1,
@@ -243,19 +173,12 @@ pub proof fn common_by_position(a: [u64], b: [u64], end: Int) {
 
 pub proof fn common_is_mutual(a: [u64], b: [u64]) { claim common(a, b) == common(b, a) }
 
-proof fn word_covers_little_more(a: u64, b: u64, mask: u64) {
-  claim (a & mask).count_ones() - (b & mask).count_ones() <= a.count_ones() - (a & b).count_ones()
-}
-
 proof fn covers_little_more_before(a: [u64], b: [u64], mask: [u64], end: Int) {
   decreases end
   claim common_before(a, mask, end) - common_before(b, mask, end)
     <= ones_before(a, end) - common_before(a, b, end)
 
-  if end > 0 {
-    covers_little_more_before(a, b, mask, end - 1)
-    word_covers_little_more(word_at(a, end - 1), word_at(b, end - 1), word_at(mask, end - 1))
-  }
+  if end > 0 { covers_little_more_before(a, b, mask, end - 1) }
 }
 
 // A mask covers more of one string than of another only by ones that the other lacks.
@@ -265,9 +188,7 @@ pub proof fn covers_little_more(a: [u64], b: [u64], mask: [u64]) {
   end = max(a.size, b.size)
   covers_little_more_before(a, b, mask, end)
   no_ones_after_end(a, end)
-  none_common_after_end(a, mask, end)
   none_common_after_end(b, mask, end)
-  none_common_after_end(a, b, end)
 }
 
 pub spec fn is_within(part: [u64], whole: [u64]) -> Bool {

@@ -13,28 +13,6 @@ spec fn is_painted(pieces: [Piece], pitch: Int, position: Int) -> Bool {
   any piece in pieces { has_bit(piece.bits, position - start_of(piece, pitch)) }
 }
 
-proof fn painted_bits(before: [u64], after: [u64], position: Int, bits: u64) {
-  spec at = position / 64
-  spec shift = position % 64
-
-  require position >= 0, at + 1 < before.size
-  require after == before
-    .with_item_at(at, before[at] | (bits <<% shift))
-    .with_item_at(at + 1, before[at + 1] | (bits >> 1 >> (63 - shift)))
-
-  claim every other in 0..64 * after.size {
-    bit_at(after, other) == (bit_at(before, other) or has_bit(bits, other - position))
-  }
-
-  prove every k in 0..64 {
-    has_bit(after[at], k) == (has_bit(before[at], k) or has_bit(bits, k - shift))
-  }
-
-  prove every k in 0..64 {
-    has_bit(after[at + 1], k) == (has_bit(before[at + 1], k) or has_bit(bits, k + 64 - shift))
-  }
-}
-
 spec fn bit_of_rows(rows: [u64], pitch: Int, position: Int) -> Bool {
   opaque
   pitch > 0 and position >= 0 and has_bit(word_at(rows, position / pitch), position % pitch)
@@ -84,16 +62,6 @@ proof fn painted_row(
 
   prove every at in start..start + pitch {
     bit_of_rows(rows, pitch, at) == has_bit(rows[row], at - start)
-  } by {
-    index_splits(row, at - start, pitch)
-  }
-
-  prove every k in pitch..64 { not has_bit(rows[row], k) }
-  prove every k in 0..64 {
-    has_bit(carried | fitting, k)
-      == (k < shift + pitch and bit_of_rows(rows, pitch, start / 64 * 64 + k))
-  } by {
-    split_row(rows[row], carried, shift, k)
   }
 
   prove every k in 0..64 {
@@ -111,10 +79,6 @@ proof fn painted_last_word(before: [u64], word: u64, words: [u64], rows: [u64], 
   require words == before.with_item_at(end / 64, word)
 
   claim every at in 0..64 * words.size { bit_at(words, at) == bit_of_rows(rows, pitch, at) }
-
-  prove every at in end..64 * words.size { not bit_of_rows(rows, pitch, at) } by {
-    quotient_bound(at, pitch, rows.size)
-  }
 }
 
 proof fn rows_rise(pieces: [Piece], from: Int, to: Int) {
@@ -136,10 +100,7 @@ proof fn one_piece_a_row(shape: Shape, pitch: Int, size: Int) {
     no_high_bits(piece.bits, pitch)
   }
 
-  prove every row, piece in shape.pieces { piece.row == row } by {
-    rows_rise(shape.pieces, 0, row)
-    rows_rise(shape.pieces, row, shape.height - 1)
-  }
+  prove every row, piece in shape.pieces { piece.row == row } by { rows_rise(shape.pieces, 0, row) }
 
   prove every at in 0..64 * size {
     bit_of_rows(rows, pitch, at) == is_painted(shape.pieces, pitch, at)
@@ -175,18 +136,6 @@ proof fn window_bit(words: [u64], position: Int, k: Int) {
 spec fn is_canvas(canvas: [u64], pieces: [Piece], pitch: Int) -> Bool {
   opaque
   every at in 0..64 * canvas.size { bit_at(canvas, at) == is_painted(pieces, pitch, at - 512) }
-}
-
-proof fn painted_canvas(canvas: [u64], pieces: [Piece], pitch: Size) {
-  require canvas.size >= 8, is_blank(canvas[..8])
-  require every at in 0..64 * (canvas.size - 8) {
-    bit_at(canvas[8..], at) == is_painted(pieces, pitch, at)
-  }
-
-  claim is_canvas(canvas, pieces, pitch)
-
-  prove every at in 0..64 * canvas.size { bit_at(canvas, at) == bit_at(canvas[8..], at - 512) }
-  prove every piece in pieces { start_of(piece, pitch) >= 0 }
 }
 
 pub spec fn is_moved(string: [u64], pieces: [Piece], pitch: Int, move: (Int, Int)) -> Bool {
@@ -233,8 +182,6 @@ pub proof fn parts_are_kept(before: [u64], after: [u64], count: Int, size: Int) 
     before.is_prefix_of(after)
   claim every nth in 0..count { part_of(after, nth, size) == part_of(before, nth, size) }
   claim part_of(after, count, size) == after[before.size..]
-
-  prove every nth in 0..count { nth * size + size <= count * size }
 }
 
 proof fn count_in_window(bits: u64, start: Int, from: Int, to: Int) {
@@ -298,23 +245,12 @@ pub proof fn moving_adds_no_ink(string: [u64], source: Shape, pitch: Int, move: 
   }
 }
 
-proof fn same_place(x: Int, y: Int, other_x: Int, other_y: Int, pitch: Int) {
-  claim if -pitch < x - other_x < pitch and y * pitch + x == other_y * pitch + other_x {
-    x == other_x and y == other_y
-  }
-}
-
 // A pixel that sticks out lands in the blank column, and never on another row's pixel.
 proof fn painted_pixel(source: Shape, pitch: Int, x: Int, y: Int) {
   require source.is_sound(), source.width - pitch <= x < pitch
   claim is_painted(source.pieces, pitch, y * pitch + x) == source.picture().is_black(x, y)
 
   shape.black_where_covered(source, x, y)
-  prove every piece in source.pieces {
-    has_bit(piece.bits, y * pitch + x - start_of(piece, pitch)) == piece.covers(x, y)
-  } by {
-    same_place(x, y, y * pitch + x - Int(piece.row) * pitch, piece.row, pitch)
-  }
 }
 
 pub proof fn common_is_overlap(
@@ -347,9 +283,5 @@ pub proof fn common_is_overlap(
   } by {
     packed_pixel(string, width, height, holes, x, y)
     painted_pixel(source, pitch, x - right, y - down)
-    if bit_at(string, y * pitch + x) {
-      prove bit_at(moved, y * pitch + x)
-        == is_painted(source.pieces, pitch, y * pitch + x - right - down * pitch)
-    }
   }
 }

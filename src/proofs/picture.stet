@@ -8,18 +8,6 @@ pub spec fn Picture.overlap(self, other: Picture, right: Int, down: Int) -> Int 
   })
 }
 
-pub proof fn drawn_pixel(
-  width: Size,
-  height: Size,
-  holes: Int,
-  f: fn(Int, Int) -> Bool,
-  x: Int,
-  y: Int,
-) {
-  claim draw(width, height, holes, f).is_black(x, y)
-    == (0 <= x < width and 0 <= y < height and f(x, y))
-}
-
 pub proof fn same_drawing(
   width: Size,
   height: Size,
@@ -199,8 +187,6 @@ pub proof fn differences_by_overlap(a: Picture, b: Picture, right: Int, down: In
   )
 }
 
-pub proof fn ink_fits(a: Picture) { claim 0 <= a.ink() <= a.width * a.height }
-
 pub proof fn distance_is_least(a: Picture, b: Picture) {
   claim every right in -1..2 {
     every down in -1..2 { a.distance(b) <= a.differences(b, right, down) }
@@ -230,8 +216,6 @@ pub proof fn distance_bounds(a: Picture, b: Picture) {
   } by {
     if a.lines_up(b, right, down) { differences_by_overlap(a, b, right, down) }
   }
-
-  distance_is_least(a, b)
 }
 
 pub proof fn distance_to_itself(a: Picture) {
@@ -239,7 +223,6 @@ pub proof fn distance_to_itself(a: Picture) {
 
   distance_bounds(a, a)
   prove a.differences(a, 0, 0) == 0
-  distance_is_least(a, a)
 }
 
 proof fn differences_are_mutual(a: Picture, b: Picture, right: Int, down: Int) {
@@ -276,5 +259,4 @@ proof fn pixel_counts(width: Int, height: Int, f: fn(Int, Int) -> Bool, x: Int, 
   claim count_pixels(-1, width + 1, -1, height + 1, f) > 0
 
   prove range_list(-1, width + 1)[x + 1] == x and range_list(-1, height + 1)[y + 1] == y
-  prove range_list(-1, width + 1).count(i => f(i, y)) > 0
 }

@@ -10,7 +10,6 @@ pub proof fn gap_is_differences(probe: Probe, place: Place, other: Entry, string
     == probe.picture().differences(other.picture(string), move.0, move.1)
 
   prove probe.pitch * other.height <= probe.pitch * (probe.height + 2)
-  prove probe.string(place).size == 8 * probe.length >= string.size by { cases place }
   packed.common_is_overlap(
     probe.string(place),
     probe.source,

@@ -3,15 +3,6 @@ part of shape
 pub proof fn black_where_covered(shape: Shape, x: Int, y: Int) {
   require are_laid_out(shape.pieces, shape.width, shape.height)
   claim shape.picture().is_black(x, y) == is_covered(shape.pieces, x, y)
-
-  picture.drawn_pixel(
-    shape.width,
-    shape.height,
-    shape.holes,
-    (a, b) => is_covered(shape.pieces, a, b),
-    x,
-    y,
-  )
 }
 
 pub proof fn ones_are_bits(word: u64) {
@@ -47,10 +38,6 @@ proof fn count_in_piece(piece: Piece, width: Int, height: Int, passes: fn(Int, I
     x => piece.covers(x, piece.row) and passes(x, piece.row),
     left,
   )
-  prove every y in 0..height {
-    range_list(0, width).count(x => piece.covers(x, y) and passes(x, y))
-      == if y == piece.row { piece.count(passes) } else { 0 }
-  }
 
   picture.moved_sum(
     0,
