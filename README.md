@@ -65,31 +65,51 @@ tolerance. On a noisy scan one lost row may only just do that, so try a lower on
 | buckets | The hash table, keyed by width, height, holes and rough ink. A search probes at most 12 buckets |
 | index, family, pivot, fingerprint | Rule out most of a bucket's members, sixteen at a time |
 | probe, overlay | Compare packed rows in up to nine positions, for small shapes and for large ones |
-| islands, groups | Choose representatives, and give each shape to the closest |
+| islands, matching, groups | Choose representatives, and give each shape to the closest |
 | histogram, typical, unusual | Choose the defaults, and say which shapes stand out |
 | clusters, faults | Find the bands of rows and columns, and streaks |
 | sheet, report | Write the output |
+| picture, proofs/ | Say what a distance is, pixel by pixel, and hold the lemmas. Neither is built |
 
-On four cores with AVX-512, the 40 gray A4 pages that bench/stack.c writes take about 0.11 s and
+On four cores with AVX-512, the 40 gray A4 pages that bench/stack.c writes take about 0.12 s and
 100 MB once they're in the disk cache, or 0.2 s with only AVX2. The slowest page that was tried,
 800,000 marks of static, takes about 3.5 s.
 
 ## What's proved, and what's tested
 
-Proved:
-- No file can make reading it index out of range, overflow or panic, wherever it's cut into pieces.
-  That stops where a row is handed on to have its marks cut out.
-- The range of buckets to probe includes the bucket of every shape that's near enough in size and
-  ink to qualify. Finding those buckets in the table is only tested.
+The rules of grouping are the claims of `group_shapes` in src/groups.stet, and src/picture.stet says
+what they mean by a distance. They start from the marks as they're stored, each with its pixels and
+its count of holes, and end before the output is written. They hold for every run that finishes:
+that grouping never panics or hangs is only tested.
 
-Checked on every run: a shape's representative has as many holes as it has.
+Proved, for any marks and any tolerance:
+- Every mark has exactly one group, and a group's size counts its marks.
+- A mark is within the tolerance of its representative, which has as many holes. Its recorded
+  distance is the true count of differing pixels, in the best of the ways to overlay the two.
+- The closest representative wins, and a tie goes to the lower number. So nothing that speeds the
+  search up can hide one: the buckets, the islands, a family's radius, a block's reach, the
+  fingerprints or a lowered limit.
+- A representative is in its own group, and no earlier one qualifies for it.
+- Shapes with more exact copies are chosen first. The order among those with as many is only tested.
+- Two marks only share a shape if they have the same pixels, whatever their hashes are, and joining
+  two files' shapes changes none. That equal marks always do share one is only tested.
+- A shape is unusual just if its group is rare, and no common group's representative with no more
+  holes is within its allowance. What counts as rare, and how the allowance grows from the tolerance
+  to twice that, are only tested.
+- No file can make reading its headers and rows index out of range, overflow or panic, wherever it's
+  cut into pieces. That stops where a row is handed on to have its marks cut out.
 
-Tested:
-- That each shape gets exactly one group, and is within the tolerance of its representative.
-- Cutting marks out, against joining runs alone. Unusual shapes, against a search without buckets.
-- Joining runs into marks and counting holes, against flood filling, on every page of 4 by 3 pixels and on random ones.
-- Distances and fingerprints, against a count of pixels one by one.
-- That the closest representative wins, against a search of them all without buckets.
+Checked on every run, since the proofs of distances start from it: a mark's ink is inside its box.
+For a mark over 252 pixels wide or tall, so are the order of its pieces and its count of ink.
+
+Only tested:
+- Cutting marks out, against joining runs alone. Joining runs into marks and counting holes, against
+  flood filling, on every page of 4 by 3 pixels and on random ones. So that no ink is lost or counted
+  twice, and that a mark's count of holes is right, aren't proved.
+- What's printed. test/stack.py compares `--marks` with a plain grouping in Python, on six files in
+  which each letter has its own noise.
 - Reading each format, and refusing damaged files.
+- The default tolerance, and what counts as a speck or a streak.
+- The bands of rows and columns, against counting each line's marks one by one.
 - That faults are found and good scans aren't blamed, on small pages and on noisy ones of full size.
   This is a statistical judgment, and no real scanner's output has been tried.
