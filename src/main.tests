@@ -1,4 +1,5 @@
 // These tests run the real main on a simulated machine.
+import random
 import server/scenarios { CommandResult, run_command, start_command }
 import ./bitmap { Bitmap }
 import ./drawings {
@@ -99,6 +100,22 @@ test "each kind of fault is pointed out, and a good scan isn't blamed" with scen
     expect findings(with_blank_row(page, 27))
       == ["rows 23-29: 20 of 20 marks are unusual, with no ink in row 27"]
     expect findings(with_repeated_column(page, 45)) == ["columns 43-48: 8 of 8 marks are unusual"]
+  })
+}
+
+test "a good page of dotted letters isn't blamed, and a fault in it is found" with scenarios {
+  // Twelve lines of sixteen i's, whose stems have ragged sides.
+  var rng = random.new(1)
+  page = page_where(16 * 12, 12 * 40, (x, y) => match (x % 12, y % 40) {
+    (1..=5, 0..=4 | 9..=34) => true
+    (0 | 6, 9..=34) => rng.chance(0.2)
+    else => false
+  })
+
+  with_tool(() => {
+    expect findings(page) == ["no cluster of unusual shapes"]
+    expect findings(with_blank_row(page, 102))
+      == ["rows 89-114: 32 of 32 marks are unusual, with no ink in row 102"]
   })
 }
 
