@@ -67,3 +67,24 @@ test "the tolerance is 2 more than three times the typical distance" {
 
   expect group_above_noise(scans_of(page)).tolerance == 8
 }
+
+test "dots and dust don't change what's typical of the letters, at any resolution" (seed: u32) {
+  var rng = random.new(seed)
+  (side, count, wear) = (16 + rng.below(40), 1 + rng.below(12), 0.3 * rng.float())
+  letters = page_where(count * (side + 1), side, (page_x, y) => {
+    x = page_x % (side + 1)
+    x < side and not ((x == 0 or y == 0) and rng.chance(wear))
+  })
+
+  // There are up to twice as many as there are letters, and at most half as wide and tall.
+  (smallest, spread) = (1 + rng.below(side / 2 - 3), 1 + rng.below(4))
+  sides = List.filled_by(1 + rng.below(2 * count), _ => smallest + rng.below(spread))
+  dots = page_where(sides.size * side, side, (x, y) => max(x % side, y) < sides[x / side])
+
+  alone = scans_of(letters)
+  var dotted = scans_of(letters)
+  dotted.append(scans_of(dots))
+  (expected, grouping) = (group_above_noise(alone), group_above_noise(dotted))
+  expect grouping.tolerance == expected.tolerance
+  expect Norms.of(dotted, grouping, none) == Norms.of(alone, expected, none)
+}
