@@ -25,8 +25,9 @@
 - "Ink coverage" is a mark's number of black pixels, in steps of one more than the tolerance.
 - A representative is a real mark. Shapes with the most exact copies are chosen first, and then those
   met first. Groups are numbered in that order, and a tie in distance goes to the lower number.
-- What's typical is the median over all marks. Specks of at most 3 by 3 pixels are left out of it,
-  unless there's nothing else.
+- What's typical is the median over the letters. Specks of at most 3 by 3 pixels are left out of it,
+  unless there's nothing else. Of the rest, so are dots and dust: marks with less than a third of the
+  ink that over a quarter of them have.
 - The default tolerance is the least of five sixths of the typical width plus height, a third of the
   typical ink, and 2 more than three times the typical distance under those first two.
 - A mark in a rare group isn't unusual if it's within the tolerance of a common group's

@@ -1,4 +1,5 @@
-// Finds the median of many numbers, most of which are small, without sorting those.
+// Finds the median or the upper quartile of many numbers, most of which are small, without sorting
+// those.
 
 const counted_below = 1 << 16
 
@@ -25,8 +26,16 @@ pub fn Histogram.add_all(edit self, other: Histogram) {
 }
 
 // Of two in the middle, it's the higher.
-pub fn Histogram.median(self) -> Int? {
-  var below = (@counts.sum() + @large.sum(((_, count)) => count)) / 2
+pub fn Histogram.median(self) -> Int? { @nth(@size() / 2) }
+
+// Returns the highest value that more than a quarter of them reach.
+pub fn Histogram.upper_quartile(self) -> Int? { @nth(max(3 * @size() - 1, 0) / 4) }
+
+fn Histogram.size(self) -> Int { @counts.sum() + @large.sum(((_, count)) => count) }
+
+// Returns the value at a position in rising order.
+fn Histogram.nth(self, position: Int) -> Int? {
+  var below = position
   for value, count in @counts {
     if below < count { return value }
     below -= count

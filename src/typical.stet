@@ -11,13 +11,14 @@ const shapes_per_job = 1 << 14
 //
 // Noise grows with a letter's outline, so it starts from a share of the width plus the height. On
 // noisy pages from 150 to 600 dpi, five sixths mostly showed one lost row, and 1.5 mostly hid it. A
-// crisp scan can do with far less, so it's tightened if the marks turn
-// out to be much closer to their representatives than that.
+// crisp scan can do with far less, so it's tightened if the marks turn out to be much closer to
+// their representatives than that.
 pub fn group_above_noise(scans: Scans) -> Grouping {
-  span = median(scans, number => scans.outline(number).width + scans.outline(number).height) else 0
-  ink = median(scans, number => scans.outline(number).ink) else 0
+  letters = Letters.of(scans)
+  span = letters.median(number => scans.outline(number).width + scans.outline(number).height)
+  ink = letters.median(number => scans.outline(number).ink)
   loose = group_shapes(scans, min(5 * span / 6, ink / 3))
-  noise = median(scans, number => loose.memberships[number].distance) else 0
+  noise = letters.median(number => loose.memberships[number].distance)
   tight = 3 * noise + 2
   if tight < loose.tolerance { group_shapes(scans, tight) } else { loose }
 }
@@ -25,33 +26,55 @@ pub fn group_above_noise(scans: Scans) -> Grouping {
 // The size of a typical letter, and the most marks that a rare group can have.
 pub data Norms { width: Size, height: Size, rare_size: Size }
 
-// By default, a group is rare if the typical mark's group is at least three times as large.
+// By default, a group is rare if the typical letter's group is at least three times as large.
 pub fn Norms.of(scans: Scans, grouping: Grouping, rare_size: Size?) -> Norms {
-  group_size = median(scans, number => grouping.group_of(number).size) else 0
+  letters = Letters.of(scans)
+  group_size = letters.median(number => grouping.group_of(number).size)
   Norms {
-    width: median(scans, number => scans.outline(number).width) else 0,
-    height: median(scans, number => scans.outline(number).height) else 0,
+    width: letters.median(number => scans.outline(number).width),
+    height: letters.median(number => scans.outline(number).height),
     rare_size: rare_size else (group_size / 3),
   }
 }
 
 pub fn Norms.is_rare(self, group: Group) -> Bool { group.size <= @rare_size }
 
-// Returns the median over all marks, of a measure that's given a shape's number. A dusty page can
-// have more specks than letters, so specks are left out unless there's nothing else.
-fn median(scans: Scans, measure: pure fn(Size) -> Int) -> Int? {
-  has_letters = scans.first_seen.any(number => not is_speck(scans.outline(number)))
-  parallel
-    .fold(
-      scans.shape_count(),
-      1 + scans.shape_count() / shapes_per_job,
-      Histogram.new(),
-      (edit histogram, number) => if not (has_letters and is_speck(scans.outline(number))) {
-        histogram.add(measure(number), scans.copies(number))
-      },
-      (edit histogram, take part) => histogram.add_all(part),
-    )
-    .median()
+// The marks that say what's typical. Dust, or the dots of i's, can be as many as the letters and
+// far more alike, so they're left out. `large_ink` is none if there are only specks.
+type Letters { scans: read Scans, large_ink: Int? }
+
+fn Letters.of(scans: Scans) -> Letters {
+  inks = tally(scans, shape => not is_speck(shape), number => scans.outline(number).ink)
+  Letters { scans, large_ink: inks.upper_quartile() }
+}
+
+// The dot of an i has about a quarter of its stem's ink, and two letters that touch have twice the
+// ink of one.
+fn Letters.has(self, shape: Outline) -> Bool {
+  large_ink = @large_ink else return true
+  not is_speck(shape) and 3 * shape.ink >= large_ink
+}
+
+// The measure is given a shape's number. A blank page gives 0.
+fn Letters.median(self, measure: pure fn(Size) -> Int) -> Int {
+  tally(@scans, shape => @has(shape), measure).median() else 0
+}
+
+// Counts a measure once for each mark.
+fn tally(
+  scans: Scans,
+  is_counted: pure fn(Outline) -> Bool,
+  measure: pure fn(Size) -> Int,
+) -> Histogram {
+  parallel.fold(
+    scans.shape_count(),
+    1 + scans.shape_count() / shapes_per_job,
+    Histogram.new(),
+    (edit histogram, number) => if is_counted(scans.outline(number)) {
+      histogram.add(measure(number), scans.copies(number))
+    },
+    (edit histogram, take part) => histogram.add_all(part),
+  )
 }
 
 fn is_speck(shape: Outline) -> Bool { shape.width < 4 and shape.height < 4 }

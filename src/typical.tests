@@ -30,7 +30,7 @@ test "what's typical is the letters, and not the dust or a frame" {
     is_frame or is_letter or is_dust
   }))
 
-  expect median(scans, number => scans.shape(number).ink) == 100
+  expect Letters.of(scans).median(number => scans.shape(number).ink) == 100
 }
 
 test "a page with no letters gets no tolerance" {
@@ -39,7 +39,7 @@ test "a page with no letters gets no tolerance" {
 
 test "tiny marks are typical if there's nothing else" {
   scans = scans_of(page_of("##.##.#"))
-  expect median(scans, number => scans.shape(number).ink) == 2
+  expect Letters.of(scans).median(number => scans.shape(number).ink) == 2
 }
 
 test "a speck is at most 3 by 3 pixels" {
@@ -49,7 +49,14 @@ test "a speck is at most 3 by 3 pixels" {
   tall = page_of("{specks}# {specks}# {specks}# ............#")
   for (page, ink) in [(square, 16), (wide, 4), (tall, 4)] {
     scans = scans_of(page)
-    expect median(scans, number => scans.outline(number).ink) == ink
+    expect Letters.of(scans).median(number => scans.outline(number).ink) == ink
+  }
+}
+
+test "a mark is a dot if it has less than a third of a large mark's ink" {
+  for (bar, typical_ink) in [(12, 4), (13, 13)] {
+    scans = scans_of(page_of("####.####.{"#".repeat(bar)}"))
+    expect Letters.of(scans).median(number => scans.outline(number).ink) == typical_ink
   }
 }
 
