@@ -189,3 +189,17 @@ test "a page with nothing to compare isn't passed as good" with scenarios {
       == ["not checked, since no group counts as rare. Try a higher --tolerance or --rare"]
   })
 }
+
+test "a page that's damaged all over isn't passed as good" with scenarios {
+  with_tool(() => {
+    good = printed_page()
+    squeezed =
+      page_where(83, 83, (x, y) => y % 10 < 9 and is_black(good, x, y + Int(y % 10 is 5..=8)))
+    lines = run_command("", input: plain_pbm(good).repeat(3) + plain_pbm(squeezed)).stdout.lines()
+    expect lines.last_items(3) == [
+      "  no cluster of unusual shapes",
+      "Page 4 (standard input), 83 x 83 pixels, 80 marks:",
+      "  no cluster, but 80 of 80 marks are unusual, which could hide one",
+    ]
+  })
+}
