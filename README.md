@@ -54,6 +54,9 @@ and columns. A letter that's only printed in one line has no undamaged copies to
 and its noise can look like a weak cluster. A fault also has to change more pixels than the
 tolerance. On a noisy scan one lost row may only just do that, so try a lower one too.
 
+If a page has no cluster but over half of its marks are unusual, the report says so. That page is
+distorted all over, is very dusty, or has other letters than the rest and should be read by itself.
+
 ## How it works
 
 | File in src/ | Its job |

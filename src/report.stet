@@ -5,7 +5,7 @@ import ./bands { Mark }
 import ./clusters { Span }
 import ./faults { Axis, Fault }
 import ./groups { Grouping }
-import ./scans { Scans }
+import ./scans { Page, Scans }
 import ./sheet { Card, Style }
 import ./typical { Norms }
 import ./unusual
@@ -20,18 +20,24 @@ pub fn full(scans: Scans, grouping: Grouping, norms: Norms, max_shown: Size) -> 
     text.add("Page {index + 1} ({printf.replace_control_chars(page.file)}), ")
     text.add("{page.width} x {page.height} pixels, {page.marks.size.with_noun("mark")}:\n")
     found = faults_by_page[index]
-    if page.marks.is_empty() {
-      text.add("  blank, or too faint for --threshold\n")
-    } else if norms.rare_size == 0 {
-      text.add("  not checked, since no group counts as rare. Try a higher --tolerance or --rare\n")
-    } else if found.is_empty() {
-      text.add("  no cluster of unusual shapes\n")
-    }
-
+    if found.is_empty() { text.add("  {why_no_faults(page, is_unusual, norms)}\n") }
     for fault in found { text.add("  {describe(fault)}\n") }
   }
 
   text
+}
+
+// A page is only passed as good if a fault could have stood out on it.
+fn why_no_faults(page: Page, is_unusual: [Bool], norms: Norms) -> Text {
+  if page.marks.is_empty() { return "blank, or too faint for --threshold" }
+  if norms.rare_size == 0 {
+    return "not checked, since no group counts as rare. Try a higher --tolerance or --rare"
+  }
+
+  (odd, marks) = (page.marks.count(mark => is_unusual[mark.shape]), page.marks.size)
+  if 2 * odd <= marks { return "no cluster of unusual shapes" }
+  share = "{odd.with_commas()} of {marks.with_commas()}"
+  "no cluster, but {share} marks are unusual, which could hide one"
 }
 
 fn sheets(scans: Scans, grouping: Grouping, norms: Norms, max_shown: Size) -> Text {

@@ -1,6 +1,6 @@
 import random
 import ./bitmap { Bitmap }
-import ./drawings { add_page, is_black, page_of, page_where, with_blank_row, without_row }
+import ./drawings { add_page, is_black, page_of, page_where, scans_of, with_blank_row, without_row }
 import ./typical
 
 // Ten lines of thirty letters, each of which is a z with this chance, or else an e.
@@ -33,4 +33,12 @@ test "a page with a damaged line is never passed as good, whatever is read with 
   passed = "  no cluster of unusual shapes\n"
   expect not text.ends_with(passed)
   expect text.count(passed) == good_count
+}
+
+test "a page is passed if up to half of its marks are unusual" {
+  page = scans_of(page_of("#.#.##.###")).pages[0]
+  norms = Norms { width: 1, height: 1, rare_size: 1 }
+  expect why_no_faults(page, [true, false, false], norms) == "no cluster of unusual shapes"
+  expect why_no_faults(page, [true, true, false], norms)
+    == "no cluster, but 3 of 4 marks are unusual, which could hide one"
 }
