@@ -68,6 +68,16 @@ test "a damaged page is named, and nothing else is printed" with scenarios {
   })
 }
 
+test "a stream that isn't a scan is refused without waiting for its end" with scenarios {
+  with_tool(() => {
+    process = start_command("")
+    process.type_text("II* and the rest of a TIFF file, which is still being scanned")
+    expect process.wait_for_exit(1m) == 1
+    expect process.stderr()
+      == "shapesort: standard input, page 1: it isn't a PBM, PGM or PPM image\n"
+  })
+}
+
 test "a missing file or a wrong option exits with 2" with scenarios {
   with_tool(() => {
     expect run_command("x")
