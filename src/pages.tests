@@ -3,11 +3,12 @@ import ./drawings { add_page, page_where, plain_pbm, raw_pbm }
 import ./model
 
 // Gives out as little as it can, so that the input is cut in many places.
-type Trickle { bytes: List<u8>, start: Size = 0, end: Size = 0 }
+type Trickle { bytes: List<u8>, start: Size = 0, end: Size = 0, may_end: Bool = true }
 
 Trickle is Source {
   fn buffer(edit self, wanted: Int) fails io.Error {
     @end = (@start + wanted).clamp(@end, @bytes.size)
+    expect @may_end or @end < @bytes.size
   }
 
   fn unread(self) -> [u8] { @bytes[@start..@end] }
@@ -26,12 +27,17 @@ fn any_page(edit rng: random.Rng) -> List<u8> {
   }
 }
 
-test "a file that trickles in is read as it would be whole, even if it's damaged" (seed: u32) {
-  var rng = random.new(seed)
+// It may be damaged or cut short.
+fn any_file(edit rng: random.Rng) -> List<u8> {
   var bytes = List.filled_by(1 + rng.below(3), _ => any_page(edit rng)).flatten()
   if rng.chance(0.3) { bytes[rng.below(bytes.size)] = 'x' }
   if rng.chance(0.2) { bytes.truncate(rng.below(bytes.size)) }
+  bytes
+}
 
+test "a file that trickles in is read as it would be whole, even if it's damaged" (seed: u32) {
+  var rng = random.new(seed)
+  bytes = any_file(edit rng)
   var whole = Scans.new(), rest = bytes[..]
   while whole.pages.is_empty() or not rest.is_empty() {
     (page, after) = model.read_page(rest) catch problem {
@@ -51,4 +57,17 @@ test "a file that trickles in is read as it would be whole, even if it's damaged
   trickled = read_pages("a", Trickle { bytes }, 50)
   expect trickled.pages == whole.pages
   for number in 0..whole.shape_count() { expect trickled.shape(number) == whole.shape(number) }
+}
+
+test "reading stops soon after the damage, wherever that is" (seed: u32) {
+  var rng = random.new(seed)
+  file = any_file(edit rng)
+
+  // A page that was cut short may take some of the junk for its pixels.
+  junk = "x\n".repeat(file.size + 500)
+  expect read_pages(
+    "a",
+    Trickle { bytes: concat([file, junk]), may_end: false },
+    50,
+  ) fails BadScan { .. }
 }
