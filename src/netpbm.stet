@@ -27,13 +27,17 @@ type Channels = Int where it == 1 or it == 3
 // `kind` is the digit after the P.
 pub type Header { pub readonly width: Side, pub readonly height: Side, kind: u8, white: White }
 
+// A header starts with a P and a digit, and needs both to be recognized.
+pub const signature_size = 2
+
 // This and the two below read from the start of the input, and return how many bytes they used.
+// Given a signature, the only failure that more input could mend is :cut_short.
 pub fn read_header(input: [u8]) -> (Header, Int) fails Problem {
   claim if succeeds { 0 <= result.1 <= input.size }
 
   ['P', kind, ..] = input else fail :not_netpbm
   if kind is not '1'..='6' { fail :not_netpbm }
-  var reader = Reader { rest: input[2..] }
+  var reader = Reader { rest: input[signature_size..] }
   width = reader.side()
   height = reader.side()
   white = if kind is '1' | '4' { 1 } else { reader.white() }
@@ -92,14 +96,17 @@ fn Reader.number(edit self) -> Int? fails Problem {
   value
 }
 
-fn Reader.side(edit self) -> Side fails Problem {
+// Pixels have to follow, so a number at the end of the input is cut short, even if it's 0 so far.
+fn Reader.header_number(edit self) -> Int fails Problem {
   value = @number() else fail :bad_header
-  Side.of(value) else fail :bad_header
+  if @rest.is_empty() { fail :cut_short }
+  value
 }
 
+fn Reader.side(edit self) -> Side fails Problem { Side.of(@header_number()) else fail :bad_header }
+
 fn Reader.white(edit self) -> White fails Problem {
-  value = @number() else fail :bad_header
-  White.of(value) else fail :bad_header
+  White.of(@header_number()) else fail :bad_header
 }
 
 // Just one whitespace byte ends a raw file's header, since its first pixels may look like more.

@@ -59,6 +59,13 @@ test "a file that trickles in is read as it would be whole, even if it's damaged
   for number in 0..whole.shape_count() { expect trickled.shape(number) == whole.shape(number) }
 }
 
+test "a file is read alike wherever its first piece ends" {
+  file = "P2 01 # a comment\n002 09 07 003 P4 08 01# more\nA"
+  whole = read_pages("a", Trickle { bytes: concat([file]), end: file.size }, 50)
+  pieces = read_pages("a", Trickle { bytes: concat([file]), end: each(0..file.size) }, 50)
+  expect whole.pages.size == 2 and pieces.pages == whole.pages
+}
+
 test "reading stops soon after the damage, wherever that is" (seed: u32) {
   var rng = random.new(seed)
   file = any_file(edit rng)

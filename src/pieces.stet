@@ -24,6 +24,7 @@ pub type Input<S> { source: S, wanted: Int = 1 }
 pub fn Input.new<S: Source>(take source: S) -> Input<S> { Input { source } }
 
 pub fn Input.read_header<S: Source>(edit self) -> Header {
+  @wanted = max(@wanted, netpbm.signature_size)
   @parse(bytes => netpbm.read_header(bytes))
 }
 
@@ -47,8 +48,8 @@ pub fn Input.end_page<S: Source>(edit self) -> Bool {
   @source.unread().is_empty()
 }
 
-// Runs a step that returns a value and how many bytes it used. If it fails or uses all that's been
-// read so far, more input could change its answer, so it's run again with more.
+// Runs a step that returns a value and how many bytes it used. If it's cut short or uses all
+// that's been read so far, more input could change its answer, so it's run again with more.
 inline fn Input.parse<S: Source, T: Plain>(
   edit self,
   step: fn([u8]) -> (T, Int) fails Problem,
@@ -59,7 +60,7 @@ inline fn Input.parse<S: Source, T: Plain>(
     is_all = size < @wanted
     @wanted = 2 * size
     (value, used) = step(@source.unread()) catch problem {
-      if is_all { fail problem }
+      if is_all or problem != :cut_short { fail problem }
       continue
     }
 
