@@ -94,8 +94,9 @@ Proved, for any marks and any tolerance:
   fingerprints or a lowered limit.
 - A representative is in its own group, and no earlier one qualifies for it.
 - Shapes with more exact copies are chosen first. The order among those with as many is only tested.
-- Two marks only share a shape if they have the same pixels, whatever their hashes are, and joining
-  two files' shapes changes none. That equal marks always do share one is only tested.
+- Joining files keeps their pages in order, and each mark's place and pixels.
+- Looking for a mark's exact copy only finds a shape with the same pixels, whatever their hashes are.
+  That it always finds one that's there, and that the mark is stored with it, are only tested.
 - A shape is unusual just if its group is rare, and no common group's representative with no more
   holes is within its allowance. What counts as rare, and how the allowance grows from the tolerance
   to twice that, are only tested.

@@ -52,18 +52,53 @@ pub fn Scans.add_page<E>(
 }
 
 pub fn Scans.append(edit self, take later: Scans) {
+  // The later pages follow in order, and no mark moves or changes its pixels.
+  spec known = (old @pages).size
+  claim @catalog.extends(old @catalog) and (old @pages).is_prefix_of(@pages)
+  claim @pages.size == known + later.pages.size and every at, page in later.pages {
+    look_alike(@pages[known + at], @catalog, page, later.catalog)
+  }
+
+  spec theirs = later
   numbers = @catalog.append(take later.catalog)
-  for page in take later.pages {
+  spec joined = @catalog
+  for at, page in take later.pages {
+    invariant identical(@catalog, joined) and (old @pages).is_prefix_of(@pages)
+    invariant @pages.size == known + at and every done in 0..at {
+      look_alike(@pages[known + done], joined, theirs.pages[done], theirs.catalog)
+    }
+
     var renumbered = page
-    for edit mark in renumbered.marks { mark.shape = numbers[mark.shape] }
+    for nth, edit mark in renumbered.marks {
+      invariant every done, earlier in renumbered.marks[..nth] {
+        joined.picture(earlier.shape) == theirs.catalog.picture(theirs.pages[at].marks[done].shape)
+      }
+
+      mark.shape = numbers[mark.shape]
+    }
+
+    prove look_alike(renumbered, joined, theirs.pages[at], theirs.catalog)
     @count_page(renumbered)
   }
+}
+
+// Each page has its shapes' numbers from its own catalog.
+spec fn look_alike(page: Page, catalog: Catalog, other: Page, other_catalog: Catalog) -> Bool {
+  (page.file, page.width, page.height) == (other.file, other.width, other.height)
+    and page.marks.size == other.marks.size
+    and every at, mark in page.marks {
+      twin = other.marks[at]
+      (mark.left, mark.top) == (twin.left, twin.top)
+        and catalog.picture(mark.shape) == other_catalog.picture(twin.shape)
+    }
 }
 
 // Frees what's only needed to add pages.
 pub fn Scans.close(edit self) { @catalog.close() }
 
 fn Scans.count_page(edit self, take page: Page) {
+  claim @pages == old @pages + [old page]
+
   @copies_by_shape.grow_to(@catalog.size(), 0)
   prove every number, copies in @copies_by_shape { copies == count_marks(@pages, number) }
   spec before = @copies_by_shape
