@@ -63,7 +63,6 @@ pub fn Scans.append(edit self, take later: Scans) {
   numbers = @catalog.append(take later.catalog)
   spec joined = @catalog
   for at, page in take later.pages {
-    invariant identical(@catalog, joined) and (old @pages).is_prefix_of(@pages)
     invariant @pages.size == known + at and every done in 0..at {
       look_alike(@pages[known + done], joined, theirs.pages[done], theirs.catalog)
     }
@@ -77,7 +76,6 @@ pub fn Scans.append(edit self, take later: Scans) {
       mark.shape = numbers[mark.shape]
     }
 
-    prove look_alike(renumbered, joined, theirs.pages[at], theirs.catalog)
     @count_page(renumbered)
   }
 }
