@@ -9,6 +9,19 @@
 - **What's an "unusual" shape, and a "cluster"?** The spec doesn't say. A shape is unusual if its
   group is much smaller than the typical one, and a cluster is a band of rows or columns with more
   of those than chance would put there.
+- **Should a good scan of straight-sided letters be blamed less, if fewer faults are found?** A
+  straight stroke comes out a pixel thicker or thinner by where it falls on the scanner's grid, which
+  is the same along a row or column, and looks like a lost or repeated line. Of simulated good pages
+  of H, E, l, i or j, between a fifth and a half are blamed, against none of o, e or s. That breaks
+  rule 5, and so can a sentence that's repeated down the page. For now the README asks for a round
+  letter. A higher default tolerance would blame fewer, and hide more single lost rows.
+- **Should a streak be found when it touches another, or a black edge of the scan?** The two are one
+  mark that isn't thin, so the page gets "no cluster of unusual shapes". Looking for long lines inside
+  large marks would find it, but would also report frames and tables.
+- **Should the command be told what a good letter looks like?** It takes the usual shapes to be the
+  good ones. So a fault isn't found if it changes more than about a quarter of the letters in the
+  same way, as on a page of three lines, or on a lone page that's squeezed all over. The alternative is
+  an option that names a good scan to compare with.
 
 ## Rules that must always hold
 1. Every mark belongs to exactly one group. No ink is lost, and none is counted twice.

@@ -49,10 +49,15 @@ several pages, and all pages share their groups. Rows and columns count from 0 a
 It exits with 0 whatever it finds, 1 for a damaged image, 2 for a wrong option or a file that can't
 be read, and with another code if its output is lost.
 
-For a good test page, use one letter throughout, or mix the letters so that each appears in many rows
-and columns. A letter that's only printed in one line has no undamaged copies to be compared with,
-and its noise can look like a weak cluster. A fault also has to change more pixels than the
-tolerance. On a noisy scan one lost row may only just do that, so try a lower one too.
+For a good test page, fill it with one round letter, such as e, o or s, or mix the letters so that
+each appears in many rows and columns. Scan all the pages of one run at the same resolution.
+- A page of one straight-sided letter, such as H or l, is often blamed though the scan is good.
+- A letter that's only printed in one row or column has no undamaged copies to be compared with, and
+  its noise can look like a weak cluster.
+- A fault has to change more pixels than the tolerance. On a noisy scan one lost row may only just do
+  that, so try a lower one too.
+- A fault isn't found if it changes over about a quarter of all the letters in the same way.
+- A streak isn't found if it touches a black edge of the scan, or a streak that runs the other way.
 
 If a page has no cluster but over half of its marks are unusual, the report says so. That page is
 distorted all over, is very dusty, or has other letters than the rest and should be read by itself.
@@ -75,8 +80,9 @@ distorted all over, is very dusty, or has other letters than the rest and should
 | picture, proofs/ | Say what a distance is, pixel by pixel, and hold the lemmas. Neither is built |
 
 On four cores with AVX-512, the 40 gray A4 pages that bench/stack.c writes take about 0.12 s and
-100 MB once they're in the disk cache, or 0.2 s with only AVX2. The slowest page that was tried,
-800,000 marks of static, takes about 3.5 s.
+100 MB once they're in the disk cache, or 0.2 s with only AVX2. A page of static, with up to two
+million marks, takes 3 to 4 s. Marks over 252 pixels wide or tall are compared pair by pair, so a page
+of 32,000 such lines that all differ by more than the tolerance takes four minutes.
 
 ## What's proved, and what's tested
 
@@ -112,8 +118,10 @@ Only tested:
   twice, and that a mark's count of holes is right, aren't proved.
 - What's printed. test/stack.py compares `--marks` with a plain grouping in Python, on six files in
   which each letter has its own noise.
-- Reading each format, and refusing damaged files.
-- The default tolerance, and what counts as a speck or a streak.
+- Reading each format, and refusing a damaged file as soon as the damage is met. A plain PGM or PPM
+  that's cut inside its very last number can't be told from a whole one.
+- The default tolerance, and what counts as a speck, a dot or a streak.
 - The bands of rows and columns, against counting each line's marks one by one.
 - That faults are found and good scans aren't blamed, on small pages and on noisy ones of full size.
-  This is a statistical judgment, and no real scanner's output has been tried.
+  This is a statistical judgment, with the exceptions under "Using it", and no real scanner's output
+  has been tried.

@@ -1,5 +1,5 @@
 // Writes a stack of 40 gray A4 pages at 600 dpi into the working folder, to time the command on.
-// They take 1.4 GB. With DejaVu Serif and a NOISE of 16.5 they have about 14,000 groups.
+// They take 1.4 GB. With DejaVu Serif and a NOISE of 16.5 they have about 13,000 groups.
 //
 //     cc -O2 stack.c $(pkg-config --cflags --libs freetype2) -lm -o stack
 //     ./stack FONT.ttf NOISE
