@@ -119,7 +119,7 @@ Only tested:
 - What's printed. test/stack.py compares `--marks` with a plain grouping in Python, on six files in
   which each letter has its own noise.
 - Reading each format, and refusing a damaged file as soon as the damage is met. A plain PGM or PPM
-  that's cut inside its very last number can't be told from a whole one.
+  that's cut inside its very last number is taken to be whole.
 - The default tolerance, and what counts as a speck, a dot or a streak.
 - The bands of rows and columns, against counting each line's marks one by one.
 - That faults are found and good scans aren't blamed, on small pages and on noisy ones of full size.
