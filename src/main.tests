@@ -152,6 +152,68 @@ test "a black line through the letters is a streak, but a frame isn't" with scen
   })
 }
 
+// Six lines of eight letters, with six white pixels around them, and whatever else is black.
+fn whole_glass(has_ink: fn(Int, Int) -> Bool) -> Bitmap {
+  letters = printed_page()
+  page_where(73, 69, (x, y) => {
+    has_ink(x, y) or (3 <= x < 67 and 3 <= y < 63 and is_black(letters, x - 3, y - 3))
+  })
+}
+
+fn short_report(page: Bitmap) -> Text { run_command("--show 0", input: plain_pbm(page)).stdout }
+
+test "a streak that runs into a black edge is found" with scenarios {
+  with_tool(() => {
+    expect short_report(whole_glass((x, y) => x == 32 or y >= 66)).lines() == [
+      "43 marks on 1 page, in 2 groups, with a tolerance of 2 pixels.",
+      "",
+      "Page 1 (standard input), 73 x 69 pixels, 43 marks:",
+      "  column 32: a streak, 69 pixels long",
+    ]
+  })
+}
+
+test "two streaks that cross are both found" with scenarios {
+  with_tool(() => {
+    expect short_report(whole_glass((x, y) => x is 24 | 25 or y == 39)).lines() == [
+      "36 marks on 1 page, in 2 groups, with a tolerance of 2 pixels.",
+      "",
+      "Page 1 (standard input), 73 x 69 pixels, 36 marks:",
+      "  row 39: a streak, 73 pixels long",
+      "  columns 24-25: a streak, 69 pixels long",
+    ]
+  })
+}
+
+test "a lost row and a streak are found beside an edge that isn't all black" with scenarios {
+  with_tool(() => {
+    page = whole_glass((x, y) => x == 12 or y >= 66 or (x >= 69 and (x, y) != (71, 20)))
+    expect short_report(without_row(page, 19)).lines() == [
+      "49 marks on 1 page, in 3 groups, with a tolerance of 2 pixels.",
+      "",
+      "Page 1 (standard input), 73 x 68 pixels, 49 marks:",
+      "  rows 16-21: 9 of 9 marks are unusual",
+      "  column 12: a streak, 68 pixels long",
+    ]
+  })
+}
+
+test "neither a black edge nor a printed table is a streak" with scenarios {
+  edged = whole_glass((_, y) => y >= 66)
+  ruled = whole_glass((x, y) => {
+    x is 2..=70 and y is 2..=66 and (x is 2 | 36 | 70 or y is 2 | 34 | 66)
+  })
+
+  with_tool(() => {
+    expect short_report(each(edged, ruled)).lines() == [
+      "49 marks on 1 page, in 2 groups, with a tolerance of 2 pixels.",
+      "",
+      "Page 1 (standard input), 73 x 69 pixels, 49 marks:",
+      "  no cluster of unusual shapes",
+    ]
+  })
+}
+
 test "the whole report" with scenarios {
   with_tool(() => {
     report = """
