@@ -15,9 +15,10 @@
   of H, E, l, i or j, between a fifth and a half are blamed, against none of o, e or s. That breaks
   rule 5, and so can a sentence that's repeated down the page. For now the README asks for a round
   letter. A higher default tolerance would blame fewer, and hide more single lost rows.
-- **Should a streak be found when it touches another, or a black edge of the scan?** The two are one
-  mark that isn't thin, so the page gets "no cluster of unusual shapes". Looking for long lines inside
-  large marks would find it, but would also report frames and tables.
+- **Is a thin mark a streak if it reaches into the scan's edge, but not as far as the page's side?**
+  A slanting white crack can cut such a sliver off the edge. The rule for streaks only excuses a mark
+  that reaches the first or last column, but rule 7 says that the edge is never called a streak. Rule
+  7 wins, so such a mark is only searched for solid columns.
 - **Should the command be told what a good letter looks like?** It takes the usual shapes to be the
   good ones. So a fault isn't found if it changes more than about a quarter of the letters in the
   same way, as on a page of three lines, or on a lone page that's squeezed all over. The alternative is
@@ -31,6 +32,8 @@
    never hides one.
 5. A row or column where unusual shapes cluster is pointed out, and a good scan isn't blamed.
 6. A damaged file is refused with a message. It never crashes the command or gives half a report.
+7. A streak that spans the page outside its edges is reported whatever it touches, if its mark is
+   unusual. The scan's edge is never called a streak.
 
 ## Other rules that a user would notice
 - Black pixels that touch, even at a corner, are one mark. So the dot of an i is a mark of its own,
@@ -48,6 +51,11 @@
   the tolerance for this. It doesn't change the mark's group.
 - A row or column is in a cluster if at least three unusual marks cross it, and chance would give so
   many on fewer than one page in twenty. Bands that are at most four pixels apart are joined.
-- A streak is one unusual mark that covers half of the page's width or height, and is at least eight
-  times as long as it's wide. A printed rule can be one.
+- An unusual mark is itself a streak of columns if it covers half of the page's height, is at least
+  eight times as long as it's wide, and reaches neither the page's first or last column nor the scan's
+  edge. A printed rule can be one. This rule and the next hold likewise for rows.
+- In any other unusual mark, a column is solid if it's black from the page's first row to its last, and
+  is outside the edge. Neighboring solid columns are one streak, if the page is at least eight times as
+  tall as they're wide. It's printed with just those columns, after the other lines about columns, from
+  left to right.
 - If any page is damaged or cut short, there's no report for the others.

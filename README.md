@@ -57,7 +57,10 @@ each appears in many rows and columns. Scan all the pages of one run at the same
 - A fault has to change more pixels than the tolerance. On a noisy scan one lost row may only just do
   that, so try a lower one too.
 - A fault isn't found if it changes over about a quarter of all the letters in the same way.
-- A streak isn't found if it touches a black edge of the scan, or a streak that runs the other way.
+- The scan's black edge is never called a streak, and nor is a printed frame or table. The edge is the
+  rows or columns from each side inward, for as long as each is at least nine tenths black.
+- A streak in the edge isn't found. Nor is one that touches an edge or another streak without spanning
+  the page, which means being black from its first row to its last, or its first column to its last.
 
 If a page has no cluster but over half of its marks are unusual, the report says so. That page is
 distorted all over, is very dusty, or has other letters than the rest and should be read by itself.
@@ -120,7 +123,9 @@ Only tested:
   which each letter has its own noise.
 - Reading each format, and refusing a damaged file as soon as the damage is met. A plain PGM or PPM
   that's cut inside its very last number is taken to be whole.
-- The default tolerance, and what counts as a speck, a dot or a streak.
+- The default tolerance, and what counts as a speck or a dot.
+- That a streak that spans the page is found whatever it touches, and that the edge is never called
+  one, against the pixels of random pages.
 - The bands of rows and columns, against counting each line's marks one by one.
 - That faults are found and good scans aren't blamed, on small pages and on noisy ones of full size.
   This is a statistical judgment, with the exceptions under "Using it", and no real scanner's output

@@ -9,8 +9,8 @@ pub table Axis | noun: Str {
   columns      | "column"
 }
 
-// A streak is one mark that runs along the page, as a dead or dusty sensor leaves. It joins up all
-// the letters that it crosses, so it would never show as a cluster.
+// A streak is a line that runs along the page, as a dead or dusty sensor leaves. It joins all that
+// it touches into one mark, so it would never show as a cluster.
 pub type Fault = cluster(axis: Axis, band: Band) | streak(axis: Axis, span: Span, length: Size)
 
 // `is_unusual` has an item for each of the scans' shapes.
@@ -25,23 +25,108 @@ pub fn find_faults(scans: Scans, page: Page, is_unusual: [Bool], norms: Norms) -
     line_count = axis.pick(page.width, page.height)
     bands = clusters.find_bands(line_count, axis.pick(norms.width, norms.height), extents)
     for band in bands { faults.push(:cluster(axis, band)) }
-    for at, extent in extents {
-      if not extent.is_unusual { continue }
-      shape = scans.outline(page.marks[at].shape)
-      length = axis.pick(shape.height, shape.width)
-      if is_streak(extent.span, length, axis.pick(page.height, page.width)) {
-        faults.push(:streak(axis, extent.span, length))
-      }
-    }
+    faults.append(find_streaks(scans, page, is_unusual, axis))
   }
 
   faults
+}
+
+// Returns the unusual marks that are streaks themselves, and then the streaks inside the others.
+fn find_streaks(scans: Scans, page: Page, is_unusual: [Bool], axis: Axis) -> List<Fault> {
+  (line_count, page_length) =
+    (axis.pick(page.width, page.height), axis.pick(page.height, page.width))
+  long = page.marks.filter(mark => {
+    is_unusual[mark.shape] and 2 * length_of(scans, mark, axis) >= page_length
+  })
+
+  if long.is_empty() { return [] }
+  inside = between_edges(scans, page, axis)
+  var streaks = List<Fault>(), inks = List.filled(line_count, 0)
+  for mark in long {
+    (span, length) = (span_of(scans, mark, axis), length_of(scans, mark, axis))
+
+    // A crack can cut a sliver off the edge, so it isn't enough to keep off the outermost lines.
+    is_clear = max(inside.start, 1) <= span.start and span.end <= min(inside.end, line_count - 1)
+    if is_clear and is_streak(span, length, page_length) {
+      streaks.push(:streak(axis, span, length))
+    } else if length == page_length {
+      add_ink(edit inks, scans, mark, axis)
+    }
+  }
+
+  for span in solid_spans(inks, inside, page_length) {
+    if is_streak(span, page_length, page_length) { streaks.push(:streak(axis, span, page_length)) }
+  }
+
+  streaks
 }
 
 // A streak covers at least half of the page's length, and is at least eight times as long as it's
 // wide.
 fn is_streak(span: Span, length: Size, page_length: Size) -> Bool {
   2 * length >= page_length and length >= 8 * (span.end - span.start)
+}
+
+// Returns each stretch of the lines `inside` that are black from end to end. `inks` has the black
+// pixels in each of the page's lines.
+fn solid_spans(inks: [Int], inside: Span, page_length: Size) -> List<Span> {
+  var spans = List<Span>()
+  for line in inside.start..inside.end {
+    if inks[line] != page_length { continue }
+    if edit spans.last() is some(last) and last.end == line {
+      last.end = line + 1
+    } else {
+      spans.push(Span { start: line, end: line + 1 })
+    }
+  }
+
+  spans
+}
+
+// Returns the lines that aren't in the scan's black edge.
+fn between_edges(scans: Scans, page: Page, axis: Axis) -> Span {
+  line_count = axis.pick(page.width, page.height)
+  start = edge_depth(scans, page, axis, line => line)
+  if start == line_count { return Span { start, end: start } }
+  Span { start, end: line_count - edge_depth(scans, page, axis, line => line_count - 1 - line) }
+}
+
+// Returns for how many lines, from one side inward, each is at least nine tenths black. `from_side`
+// turns a line's number into its distance from that side, and back.
+fn edge_depth(scans: Scans, page: Page, axis: Axis, from_side: pure fn(Int) -> Int) -> Size {
+  (line_count, page_length) =
+    (axis.pick(page.width, page.height), axis.pick(page.height, page.width))
+
+  // A mark's pixels are only counted once the edge has come to it, so most never are.
+  var waiting = page.marks.map(mark => {
+    span = span_of(scans, mark, axis)
+    (min(from_side(span.start), from_side(span.end - 1)), mark)
+  })
+
+  waiting.sort_by_int(((depth, _)) => -depth)
+  var inks = List.filled(line_count, 0)
+  for depth in 0..line_count {
+    while waiting.last() is some((nearest, mark)) and nearest <= depth {
+      add_ink(edit inks, scans, mark, axis)
+      waiting.pop()
+    }
+
+    if 10 * inks[from_side(depth)] < 9 * page_length { return depth }
+  }
+
+  line_count
+}
+
+// Adds a mark's black pixels to the count for each of the page's lines.
+fn add_ink(edit inks: [Int], scans: Scans, mark: Mark, axis: Axis) {
+  shape = scans.shape(mark.shape)
+  start = span_of(scans, mark, axis).start
+  by_line = match axis {
+    :rows => shape.ink_by_row()
+    :columns => shape.ink_by_column()
+  }
+
+  for at, ink in by_line { inks[start + at] += ink }
 }
 
 // Of a horizontal and a vertical measure, returns the one that counts this axis's lines.
@@ -56,4 +141,9 @@ fn span_of(scans: Scans, mark: Mark, axis: Axis) -> Span {
   shape = scans.outline(mark.shape)
   start = axis.pick(mark.left, mark.top)
   Span { start, end: start + axis.pick(shape.width, shape.height) }
+}
+
+fn length_of(scans: Scans, mark: Mark, axis: Axis) -> Size {
+  shape = scans.outline(mark.shape)
+  axis.pick(shape.height, shape.width)
 }

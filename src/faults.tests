@@ -9,6 +9,46 @@ test "a streak is at least half of the page, and eight times as long as it's wid
   expect not is_streak(span, 39, 39)
 }
 
+// Returns the streaks of columns, which have to be the streaks of rows once the page is turned.
+fn streaks_where(width: Int, height: Int, has_ink: fn(Int, Int) -> Bool) -> List<(Int, Int)> {
+  upright = scans_of(page_where(width, height, has_ink))
+  turned = scans_of(page_where(height, width, (x, y) => has_ink(y, x)))
+  found = streaks_found(upright, List.filled(upright.shape_count(), true), :columns)
+  expect streaks_found(turned, List.filled(turned.shape_count(), true), :rows) == found
+  found.map(((span, _)) => (span.start, span.end))
+}
+
+test "the edge goes on while each line is nine tenths black, counting all of its marks" {
+  // Column 1 is all black, so it's a streak unless column 0 is in the edge.
+  expect streaks_where(20, 40, (x, y) => x == 1 or (x == 0 and y >= 4)) == []
+  expect streaks_where(20, 40, (x, y) => x == 1 or (x == 0 and y >= 5)) == [(1, 2)]
+  expect streaks_where(20, 40, (x, y) => x == 18 or (x == 19 and y >= 4)) == []
+  expect streaks_where(20, 40, (x, y) => x == 18 or (x == 19 and y >= 5)) == [(18, 19)]
+
+  // A crack cuts the edge into two marks.
+  expect streaks_where(20, 40, (x, y) => x == 3 or (x < 3 and y != 20)) == []
+  expect streaks_where(20, 40, (x, y) => x < 4 and not (3 * x <= y <= 3 * x + 3)) == []
+}
+
+test "a sliver that a crack cuts off the edge isn't a streak" {
+  expect streaks_where(20, 200, (x, y) => x < 7 and not (18 * x <= y <= 18 * x + 18)) == []
+}
+
+test "a page that's all black, or one pixel wide, has no streak" {
+  expect streaks_where(each(1, 2, 9), 80, (_, _) => true) == []
+  expect streaks_where(1, 80, (_, y) => y < 50) == []
+}
+
+test "solid lines are a streak if the page is eight times as long as they're wide" {
+  expect streaks_where(20, 40, (x, y) => x is 6..=10 or y == 0) == [(6, 11)]
+  expect streaks_where(20, 39, (x, y) => x is 6..=10 or y == 0) == []
+}
+
+test "streaks inside marks come after those that are marks, from left to right" {
+  expect streaks_where(30, 40, (x, y) => x is 2 | 12 | 25 or (y == 9 and x < 13))
+    == [(25, 26), (2, 3), (12, 13)]
+}
+
 // A page's pixels, by their line on one axis and their place along it.
 type Glass { width: Int, height: Int, pixels: List<Bool> }
 

@@ -1,6 +1,7 @@
 // The pixels of one mark, without its place on the page.
 import ./bitmap { Side }
 import ./picture { Picture }
+import ./separate
 
 part proofs/shape
 
@@ -119,4 +120,27 @@ pub fn Shape.each_pixel(self, visit: fn(Int, Int)) {
       bits &= bits - 1
     }
   }
+}
+
+pub fn Shape.ink_by_row(self) -> List<Int> {
+  var inks = List.filled(@height, 0)
+  for piece in @pieces { inks[piece.row] += piece.bits.count_ones() }
+  inks
+}
+
+// A black edge has millions of pixels in few runs, so this notes where runs start and end, and then
+// keeps a running total.
+pub fn Shape.ink_by_column(self) -> List<Int> {
+  var inks = List.filled(@width + 1, 0)
+  for piece in @pieces {
+    left = Int(piece.strip) * strip_width
+    separate.each_run([piece.bits], (start, end) => {
+      inks[left + start] += 1
+      inks[left + end] -= 1
+    })
+  }
+
+  inks.pop()
+  for column in 1..inks.size { inks[column] += inks[column - 1] }
+  inks
 }

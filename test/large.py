@@ -101,6 +101,8 @@ pages[2][3040] = 0
 pages[3] = [widen(row, 2010, 6) for row in pages[3]]
 pages[4] = [row | 1 << (WIDTH - 1 - 1210) for row in pages[4]]
 pages[5] = pages[5][:5036] + pages[5][5037:] + [0]
+pages[6] = pages[6][:-90] + [(1 << WIDTH) - 1] * 90
+pages[7] = [row | 3 << (WIDTH - 2 - 3330) | (1 << 130) - 1 for row in pages[7][:-90]] + pages[6][-90:]
 faults = [
     None,
     ("rows", 1030, "marks are unusual"),
@@ -108,8 +110,10 @@ faults = [
     ("columns", 2010, "marks are unusual"),
     ("columns", 1210, "a streak, 7016 pixels long"),
     ("rows", 5036, "marks are unusual"),
+    None,
+    ("columns", 3330, "3330-3331: a streak, 7016 pixels long"),
 ]
-check_findings(run("ten pages of letters", pages), faults + [None] * 4)
+check_findings(run("ten pages of letters", pages), faults + [None] * 2)
 check_marks("the same, listed", pages, 20)
 
 stripes = int("1000" * (WIDTH // 4), 2)
