@@ -5,6 +5,7 @@ import ./bitmap { Bitmap }
 import ./drawings {
   is_black, page_where, plain_pbm, printed_page, with_blank_row, with_repeated_column, without_row,
 }
+import ./model
 
 fn with_tool(scene: fn()) {
   scenarios.run(
@@ -210,6 +211,41 @@ test "neither a black edge nor a printed table is a streak" with scenarios {
       "",
       "Page 1 (standard input), 73 x 69 pixels, 49 marks:",
       "  no cluster of unusual shapes",
+    ]
+  })
+}
+
+// Six lines of ten blocks with very ragged sides. The third line has lost four rows.
+const noisy_scan: [u8] = embed "samples/noisy.pbm"
+
+test "a very noisy scan is checked, with a higher tolerance" with scenarios {
+  with_tool(() => {
+    expect short_report(model.read_page(noisy_scan).0).lines() == [
+      "60 marks on 1 page, in 2 groups, with a tolerance of 59 pixels.",
+      "",
+      "Page 1 (standard input), 180 x 104 pixels, 60 marks:",
+      "  rows 37-48: 10 of 10 marks are unusual",
+    ]
+  })
+}
+
+test "--marks gets the higher tolerance too, and --rare has no part in it" with scenarios {
+  input = plain_pbm(model.read_page(noisy_scan).0)
+  with_tool(() => {
+    expect run_command("--marks", input) == run_command("--marks -t 59", input)
+    expect run_command("--rare {each(0, 60)}", input).stdout
+      .starts_with("60 marks on 1 page, in 2 groups, with a tolerance of 59 pixels.\n")
+  })
+}
+
+test "the tolerance isn't raised for too few letters to compare" with scenarios {
+  page = model.read_page(noisy_scan).0
+  with_tool(() => {
+    expect short_report(page_where(36, 18, (x, y) => is_black(page, x, y))).lines() == [
+      "2 marks on 1 page, in 2 groups, with a tolerance of 2 pixels.",
+      "",
+      "Page 1 (standard input), 36 x 18 pixels, 2 marks:",
+      "  not checked, since no group counts as rare. Try a higher --tolerance or --rare",
     ]
   })
 }
