@@ -95,3 +95,66 @@ test "dots and dust don't change what's typical of the letters, at any resolutio
   expect grouping.tolerance == expected.tolerance
   expect Norms.of(dotted, grouping, none) == Norms.of(alone, expected, none)
 }
+
+// A row of up to forty blocks of up to three sizes. Each of their rows and columns may stick out at
+// either end, by up to three pixels.
+fn ragged_blocks(edit rng: random.Rng) -> Scans {
+  (smallest, fringe, kinds) = (6 + rng.below(12), rng.below(4), 1 + rng.below(3))
+  (count, cell) = (1 + rng.below(40), smallest + 4 * kinds + 2 * fringe)
+  lengths = List.filled_by(count * cell, _ => List.filled_by(4, _ => rng.below(fringe + 1)))
+  scans_of(page_where(count * cell, cell, (page_x, page_y) => {
+    (block, x, y) = (page_x / cell, page_x % cell - fringe, page_y - fringe)
+    side = smallest + 4 * (block % kinds)
+    (row, column) = (lengths[block * cell + page_y], lengths[page_x])
+    (0 <= y < side and -row[0] <= x < side + row[1])
+      or (0 <= x < side and -column[2] <= y < side + column[3])
+  }))
+}
+
+// The plain versions are for pages with no specks.
+fn plain_median(scans: Scans, measure: fn(Size) -> Int) -> Int {
+  inks = scans.pages[0].marks.map(mark => scans.outline(mark.shape).ink).sorted()
+  large_ink = inks[(3 * inks.size - 1) / 4]
+  letters = scans.pages[0].marks.filter(mark => 3 * scans.outline(mark.shape).ink >= large_ink)
+  letters.map(mark => measure(mark.shape)).sorted()[letters.size / 2]
+}
+
+fn plain_group_size(scans: Scans, grouping: Grouping) -> Int {
+  plain_median(scans, number => grouping.group_of(number).size)
+}
+
+// Returns the starting tolerance, and then each that it can be raised to.
+fn plain_tolerances(scans: Scans) -> List<Int> {
+  span = plain_median(scans, number => scans.outline(number).width + scans.outline(number).height)
+  most = plain_median(scans, number => scans.outline(number).ink) / 3
+  var tolerances: List<Int> = [min(5 * span / 6, most)]
+  while tolerances.last() is some(last) and last < most {
+    tolerances.push(min((3 * last + 1) / 2, most))
+  }
+
+  tolerances
+}
+
+test "the default tolerance is the plain version's, however noisy the letters are" (seed: u32) {
+  var rng = random.new(seed)
+  scans = ragged_blocks(edit rng)
+  tried = plain_tolerances(scans).map(tolerance => group_shapes(scans, tolerance))
+  noise = plain_median(scans, number => tried[0].memberships[number].distance)
+  var expected = min(tried[0].tolerance, 3 * noise + 2)
+  if plain_group_size(scans, tried[0]) < 3 {
+    raised = tried[1..].first_where(grouping => plain_group_size(scans, grouping) >= 10)
+    expected = raised?.tolerance else expected
+  }
+
+  expect group_above_noise(scans) == group_shapes(scans, expected)
+}
+
+test "letters too noisy to start with are checked, if the highest tolerance will do" (seed: u32) {
+  var rng = random.new(seed)
+  scans = ragged_blocks(edit rng)
+  sizes = plain_tolerances(scans)
+    .map(tolerance => plain_group_size(scans, group_shapes(scans, tolerance)))
+  if sizes[0] < 3 and sizes[sizes.size - 1] >= 10 {
+    expect Norms.of(scans, group_above_noise(scans), none).rare_size > 0
+  }
+}
