@@ -19,6 +19,10 @@
   A slanting white crack can cut such a sliver off the edge. The rule for streaks only excuses a mark
   that reaches the first or last column, but rule 7 says that the edge is never called a streak. Rule
   7 wins, so such a mark is only searched for solid columns.
+- **Should the tolerance still be lowered if that breaks up the typical letter's group?** In a narrow
+  range of noise, that group has three or a few more marks at the starting tolerance, and yet over half
+  of the letters are representatives. The typical distance is then 0, the tolerance falls to 2, and the
+  page is "not checked". Keeping the starting tolerance there would mend it, but rule 8 forbids that.
 - **Should the command be told what a good letter looks like?** It takes the usual shapes to be the
   good ones. So a fault isn't found if it changes more than about a quarter of the letters in the
   same way, as on a page of three lines, or on a lone page that's squeezed all over. The alternative is
@@ -26,7 +30,7 @@
 
 ## Rules that must always hold
 1. Every mark belongs to exactly one group. No ink is lost, and none is counted twice.
-2. Every mark is within the pixel tolerance of its group's representative.
+2. Every mark is within the printed tolerance of its group's representative.
 3. Marks with different numbers of holes never share a group.
 4. When several representatives qualify, the closest one wins. Looking only in neighboring buckets
    never hides one.
@@ -34,6 +38,8 @@
 6. A damaged file is refused with a message. It never crashes the command or gives half a report.
 7. A streak that spans the page outside its edges is reported whatever it touches, if its mark is
    unusual. The scan's edge is never called a streak.
+8. A scan whose typical letter has a group of three or more at the starting tolerance keeps its groups
+   and its speed: its tolerance is never raised.
 
 ## Other rules that a user would notice
 - Black pixels that touch, even at a corner, are one mark. So the dot of an i is a mark of its own,
@@ -44,8 +50,13 @@
 - What's typical is the median over the letters. Specks of at most 3 by 3 pixels are left out of it,
   unless there's nothing else. Of the rest, so are dots and dust: marks with less than a third of the
   ink that over a quarter of them have.
-- The default tolerance is the least of five sixths of the typical width plus height, a third of the
-  typical ink, and 2 more than three times the typical distance under those first two.
+- The default tolerance starts from the lesser of five sixths of the typical width plus height and a
+  third of the typical ink. If the typical letter's group then has fewer than three marks, it's raised
+  by half of itself, rounded up, again and again, but never past that third of the ink. The default is
+  the first raised value at which the typical letter's group has at least ten marks.
+- If there's no such value, or nothing was raised, the default is the lesser of the starting tolerance
+  and 2 more than three times the typical distance under it. `--marks` has the same default, and
+  `--rare` has no part in it.
 - A mark in a rare group isn't unusual if it's within the tolerance of a common group's
   representative that has no more holes. A larger letter than the typical one is allowed up to twice
   the tolerance for this. It doesn't change the mark's group.

@@ -56,6 +56,9 @@ each appears in many rows and columns. Scan all the pages of one run at the same
   its noise can look like a weak cluster.
 - A fault has to change more pixels than the tolerance. On a noisy scan one lost row may only just do
   that, so try a lower one too.
+- If the noise leaves most letters in groups of one or two, the default tolerance is raised until
+  they're in groups of ten or more. A raised tolerance can hide a single lost row. If a noisy scan still
+  gets "not checked", give it a higher `-t`.
 - A fault isn't found if it changes over about a quarter of all the letters in the same way.
 - The scan's black edge is never called a streak, and nor is a printed frame or table. The edge is the
   rows or columns from each side inward, for as long as each is at least nine tenths black.
@@ -85,7 +88,8 @@ distorted all over, is very dusty, or has other letters than the rest and should
 On four cores with AVX-512, the 40 gray A4 pages that bench/stack.c writes take about 0.12 s and
 100 MB once they're in the disk cache, or 0.2 s with only AVX2. A page of static, with up to two
 million marks, takes 3 to 4 s. Marks over 252 pixels wide or tall are compared pair by pair, so a page
-of 32,000 such lines that all differ by more than the tolerance takes four minutes.
+of 32,000 such lines that all differ by more than the tolerance takes four minutes. Each time that the
+default tolerance is raised, the marks are grouped again.
 
 ## What's proved, and what's tested
 
@@ -101,6 +105,7 @@ Proved, for any marks and any tolerance:
 - The closest representative wins, and a tie goes to the lower number. So nothing that speeds the
   search up can hide one: the buckets, the islands, a family's radius, a block's reach, the
   fingerprints or a lowered limit.
+- With the default tolerance, raised or not, the groups are those that `-t` gives for the same number.
 - A representative is in its own group, and no earlier one qualifies for it.
 - Shapes with more exact copies are chosen first. The order among those with as many is only tested.
 - Joining files keeps their pages in order, and each mark's place and pixels.
@@ -123,7 +128,7 @@ Only tested:
   which each letter has its own noise.
 - Reading each format, and refusing a damaged file as soon as the damage is met. A plain PGM or PPM
   that's cut inside its very last number is taken to be whole.
-- The default tolerance, and what counts as a speck or a dot.
+- Which tolerance is the default, against a plain version, and what counts as a speck or a dot.
 - That a streak that spans the page is found whatever it touches, and that the edge is never called
   one, against the pixels of random pages.
 - The bands of rows and columns, against counting each line's marks one by one.

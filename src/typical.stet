@@ -14,10 +14,24 @@ const shapes_per_job = 1 << 14
 // crisp scan can do with far less, so it's tightened if the marks turn out to be much closer to
 // their representatives than that.
 pub fn group_above_noise(scans: Scans) -> Grouping {
+  // Whichever tolerance is chosen, the groups are those for the one that's printed.
+  claim result == group_shapes(scans, result.tolerance)
+
   letters = Letters.of(scans)
   span = letters.median(number => scans.outline(number).width + scans.outline(number).height)
-  ink = letters.median(number => scans.outline(number).ink)
-  loose = group_shapes(scans, min(5 * span / 6, ink / 3))
+  highest = letters.median(number => scans.outline(number).ink) / 3
+  loose = group_shapes(scans, min(5 * span / 6, highest))
+
+  // If the noise is above that, most letters are their own representatives, and only seem crisp.
+  if letters.group_size(loose) < 3 {
+    var tolerance = loose.tolerance
+    while tolerance < highest {
+      tolerance = min(tolerance + tolerance.ceil_div(2), highest)
+      raised = group_shapes(scans, tolerance)
+      if letters.group_size(raised) >= 10 { return raised }
+    }
+  }
+
   noise = letters.median(number => loose.memberships[number].distance)
   tight = 3 * noise + 2
   if tight < loose.tolerance { group_shapes(scans, tight) } else { loose }
@@ -29,11 +43,10 @@ pub data Norms { width: Size, height: Size, rare_size: Size }
 // By default, a group is rare if the typical letter's group is at least three times as large.
 pub fn Norms.of(scans: Scans, grouping: Grouping, rare_size: Size?) -> Norms {
   letters = Letters.of(scans)
-  group_size = letters.median(number => grouping.group_of(number).size)
   Norms {
     width: letters.median(number => scans.outline(number).width),
     height: letters.median(number => scans.outline(number).height),
-    rare_size: rare_size else (group_size / 3),
+    rare_size: rare_size else (letters.group_size(grouping) / 3),
   }
 }
 
@@ -58,6 +71,11 @@ fn Letters.has(self, shape: Outline) -> Bool {
 // The measure is given a shape's number. A blank page gives 0.
 fn Letters.median(self, measure: pure fn(Size) -> Int) -> Int {
   tally(@scans, shape => @has(shape), measure).median() else 0
+}
+
+// Returns how many marks the typical letter's group has.
+fn Letters.group_size(self, grouping: Grouping) -> Int {
+  @median(number => grouping.group_of(number).size)
 }
 
 // Counts a measure once for each mark.

@@ -39,14 +39,23 @@ def scan_letter(letter):
     ]
 
 
-def text_page(copies):
+def text_page(next_letter):
     """Returns a page's rows. Each is a number whose highest bit is the leftmost pixel."""
     rows = [0] * HEIGHT
     for top in range(MARGIN, HEIGHT - MARGIN, LINE):
         for shift in range(MARGIN, WIDTH - MARGIN, CELL):
-            for y, bits in enumerate(rng.choice(copies)):
+            for y, bits in enumerate(next_letter()):
                 rows[top + y] |= bits << shift
     return rows
+
+
+def ragged_page():
+    """Returns a page of o's that each have their own noise, in half of the pixels along the stroke."""
+    solid, edge = (
+        [sum(1 << x for x in range(64) if ring(x, y) < weight) for y in range(78)]
+        for weight in (4, 4.9)
+    )
+    return text_page(lambda: [bits | near & rng.getrandbits(64) for bits, near in zip(solid, edge)])
 
 
 def run(title, pages, *options):
@@ -95,7 +104,7 @@ def widen(row, column, by):
 
 
 copies = [scan_letter(letter) for letter in LETTERS for _ in range(40)]
-pages = [text_page(copies) for _ in range(10)]
+pages = [text_page(lambda: rng.choice(copies)) for _ in range(10)]
 pages[1] = pages[1][:1030] + pages[1][1034:] + [0] * 4
 pages[2][3040] = 0
 pages[3] = [widen(row, 2010, 6) for row in pages[3]]
@@ -127,3 +136,9 @@ static = [
     rng.getrandbits(WIDTH) & (rng.getrandbits(WIDTH) | rng.getrandbits(WIDTH)) for _ in range(HEIGHT)
 ]
 check_marks("static", [static], 2)
+
+# Five sixths of the letters' width plus height is 88, which is too little for this noise.
+good, damaged = ragged_page(), ragged_page()
+report = run("very noisy letters", [good, damaged[:1030] + damaged[1034:] + [0] * 4])
+assert "with a tolerance of 132 pixels" in report, report
+check_findings(report, [None, ("rows", 1030, "marks are unusual")])
