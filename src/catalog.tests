@@ -40,8 +40,18 @@ test "the largest packed shapes have room for their ink and holes" {
 }
 
 test "two marks of one size with the same hash are two shapes, in one file or in two" {
-  first = shape_of("####### ###...# ####### ###.##. ####### ##..... #######")
-  second = shape_of("####### #...### ####### #.#.### ####### #..###. #######")
+  // The first pair differs in holes. The second has as many, so only its pixels tell it apart.
+  (first, second) = each(
+    (
+      shape_of("####### ###...# ####### ###.##. ####### ##..... #######"),
+      shape_of("####### #...### ####### #.#.### ####### #..###. #######"),
+    ),
+    (
+      shape_of("####### ####..# ####### ###..#. ####### ###.### #######"),
+      shape_of("####### ###.#.. ####### #....#. ####### ####.#. #######"),
+    ),
+  )
+
   var catalog = Catalog.new(), other = Catalog.new()
   expect catalog.add(first) == 0
   if each(false, true) {
@@ -52,7 +62,7 @@ test "two marks of one size with the same hash are two shapes, in one file or in
   expect catalog.add(second) == 1 and catalog.add(first) == 0
   expect catalog.shape(0) == first and catalog.shape(1) == second
 
-  // If the hash changes, this test needs a new pair. Some 80,000 random shapes will have one.
+  // If the hash changes, this test needs new pairs. Some 80,000 random shapes will have one.
   hashes = catalog.slots.filter(slot => slot != empty).map(slot => slot.hash)
   expect hashes.size == 2 and hashes[0] == hashes[1]
 }

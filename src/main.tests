@@ -3,7 +3,8 @@ import random
 import server/scenarios { CommandResult, run_command, start_command }
 import ./bitmap { Bitmap }
 import ./drawings {
-  is_black, page_where, plain_pbm, printed_page, with_blank_row, with_repeated_column, without_row,
+  is_black, page_of, page_where, plain_pbm, printed_page, with_blank_row, with_repeated_column,
+  without_row,
 }
 import ./model
 
@@ -37,6 +38,24 @@ test "--marks lists each mark with its group" with scenarios {
         + "1\t0\t0\t1\t1\t0\t1\t1\t0\n"
         + "2\t0\t0\t2\t1\t0\t2\t1\t1\n"
         + "2\t3\t0\t3\t3\t1\t8\t2\t0\n"
+  })
+}
+
+test "two marks with the same hash, size and holes keep their own pixels" with scenarios {
+  page = page_of("""
+    #######.#######
+    ####..#.###.#..
+    #######.#######
+    ###..#..#....#.
+    #######.#######
+    ###.###.####.#.
+    #######.#######
+    """)
+  with_tool(() => {
+    expect run_command("--marks -t 7", input: plain_pbm(page)).stdout
+      == "page\tleft\ttop\twidth\theight\tholes\tink\tgroup\tdistance\n"
+        + "1\t0\t0\t7\t7\t3\t43\t1\t0\n"
+        + "1\t8\t0\t7\t7\t3\t39\t2\t0\n"
   })
 }
 
