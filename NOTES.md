@@ -1,20 +1,6 @@
 # Notes
 
 ## Open questions about the spec
-- **Which representatives "qualify"?** The spec has a mark compared only with those in neighboring
-  buckets, so the answer could depend on where a bucket happens to end. Here it never does. A
-  representative qualifies if it has as many holes as the mark, and the two can be overlaid, with
-  each of the four edges at most one pixel apart, so that no more pixels differ than the tolerance.
-  So shapes whose widths or heights differ by more than two never share a group.
-- **What's an "unusual" shape, and a "cluster"?** The spec doesn't say. A shape is unusual if its
-  group is much smaller than the typical one, and a cluster is a band of rows or columns with more
-  of those than chance would put there.
-- **Should a good scan of straight-sided letters be blamed less, if fewer faults are found?** A
-  straight stroke comes out a pixel thicker or thinner by where it falls on the scanner's grid, which
-  is the same along a row or column, and looks like a lost or repeated line. Of simulated good pages
-  of H, E, l, i or j, between a fifth and a half are blamed, against none of o, e or s. That breaks
-  rule 5, and so can a sentence that's repeated down the page. For now the README asks for a round
-  letter. A higher default tolerance would blame fewer, and hide more single lost rows.
 - **Is a thin mark a streak if it reaches into the scan's edge, but not as far as the page's side?**
   A slanting white crack can cut such a sliver off the edge. The rule for streaks only excuses a mark
   that reaches the first or last column, but rule 7 says that the edge is never called a streak. Rule
@@ -23,10 +9,6 @@
   range of noise, that group has three or a few more marks at the starting tolerance, and yet over half
   of the letters are representatives. The typical distance is then 0, the tolerance falls to 2, and the
   page is "not checked". Keeping the starting tolerance there would mend it, but rule 8 forbids that.
-- **Should the command be told what a good letter looks like?** It takes the usual shapes to be the
-  good ones. So a fault isn't found if it changes more than about a quarter of the letters in the
-  same way, as on a page of three lines, or on a lone page that's squeezed all over. The alternative is
-  an option that names a good scan to compare with.
 
 ## Rules that must always hold
 1. Every mark belongs to exactly one group. No ink is lost, and none is counted twice.
@@ -34,7 +16,8 @@
 3. Marks with different numbers of holes never share a group.
 4. When several representatives qualify, the closest one wins. Looking only in neighboring buckets
    never hides one.
-5. A row or column where unusual shapes cluster is pointed out, and a good scan isn't blamed.
+5. A row or column where unusual shapes cluster is pointed out, and a good scan isn't blamed, with the
+   exceptions that README.md gives under "Using it".
 6. A damaged file is refused with a message. It never crashes the command or gives half a report.
 7. A streak that spans the page outside its edges is reported whatever it touches, if its mark is
    unusual. The scan's edge is never called a streak.
@@ -45,6 +28,9 @@
 - Black pixels that touch, even at a corner, are one mark. So the dot of an i is a mark of its own,
   and so is a speck inside an o, which doesn't change the o's holes.
 - "Ink coverage" is a mark's number of black pixels, in steps of one more than the tolerance.
+- A representative qualifies for a mark if it has as many holes, and the two can be overlaid, with each
+  of the four edges at most one pixel apart, so that no more pixels differ than the tolerance. So shapes
+  whose widths or heights differ by more than two never share a group.
 - A representative is a real mark. Shapes with the most exact copies are chosen first, and then those
   met first. Groups are numbered in that order, and a tie in distance goes to the lower number.
 - What's typical is the median over the letters. Specks of at most 3 by 3 pixels are left out of it,
@@ -56,7 +42,11 @@
   the first raised value at which the typical letter's group has at least ten marks.
 - If there's no such value, or nothing was raised, the default is the lesser of the starting tolerance
   and 2 more than three times the typical distance under it. `--marks` has the same default, and
-  `--rare` has no part in it.
+  `--rare` has no part in it. It isn't raised for straight-sided letters, since a thinner stroke looks
+  like a lost line.
+- A shape is unusual if its group is much smaller than the typical one, and a cluster is a band of rows
+  or columns with more of those than chance would put there. The usual shapes are taken to be the good
+  ones, and there's no comparison with a good scan.
 - A mark in a rare group isn't unusual if it's within the tolerance of a common group's
   representative that has no more holes. A larger letter than the typical one is allowed up to twice
   the tolerance for this. It doesn't change the mark's group.

@@ -51,7 +51,8 @@ be read, and with another code if its output is lost.
 
 For a good test page, fill it with one round letter, such as e, o or s, or mix the letters so that
 each appears in many rows and columns. Scan all the pages of one run at the same resolution.
-- A page of one straight-sided letter, such as H or l, is often blamed though the scan is good.
+- A page of one straight-sided letter, such as H or l, is often blamed though the scan is good. A sentence
+  that's repeated down the page can be too.
 - A letter that's only printed in one row or column has no undamaged copies to be compared with, and
   its noise can look like a weak cluster.
 - A fault has to change more pixels than the tolerance. On a noisy scan one lost row may only just do
