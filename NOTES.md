@@ -42,8 +42,8 @@
   the first raised value at which the typical letter's group has at least ten marks.
 - If there's no such value, or nothing was raised, the default is the lesser of the starting tolerance
   and 2 more than three times the typical distance under it. `--marks` has the same default, and
-  `--rare` has no part in it. It isn't raised for straight-sided letters, since a thinner stroke looks
-  like a lost line.
+  `--rare` has no part in it. Straight-sided letters get no extra tolerance, since a thinner stroke
+  looks like a lost line.
 - A shape is unusual if its group is much smaller than the typical one, and a cluster is a band of rows
   or columns with more of those than chance would put there. The usual shapes are taken to be the good
   ones, and there's no comparison with a good scan.

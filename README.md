@@ -51,18 +51,19 @@ be read, and with another code if its output is lost.
 
 For a good test page, fill it with one round letter, such as e, o or s, or mix the letters so that
 each appears in many rows and columns. Scan all the pages of one run at the same resolution.
-- A page of one straight-sided letter, such as H or l, is often blamed though the scan is good. A sentence
-  that's repeated down the page can be too.
+- A page of one straight-sided letter, such as H or l, is often blamed though the scan is good. A
+  sentence that's repeated down the page can be too.
 - A letter that's only printed in one row or column has no undamaged copies to be compared with, and
   its noise can look like a weak cluster.
 - A fault has to change more pixels than the tolerance. On a noisy scan one lost row may only just do
   that, so try a lower one too.
 - If the noise leaves most letters in groups of one or two, the default tolerance is raised until
-  they're in groups of ten or more. A raised tolerance can hide a single lost row. If a noisy scan still
-  gets "not checked", give it a higher `-t`.
+  they're in groups of ten or more, if a third of their ink is enough for that. A raised tolerance can
+  hide a single lost row. If a noisy scan still gets "not checked", give it a higher `-t`.
 - A fault isn't found if it changes over about a quarter of all the letters in the same way.
-- The scan's black edge is never called a streak, and nor is a printed frame or table. The edge is the
-  rows or columns from each side inward, for as long as each is at least nine tenths black.
+- The scan's black edge is never called a streak. The edge is the rows or columns from each side
+  inward, for as long as each is at least nine tenths black.
+- A printed frame or table isn't reported, unless one of its lines runs right across the scan.
 - A streak in the edge isn't found. Nor is one that touches an edge or another streak without spanning
   the page, which means being black from its first row to its last, or its first column to its last.
 
