@@ -1,14 +1,7 @@
 # Notes
 
 ## Open questions about the spec
-- **Is a thin mark a streak if it reaches into the scan's edge, but not as far as the page's side?**
-  A slanting white crack can cut such a sliver off the edge. The rule for streaks only excuses a mark
-  that reaches the first or last column, but rule 7 says that the edge is never called a streak. Rule
-  7 wins, so such a mark is only searched for solid columns.
-- **Should the tolerance still be lowered if that breaks up the typical letter's group?** In a narrow
-  range of noise, that group has three or a few more marks at the starting tolerance, and yet over half
-  of the letters are representatives. The typical distance is then 0, the tolerance falls to 2, and the
-  page is "not checked". Keeping the starting tolerance there would mend it, but rule 8 forbids that.
+None.
 
 ## Rules that must always hold
 1. Every mark belongs to exactly one group. No ink is lost, and none is counted twice.
@@ -22,7 +15,9 @@
 7. A streak that spans the page outside its edges is reported whatever it touches, if its mark is
    unusual. The scan's edge is never called a streak.
 8. A scan whose typical letter has a group of three or more at the starting tolerance keeps its groups
-   and its speed: its tolerance is never raised.
+   and its speed: its tolerance is never raised, nor lowered so far that this group has fewer than three.
+9. A band's printed cause explains exactly as many marks as it says, and no other cause scores higher.
+10. `--causes` only adds its own lines. The tolerance, groups, bands and streaks are the same without it.
 
 ## Other rules that a user would notice
 - Black pixels that touch, even at a corner, are one mark. So the dot of an i is a mark of its own,
@@ -41,9 +36,10 @@
   by half of itself, rounded up, again and again, but never past that third of the ink. The default is
   the first raised value at which the typical letter's group has at least ten marks.
 - If there's no such value, or nothing was raised, the default is the lesser of the starting tolerance
-  and 2 more than three times the typical distance under it. `--marks` has the same default, and
-  `--rare` has no part in it. Straight-sided letters get no extra tolerance, since a thinner stroke
-  looks like a lost line.
+  and 2 more than three times the typical distance under it. But the starting tolerance is kept if the
+  lower one would take the typical letter's group from three or more marks to fewer than three.
+- `--marks` has the same default, and `--rare` has no part in it. Straight-sided letters get no extra
+  tolerance, since a thinner stroke looks like a lost line.
 - A shape is unusual if its group is much smaller than the typical one, and a cluster is a band of rows
   or columns with more of those than chance would put there. The usual shapes are taken to be the good
   ones, and there's no comparison with a good scan.
@@ -59,4 +55,19 @@
   is outside the edge. Neighboring solid columns are one streak, if the page is at least eight times as
   tall as they're wide. It's printed with just those columns, after the other lines about columns, from
   left to right.
+- `--causes` prints a line under each streak, and under each band but one with "no ink". With `--marks`
+  it changes nothing. The rules below are for rows, and hold likewise for columns.
+- A band's cause is K rows lost before row R, or K extra rows from row R. R is any row of the page, even
+  outside the band. K runs from 1 to half of the typical letter's height, rounded up.
+- A cause is tried on each unusual mark that the band counts, if R is one of the mark's rows but not its
+  top one, against every common group's representative, from any page. Lost rows are cut out of the
+  representative, and extra rows out of the mark. The cut begins as far below that shape's top as R is
+  below the mark's, and has to leave a row below it. The shape closes up, and keeps its width.
+- The cause explains the mark if the least distance between two such shapes, whatever their holes, is
+  within the tolerance. It then scores the tolerance plus one, minus that distance.
+- The highest total score wins. Ties go to the smaller K, then to lost rows, then to the lower R. If the
+  winner explains fewer than three marks, or under a third of the band's unusual ones, the cause is "not
+  found", even if a runner-up explains enough.
+- A streak's cause lists those of its rows in which its own mark's black pixels number at least nine
+  tenths of its length, with neighbors joined into ranges. If there are none, it's "not found".
 - If any page is damaged or cut short, there's no report for the others.
