@@ -269,6 +269,52 @@ test "the tolerance isn't raised for too few letters to compare" with scenarios 
   })
 }
 
+test "the tolerance isn't lowered if that breaks up the typical letter's group" with scenarios {
+  page = page_of("""
+    ..........................................
+    ...##..#...........#.#.##..........##.....
+    ...##..#.........#.#.####......#..####....
+    ..##########.....#########.....##########.
+    ..###########....#########...###########..
+    ..##########.....#########....##########..
+    ..###########..############....#########..
+    ..#########.....#########.....###########.
+    ...##########...###########...#########...
+    ...#########....#########......#########..
+    ..#########....###########....##########..
+    ...#####.........#.##.##.......#######....
+    ...#...#............#.##...........#.#....
+    ..........................................
+    ..........................................
+    ....#.##.##......#..##..#..........#......
+    ....#.##.##......#.###.##......#.#.####...
+    ...#########.....##########..############.
+    ...##########..############..###########..
+    .###########.....#########.....########...
+    .###########...############..############.
+    ..#########....##########.....###########.
+    ..#########.....##########...###########..
+    ..#########....###########...##########...
+    .##########....############..############.
+    ...#.######......#.######.......#.####....
+    ...#..#.###........##.##..................
+    ..........................................
+    """)
+  input = plain_pbm(page)
+  with_tool(() => {
+    expect short_report(page).lines() == [
+      "6 marks on 1 page, in 4 groups, with a tolerance of 20 pixels.",
+      "",
+      "Page 1 (standard input), 42 x 28 pixels, 6 marks:",
+      "  no cluster of unusual shapes",
+    ]
+
+    expect run_command("--marks", input) == run_command("--marks -t 20", input)
+    expect run_command("--rare {each(0, 6)}", input).stdout
+      .starts_with("6 marks on 1 page, in 4 groups, with a tolerance of 20 pixels.\n")
+  })
+}
+
 test "the whole report" with scenarios {
   with_tool(() => {
     report = """

@@ -23,7 +23,8 @@ pub fn group_above_noise(scans: Scans) -> Grouping {
   loose = group_shapes(scans, min(5 * span / 6, highest))
 
   // If the noise is above that, most letters are their own representatives, and only seem crisp.
-  if letters.group_size(loose) < 3 {
+  is_grouped = letters.group_size(loose) >= 3
+  if not is_grouped {
     var tolerance = loose.tolerance
     while tolerance < highest {
       tolerance = min(tolerance + tolerance.ceil_div(2), highest)
@@ -34,7 +35,11 @@ pub fn group_above_noise(scans: Scans) -> Grouping {
 
   noise = letters.median(number => loose.memberships[number].distance)
   tight = 3 * noise + 2
-  if tight < loose.tolerance { group_shapes(scans, tight) } else { loose }
+  if tight >= loose.tolerance { return loose }
+
+  // Just under that much noise, over half of them can still be their own representatives.
+  lowered = group_shapes(scans, tight)
+  if is_grouped and letters.group_size(lowered) < 3 { loose } else { lowered }
 }
 
 // The size of a typical letter, and the most marks that a rare group can have.

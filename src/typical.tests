@@ -144,6 +144,8 @@ test "the default tolerance is the plain version's, however noisy the letters ar
   if plain_group_size(scans, tried[0]) < 3 {
     raised = tried[1..].first_where(grouping => plain_group_size(scans, grouping) >= 10)
     expected = raised?.tolerance else expected
+  } else if plain_group_size(scans, group_shapes(scans, expected)) < 3 {
+    expected = tried[0].tolerance
   }
 
   expect group_above_noise(scans) == group_shapes(scans, expected)
@@ -156,5 +158,15 @@ test "letters too noisy to start with are checked, if the highest tolerance will
     .map(tolerance => plain_group_size(scans, group_shapes(scans, tolerance)))
   if sizes[0] < 3 and sizes[sizes.size - 1] >= 10 {
     expect Norms.of(scans, group_above_noise(scans), none).rare_size > 0
+  }
+}
+
+test "letters that are grouped at the starting tolerance are always checked" (seed: u32) {
+  var rng = random.new(seed)
+  scans = ragged_blocks(edit rng)
+  start = plain_tolerances(scans)[0]
+  if plain_group_size(scans, group_shapes(scans, start)) >= 3 {
+    grouping = group_above_noise(scans)
+    expect grouping.tolerance <= start and Norms.of(scans, grouping, none).rare_size > 0
   }
 }
