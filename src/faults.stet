@@ -10,8 +10,17 @@ pub table Axis | noun: Str {
 }
 
 // A streak is a line that runs along the page, as a dead or dusty sensor leaves. It joins all that
-// it touches into one mark, so it would never show as a cluster.
-pub type Fault = cluster(axis: Axis, band: Band) | streak(axis: Axis, span: Span, length: Size)
+// it touches into one mark, so it would never show as a cluster. `whole` is that mark, or none if
+// the streak is only some solid lines inside it.
+pub type Fault =
+  | cluster(axis: Axis, band: Band)
+  | streak(axis: Axis, span: Span, length: Size, whole: Mark?)
+
+pub fn Fault.axis(self) -> Axis {
+  match self {
+    :cluster(axis, _) | :streak(axis, _, _, _) => axis
+  }
+}
 
 // `is_unusual` has an item for each of the scans' shapes.
 pub fn find_faults(scans: Scans, page: Page, is_unusual: [Bool], norms: Norms) -> List<Fault> {
@@ -48,14 +57,16 @@ fn find_streaks(scans: Scans, page: Page, is_unusual: [Bool], axis: Axis) -> Lis
     // A crack can cut a sliver off the edge, so it isn't enough to keep off the outermost lines.
     is_clear = max(inside.start, 1) <= span.start and span.end <= min(inside.end, line_count - 1)
     if is_clear and is_streak(span, length, page_length) {
-      streaks.push(:streak(axis, span, length))
+      streaks.push(:streak(axis, span, length, mark))
     } else if length == page_length {
       add_ink(edit inks, scans, mark, axis)
     }
   }
 
-  for span in solid_spans(inks, inside, page_length) {
-    if is_streak(span, page_length, page_length) { streaks.push(:streak(axis, span, page_length)) }
+  for span in spans_where(inside, line => inks[line] == page_length) {
+    if is_streak(span, page_length, page_length) {
+      streaks.push(:streak(axis, span, page_length, none))
+    }
   }
 
   streaks
@@ -67,12 +78,11 @@ fn is_streak(span: Span, length: Size, page_length: Size) -> Bool {
   2 * length >= page_length and length >= 8 * (span.end - span.start)
 }
 
-// Returns each stretch of the lines `inside` that are black from end to end. `inks` has the black
-// pixels in each of the page's lines.
-fn solid_spans(inks: [Int], inside: Span, page_length: Size) -> List<Span> {
+// Returns each stretch of the lines `inside` that pass a test.
+pub fn spans_where(inside: Span, passes: fn(Int) -> Bool) -> List<Span> {
   var spans = List<Span>()
   for line in inside.start..inside.end {
-    if inks[line] != page_length { continue }
+    if not passes(line) { continue }
     if edit spans.last() is some(last) and last.end == line {
       last.end = line + 1
     } else {
@@ -119,14 +129,17 @@ fn edge_depth(scans: Scans, page: Page, axis: Axis, from_side: pure fn(Int) -> I
 
 // Adds a mark's black pixels to the count for each of the page's lines.
 fn add_ink(edit inks: [Int], scans: Scans, mark: Mark, axis: Axis) {
-  shape = scans.shape(mark.shape)
   start = span_of(scans, mark, axis).start
-  by_line = match axis {
+  for at, ink in ink_by_line(scans, mark, axis) { inks[start + at] += ink }
+}
+
+// Returns the black pixels in each of a mark's own lines.
+pub fn ink_by_line(scans: Scans, mark: Mark, axis: Axis) -> List<Int> {
+  shape = scans.shape(mark.shape)
+  match axis {
     :rows => shape.ink_by_row()
     :columns => shape.ink_by_column()
   }
-
-  for at, ink in by_line { inks[start + at] += ink }
 }
 
 // Of a horizontal and a vertical measure, returns the one that counts this axis's lines.

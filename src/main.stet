@@ -19,6 +19,7 @@ data Options {
   tolerance: Size?,                  // pixels in which a mark may differ from its representative
   rare: Size?,                       // a group is rare if it has at most this many marks
   show: Size = 30,                   // how many common shapes to draw, and how many rare ones
+  causes: Bool,                      // say what the scanner did, under each band and streak
   marks: Bool,                       // list every mark and its group, in place of the report
   threshold: netpbm.Threshold = 50,  // gray is black below this percentage of white
 }
@@ -71,7 +72,8 @@ fn run(options: Options) -> Text {
   }
 
   if options.marks { return report.mark_list(scans, grouping) }
-  report.full(scans, grouping, typical.Norms.of(scans, grouping, options.rare), options.show)
+  norms = typical.Norms.of(scans, grouping, options.rare)
+  report.full(scans, grouping, norms, options.show, options.causes)
 }
 
 fn report_error(exit_code: u8, message: Str) -> u8 {

@@ -376,3 +376,66 @@ test "a page that's damaged all over isn't passed as good" with scenarios {
     ]
   })
 }
+
+const letter_e = ".###. #...# #...# ##### #.... #...# .###."
+
+// Copies of a letter in cells of 8 by 10 pixels, after a margin.
+fn e_page(width: Int, height: Int, margin: Int, across: Int, down: Int) -> Bitmap {
+  e = page_of(letter_e)
+  page_where(width, height, (page_x, page_y) => {
+    (x, y) = (page_x - margin, page_y - margin)
+    (0 <= x < 8 * across and 0 <= y < 10 * down)
+      and (x % 8 < 5 and y % 10 < 7 and is_black(e, x % 8, y % 10))
+  })
+}
+
+fn with_ink(page: Bitmap, has_ink: fn(Int, Int) -> Bool) -> Bitmap {
+  page_where(page.width, page.height, (x, y) => has_ink(x, y) or is_black(page, x, y))
+}
+
+fn report_with_causes(pages: [Bitmap]) -> Text {
+  run_command("--causes --show 0", input: pages.map(page => plain_pbm(page)).join("")).stdout
+}
+
+test "--causes says which of a streak's lines are black" with scenarios {
+  page = e_page(81, 79, 6, 9, 7)
+  pages = [
+    with_ink(page, (x, _) => x is 22 | 23 | 26),
+    with_ink(page, (x, y) => x == 24 + Int(y >= 40)),
+    with_ink(page, (x, y) => x == 32 or y >= 77),
+  ]
+
+  with_tool(() => {
+    expect report_with_causes(pages).lines() == [
+      "171 marks on 3 pages, in 4 groups, with a tolerance of 2 pixels.",
+      "",
+      "Page 1 (standard input), 81 x 79 pixels, 57 marks:",
+      "  columns 22-26: a streak, 79 pixels long",
+      "    cause: black in columns 22-23, column 26",
+      "Page 2 (standard input), 81 x 79 pixels, 57 marks:",
+      "  columns 22-26: a streak, 79 pixels long",
+      "    cause: not found",
+      "Page 3 (standard input), 81 x 79 pixels, 57 marks:",
+      "  column 32: a streak, 79 pixels long",
+      "    cause: black in column 32",
+    ]
+  })
+}
+
+test "--causes changes nothing with --marks" with scenarios {
+  with_tool(() => {
+    expect run_command(
+      "--causes --marks",
+      input: plain_pbm(without_row(e_page(25, 21, 2, 3, 2), 5)),
+    ).stdout.lines()
+      == [
+        "page\tleft\ttop\twidth\theight\tholes\tink\tgroup\tdistance",
+        "1\t2\t2\t5\t6\t0\t13\t1\t0",
+        "1\t10\t2\t5\t6\t0\t13\t1\t0",
+        "1\t18\t2\t5\t6\t0\t13\t1\t0",
+        "1\t2\t11\t5\t7\t1\t18\t2\t0",
+        "1\t10\t11\t5\t7\t1\t18\t2\t0",
+        "1\t18\t11\t5\t7\t1\t18\t2\t0",
+      ]
+  })
+}

@@ -2,6 +2,7 @@
 import parallel
 import printf
 import ./bands { Mark }
+import ./causes { Cause }
 import ./clusters { Span }
 import ./faults { Axis, Fault }
 import ./groups { Grouping }
@@ -11,17 +12,36 @@ import ./typical { Norms }
 import ./unusual
 
 // The findings come last, so that they're still on the screen after a long sheet.
-pub fn full(scans: Scans, grouping: Grouping, norms: Norms, max_shown: Size) -> Text {
+pub fn full(
+  scans: Scans,
+  grouping: Grouping,
+  norms: Norms,
+  max_shown: Size,
+  with_causes: Bool,
+) -> Text {
   is_unusual = unusual.unusual_shapes(scans, grouping, norms)
   faults_by_page =
     parallel.map(scans.pages, page => faults.find_faults(scans, page, is_unusual, norms))
+  causes_by_page = parallel.map(faults_by_page, found => {
+    if with_causes {
+      causes.find_causes(scans, found)
+    } else {
+      List<Cause?>.filled(found.size, none)
+    }
+  })
+
   var text = summary(scans, grouping) + "\n" + sheets(scans, grouping, norms, max_shown)
   for index, page in scans.pages {
     text.add("Page {index + 1} ({printf.replace_control_chars(page.file)}), ")
     text.add("{page.width} x {page.height} pixels, {page.marks.size.with_noun("mark")}:\n")
     found = faults_by_page[index]
     if found.is_empty() { text.add("  {why_no_faults(page, is_unusual, norms)}\n") }
-    for fault in found { text.add("  {describe(fault)}\n") }
+    for at, fault in found {
+      text.add("  {describe(fault)}\n")
+      if causes_by_page[index][at] is some(cause) {
+        text.add("    cause: {describe_cause(fault.axis(), cause)}\n")
+      }
+    }
   }
 
   text
@@ -105,7 +125,14 @@ fn describe(fault: Fault) -> Text {
       if band.blank is some(blank) { text.add(", with no ink in {lines(axis, blank)}") }
       text
     }
-    :streak(axis, span, length) => "{lines(axis, span)}: a streak, {length} pixels long"
+    :streak(axis, span, length, _) => "{lines(axis, span)}: a streak, {length} pixels long"
+  }
+}
+
+fn describe_cause(axis: Axis, cause: Cause) -> Text {
+  match cause {
+    :black(spans) => "black in {spans.map(span => lines(axis, span)).join(", ")}"
+    :not_found => "not found"
   }
 }
 
