@@ -1,5 +1,6 @@
 // Reading, separating and comparing in their slow and obvious forms.
 import ./bitmap { Bitmap, words_per_row }
+import ./cuts { Cut }
 import ./netpbm { Threshold }
 import ./separate { Runs }
 import ./shape { Shape }
@@ -46,4 +47,28 @@ pub fn plain_distance(a: Shape, b: Shape) -> Int? {
   }
 
   counts.min()
+}
+
+// Takes out `count` rows from `first` on. The shape closes up, and keeps its width.
+fn without_rows(shape: Shape, first: Int, count: Int) -> Shape {
+  var cut = Shape { ..Shape.blank(), width: shape.width, height: shape.height - count }
+  shape.each_pixel((x, y) => {
+    if y < first { cut.add_run(u32(y), u32(x), u32(x + 1)) }
+    if y >= first + count { cut.add_run(u32(y - count), u32(x), u32(x + 1)) }
+  })
+
+  cut
+}
+
+// Returns a mark's least distance from any of the usual shapes, once a cut is really made.
+pub fn plain_fit(mark: Shape, usual: [Shape], cut: Cut) -> Int? {
+  if cut.line < 1 or cut.line >= mark.height { return none }
+  distances = usual.filter_map(other => {
+    (tall, short) = if cut.change is :lost { (other, mark) } else { (mark, other) }
+    if cut.line + cut.count >= tall.height { return none }
+    if (tall.height - cut.count - short.height).abs() > 2 { return none }
+    plain_distance(without_rows(tall, cut.line, cut.count), short)
+  })
+
+  distances.min()
 }

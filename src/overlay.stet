@@ -113,3 +113,9 @@ inline fn Overlay.count_strays(self, other: Shape, right: Int, down: Int, limit:
 
   strays
 }
+
+// Counts a piece's pixels that land on white, once it's moved right and laid on a row.
+pub inline fn Overlay.strays_on_row(self, piece: Piece, right: Int, row: Int) -> Int {
+  under = @words[Int(piece.strip) * (@height + 2) + row + 1] >> (right + 1)
+  (piece.bits & ~under).count_ones()
+}
