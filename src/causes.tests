@@ -8,7 +8,8 @@ fn streak_causes(width: Int, height: Int, has_ink: fn(Int, Int) -> Bool) -> List
     scans = scans_of(page)
     is_unusual = List.filled(scans.shape_count(), true)
     norms = Norms { width: 5, height: 7, rare_size: 1 }
-    find_causes(scans, faults.find_faults(scans, scans.pages[0], is_unusual, norms))
+    found = faults.find_faults(scans, scans.pages[0], is_unusual, norms)
+    find_causes(scans, groups.group_shapes(scans, 0), norms, is_unusual, [found])[0]
   })
 
   expect both[0] == both[1]

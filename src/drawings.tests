@@ -93,6 +93,18 @@ pub fn without_row(page: Bitmap, row: Int) -> Bitmap {
   page_where(page.width, page.height - 1, (x, y) => is_black(page, x, y + Int(y >= row)))
 }
 
+pub fn with_extra_rows(page: Bitmap, row: Int, count: Int) -> Bitmap {
+  page_where(
+    page.width,
+    page.height + count,
+    (x, y) => is_black(page, x, min(y, max(y - count, row))),
+  )
+}
+
+pub fn turned(page: Bitmap) -> Bitmap {
+  page_where(page.height, page.width, (x, y) => is_black(page, y, x))
+}
+
 pub fn with_blank_row(page: Bitmap, row: Int) -> Bitmap {
   page_where(page.width, page.height, (x, y) => y != row and is_black(page, x, y))
 }

@@ -143,14 +143,14 @@ pub fn ink_by_line(scans: Scans, mark: Mark, axis: Axis) -> List<Int> {
 }
 
 // Of a horizontal and a vertical measure, returns the one that counts this axis's lines.
-fn Axis.pick(self, horizontal: Size, vertical: Size) -> Size {
+pub fn Axis.pick(self, horizontal: Size, vertical: Size) -> Size {
   match self {
     :rows => vertical
     :columns => horizontal
   }
 }
 
-fn span_of(scans: Scans, mark: Mark, axis: Axis) -> Span {
+pub fn span_of(scans: Scans, mark: Mark, axis: Axis) -> Span {
   shape = scans.outline(mark.shape)
   start = axis.pick(mark.left, mark.top)
   Span { start, end: start + axis.pick(shape.width, shape.height) }

@@ -3,8 +3,8 @@ import random
 import server/scenarios { CommandResult, run_command, start_command }
 import ./bitmap { Bitmap }
 import ./drawings {
-  is_black, page_of, page_where, plain_pbm, printed_page, with_blank_row, with_repeated_column,
-  without_row,
+  is_black, page_of, page_where, plain_pbm, printed_page, turned, with_blank_row, with_extra_rows,
+  with_repeated_column, without_row,
 }
 import ./model
 
@@ -379,13 +379,20 @@ test "a page that's damaged all over isn't passed as good" with scenarios {
 
 const letter_e = ".###. #...# #...# ##### #.... #...# .###."
 
-// Copies of a letter in cells of 8 by 10 pixels, after a margin.
-fn e_page(width: Int, height: Int, margin: Int, across: Int, down: Int) -> Bitmap {
-  e = page_of(letter_e)
+// Letters in cells of 8 by 10 pixels, after a margin. Each line starts one letter later.
+fn typed_page(
+  width: Int,
+  height: Int,
+  margin: Int,
+  across: Int,
+  down: Int,
+  letters: [Str] = [letter_e],
+) -> Bitmap {
+  glyphs = letters.map(letter => page_of(letter))
   page_where(width, height, (page_x, page_y) => {
     (x, y) = (page_x - margin, page_y - margin)
-    (0 <= x < 8 * across and 0 <= y < 10 * down)
-      and (x % 8 < 5 and y % 10 < 7 and is_black(e, x % 8, y % 10))
+    (0 <= x < 8 * across and 0 <= y < 10 * down and x % 8 < 5 and y % 10 < 7)
+      and is_black(glyphs[(x / 8 + y / 10) % glyphs.size], x % 8, y % 10)
   })
 }
 
@@ -398,7 +405,7 @@ fn report_with_causes(pages: [Bitmap]) -> Text {
 }
 
 test "--causes says which of a streak's lines are black" with scenarios {
-  page = e_page(81, 79, 6, 9, 7)
+  page = typed_page(81, 79, 6, 9, 7)
   pages = [
     with_ink(page, (x, _) => x is 22 | 23 | 26),
     with_ink(page, (x, y) => x == 24 + Int(y >= 40)),
@@ -426,7 +433,7 @@ test "--causes changes nothing with --marks" with scenarios {
   with_tool(() => {
     expect run_command(
       "--causes --marks",
-      input: plain_pbm(without_row(e_page(25, 21, 2, 3, 2), 5)),
+      input: plain_pbm(without_row(typed_page(25, 21, 2, 3, 2), 5)),
     ).stdout.lines()
       == [
         "page\tleft\ttop\twidth\theight\tholes\tink\tgroup\tdistance",
@@ -437,5 +444,93 @@ test "--causes changes nothing with --marks" with scenarios {
         "1\t10\t11\t5\t7\t1\t18\t2\t0",
         "1\t18\t11\t5\t7\t1\t18\t2\t0",
       ]
+  })
+}
+
+test "--causes says which rows were lost or added, and how many" with scenarios {
+  page = without_row(with_extra_rows(typed_page(73, 91, 2, 9, 9), 55, 2), 15)
+  with_tool(() => {
+    expect report_with_causes([page]).lines() == [
+      "81 marks on 1 page, in 3 groups, with a tolerance of 2 pixels.",
+      "",
+      "Page 1 (standard input), 73 x 92 pixels, 81 marks:",
+      "  rows 12-17: 9 of 9 marks are unusual",
+      "    cause: 1 row lost before row 15 (explains 9 marks)",
+      "  rows 51-59: 9 of 9 marks are unusual",
+      "    cause: 2 extra rows from row 54 (explains 9 marks)",
+    ]
+  })
+}
+
+test "--causes does the same for columns, with representatives from any page" with scenarios {
+  tall = typed_page(41, 91, 2, 5, 9)
+  narrowed = turned(without_row(without_row(turned(tall), 11), 11))
+  pages = [typed_page(41, 51, 2, 5, 5), narrowed, with_repeated_column(tall, 22)]
+  with_tool(() => {
+    expect report_with_causes(pages).lines() == [
+      "115 marks on 3 pages, in 3 groups, with a tolerance of 2 pixels.",
+      "",
+      "Page 1 (standard input), 41 x 51 pixels, 25 marks:",
+      "  no cluster of unusual shapes",
+      "Page 2 (standard input), 39 x 91 pixels, 45 marks:",
+      "  columns 10-12: 9 of 9 marks are unusual",
+      "    cause: 2 columns lost before column 11 (explains 9 marks)",
+      "Page 3 (standard input), 42 x 91 pixels, 45 marks:",
+      "  columns 18-23: 9 of 9 marks are unusual",
+      "    cause: 1 extra column from column 22 (explains 9 marks)",
+    ]
+  })
+}
+
+test "one cause explains different letters, but not the black edge" with scenarios {
+  s = ".#### #.... #.... .###. ....# ....# ####."
+  a = ".###. ....# .#### #...# #...# #..## .##.#"
+  page = with_ink(typed_page(100, 74, 4, 12, 7, [letter_e, s, a]), (x, _) => x < 2)
+  with_tool(() => {
+    expect report_with_causes([without_row(without_row(page, 25), 25)]).lines() == [
+      "85 marks on 1 page, in 7 groups, with a tolerance of 2 pixels.",
+      "",
+      "Page 1 (standard input), 100 x 72 pixels, 85 marks:",
+      "  rows 24-28: 13 of 13 marks are unusual",
+      "    cause: 2 rows lost before row 25 (explains 12 marks)",
+    ]
+  })
+}
+
+test "a cause is at most half of a letter, and a band with no ink has none" with scenarios {
+  blanked = with_blank_row(typed_page(73, 121, 2, 9, 12), 85)
+  page = with_extra_rows(with_extra_rows(blanked, 45, 5), 15, 4)
+  with_tool(() => {
+    expect report_with_causes([page]).lines() == [
+      "117 marks on 1 page, in 5 groups, with a tolerance of 2 pixels.",
+      "",
+      "Page 1 (standard input), 73 x 130 pixels, 117 marks:",
+      "  rows 12-22: 9 of 9 marks are unusual",
+      "    cause: 4 extra rows from row 15 (explains 9 marks)",
+      "  rows 46-57: 9 of 9 marks are unusual",
+      "    cause: not found",
+      "  rows 91-97: 18 of 18 marks are unusual, with no ink in row 94",
+    ]
+  })
+}
+
+test "a cause has to explain three marks, and a third of the unusual ones" with scenarios {
+  // In the second line, all but the first three letters are blots.
+  pages = [9, 10].map(across => {
+    page = without_row(typed_page(8 * across + 2, 83, 2, across, 8), 15)
+    with_ink(page, (x, y) => y is 12..=17 and x >= 26 and (x - 2) % 8 < 5)
+  })
+
+  with_tool(() => {
+    expect report_with_causes(pages).lines() == [
+      "152 marks on 2 pages, in 3 groups, with a tolerance of 2 pixels.",
+      "",
+      "Page 1 (standard input), 74 x 82 pixels, 72 marks:",
+      "  rows 12-17: 9 of 9 marks are unusual",
+      "    cause: 1 row lost before row 15 (explains 3 marks)",
+      "Page 2 (standard input), 82 x 82 pixels, 80 marks:",
+      "  rows 12-17: 10 of 10 marks are unusual",
+      "    cause: not found",
+    ]
   })
 }

@@ -22,13 +22,11 @@ pub fn full(
   is_unusual = unusual.unusual_shapes(scans, grouping, norms)
   faults_by_page =
     parallel.map(scans.pages, page => faults.find_faults(scans, page, is_unusual, norms))
-  causes_by_page = parallel.map(faults_by_page, found => {
-    if with_causes {
-      causes.find_causes(scans, found)
-    } else {
-      List<Cause?>.filled(found.size, none)
-    }
-  })
+  causes_by_page: List<List<Cause?>>? = if with_causes {
+    causes.find_causes(scans, grouping, norms, is_unusual, faults_by_page)
+  } else {
+    none
+  }
 
   var text = summary(scans, grouping) + "\n" + sheets(scans, grouping, norms, max_shown)
   for index, page in scans.pages {
@@ -38,7 +36,7 @@ pub fn full(
     if found.is_empty() { text.add("  {why_no_faults(page, is_unusual, norms)}\n") }
     for at, fault in found {
       text.add("  {describe(fault)}\n")
-      if causes_by_page[index][at] is some(cause) {
+      if causes_by_page is some(known) and known[index][at] is some(cause) {
         text.add("    cause: {describe_cause(fault.axis(), cause)}\n")
       }
     }
@@ -131,6 +129,15 @@ fn describe(fault: Fault) -> Text {
 
 fn describe_cause(axis: Axis, cause: Cause) -> Text {
   match cause {
+    :cut(cut, explained) => {
+      noun = if cut.count == 1 { "{axis.noun}" } else { "{axis.noun}s" }
+      what = match cut.change {
+        :lost => "{noun} lost before"
+        :extra => "extra {noun} from"
+      }
+
+      "{cut.count} {what} {axis.noun} {cut.line} (explains {explained} marks)"
+    }
     :black(spans) => "black in {spans.map(span => lines(axis, span)).join(", ")}"
     :not_found => "not found"
   }

@@ -122,6 +122,27 @@ pub fn Shape.each_pixel(self, visit: fn(Int, Int)) {
   }
 }
 
+// Returns the shape with its columns as rows.
+pub fn Shape.turned(self) -> Shape {
+  var rows = List.filled(@width, List<Piece>())
+  @each_pixel((x, y) => {
+    (bit, strip) = (u64(1) << (y % strip_width), u32(y / strip_width))
+    if edit rows[x].last() is some(last) and last.strip == strip {
+      last.bits |= bit
+    } else {
+      rows[x].push(Piece { bits: bit, row: u32(x), strip })
+    }
+  })
+
+  Shape {
+    width: @height,
+    height: @width,
+    holes: @holes,
+    ink: @ink,
+    pieces: rows.flat_map(row => row),
+  }
+}
+
 pub fn Shape.ink_by_row(self) -> List<Int> {
   var inks = List.filled(@height, 0)
   for piece in @pieces { inks[piece.row] += piece.bits.count_ones() }
