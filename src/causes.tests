@@ -1,5 +1,14 @@
-import ./drawings { page_where, scans_of }
+import random
+import ./bitmap { Bitmap }
+import ./clusters { Band }
+import ./cuts { Change }
+import ./drawings {
+  add_page, is_black, page_where, printed_page, scans_of, turned, with_extra_rows, without_row,
+}
+import ./model
+import ./report
 import ./typical { Norms }
+import ./unusual
 
 // Returns the causes of a page's streaks, which have to be the same once the page is turned.
 fn streak_causes(width: Int, height: Int, has_ink: fn(Int, Int) -> Bool) -> List<Cause?> {
@@ -37,4 +46,165 @@ test "only the streak's own mark counts" {
 test "a streak inside a larger mark is black in just its own lines" {
   expect streak_causes(20, 40, (x, y) => x is 6 | 7 or (x == 8 and y < 39) or y == 0)
     == [black([(6, 8)])]
+}
+
+fn with_cut(page: Bitmap, cut: Cut) -> Bitmap {
+  if cut.change is :extra { return with_extra_rows(page, cut.line, cut.count) }
+  var shorter = page
+  for _ in 0..cut.count { shorter = without_row(shorter, cut.line) }
+  shorter
+}
+
+// Returns each fault on the last page, with its cause.
+fn last_causes(scans: Scans, grouping: Grouping, norms: Norms) -> List<(Fault, Cause?)> {
+  is_unusual = unusual.unusual_shapes(scans, grouping, norms)
+  found = scans.pages.map(page => faults.find_faults(scans, page, is_unusual, norms))
+  (causes, last) = (find_causes(scans, grouping, norms, is_unusual, found), found.size - 1)
+  List.filled_by(found[last].size, at => (found[last][at], causes[last][at]))
+}
+
+// Each row of this letter starts at its left side, so no cut makes it fall apart.
+const comb = "##### #.... ###.. ##... ####. #.... ###.."
+
+test "on a crisp scan, doing what the cause says to a good page gives the damaged one" {
+  good = printed_page([comb])
+  made = Cut { count: each(1..5), change: each(Change.all), line: each(24..29) }
+  if made.change is :lost and made.line + made.count > 29 { return }
+  damaged = with_cut(good, made)
+  scans = scans_of(damaged)
+  grouping = groups.group_shapes(scans, 0)
+  [(_, some(:cut(cut, explained)))] = last_causes(scans, grouping, Norms.of(scans, grouping, none))
+    else panic("there should be one band, with a cause")
+  expect explained == 10 and with_cut(good, cut) == damaged
+}
+
+test "scores are added up exactly, even at the highest tolerance" {
+  good = printed_page([comb])
+  wide = page_where(8 * 200, 83, (x, y) => is_black(good, x % 8, y))
+  made = Cut { count: 3, change: :lost, line: 25 }
+  scans = scans_of(with_cut(wide, made))
+  grouping = groups.group_shapes(scans, 1 << 56)
+  expect last_causes(scans, grouping, Norms.of(scans, grouping, none)).map(((_, cause)) => cause)
+    == [some(:cut(made, 200))]
+}
+
+// Five lines of seven small letters, which may be set unevenly, with up to three faults. The page
+// may have noise, a black edge or a streak.
+fn damaged_page(letters: [Bitmap], edit rng: random.Rng) -> Bitmap {
+  (noise, unevenness, bar) = ([0.0, 0.01][rng.below(2)], 1 + rng.below(2), rng.below(120))
+  cells = List.filled_by(35, _ => (rng.below(letters.size), rng.below(unevenness)))
+  var page = page_where(42, 45, (x, page_y) => {
+    (nth, drop) = cells[page_y / 9 * 7 + x / 6]
+    (letter, y) = (letters[nth], page_y % 9 - drop)
+    is_inside = x % 6 < letter.width and 0 <= y < letter.height
+    x == bar or (is_inside and is_black(letter, x % 6, y) != rng.chance(noise))
+  })
+
+  for _ in 0..1 + rng.below(3) {
+    line = 9 * rng.below(3) + rng.below(5)
+    page = with_cut(page, Cut { count: 1 + rng.below(3), change: Change.all[rng.below(2)], line })
+  }
+
+  page
+}
+
+// A damaged page after one or two others, with a tolerance and a size for rare groups.
+fn damaged_scans(edit rng: random.Rng) -> (Scans, Grouping, Norms) {
+  letters = List.filled_by(1 + rng.below(2), _ => {
+    page_where(3 + rng.below(2), 4 + rng.below(3), (x, y) => x == 0 or y == 0 or rng.chance(0.5))
+  })
+
+  var scans = Scans.new()
+  is_turned = rng.chance(0.5)
+  for _ in 0..2 + rng.below(2) {
+    page = damaged_page(letters, edit rng)
+    add_page(edit scans, "", if is_turned { turned(page) } else { page })
+  }
+
+  grouping = groups.group_shapes(scans, rng.below(4))
+  (scans, grouping, Norms.of(scans, grouping, if rng.chance(0.5) { 7 } else { none }))
+}
+
+fn plain_turn(shape: Shape, axis: Axis) -> Shape {
+  if axis is :rows { return shape }
+  var pixels = Set<(Int, Int)>()
+  shape.each_pixel((x, y) => { pixels.add((y, x)) })
+  drawings.largest_shape(page_where(shape.height, shape.width, (x, y) => pixels.has((x, y))))
+}
+
+// The plain version tries every cause in the order that wins ties, and really cuts the shapes.
+fn plain_cause(scans: Scans, grouping: Grouping, norms: Norms, axis: Axis, band: Band) -> Cause {
+  page = scans.pages[scans.pages.size - 1]
+  is_unusual = unusual.unusual_shapes(scans, grouping, norms)
+  usual = grouping.groups
+    .filter(group => group.size > norms.rare_size)
+    .map(group => plain_turn(scans.shape(group.representative), axis))
+  marks = page.marks.filter_map(mark => {
+    shape = plain_turn(scans.shape(mark.shape), axis)
+    top = Int(if axis is :rows { mark.top } else { mark.left })
+    is_counted = top < band.span.end and top + shape.height > band.span.start
+    if is_counted and is_unusual[mark.shape] { (top, shape) } else { none }
+  })
+
+  expect marks.size == band.unusual
+  (lines, letter) = if axis is :rows {
+    (page.height, norms.height)
+  } else {
+    (page.width, norms.width)
+  }
+
+  var best = Cause.not_found, best_score = 0
+  for count in 1..=(letter + 1) / 2 {
+    for change in [Change.lost, Change.extra] {
+      for line in 0..lines {
+        distances = marks
+          .filter_map(((top, shape)) => model.plain_fit(shape, usual, Cut {
+            count,
+            change,
+            line: line - top,
+          }))
+          .filter(distance => distance <= grouping.tolerance)
+        score = distances.sum(distance => grouping.tolerance + 1 - distance)
+        if score <= best_score { continue }
+        best_score = score
+        is_enough = distances.size >= 3 and 3 * distances.size >= band.unusual
+        best = if is_enough {
+          :cut(Cut { count, change, line }, distances.size)
+        } else {
+          :not_found
+        }
+      }
+    }
+  }
+
+  best
+}
+
+test "a band's cause is the best of all that could be tried" (seed: u32) {
+  var rng = random.new(seed)
+  (scans, grouping, norms) = damaged_scans(edit rng)
+  for (fault, cause) in last_causes(scans, grouping, norms) {
+    :cluster(axis, band) = fault else continue
+    if band.blank is none {
+      expect cause == plain_cause(scans, grouping, norms, axis, band)
+    } else {
+      expect cause is none
+    }
+  }
+}
+
+test "causes only add their own lines, one under each streak and each band with ink" (seed: u32) {
+  var rng = random.new(seed)
+  (scans, grouping, norms) = damaged_scans(edit rng)
+  expected = report.full(scans, grouping, norms, 2, false).lines().flat_map(line => {
+    has_cause = line.ends_with("marks are unusual") or line.ends_with("pixels long")
+    var lines: List<Text> = [line]
+    if has_cause { lines.push("a cause") }
+    lines
+  })
+
+  expect report.full(scans, grouping, norms, 2, true)
+      .lines()
+      .map(line => if line.starts_with("    cause: ") { "a cause" } else { "{line}" })
+    == expected
 }

@@ -125,6 +125,26 @@ faults = [
 check_findings(run("ten pages of letters", pages), faults + [None] * 2)
 check_marks("the same, listed", pages, 20)
 
+# Every other line has lost or gained rows, and the page has a black edge all around.
+rows, made = [], []
+for number, top in enumerate(range(0, HEIGHT, 2 * LINE)):
+    lines = pages[0][top:top + 2 * LINE]
+    if MARGIN <= top < HEIGHT - MARGIN:
+        count, at = 5 + number % 7, 24
+        if number % 2:
+            del lines[at:at + count]
+            made.append(f"{count} rows lost before row {len(rows) + at}")
+        else:
+            lines[at:at] = [lines[at]] * count
+            made.append(f"{count} extra rows from row {len(rows) + at}")
+    rows += lines
+black = (1 << WIDTH) - 1
+sides = black ^ black >> 220 << 100
+edged = [black] * 60 + [row | sides for row in rows[60:HEIGHT - 60]] + [black] * 60
+report = run("dozens of bands, with causes", [pages[8], edged], "--causes")
+assert re.findall(r"^    cause: (.*) \(explains \d+ marks\)$", report, re.M) == made, report
+assert re.sub(r"    cause: .*\n", "", report) == run("the same, without", [pages[8], edged])
+
 stripes = int("1000" * (WIDTH // 4), 2)
 check_marks("diagonal stripes", [[stripes >> y % 4 for y in range(HEIGHT)]], 2)
 
