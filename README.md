@@ -31,6 +31,18 @@ Build it with `stet build -o shapesort`. sample.pbm is a small page with three f
       rows 99-106: 32 of 32 marks are unusual, with no ink in row 103
       columns 124-132: 13 of 13 marks are unusual
 
+With `--causes`, it also says what the scanner did:
+
+    $ ./shapesort --causes --show 0 sample.pbm
+    212 marks on 1 page, in 24 groups, with a tolerance of 2 pixels.
+
+    Page 1 (sample.pbm), 197 x 147 pixels, 212 marks:
+      rows 40-46: 20 of 20 marks are unusual
+        cause: 1 row lost before row 43 (explains 11 marks)
+      rows 99-106: 32 of 32 marks are unusual, with no ink in row 103
+      columns 124-132: 13 of 13 marks are unusual
+        cause: 1 extra column from column 127 (explains 10 marks)
+
 ## Using it
 
     shapesort [options] [FILE...]
@@ -43,6 +55,7 @@ several pages, and all pages share their groups. Rows and columns count from 0 a
 | `-t`, `--tolerance PIXELS` | How many pixels a mark may differ in from its representative. The default is set just above the scans' noise |
 | `--rare MARKS` | A group is rare if it has at most this many marks. The default is a third of the typical mark's group |
 | `--show SHAPES` | How many common shapes to draw, and how many rare ones (30) |
+| `--causes` | Says what the scanner did, under each band and streak. It changes nothing with `--marks` |
 | `--marks` | Lists every mark with its place, group and distance, separated by tabs, in place of the report |
 | `--threshold PERCENT` | A gray or color pixel is black below this percentage of white (50) |
 
@@ -70,6 +83,16 @@ each appears in many rows and columns. Scan all the pages of one run at the same
 If a page has no cluster but over half of its marks are unusual, the report says so. That page is
 distorted all over, is very dusty, or has other letters than the rest and should be read by itself.
 
+A band's cause is the loss or gain of rows that best turns common shapes into its unusual ones, and
+likewise for columns. It's "not found" unless it explains three of those marks, and a third of them. A
+band with "no ink" gets no cause. A streak's cause, such as "black in columns 22-23, column 26", lists
+the lines in which its mark is black for at least nine tenths of its length.
+- A cause is a best fit, and may be a row or so out.
+- Rows lost beyond a letter's top or bottom aren't counted, and a cause is never more than half of the
+  typical letter's height, rounded up.
+- Two faults in one band get one cause at most.
+- A wide white stripe can pass for lost rows.
+
 ## How it works
 
 | File in src/ | Its job |
@@ -84,6 +107,7 @@ distorted all over, is very dusty, or has other letters than the rest and should
 | islands, matching, groups | Choose representatives, and give each shape to the closest |
 | histogram, typical, unusual | Choose the defaults, and say which shapes stand out |
 | clusters, faults | Find the bands of rows and columns, and streaks |
+| rows, cuts, causes | Find the rows that each mark may have lost or gained, and each fault's cause |
 | sheet, report | Write the output |
 | picture, proofs/ | Say what a distance is, pixel by pixel, and hold the lemmas. Neither is built |
 
@@ -91,7 +115,8 @@ On four cores with AVX-512, the 40 gray A4 pages that bench/stack.c writes take 
 100 MB once they're in the disk cache, or 0.2 s with only AVX2. A page of static, with up to two
 million marks, takes 3 to 4 s. Marks over 252 pixels wide or tall are compared pair by pair, so a page
 of 32,000 such lines that all differ by more than the tolerance takes four minutes. Each time that the
-default tolerance is raised, the marks are grouped again.
+default tolerance is raised, the marks are grouped again. On an A4 page with black edges and 34 bands,
+`--causes` adds about 0.01 s. That grows with the unusual marks times the common groups of their width.
 
 ## What's proved, and what's tested
 
@@ -134,6 +159,8 @@ Only tested:
 - That a streak that spans the page is found whatever it touches, and that the edge is never called
   one, against the pixels of random pages.
 - The bands of rows and columns, against counting each line's marks one by one.
+- A band's cause, against trying every cause on shapes that are really cut.
+- A streak's cause, and that `--causes` only adds its own lines.
 - That faults are found and good scans aren't blamed, on small pages and on noisy ones of full size.
   This is a statistical judgment, with the exceptions under "Using it", and no real scanner's output
   has been tried.
