@@ -60,6 +60,8 @@ fn Search.new(scans: Scans, grouping: Grouping, norms: Norms, axis: Axis) -> Sea
 }
 
 fn lines_as_rows(scans: Scans, number: Size, axis: Axis) -> Shape {
+  claim result.is_sound()
+
   match axis {
     :rows => scans.shape(number)
     :columns => scans.shape(number).turned()

@@ -15,6 +15,8 @@ pub data Cut { count: Int, change: Change, line: Int }
 // Returns each cut of up to `max_count` rows that brings the mark within the limit of a usual
 // shape, with the least such distance. Its line counts from the mark's top.
 pub fn find_cuts(mark: Shape, usual: [Upper], max_count: Size, limit: Distance) -> Map<Cut, Int> {
+  proved require mark.is_sound()
+
   var distances = Map<Cut, Int>()
 
   // This passes over a black edge, which is large, and which every band counts.
@@ -45,6 +47,8 @@ simd fn add_cuts(
   max_count: Size,
   limit: Distance,
 ) {
+  proved require -1 <= right <= 1, usual.width + right <= mark.width + 1
+
   // The totals start at the white row beyond each end of the mark.
   (height, taller) = (mark.height, mark.height - usual.height)
   from_top = List.filled_by(3, nth => running_totals(height + 2, limit, done => {

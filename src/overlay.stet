@@ -116,6 +116,18 @@ inline fn Overlay.count_strays(self, other: Shape, right: Int, down: Int, limit:
 
 // Counts a piece's pixels that land on white, once it's moved right and laid on a row.
 pub inline fn Overlay.strays_on_row(self, piece: Piece, right: Int, row: Int) -> Int {
+  spec mine = @shape().picture()
+  spec is_near = -1 <= right <= 1 and -1 <= row <= mine.height
+  spec are_sound =
+    @shape().is_sound() and not has_bit(piece.bits, 62) and not has_bit(piece.bits, 63)
+  claim if is_near and are_sound {
+    result == piece.count((x, _) => not mine.is_black(x + right, row))
+  }
+
   under = @words[Int(piece.strip) * (@height + 2) + row + 1] >> (right + 1)
+  proof if is_near and are_sound {
+    strays_in_word(@words, @source, piece, right, row - piece.row)
+  }
+
   (piece.bits & ~under).count_ones()
 }

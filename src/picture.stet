@@ -33,6 +33,14 @@ pub spec fn Picture.ink(self) -> Int {
   count_pixels(0, @width, 0, @height, (x, y) => @is_black(x, y))
 }
 
+pub spec fn Picture.turned(self) -> Picture {
+  opaque
+
+  claim result.width == @height and result.height == @width
+
+  draw(@height, @width, @holes, (x, y) => @is_black(y, x))
+}
+
 // Whether each of the four edges is at most a pixel from the other's, once this one is moved.
 pub spec fn Picture.lines_up(self, other: Picture, right: Int, down: Int) -> Bool {
   -1 <= right <= 1

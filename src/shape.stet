@@ -124,28 +124,72 @@ pub fn Shape.each_pixel(self, visit: fn(Int, Int)) {
 
 // Returns the shape with its columns as rows.
 pub fn Shape.turned(self) -> Shape {
-  var rows = List.filled(@width, List<Piece>())
-  @each_pixel((x, y) => {
-    (bit, strip) = (u64(1) << (y % strip_width), u32(y / strip_width))
-    if edit rows[x].last() is some(last) and last.strip == strip {
-      last.bits |= bit
-    } else {
-      rows[x].push(Piece { bits: bit, row: u32(x), strip })
-    }
-  })
+  claim result.is_sound() and result.picture() == @picture().turned()
 
-  Shape {
-    width: @height,
-    height: @width,
-    holes: @holes,
-    ink: @ink,
-    pieces: rows.flat_map(row => row),
+  var rows = List.filled(@width, List<Piece>())
+  for done, piece in @pieces {
+    invariant rows.size == @width and every x, row in rows {
+      (every each in row { each.row == x })
+        and every y in 0..@height { is_covered(row, y, x) == is_covered(@pieces[..done], x, y) }
+    }
+
+    var bits = piece.bits
+    while bits != 0 {
+      invariant every k in 0..64 { has_bit(piece.bits, k) or not has_bit(bits, k) }
+      invariant rows.size == @width and every x, row in rows {
+        (every each in row { each.row == x }) and every y in 0..@height {
+          is_covered(row, y, x)
+            == (is_covered(@pieces[..done], x, y)
+              or (piece.covers(x, y) and not has_bit(bits, x - strip_width * Int(piece.strip))))
+        }
+      }
+
+      column = Int(piece.strip) * strip_width + bits.trailing_zeros()
+      add_pixel(edit rows[column], piece.row, u32(column))
+      bits &= bits - 1
+    }
+  }
+
+  pieces = rows.flat_map(row => row)
+  turned = Shape { width: @height, height: @width, holes: @holes, ink: @ink, pieces }
+  if not turned.passes_check() {
+    panic("a turned mark's pieces are in order and inside its box")
+  }
+
+  proof turned_by_rows(self, rows, turned)
+  turned
+}
+
+// Pixels have to be added in reading order.
+inline fn add_pixel(edit pieces: List<Piece>, column: u32, row: u32) {
+  proved require every piece in pieces { piece.row == row }
+  claim every piece in pieces { piece.row == row }
+  claim every x: Int {
+    is_covered(pieces, x, row) == (x == column or is_covered(old pieces, x, row))
+  }
+
+  (bit, strip) = (u64(1) << Int(column % strip_width), column / strip_width)
+  if edit pieces.last() is some(last) and last.strip == strip {
+    last.bits |= bit
+  } else {
+    pieces.push(Piece { bits: bit, row, strip })
   }
 }
 
 pub fn Shape.ink_by_row(self) -> List<Int> {
+  claim result.size == @height and every row, ink in result {
+    ink == @pieces.filter(piece => piece.row == row).sum(piece => piece.bits.count_ones())
+  }
+
   var inks = List.filled(@height, 0)
-  for piece in @pieces { inks[piece.row] += piece.bits.count_ones() }
+  for done, piece in @pieces {
+    invariant every row, ink in inks {
+      ink == @pieces[..done].filter(each => each.row == row).sum(each => each.bits.count_ones())
+    }
+
+    inks[piece.row] += piece.bits.count_ones()
+  }
+
   inks
 }
 

@@ -260,3 +260,58 @@ proof fn pixel_counts(width: Int, height: Int, f: fn(Int, Int) -> Bool, x: Int, 
 
   prove range_list(-1, width + 1)[x + 1] == x and range_list(-1, height + 1)[y + 1] == y
 }
+
+// How many pixels differ between a row of this one, once it's moved right, and a row of the other.
+pub spec fn Picture.row_differences(
+  self,
+  row: Int,
+  other: Picture,
+  other_row: Int,
+  right: Int,
+) -> Int {
+  opaque
+
+  claim result >= 0
+
+  range_list(-1, other.width + 1)
+    .count(x => @is_black(x - right, row) != other.is_black(x, other_row))
+}
+
+// How many of a row's black pixels pass a test of their column.
+pub spec fn Picture.count_in_row(self, row: Int, passes: fn(Int) -> Bool) -> Int {
+  range_list(0, @width).count(x => @is_black(x, row) and passes(x))
+}
+
+// This is how the code counts them.
+pub proof fn row_differences_by_strays(a: Picture, row: Int, b: Picture, b_row: Int, right: Int) {
+  require -1 <= right <= 1, a.width + right <= b.width + 1
+  claim a.row_differences(row, b, b_row, right)
+    == b.count_in_row(b_row, _ => true)
+      + 2 * a.count_in_row(row, x => not b.is_black(x + right, b_row))
+      - a.count_in_row(row, _ => true)
+
+  frame = range_list(-1, b.width + 1)
+  prove frame.count(x => a.is_black(x - right, row) != b.is_black(x, b_row))
+    == frame.count(x => b.is_black(x, b_row))
+      + 2 * frame.count(x => a.is_black(x - right, row) and not b.is_black(x, b_row))
+      - frame.count(x => a.is_black(x - right, row))
+  moved_count(0, b.width, x => b.is_black(x, b_row), -1, b.width + 1, x => b.is_black(x, b_row), 0)
+  moved_count(
+    0,
+    a.width,
+    x => a.is_black(x, row),
+    -1,
+    b.width + 1,
+    x => a.is_black(x - right, row),
+    right,
+  )
+  moved_count(
+    0,
+    a.width,
+    x => a.is_black(x, row) and not b.is_black(x + right, b_row),
+    -1,
+    b.width + 1,
+    x => a.is_black(x - right, row) and not b.is_black(x, b_row),
+    right,
+  )
+}
