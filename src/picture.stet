@@ -41,6 +41,17 @@ pub spec fn Picture.turned(self) -> Picture {
   draw(@height, @width, @holes, (x, y) => @is_black(y, x))
 }
 
+// Takes out `count` rows from `first` on. The picture closes up, and keeps its width.
+pub spec fn Picture.without_rows(self, first: Int, count: Int) -> Picture {
+  opaque
+
+  claim result.width == @width and result.height == @height - count.clamp(0, @height)
+
+  draw(@width, @height - count.clamp(0, @height), @holes, (x, y) => {
+    @is_black(x, if y < first { y } else { y + count })
+  })
+}
+
 // Whether each of the four edges is at most a pixel from the other's, once this one is moved.
 pub spec fn Picture.lines_up(self, other: Picture, right: Int, down: Int) -> Bool {
   -1 <= right <= 1

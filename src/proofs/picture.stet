@@ -315,3 +315,35 @@ pub proof fn row_differences_by_strays(a: Picture, row: Int, b: Picture, b_row: 
     right,
   )
 }
+
+pub proof fn differences_by_rows(a: Picture, b: Picture, right: Int, down: Int, middle: Int) {
+  require a.lines_up(b, right, down), -1 <= middle <= b.height + 1
+  claim a.differences(b, right, down)
+    == range_list(-1, middle).sum(y => a.row_differences(y - down, b, y, right))
+      + range_list(middle, b.height + 1).sum(y => a.row_differences(y - down, b, y, right))
+
+  prove a.differences(b, right, down)
+    == range_list(-1, b.height + 1).sum(y => a.row_differences(y - down, b, y, right))
+}
+
+// A row that's left after a cut compares as it did before, whichever picture is on top.
+pub proof fn rows_are_kept(
+  a: Picture,
+  first: Int,
+  count: Int,
+  row: Int,
+  b: Picture,
+  b_row: Int,
+  right: Int,
+) {
+  spec cut = a.without_rows(first, count)
+  spec was = if row < first { row } else { row + count }
+
+  require first >= 0, count >= 0, first + count <= a.height
+
+  claim cut.row_differences(row, b, b_row, right) == a.row_differences(was, b, b_row, right)
+  claim b.row_differences(b_row, cut, row, right) == b.row_differences(b_row, a, was, right)
+
+  prove every x in -1..a.width + 1 { cut.is_black(x, row) == a.is_black(x, was) }
+  prove every x in -1..b.width + 1 { cut.is_black(x - right, row) == a.is_black(x - right, was) }
+}
