@@ -109,7 +109,7 @@ the lines in which its mark is black for at least nine tenths of its length.
 | clusters, faults | Find the bands of rows and columns, and streaks |
 | rows, cuts, causes | Find the rows that each mark may have lost or gained, and each fault's cause |
 | sheet, report | Write the output |
-| picture, proofs/ | Say what a distance is, pixel by pixel, and hold the lemmas. Neither is built |
+| picture, judging, proofs/ | Say what a distance and a best cause are, and hold the lemmas. None is built |
 
 On four cores with AVX-512, the 40 gray A4 pages that bench/stack.c writes take about 0.12 s and
 100 MB once they're in the disk cache, or 0.2 s with only AVX2. A page of static, with up to two
@@ -123,7 +123,8 @@ default tolerance is raised, the marks are grouped again. On an A4 page with bla
 The rules of grouping are the claims of `group_shapes` in src/groups.stet, and src/picture.stet says
 what they mean by a distance. They start from the marks as they're stored, each with its pixels and
 its count of holes, and end before the output is written. They hold for every run that finishes:
-that grouping never panics or hangs is only tested.
+that grouping never panics or hangs is only tested. The same goes for a band's cause, which is the claim
+of `find_causes` in src/causes.stet, in the terms of src/judging.stet.
 
 Proved, for any marks and any tolerance:
 - Every mark has exactly one group, and a group's size counts its marks.
@@ -141,11 +142,15 @@ Proved, for any marks and any tolerance:
 - A shape is unusual just if its group is rare, and no common group's representative with no more
   holes is within its allowance. What counts as rare, and how the allowance grows from the tolerance
   to twice that, are only tested.
+- A band's cause explains exactly as many of its unusual marks as it says, and no other cause scores
+  higher or wins the tie. It's "not found" just if that winner explains too few, and a band with "no
+  ink" has none. Finding the bands and the typical letter's size, and wording the cause, are only tested.
 - No file can make reading its headers and rows index out of range, overflow or panic, wherever it's
   cut into pieces. That stops where a row is handed on to have its marks cut out.
 
 Checked on every run, since the proofs of distances start from it: a mark's ink is inside its box.
-For a mark over 252 pixels wide or tall, so are the order of its pieces and its count of ink.
+For a mark over 252 pixels wide or tall, so are the order of its pieces and its count of ink. So are
+those of any mark that's turned on its side to find a cause in columns.
 
 Only tested:
 - Cutting marks out, against joining runs alone. Joining runs into marks and counting holes, against
@@ -159,7 +164,6 @@ Only tested:
 - That a streak that spans the page is found whatever it touches, and that the edge is never called
   one, against the pixels of random pages.
 - The bands of rows and columns, against counting each line's marks one by one.
-- A band's cause, against trying every cause on shapes that are really cut.
 - A streak's cause, and that `--causes` only adds its own lines.
 - That faults are found and good scans aren't blamed, on small pages and on noisy ones of full size.
   This is a statistical judgment, with the exceptions under "Using it", and no real scanner's output

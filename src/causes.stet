@@ -5,11 +5,15 @@ import ./clusters { Span }
 import ./cuts { Cut }
 import ./faults { Axis, Fault }
 import ./groups { Grouping }
+import ./judging { Judge, is_right, judge_of, picture_of, top_of }
 import ./overlay { Distance }
+import ./picture { too_far }
 import ./rows { Upper }
 import ./scans { Page, Scans }
 import ./shape { Shape }
 import ./typical { Norms }
+
+part proofs/causes
 
 // A cut that explains fewer marks than this isn't printed.
 const min_explained = 3
@@ -25,18 +29,54 @@ pub fn find_causes(
   is_unusual: [Bool],
   faults_by_page: [List<Fault>],
 ) -> List<List<Cause?>> {
-  var causes = faults_by_page.map(found => List<Cause?>.filled(found.size, none))
-  for axis in Axis.all {
-    search = Search.new(scans, grouping, norms, axis)
-    causes.parallel_each((index, edit on_page) => {
-      search.explain(scans.pages[index], is_unusual, faults_by_page[index], edit on_page)
+  require faults_by_page.size == scans.pages.size
+  claim result.size == scans.pages.size and every index, found in faults_by_page {
+    unusual = scans.pages[index].marks.filter(mark => is_unusual.get(mark.shape) == true)
+    result[index].size == found.size and every at, fault in found {
+      is_right(result[index][at], fault, unusual, judge_of(scans, grouping, norms, fault.axis()))
+    }
+  }
+
+  (rows, columns) =
+    (Search.new(scans, grouping, norms, :rows), Search.new(scans, grouping, norms, :columns))
+  parallel.filled_by(scans.pages.size, index => {
+    unusual = scans.pages[index].marks.filter(mark => is_unusual[mark.shape])
+    page_causes(rows, columns, unusual, faults_by_page[index])
+  })
+}
+
+fn page_causes(rows: Search, columns: Search, unusual: [Mark], found: [Fault]) -> List<Cause?> {
+  claim result.size == found.size and every at, fault in found {
+    is_right(
+      result[at],
+      fault,
+      unusual,
+      if fault.axis() is :rows { rows.judge() } else { columns.judge() },
+    )
+  }
+
+  var causes = List<Cause?>(), by_rows = Known(), by_columns = Known()
+  for done, fault in found {
+    invariant rows.is_sure_of(by_rows) and columns.is_sure_of(by_columns)
+    invariant causes.size == done and every at in 0..done {
+      is_right(
+        causes[at],
+        found[at],
+        unusual,
+        if found[at].axis() is :rows { rows.judge() } else { columns.judge() },
+      )
+    }
+
+    causes.push(match fault.axis() {
+      :rows => rows.cause_of(fault, unusual, edit by_rows)
+      :columns => columns.cause_of(fault, unusual, edit by_columns)
     })
   }
 
   causes
 }
 
-// What the marks are compared with, on one axis. `usual` has the common groups' representatives.
+// What the marks are compared with, on one axis.
 type Search {
   scans: read Scans,
   axis: Axis,
@@ -45,22 +85,22 @@ type Search {
   tolerance: Distance,
 }
 
+// The cuts of each shape that has been tried. They're kept, since a long mark is in many bands.
+type Known = Map<u32, Map<Cut, Int>>
+
 fn Search.new(scans: Scans, grouping: Grouping, norms: Norms, axis: Axis) -> Search {
+  claim identical(result.judge(), judge_of(scans, grouping, norms, axis))
+
   common = grouping.groups.filter(group => not norms.is_rare(group))
-  Search {
-    scans,
-    axis,
-    usual: parallel.map(
-      common,
-      group => Upper.new(lines_as_rows(scans, group.representative, axis)),
-    ),
-    max_count: axis.pick(norms.width, norms.height).ceil_div(2),
-    tolerance: grouping.tolerance,
-  }
+  usual = parallel.map(common, group => Upper.new(lines_as_rows(scans, group.representative, axis)))
+  prove usual.map(upper => upper.picture())
+    == common.map(group => picture_of(scans, group.representative, axis))
+  max_count = axis.pick(norms.width, norms.height).ceil_div(2)
+  Search { scans, axis, usual, max_count, tolerance: grouping.tolerance }
 }
 
 fn lines_as_rows(scans: Scans, number: Size, axis: Axis) -> Shape {
-  claim result.is_sound()
+  claim result.is_sound() and result.picture() == picture_of(scans, number, axis)
 
   match axis {
     :rows => scans.shape(number)
@@ -68,60 +108,110 @@ fn lines_as_rows(scans: Scans, number: Size, axis: Axis) -> Shape {
   }
 }
 
-// Fills in the causes of a page's faults on this axis.
-fn Search.explain(self, page: Page, is_unusual: [Bool], found: [Fault], edit causes: [Cause?]) {
-  unusual = page.marks.filter(mark => is_unusual[mark.shape])
-  var known = Map<u32, Map<Cut, Int>>()
-  for at, fault in found {
-    if fault.axis() != @axis { continue }
-    causes[at] = match fault {
-      :cluster(_, band) if band.blank is not none => none
-      :cluster(_, band) => @band_cause(band.span, unusual, edit known)
-      :streak(_, span, length, mark) => streak_cause(@scans, @axis, span, length, mark)
+fn Search.cause_of(self, fault: Fault, unusual: [Mark], edit known: Known) -> Cause? {
+  proved require @is_sure_of(known)
+  claim @is_sure_of(known) and is_right(result, fault, unusual, @judge())
+
+  match fault {
+    :streak(axis, span, length, mark) => streak_cause(@scans, axis, span, length, mark)
+    :cluster(_, band) => {
+      if band.blank is not none { return none }
+      marks = unusual.filter(mark => @is_in(mark, band.span))
+      prove marks == unusual.filter(mark => @judge().is_in(mark, band.span))
+      @try_shapes(marks, edit known)
+      @choose(@add_up(marks, known), marks)
     }
   }
 }
 
-// `known` keeps each shape's cuts, since a long mark is in many bands.
-fn Search.band_cause(
-  self,
-  band: Span,
-  unusual: [Mark],
-  edit known: Map<u32, Map<Cut, Int>>,
-) -> Cause {
-  marks = unusual.filter(mark => {
-    span = faults.span_of(@scans, mark, @axis)
-    span.start < band.end and band.start < span.end
-  })
+fn Search.is_in(self, mark: Mark, band: Span) -> Bool {
+  claim result == @judge().is_in(mark, band)
+
+  span = faults.span_of(@scans, mark, @axis)
+  span.start < band.end and band.start < span.end
+}
+
+fn Search.try_shapes(self, marks: [Mark], edit known: Known) {
+  proved require @is_sure_of(known)
+  claim @is_sure_of(known)
 
   fresh = Set.of(marks.map(mark => mark.shape)).keys().filter(number => not known.has(number))
   found = parallel.map(fresh, number => {
     cuts.find_cuts(lines_as_rows(@scans, number, @axis), @usual, @max_count, @tolerance)
   })
 
-  for at, distances in take found { known[fresh[at]] = distances }
-  var totals = Map<Cut, Total>()
-  for mark in marks {
-    top = @axis.pick(mark.left, mark.top)
-    for cut, distance in known[mark.shape] {
-      edit total = totals.get_or_insert(Cut { ..cut, line: top + cut.line }, Total {})
-      total.score += @tolerance + 1 - distance
-      total.explained += 1
-    }
+  prove every at, distances in found { @are_cuts_of(distances, fresh[at]) }
+  for at, distances in take found {
+    invariant @is_sure_of(known)
+
+    known[fresh[at]] = distances
   }
+}
+
+// A mark's score can be as large as the tolerance that was asked for, so a sum may not fit an Int.
+data Total { score: i128 = 0, explained: Size = 0 }
+
+// Returns the total for each cut that explains any of the marks.
+fn Search.add_up(self, marks: [Mark], known: Known) -> Map<Cut, Total> {
+  spec judge = @judge()
+  proved require @is_sure_of(known)
+  claim are_totals(judge, result, marks)
+
+  var totals = Map<Cut, Total>()
+  for done, mark in marks {
+    invariant are_totals(judge, totals, marks[..done])
+
+    spec before = totals
+    top = Int(@axis.pick(mark.left, mark.top))
+    add_scores(edit totals, known[mark.shape], top, @tolerance)
+    proof one_more_mark(judge, before, totals, marks[..done + 1], known[mark.shape])
+  }
+
+  totals
+}
+
+// Adds the scores of one mark, whose first line on the page is `top`.
+fn add_scores(
+  edit totals: Map<Cut, Total>,
+  distances: Map<Cut, Int>,
+  top: Size,
+  tolerance: Distance,
+) {
+  claim every cut: Cut {
+    has_added(old totals, totals, cut, distance_at(distances, top, cut), tolerance)
+  }
+
+  for from_top, distance in distances {
+    invariant every cut: Cut {
+      has_added(
+        old totals,
+        totals,
+        cut,
+        if is_waiting(_rest, top, cut) { none } else { distance_at(distances, top, cut) },
+        tolerance,
+      )
+    }
+
+    edit total = totals.get_or_insert(Cut { ..from_top, line: top + from_top.line }, Total {})
+    total.score += tolerance + 1 - distance
+    total.explained += 1
+  }
+}
+
+fn Search.choose(self, totals: Map<Cut, Total>, marks: [Mark]) -> Cause {
+  spec judge = @judge()
+  proved require are_totals(judge, totals, marks)
+  claim judge.accepts(result, marks)
 
   winner = totals.entry_list().min_by(entry => {
     (-entry.value.score, entry.key.count, entry.key.change is :extra, entry.key.line)
   }) else return :not_found
 
+  prove judge.wins(winner.key, marks)
   explained = winner.value.explained
   if explained < min_explained or 3 * explained < marks.size { return :not_found }
   :cut(winner.key, explained)
 }
-
-// A score can be as large as the tolerance that was asked for, so a few of them may overflow an
-// Int.
-data Total { score: i128 = 0, explained: Size = 0 }
 
 fn streak_cause(scans: Scans, axis: Axis, span: Span, length: Size, whole: Mark?) -> Cause {
   mark = whole else return :black([span])

@@ -32,6 +32,8 @@ spec fn Cut.distance(self, mark: Picture, usual: Picture) -> Int {
 }
 
 pub spec fn Cut.least_distance(self, mark: Picture, usual: [Picture]) -> Int {
+  claim @line >= 1 or result == too_far()
+
   last = usual.last() else return too_far()
   min(@least_distance(mark, usual[..usual.size - 1]), @distance(mark, last))
 }

@@ -1,0 +1,99 @@
+// What the claims mean by a band's cause. None of this is built.
+import ./bands { Mark }
+import ./causes { Cause }
+import ./clusters { Span }
+import ./cuts { Cut }
+import ./faults { Axis, Fault }
+import ./groups { Grouping }
+import ./picture { Picture }
+import ./scans { Scans }
+import ./typical { Norms }
+
+// What a cut is judged by, on one axis. `usual` has the common groups' representatives.
+pub spec data Judge {
+  scans: Scans,
+  axis: Axis,
+  usual: List<Picture>,
+  max_count: Int,
+  tolerance: Int,
+}
+
+pub spec fn judge_of(scans: Scans, grouping: Grouping, norms: Norms, axis: Axis) -> Judge {
+  usual = grouping.groups
+    .filter(group => group.size > norms.rare_size)
+    .map(group => picture_of(scans, group.representative, axis))
+  letter = if axis is :rows { norms.height } else { norms.width }
+  Judge { scans, axis, usual, max_count: (letter + 1) / 2, tolerance: grouping.tolerance }
+}
+
+pub spec fn picture_of(scans: Scans, number: Int, axis: Axis) -> Picture {
+  if axis is :rows { scans.catalog.picture(number) } else { scans.catalog.picture(number).turned() }
+}
+
+pub spec fn top_of(mark: Mark, axis: Axis) -> Int {
+  if axis is :rows { mark.top } else { mark.left }
+}
+
+pub spec fn Judge.is_in(self, mark: Mark, band: Span) -> Bool {
+  top = top_of(mark, @axis)
+  top < band.end and band.start < top + picture_of(@scans, mark.shape, @axis).height
+}
+
+// It's 0 for a mark that the cut doesn't explain.
+pub spec fn Judge.score(self, cut: Cut, mark: Mark) -> Int {
+  opaque
+
+  claim result >= 0
+
+  top = top_of(mark, @axis)
+  if cut.count > @max_count or cut.line < top { return 0 }
+  from_top = Cut { ..cut, line: cut.line - top }
+  distance = from_top.least_distance(picture_of(@scans, mark.shape, @axis), @usual)
+  if distance <= @tolerance { @tolerance + 1 - distance } else { 0 }
+}
+
+pub spec fn Judge.total(self, cut: Cut, marks: [Mark]) -> Int {
+  marks.sum(mark => @score(cut, mark))
+}
+
+pub spec fn Judge.explained(self, cut: Cut, marks: [Mark]) -> Int {
+  marks.count(mark => @score(cut, mark) > 0)
+}
+
+// The highest score wins. Ties go to the smaller count, then to lost lines, then to the lower line.
+pub spec fn Judge.wins(self, cut: Cut, marks: [Mark]) -> Bool {
+  every other: Cut {
+    lead = @total(cut, marks) - @total(other, marks)
+    lead > 0
+      or (lead == 0
+        and if cut.count != other.count {
+          cut.count < other.count
+        } else if cut.change != other.change {
+          cut.change is :lost
+        } else {
+          cut.line <= other.line
+        })
+  }
+}
+
+spec fn Judge.is_printed(self, cut: Cut, marks: [Mark]) -> Bool {
+  @wins(cut, marks) and @explained(cut, marks) >= 3 and 3 * @explained(cut, marks) >= marks.size
+}
+
+pub spec fn Judge.accepts(self, cause: Cause, marks: [Mark]) -> Bool {
+  opaque
+  match cause {
+    :cut(cut, explained) => @is_printed(cut, marks) and explained == @explained(cut, marks)
+    :not_found => every cut: Cut { not @is_printed(cut, marks) }
+    :black(_) => false
+  }
+}
+
+// This says nothing of a streak's cause.
+pub spec fn is_right(cause: Cause?, fault: Fault, unusual: [Mark], judge: Judge) -> Bool {
+  opaque
+  :cluster(_, band) = fault else return true
+  if band.blank is not none { return cause is none }
+  cause is some(given)
+    and judge.accepts(given, unusual.filter(mark => judge.is_in(mark, band.span)))
+}

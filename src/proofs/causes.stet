@@ -1,0 +1,95 @@
+part of causes
+
+spec fn Search.judge(self) -> Judge {
+  usual = @usual.map(upper => upper.picture())
+  Judge { scans: @scans, axis: @axis, usual, max_count: @max_count, tolerance: @tolerance }
+}
+
+spec fn Search.are_cuts_of(self, distances: Map<Cut, Int>, number: Int) -> Bool {
+  cuts.are_least(
+    distances,
+    picture_of(@scans, number, @axis),
+    @judge().usual,
+    @max_count,
+    @tolerance,
+  )
+}
+
+spec fn Search.is_sure_of(self, known: Known) -> Bool {
+  every number, distances in known { @are_cuts_of(distances, number) }
+}
+
+// Only the cuts that explain a mark are listed.
+spec fn are_totals(judge: Judge, totals: Map<Cut, Total>, marks: [Mark]) -> Bool {
+  every cut: Cut {
+    match totals.get(cut) {
+      some(total) => total.score == judge.total(cut, marks)
+        and total.score > 0
+        and total.explained == judge.explained(cut, marks)
+      none => judge.total(cut, marks) == 0 and judge.explained(cut, marks) == 0
+    }
+  }
+}
+
+// Looks up a cut at a line of the page, among those that count from a mark's top.
+spec fn distance_at(distances: Map<Cut, Int>, top: Size, cut: Cut) -> Int? {
+  if cut.line - top < Int.min_value() {
+    none
+  } else {
+    distances.get(Cut { ..cut, line: cut.line - top })
+  }
+}
+
+spec fn is_waiting(rest: SpecMap<Cut, Int>, top: Size, cut: Cut) -> Bool {
+  cut.line - top >= Int.min_value() and rest.has(Cut { ..cut, line: cut.line - top })
+}
+
+spec fn has_added(
+  before: Map<Cut, Total>,
+  after: Map<Cut, Total>,
+  cut: Cut,
+  fit: Int?,
+  tolerance: Int,
+) -> Bool {
+  distance = fit else return after.get(cut) == before.get(cut)
+  was = before.get(cut) else Total {}
+  after.get(cut) is some(total)
+    and total.score == was.score + tolerance + 1 - distance
+    and total.explained == was.explained + 1
+}
+
+proof fn one_more_mark(
+  judge: Judge,
+  before: Map<Cut, Total>,
+  after: Map<Cut, Total>,
+  marks: [Mark],
+  distances: Map<Cut, Int>,
+) {
+  require marks.size > 0, judge.tolerance < too_far()
+
+  spec last = marks[marks.size - 1]
+  spec top = top_of(last, judge.axis)
+  spec drawn = picture_of(judge.scans, last.shape, judge.axis)
+
+  require are_totals(judge, before, marks[..marks.size - 1])
+  require cuts.are_least(distances, drawn, judge.usual, judge.max_count, judge.tolerance)
+  require every cut: Cut {
+    has_added(before, after, cut, distance_at(distances, top, cut), judge.tolerance)
+  }
+
+  claim are_totals(judge, after, marks)
+
+  prove every cut: Cut {
+    match distance_at(distances, top, cut) {
+      some(distance) =>
+        distance <= judge.tolerance and judge.score(cut, last) == judge.tolerance + 1 - distance
+      none => judge.score(cut, last) == 0
+    }
+  }
+
+  prove every cut: Cut {
+    judge.total(cut, marks) == judge.total(cut, marks[..marks.size - 1]) + judge.score(cut, last)
+      and judge.explained(cut, marks)
+        == judge.explained(cut, marks[..marks.size - 1]) + Int(judge.score(cut, last) > 0)
+  }
+}
