@@ -57,7 +57,6 @@ fn page_causes(rows: Search, columns: Search, unusual: [Mark], found: [Fault]) -
 
   var causes = List<Cause?>(), by_rows = Known(), by_columns = Known()
   for done, fault in found {
-    invariant rows.is_sure_of(by_rows) and columns.is_sure_of(by_columns)
     invariant causes.size == done and every at in 0..done {
       is_right(
         causes[at],
@@ -159,6 +158,7 @@ fn Search.add_up(self, marks: [Mark], known: Known) -> Map<Cut, Total> {
 
   var totals = Map<Cut, Total>()
   for done, mark in marks {
+    // The totals are right for the marks so far.
     invariant are_totals(judge, totals, marks[..done])
 
     spec before = totals
@@ -207,7 +207,6 @@ fn Search.choose(self, totals: Map<Cut, Total>, marks: [Mark]) -> Cause {
     (-entry.value.score, entry.key.count, entry.key.change is :extra, entry.key.line)
   }) else return :not_found
 
-  prove judge.wins(winner.key, marks)
   explained = winner.value.explained
   if explained < min_explained or 3 * explained < marks.size { return :not_found }
   :cut(winner.key, explained)

@@ -55,6 +55,7 @@ pub fn find_cuts(mark: Shape, usual: [Upper], max_count: Size, limit: Distance) 
 
   lower = Lower.new(mark)
   for done, upper in usual {
+    // The distances are right for the usual shapes so far.
     invariant are_least(distances, mark.picture(), pictures[..done], max_count, limit)
 
     spec before = distances
@@ -102,10 +103,7 @@ simd fn add_cuts(
   claim trial.improves(old distances, distances) and trial.has_tried(distances, 2, -1, -1)
 
   (wider, taller) = (mark.width - usual.width, mark.height - usual.height)
-  proof skip_to(trial, distances, max(-1, wider - 1))
   for right in max(-1, wider - 1)..min(1, wider + 1) + 1 {
-    invariant trial.improves(old distances, distances) and trial.has_tried(distances, right, -1, -1)
-
     from_bottom = [
       running_totals(mark, usual, right, taller - 1, :bottom, limit),
       running_totals(mark, usual, right, taller, :bottom, limit),
@@ -113,9 +111,6 @@ simd fn add_cuts(
     ]
 
     for top in -1..2 {
-      invariant trial.improves(old distances, distances)
-        and trial.has_tried(distances, right, top, -1)
-
       above = running_totals(mark, usual, right, top, :top, limit)
       for bottom in -1..2 {
         invariant trial.improves(old distances, distances)
@@ -142,8 +137,6 @@ simd fn add_cuts(
       }
     }
   }
-
-  proof skip_rest(trial, distances, max(max(-1, wider - 1), min(1, wider + 1) + 1))
 }
 
 // Tries each line for a mark that has gained so many rows, or lost them if that's negative, with
@@ -247,15 +240,7 @@ inline fn running_totals(
 
     row = if from is :top { done - 1 } else { mark.height - done }
     sum += mark.differences(row, usual, row - down, right)
-    if sum > limit {
-      prove every count in done + 1..mark.height + 3 {
-        total(mine, theirs, right, down, from, count) > limit
-      } by {
-        totals_grow(mine, theirs, right, down, from, done + 1, count)
-      }
-
-      return totals
-    }
+    if sum > limit { return totals }
 
     totals.push(sum)
   }

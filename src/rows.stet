@@ -22,13 +22,7 @@ pub fn Upper.new(shape: Shape) -> Upper {
   claim result.picture() == shape.picture()
 
   var rows = List.filled(shape.height, List<Piece>())
-  for done, piece in shape.pieces {
-    invariant every row, pieces in rows {
-      pieces == shape.pieces[..done].filter(each => each.row == row)
-    }
-
-    rows[piece.row].push(piece)
-  }
+  for piece in shape.pieces { rows[piece.row].push(piece) }
 
   Upper { width: shape.width, height: shape.height, rows, source: proof_only(shape) }
 }

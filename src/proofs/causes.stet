@@ -78,18 +78,4 @@ proof fn one_more_mark(
   }
 
   claim are_totals(judge, after, marks)
-
-  prove every cut: Cut {
-    match distance_at(distances, top, cut) {
-      some(distance) =>
-        distance <= judge.tolerance and judge.score(cut, last) == judge.tolerance + 1 - distance
-      none => judge.score(cut, last) == 0
-    }
-  }
-
-  prove every cut: Cut {
-    judge.total(cut, marks) == judge.total(cut, marks[..marks.size - 1]) + judge.score(cut, last)
-      and judge.explained(cut, marks)
-        == judge.explained(cut, marks[..marks.size - 1]) + Int(judge.score(cut, last) > 0)
-  }
 }

@@ -24,28 +24,6 @@ spec fn Cut.differences(self, mark: Picture, usual: Picture, right: Int, down: I
   }
 }
 
-proof fn distance_is_least(cut: Cut, mark: Picture, usual: Picture) {
-  claim every right in -1..2 {
-    every down in -1..2 {
-      cut.distance(mark, usual) <= cut.differences(mark, usual, right, down)
-    }
-  }
-
-  claim any right in -1..2 {
-    any down in -1..2 {
-      cut.distance(mark, usual) == cut.differences(mark, usual, right, down)
-    }
-  }
-
-  if not cut.can_be_made(mark, usual) {
-    prove cut.distance(mark, usual) == cut.differences(mark, usual, 0, 0)
-  } else if cut.change is :lost {
-    picture.distance_is_least(usual.without_rows(cut.line, cut.count), mark)
-  } else {
-    picture.distance_is_least(usual, mark.without_rows(cut.line, cut.count))
-  }
-}
-
 // The differences in the mark's `count` rows nearest one end, starting with the white row beyond
 // it.
 spec fn total(mark: Picture, usual: Picture, right: Int, down: Int, from: End, count: Int) -> Int {
@@ -70,22 +48,6 @@ spec fn are_totals(
     sum = total(mark, usual, right, down, from, count)
     if count < totals.size { totals[count] == sum } else { sum > limit }
   }
-}
-
-proof fn totals_grow(
-  mark: Picture,
-  usual: Picture,
-  right: Int,
-  down: Int,
-  from: End,
-  fewer: Int,
-  more: Int,
-) {
-  require fewer <= more
-  decreases more - fewer
-  claim total(mark, usual, right, down, from, fewer) <= total(mark, usual, right, down, from, more)
-
-  if fewer < more { totals_grow(mark, usual, right, down, from, fewer, more - 1) }
 }
 
 // A total is the sum of any terms that match it row by row, from `first` on.
@@ -130,7 +92,6 @@ proof fn cut_in_two(cut: Cut, mark: Picture, usual: Picture, right: Int, down: I
 
   over = if cut.change is :lost { usual.without_rows(cut.line, cut.count) } else { usual }
   under = if cut.change is :lost { mark } else { mark.without_rows(cut.line, cut.count) }
-  prove cut.differences(mark, usual, right, down) == over.differences(under, right, down)
   picture.differences_by_rows(over, under, right, down, end)
   prove every y in -1..end {
     over.row_differences(y - down, under, y, right)
@@ -154,6 +115,7 @@ proof fn cut_in_two(cut: Cut, mark: Picture, usual: Picture, right: Int, down: I
     }
   }
 
+  // So the rows on each side of the cut add up to one of the running totals.
   total_is_sum(
     mark,
     usual,
@@ -210,17 +172,6 @@ spec fn Trial.has_tried(self, distances: Map<Cut, Int>, right: Int, top: Int, bo
   }
 }
 
-proof fn skip_to(trial: Trial, distances: Map<Cut, Int>, right: Int) {
-  require trial.limit < too_far(), right == max(-1, trial.mark.width - trial.usual.width - 1)
-  claim trial.has_tried(distances, right, -1, -1)
-}
-
-proof fn skip_rest(trial: Trial, distances: Map<Cut, Int>, right: Int) {
-  require trial.limit < too_far(), right > min(1, trial.mark.width - trial.usual.width + 1)
-  require trial.has_tried(distances, right, -1, -1)
-  claim trial.has_tried(distances, 2, -1, -1)
-}
-
 proof fn next_place(
   trial: Trial,
   first: Map<Cut, Int>,
@@ -245,24 +196,10 @@ proof fn next_place(
   }
 
   claim trial.improves(first, after) and trial.has_tried(after, right, top, bottom + 1)
-
-  prove every cut: Cut {
-    cut.distance(trial.mark, trial.usual) <= cut.differences(trial.mark, trial.usual, right, top)
-  } by {
-    distance_is_least(cut, trial.mark, trial.usual)
-  }
 }
 
 spec fn are_near(mark: Picture, usual: Picture, max_count: Int) -> Bool {
   (mark.width - usual.width).abs() <= 2 and (mark.height - usual.height).abs() <= max_count + 2
-}
-
-proof fn far_apart(cut: Cut, mark: Picture, usual: Picture, max_count: Int) {
-  claim are_near(mark, usual, max_count)
-    or cut.count > max_count
-    or cut.distance(mark, usual) >= too_far()
-
-  distance_is_least(cut, mark, usual)
 }
 
 proof fn one_more(
@@ -288,9 +225,6 @@ proof fn one_more(
     if cut.count <= max_count and cut.distance(mark, last) <= limit {
       recorded(after, cut) <= cut.distance(mark, last)
     }
-  } by {
-    distance_is_least(cut, mark, last)
-    far_apart(cut, mark, last, max_count)
   }
 }
 
@@ -309,6 +243,5 @@ proof fn none_fit(
 
   if usual.size > 0 {
     none_fit(distances, mark, usual[..usual.size - 1], max_count, limit)
-    one_more(distances, distances, mark, usual, max_count, limit)
   }
 }

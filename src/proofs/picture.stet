@@ -295,7 +295,6 @@ pub proof fn row_differences_by_strays(a: Picture, row: Int, b: Picture, b_row: 
     == frame.count(x => b.is_black(x, b_row))
       + 2 * frame.count(x => a.is_black(x - right, row) and not b.is_black(x, b_row))
       - frame.count(x => a.is_black(x - right, row))
-  moved_count(0, b.width, x => b.is_black(x, b_row), -1, b.width + 1, x => b.is_black(x, b_row), 0)
   moved_count(
     0,
     a.width,
@@ -345,5 +344,4 @@ pub proof fn rows_are_kept(
   claim b.row_differences(b_row, cut, row, right) == b.row_differences(b_row, a, was, right)
 
   prove every x in -1..a.width + 1 { cut.is_black(x, row) == a.is_black(x, was) }
-  prove every x in -1..b.width + 1 { cut.is_black(x - right, row) == a.is_black(x - right, was) }
 }

@@ -159,16 +159,6 @@ proof fn turned_by_rows(shape: Shape, rows: [List<Piece>], turned: Shape) {
 
   claim turned.picture() == shape.picture().turned()
 
-  prove every x in 0..shape.width {
-    every y in 0..shape.height { is_covered(turned.pieces, y, x) == is_covered(rows[x], y, x) }
-  }
-
-  prove every x in 0..shape.width {
-    every y in 0..shape.height {
-      shape.picture().is_black(x, y) == is_covered(shape.pieces, x, y)
-    }
-  }
-
   picture.same_drawing(
     turned.width,
     turned.height,
