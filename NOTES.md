@@ -1,7 +1,13 @@
 # Notes
 
 ## Open questions about the spec
-None.
+- **Should `--margin` hide a streak that spans the page?** Such a streak touches two sides, so its mark
+  is in every margin, and the findings are to come from the other marks alone. But rule 7 says that
+  it's reported whatever it touches. Rule 7 wins, so a streak that's as long as the page is reported
+  with any margin, even if it slants or lies wholly in the margin. If every mark is in the margin, it's
+  printed in place of "not checked".
+- **Do the marks in the margin still make up the scan's edge?** Without them there would be no edge,
+  and a sliver that a crack cuts off it could be called a streak. Rule 7 forbids that, so they do.
 
 ## Rules that must always hold
 1. Every mark belongs to exactly one group. No ink is lost, and none is counted twice.
@@ -18,6 +24,8 @@ None.
    and its speed: its tolerance is never raised, nor lowered so far that this group has fewer than three.
 9. A band's printed cause explains exactly as many marks as it says, and no other cause scores higher.
 10. `--causes` only adds its own lines. The tolerance, groups, bands and streaks are the same without it.
+11. A mark in the margin is never counted in a band, or in a band's cause.
+12. The margin never changes a mark's group.
 
 ## Other rules that a user would notice
 - Black pixels that touch, even at a corner, are one mark. So the dot of an i is a mark of its own,
@@ -70,4 +78,12 @@ None.
   found", even if a runner-up explains enough.
 - A streak's cause lists those of its rows in which its own mark's black pixels number at least nine
   tenths of its length, with neighbors joined into ranges. If there are none, it's "not found".
+- A page's margin is its first and last `--margin` rows and columns, and may be larger than the page. A
+  mark is in it if any of its black pixels is. The heading counts those marks, if there are any.
+- Apart from rule 7, a page's findings come from its other marks alone: their counts, the rate of unusual
+  marks on the rest of the page, and "no ink". The page keeps its size, and its lines their numbers.
+- A page whose marks are all in the margin is "not checked, since every mark is in the margin", even if
+  no group counts as rare. A page with no marks is still "blank".
+- The marks in the margin count toward the summary, the tolerance, the sheet, `--marks` and what's
+  typical, rare or unusual. So a cause may be tried against a representative that's in the margin.
 - If any page is damaged or cut short, there's no report for the others.
