@@ -6,6 +6,7 @@ import ./cuts { Cut }
 import ./faults { Axis, Fault }
 import ./groups { Grouping }
 import ./judging { Judge, is_right, judge_of, picture_of, top_of }
+import ./margins { Margin, is_in_margin }
 import ./overlay { Distance }
 import ./picture { too_far }
 import ./rows { Upper }
@@ -26,12 +27,17 @@ pub fn find_causes(
   scans: Scans,
   grouping: Grouping,
   norms: Norms,
+  margin: Margin,
   is_unusual: [Bool],
   faults_by_page: [List<Fault>],
 ) -> List<List<Cause?>> {
   require faults_by_page.size == scans.pages.size
   claim result.size == scans.pages.size and every index, found in faults_by_page {
-    unusual = scans.pages[index].marks.filter(mark => is_unusual.get(mark.shape) == true)
+    page = scans.pages[index]
+    unusual = page.marks.filter(mark => {
+      is_unusual.get(mark.shape) == true and not is_in_margin(scans, page, mark, margin)
+    })
+
     result[index].size == found.size and every at, fault in found {
       is_right(result[index][at], fault, unusual, judge_of(scans, grouping, norms, fault.axis()))
     }
@@ -40,7 +46,11 @@ pub fn find_causes(
   (rows, columns) =
     (Search.new(scans, grouping, norms, :rows), Search.new(scans, grouping, norms, :columns))
   parallel.filled_by(scans.pages.size, index => {
-    unusual = scans.pages[index].marks.filter(mark => is_unusual[mark.shape])
+    page = scans.pages[index]
+    unusual = page.marks.filter(mark => {
+      is_unusual[mark.shape] and not is_in_margin(scans, page, mark, margin)
+    })
+
     page_causes(rows, columns, unusual, faults_by_page[index])
   })
 }

@@ -17,8 +17,8 @@ fn streak_causes(width: Int, height: Int, has_ink: fn(Int, Int) -> Bool) -> List
     scans = scans_of(page)
     is_unusual = List.filled(scans.shape_count(), true)
     norms = Norms { width: 5, height: 7, rare_size: 1 }
-    found = faults.find_faults(scans, scans.pages[0], is_unusual, norms)
-    find_causes(scans, groups.group_shapes(scans, 0), norms, is_unusual, [found])[0]
+    found = faults.find_faults(scans, scans.pages[0], is_unusual, norms, 0)
+    find_causes(scans, groups.group_shapes(scans, 0), norms, 0, is_unusual, [found])[0]
   })
 
   expect both[0] == both[1]
@@ -58,8 +58,8 @@ fn with_cut(page: Bitmap, cut: Cut) -> Bitmap {
 // Returns each fault on the last page, with its cause.
 fn last_causes(scans: Scans, grouping: Grouping, norms: Norms) -> List<(Fault, Cause?)> {
   is_unusual = unusual.unusual_shapes(scans, grouping, norms)
-  found = scans.pages.map(page => faults.find_faults(scans, page, is_unusual, norms))
-  (causes, last) = (find_causes(scans, grouping, norms, is_unusual, found), found.size - 1)
+  found = scans.pages.map(page => faults.find_faults(scans, page, is_unusual, norms, 0))
+  (causes, last) = (find_causes(scans, grouping, norms, 0, is_unusual, found), found.size - 1)
   List.filled_by(found[last].size, at => (found[last][at], causes[last][at]))
 }
 
@@ -196,14 +196,14 @@ test "a band's cause is the best of all that could be tried" (seed: u32) {
 test "causes only add their own lines, one under each streak and each band with ink" (seed: u32) {
   var rng = random.new(seed)
   (scans, grouping, norms) = damaged_scans(edit rng)
-  expected = report.full(scans, grouping, norms, 2, false).lines().flat_map(line => {
+  expected = report.full(scans, grouping, norms, 0, 2, false).lines().flat_map(line => {
     has_cause = line.ends_with("marks are unusual") or line.ends_with("pixels long")
     var lines: List<Text> = [line]
     if has_cause { lines.push("a cause") }
     lines
   })
 
-  expect report.full(scans, grouping, norms, 2, true)
+  expect report.full(scans, grouping, norms, 0, 2, true)
       .lines()
       .map(line => if line.starts_with("    cause: ") { "a cause" } else { "{line}" })
     == expected

@@ -1,6 +1,7 @@
 // Finds the rows and columns of a page where unusual shapes cluster.
 import ./bands { Mark }
 import ./clusters { Band, Extent, Span }
+import ./margins { Margin, is_in_margin }
 import ./scans { Page, Scans }
 import ./typical { Norms }
 
@@ -23,12 +24,18 @@ pub fn Fault.axis(self) -> Axis {
 }
 
 // `is_unusual` has an item for each of the scans' shapes.
-pub fn find_faults(scans: Scans, page: Page, is_unusual: [Bool], norms: Norms) -> List<Fault> {
+pub fn find_faults(
+  scans: Scans,
+  page: Page,
+  is_unusual: [Bool],
+  norms: Norms,
+  margin: Margin,
+) -> List<Fault> {
   var faults = List<Fault>()
   for axis in Axis.all {
-    extents = page.marks.map(mark => Extent {
-      span: span_of(scans, mark, axis),
-      is_unusual: is_unusual[mark.shape],
+    extents = page.marks.filter_map(mark => {
+      if is_in_margin(scans, page, mark, margin) { return none }
+      Extent { span: span_of(scans, mark, axis), is_unusual: is_unusual[mark.shape] }
     })
 
     line_count = axis.pick(page.width, page.height)

@@ -133,7 +133,7 @@ fn Glass.black_stretches(self, axis: Axis) -> List<Span> {
 // Returns each streak's lines and length.
 fn streaks_found(scans: Scans, is_unusual: [Bool], axis: Axis) -> List<(Span, Int)> {
   norms = Norms { width: 5, height: 7, rare_size: 1 }
-  find_faults(scans, scans.pages[0], is_unusual, norms).filter_map(fault => {
+  find_faults(scans, scans.pages[0], is_unusual, norms, 0).filter_map(fault => {
     if fault is :streak(its_axis, span, length, _) and its_axis == axis {
       (span, length)
     } else {

@@ -6,6 +6,7 @@ import cores
 import io
 import system
 import ./groups
+import ./margins { Margin }
 import ./netpbm
 import ./pages { BadScan }
 import ./report
@@ -19,6 +20,7 @@ data Options {
   tolerance: Size?,                  // pixels in which a mark may differ from its representative
   rare: Size?,                       // a group is rare if it has at most this many marks
   show: Size = 30,                   // how many common shapes to draw, and how many rare ones
+  margin: Margin = 0,                // leave marks this near a side out of a page's findings
   causes: Bool,                      // say what the scanner did, under each band and streak
   marks: Bool,                       // list every mark and its group, in place of the report
   threshold: netpbm.Threshold = 50,  // gray is black below this percentage of white
@@ -29,6 +31,7 @@ Options is cli.Cli {
   tolerance as "-t --tolerance PIXELS",
   rare as "--rare MARKS",
   show as "--show SHAPES",
+  margin as "--margin PIXELS",
   threshold as "--threshold PERCENT"
 }
 
@@ -73,7 +76,7 @@ fn run(options: Options) -> Text {
 
   if options.marks { return report.mark_list(scans, grouping) }
   norms = typical.Norms.of(scans, grouping, options.rare)
-  report.full(scans, grouping, norms, options.show, options.causes)
+  report.full(scans, grouping, norms, options.margin, options.show, options.causes)
 }
 
 fn report_error(exit_code: u8, message: Str) -> u8 {

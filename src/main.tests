@@ -534,3 +534,95 @@ test "a cause has to explain three marks, and a third of the unusual ones" with 
     ]
   })
 }
+
+fn cropped(page: Bitmap, left: Int, top: Int, width: Int, height: Int) -> Bitmap {
+  page_where(width, height, (x, y) => is_black(page, left + x, top + y))
+}
+
+fn report_lines(options: Str, pages: [Bitmap]) -> List<Text> {
+  result = run_command("--show 0 {options}", input: pages.map(page => plain_pbm(page)).join(""))
+  expect result.exit_code == 0
+  result.stdout.lines().map(line => "{line}")
+}
+
+test "--margin keeps letters that are cut off from being blamed" with scenarios {
+  page = cropped(typed_page(89, 109, 6, 10, 10), 0, 9, 81, 100)
+  with_tool(() => {
+    expect findings(page, each("", "--margin 0"))
+      == ["rows 0-3: 10 of 10 marks are unusual", "columns 78-80: 10 of 10 marks are unusual"]
+    expect report_lines("--margin 1 --causes", [page]) == [
+      "100 marks on 1 page, in 4 groups, with a tolerance of 2 pixels.",
+      "",
+      "Page 1 (standard input), 81 x 100 pixels, 100 marks (19 in the margin):",
+      "  no cluster of unusual shapes",
+    ]
+  })
+}
+
+test "the margin is just as wide as it's said to be, on each side" with scenarios {
+  lines = typed_page(75, 83, 3, 9, 8)
+  narrowed = turned(without_row(without_row(turned(typed_page(83, 93, 3, 10, 9)), 76), 4))
+  pages = [
+    without_row(lines, 6),
+    cropped(without_row(lines, 6), 0, 1, 75, 81),
+    cropped(without_row(lines, 76), 0, 0, 75, 81),
+    cropped(narrowed, 1, 0, 80, 93),
+    cropped(narrowed, 0, 0, 80, 93),
+  ]
+
+  with_tool(() => {
+    expect report_lines("--margin 3", pages) == [
+      "396 marks on 5 pages, in 3 groups, with a tolerance of 2 pixels.",
+      "",
+      "Page 1 (standard input), 75 x 82 pixels, 72 marks:",
+      "  rows 3-8: 9 of 9 marks are unusual",
+      "Page 2 (standard input), 75 x 81 pixels, 72 marks (9 in the margin):",
+      "  no cluster of unusual shapes",
+      "Page 3 (standard input), 75 x 81 pixels, 72 marks (9 in the margin):",
+      "  no cluster of unusual shapes",
+      "Page 4 (standard input), 80 x 93 pixels, 90 marks (9 in the margin):",
+      "  columns 73-76: 9 of 9 marks are unusual",
+      "Page 5 (standard input), 80 x 93 pixels, 90 marks (9 in the margin):",
+      "  columns 3-6: 9 of 9 marks are unusual",
+    ]
+  })
+}
+
+test "a mark in the margin isn't counted in a band or its cause" with scenarios {
+  page = without_row(cropped(typed_page(97, 99, 6, 11, 9), 8, 0, 81, 99), 39)
+  with_tool(() => {
+    expect report_lines("--margin 1 --causes", [page]) == [
+      "108 marks on 1 page, in 7 groups, with a tolerance of 2 pixels.",
+      "",
+      "Page 1 (standard input), 81 x 98 pixels, 108 marks (27 in the margin):",
+      "  rows 36-41: 9 of 9 marks are unusual",
+      "    cause: 1 row lost before row 39 (explains 9 marks)",
+    ]
+
+    // The cause would explain the two whole letters that this margin takes in, too.
+    expect findings(page, "--margin 7 --causes") == [
+      "rows 36-41: 7 of 7 marks are unusual",
+      "cause: 1 row lost before row 39 (explains 7 marks)",
+    ]
+  })
+}
+
+test "a row has no ink if its only ink is a mark in the margin" with scenarios {
+  page = with_ink(with_blank_row(typed_page(81, 99, 6, 9, 9), 38), (x, _) => x < 2)
+  with_tool(() => {
+    expect report_lines("--margin 2 --causes", [page]) == [
+      "91 marks on 1 page, in 4 groups, with a tolerance of 2 pixels.",
+      "",
+      "Page 1 (standard input), 81 x 99 pixels, 91 marks (1 in the margin):",
+      "  rows 36-42: 18 of 18 marks are unusual, with no ink in row 38",
+    ]
+  })
+}
+
+test "a margin has to be a whole number, and not negative" with scenarios {
+  with_tool(() => {
+    result = run_command("--margin {each("-1", "1.5", "wide")} dot.pbm")
+    expect result.exit_code == 2 and result.stdout == "" and result.stderr.contains("--margin")
+    expect run_command("--help").stdout.contains("--margin PIXELS")
+  })
+}

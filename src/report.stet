@@ -6,6 +6,7 @@ import ./causes { Cause }
 import ./clusters { Span }
 import ./faults { Axis, Fault }
 import ./groups { Grouping }
+import ./margins { Margin, is_in_margin }
 import ./scans { Page, Scans }
 import ./sheet { Card, Style }
 import ./typical { Norms }
@@ -16,14 +17,15 @@ pub fn full(
   scans: Scans,
   grouping: Grouping,
   norms: Norms,
+  margin: Margin,
   max_shown: Size,
   with_causes: Bool,
 ) -> Text {
   is_unusual = unusual.unusual_shapes(scans, grouping, norms)
   faults_by_page =
-    parallel.map(scans.pages, page => faults.find_faults(scans, page, is_unusual, norms))
+    parallel.map(scans.pages, page => faults.find_faults(scans, page, is_unusual, norms, margin))
   causes_by_page: List<List<Cause?>>? = if with_causes {
-    causes.find_causes(scans, grouping, norms, is_unusual, faults_by_page)
+    causes.find_causes(scans, grouping, norms, margin, is_unusual, faults_by_page)
   } else {
     none
   }
@@ -31,7 +33,10 @@ pub fn full(
   var text = summary(scans, grouping) + "\n" + sheets(scans, grouping, norms, max_shown)
   for index, page in scans.pages {
     text.add("Page {index + 1} ({printf.replace_control_chars(page.file)}), ")
-    text.add("{page.width} x {page.height} pixels, {page.marks.size.with_noun("mark")}:\n")
+    text.add("{page.width} x {page.height} pixels, {page.marks.size.with_noun("mark")}")
+    left_out = page.marks.count(mark => is_in_margin(scans, page, mark, margin))
+    if left_out > 0 { text.add(" ({left_out.with_commas()} in the margin)") }
+    text.add(":\n")
     found = faults_by_page[index]
     if found.is_empty() { text.add("  {why_no_faults(page, is_unusual, norms)}\n") }
     for at, fault in found {

@@ -29,7 +29,7 @@ test "a page with a damaged line is never passed as good, whatever is read with 
 
   add_page(edit scans, "damaged", damaged)
   grouping = typical.group_above_noise(scans)
-  text = full(scans, grouping, Norms.of(scans, grouping, none), 0, false)
+  text = full(scans, grouping, Norms.of(scans, grouping, none), 0, 0, false)
   passed = "  no cluster of unusual shapes\n"
   expect not text.ends_with(passed)
   expect text.count(passed) == good_count
