@@ -626,3 +626,62 @@ test "a margin has to be a whole number, and not negative" with scenarios {
     expect run_command("--help").stdout.contains("--margin PIXELS")
   })
 }
+
+test "a page with no fault is judged by the marks outside its margin" with scenarios {
+  x = "#...# #...# .#.#. ..#.. .#.#. #...# #...#"
+  dusty = with_ink(typed_page(43, 19, 6, 3, 1, [x, letter_e]), (column, row) => {
+    column == 42 and row % 4 == 2 and row < 15
+  })
+
+  blank = page_where(9, 9, (_, _) => false)
+  pages = [typed_page(57, 59, 6, 6, 5), dusty, typed_page(23, 9, 1, 3, 1), blank]
+  with_tool(() => {
+    expect report_lines("--margin 5", pages) == [
+      "40 marks on 4 pages, in 3 groups, with a tolerance of 2 pixels.",
+      "",
+      "Page 1 (standard input), 57 x 59 pixels, 30 marks:",
+      "  no cluster of unusual shapes",
+      "Page 2 (standard input), 43 x 19 pixels, 7 marks (4 in the margin):",
+      "  no cluster, but 2 of 3 marks are unusual, which could hide one",
+      "Page 3 (standard input), 23 x 9 pixels, 3 marks (3 in the margin):",
+      "  not checked, since every mark is in the margin",
+      "Page 4 (standard input), 9 x 9 pixels, 0 marks:",
+      "  blank, or too faint for --threshold",
+    ]
+  })
+}
+
+test "a margin may be larger than the page, even if no group counts as rare" with scenarios {
+  dots = page_where(80, 60, (x, y) => x % 2 == 0 and y % 2 == 0)
+  with_tool(() => {
+    expect report_lines("--margin {each(30, 1000, Int.max_value())} --rare 0", [dots])[2..] == [
+      "Page 1 (standard input), 80 x 60 pixels, 1,200 marks (1,200 in the margin):",
+      "  not checked, since every mark is in the margin",
+    ]
+  })
+}
+
+test "--margin changes nothing with --marks" with scenarios {
+  page = cropped(typed_page(25, 21, 2, 3, 2), 0, 5, 25, 16)
+  with_tool(() => {
+    expect run_command("--margin 1000 --marks", input: plain_pbm(page)).stdout.lines() == [
+      "page\tleft\ttop\twidth\theight\tholes\tink\tgroup\tdistance",
+      "1\t2\t0\t5\t4\t0\t11\t1\t0",
+      "1\t10\t0\t5\t4\t0\t11\t1\t0",
+      "1\t18\t0\t5\t4\t0\t11\t1\t0",
+      "1\t2\t7\t5\t7\t1\t18\t2\t0",
+      "1\t10\t7\t5\t7\t1\t18\t2\t0",
+      "1\t18\t7\t5\t7\t1\t18\t2\t0",
+    ]
+  })
+}
+
+test "the summary, the sheet and the groups are the same with any margin" with scenarios {
+  page = each(model.read_page(noisy_scan).0, cropped(printed_page(), 5, 6, 72, 71))
+  (input, margin) = (plain_pbm(page), "--margin {each(1, 30, 1000)}")
+  with_tool(() => {
+    expect run_command("{margin} --marks", input) == run_command("--marks", input)
+    expect run_command(margin, input).stdout.cut_text("Page 1").0
+      == run_command("", input).stdout.cut_text("Page 1").0
+  })
+}

@@ -38,7 +38,10 @@ pub fn full(
     if left_out > 0 { text.add(" ({left_out.with_commas()} in the margin)") }
     text.add(":\n")
     found = faults_by_page[index]
-    if found.is_empty() { text.add("  {why_no_faults(page, is_unusual, norms)}\n") }
+    if found.is_empty() {
+      text.add("  {why_no_faults(scans, page, is_unusual, norms, margin)}\n")
+    }
+
     for at, fault in found {
       text.add("  {describe(fault)}\n")
       if causes_by_page is some(known) and known[index][at] is some(cause) {
@@ -51,13 +54,23 @@ pub fn full(
 }
 
 // A page is only passed as good if a fault could have stood out on it.
-fn why_no_faults(page: Page, is_unusual: [Bool], norms: Norms) -> Text {
+fn why_no_faults(
+  scans: Scans,
+  page: Page,
+  is_unusual: [Bool],
+  norms: Norms,
+  margin: Margin,
+) -> Text {
   if page.marks.is_empty() { return "blank, or too faint for --threshold" }
+  marks = page.marks.count(mark => not is_in_margin(scans, page, mark, margin))
+  if marks == 0 { return "not checked, since every mark is in the margin" }
   if norms.rare_size == 0 {
     return "not checked, since no group counts as rare. Try a higher --tolerance or --rare"
   }
 
-  (odd, marks) = (page.marks.count(mark => is_unusual[mark.shape]), page.marks.size)
+  odd = page.marks.count(
+    mark => is_unusual[mark.shape] and not is_in_margin(scans, page, mark, margin)
+  )
   if 2 * odd <= marks { return "no cluster of unusual shapes" }
   share = "{odd.with_commas()} of {marks.with_commas()}"
   "no cluster, but {share} marks are unusual, which could hide one"

@@ -36,9 +36,11 @@ test "a page with a damaged line is never passed as good, whatever is read with 
 }
 
 test "a page is passed if up to half of its marks are unusual" {
-  page = scans_of(page_of("#.#.##.###")).pages[0]
+  scans = scans_of(page_of("#.#.##.###"))
+  page = scans.pages[0]
   norms = Norms { width: 1, height: 1, rare_size: 1 }
-  expect why_no_faults(page, [true, false, false], norms) == "no cluster of unusual shapes"
-  expect why_no_faults(page, [true, true, false], norms)
+  expect why_no_faults(scans, page, [true, false, false], norms, 0)
+    == "no cluster of unusual shapes"
+  expect why_no_faults(scans, page, [true, true, false], norms, 0)
     == "no cluster, but 3 of 4 marks are unusual, which could hide one"
 }
