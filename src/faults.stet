@@ -41,18 +41,29 @@ pub fn find_faults(
     line_count = axis.pick(page.width, page.height)
     bands = clusters.find_bands(line_count, axis.pick(norms.width, norms.height), extents)
     for band in bands { faults.push(:cluster(axis, band)) }
-    faults.append(find_streaks(scans, page, is_unusual, axis))
+    faults.append(find_streaks(scans, page, is_unusual, margin, axis))
   }
 
   faults
 }
 
 // Returns the unusual marks that are streaks themselves, and then the streaks inside the others.
-fn find_streaks(scans: Scans, page: Page, is_unusual: [Bool], axis: Axis) -> List<Fault> {
+fn find_streaks(
+  scans: Scans,
+  page: Page,
+  is_unusual: [Bool],
+  margin: Margin,
+  axis: Axis,
+) -> List<Fault> {
   (line_count, page_length) =
     (axis.pick(page.width, page.height), axis.pick(page.height, page.width))
+
+  // A mark that spans the page is in every margin, but its streaks always have to be reported.
   long = page.marks.filter(mark => {
-    is_unusual[mark.shape] and 2 * length_of(scans, mark, axis) >= page_length
+    if not is_unusual[mark.shape] { return false }
+    length = length_of(scans, mark, axis)
+    length == page_length
+      or (2 * length >= page_length and not is_in_margin(scans, page, mark, margin))
   })
 
   if long.is_empty() { return [] }
@@ -100,7 +111,8 @@ pub fn spans_where(inside: Span, passes: fn(Int) -> Bool) -> List<Span> {
   spans
 }
 
-// Returns the lines that aren't in the scan's black edge.
+// Returns the lines that aren't in the scan's black edge. The marks in the margin count here, or a
+// sliver of the edge could be called a streak.
 fn between_edges(scans: Scans, page: Page, axis: Axis) -> Span {
   line_count = axis.pick(page.width, page.height)
   start = edge_depth(scans, page, axis, line => line)

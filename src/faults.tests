@@ -1,6 +1,7 @@
 import random
 import ./bitmap { Bitmap }
 import ./drawings { page_where, scans_of }
+import ./model
 
 test "a streak is at least half of the page, and eight times as long as it's wide" {
   span = Span { start: 7, end: 12 }
@@ -32,6 +33,16 @@ test "the edge goes on while each line is nine tenths black, counting all of its
 
 test "a sliver that a crack cuts off the edge isn't a streak" {
   expect streaks_where(20, 200, (x, y) => x < 7 and not (18 * x <= y <= 18 * x + 18)) == []
+}
+
+test "nor is one that's outside the margin, when the rest of the edge is in it" {
+  // The sliver is in columns 1 to 11, and stops short of the first and last rows.
+  scans = scans_of(page_where(20, 200, (x, y) => {
+    x < 12 and 0 < y < 199 and not (16 * x <= y <= 16 * x + 16)
+  }))
+
+  expect scans.pages[0].marks.count(mark => not is_in_margin(scans, scans.pages[0], mark, 1)) == 1
+  expect streaks_found(scans, [true, true], :columns, 1) == []
 }
 
 test "a page that's all black, or one pixel wide, has no streak" {
@@ -131,9 +142,14 @@ fn Glass.black_stretches(self, axis: Axis) -> List<Span> {
 }
 
 // Returns each streak's lines and length.
-fn streaks_found(scans: Scans, is_unusual: [Bool], axis: Axis) -> List<(Span, Int)> {
+fn streaks_found(
+  scans: Scans,
+  is_unusual: [Bool],
+  axis: Axis,
+  margin: Margin = 0,
+) -> List<(Span, Int)> {
   norms = Norms { width: 5, height: 7, rare_size: 1 }
-  find_faults(scans, scans.pages[0], is_unusual, norms, 0).filter_map(fault => {
+  find_faults(scans, scans.pages[0], is_unusual, norms, margin).filter_map(fault => {
     if fault is :streak(its_axis, span, length, _) and its_axis == axis {
       (span, length)
     } else {
@@ -142,12 +158,18 @@ fn streaks_found(scans: Scans, is_unusual: [Bool], axis: Axis) -> List<(Span, In
   })
 }
 
+// Each axis is tried with no margin, a narrow one and one of any width.
+fn axes_and_margins(edit rng: random.Rng) -> List<(Axis, Margin)> {
+  margins: List<Margin> = [0, 1 + rng.below(4), rng.below(80)]
+  Axis.all.flat_map(axis => margins.map(margin => (axis, margin)))
+}
+
 test "a streak that spans the page is found whatever it touches, and an edge never is" (seed: u32) {
   var rng = random.new(seed)
   glass = random_glass(edit rng)
   scans = scans_of(glass.bitmap())
-  for axis in Axis.all {
-    found = streaks_found(scans, List.filled(scans.shape_count(), true), axis)
+  for (axis, margin) in axes_and_margins(edit rng) {
+    found = streaks_found(scans, List.filled(scans.shape_count(), true), axis, margin)
     is_edge = glass.edge(axis)
     expect found.all(((span, _)) => not is_edge[span.start..span.end].has(true))
     for black in glass.black_stretches(axis) {
@@ -160,7 +182,13 @@ test "a streak that spans the page is found whatever it touches, and an edge nev
 }
 
 // The plain version looks at the page's pixels, and at the boxes of the unusual marks.
-fn plain_streaks(glass: Glass, scans: Scans, is_unusual: [Bool], axis: Axis) -> List<(Span, Int)> {
+fn plain_streaks(
+  glass: Glass,
+  scans: Scans,
+  is_unusual: [Bool],
+  axis: Axis,
+  margin: Margin,
+) -> List<(Span, Int)> {
   (line_count, page_length) = glass.extent(axis)
   is_edge = glass.edge(axis)
   var whole = List<(Span, Int)>(), is_searched = List.filled(line_count, false)
@@ -172,6 +200,7 @@ fn plain_streaks(glass: Glass, scans: Scans, is_unusual: [Bool], axis: Axis) -> 
       :rows => (Int(mark.top), shape.height, shape.width)
     }
 
+    if length < page_length and model.plain_gap(scans, scans.pages[0], mark) < margin { continue }
     end = start + width
     is_clear = start > 0 and end < line_count and not is_edge[start..end].has(true)
     if is_clear and 2 * length >= page_length and length >= 8 * width {
@@ -197,7 +226,8 @@ test "the streaks are the plain version's, whichever marks are unusual" (seed: u
   glass = random_glass(edit rng)
   scans = scans_of(glass.bitmap())
   is_unusual = List.filled_by(scans.shape_count(), _ => rng.chance(0.8))
-  for axis in Axis.all {
-    expect streaks_found(scans, is_unusual, axis) == plain_streaks(glass, scans, is_unusual, axis)
+  for (axis, margin) in axes_and_margins(edit rng) {
+    expect streaks_found(scans, is_unusual, axis, margin)
+      == plain_streaks(glass, scans, is_unusual, axis, margin)
   }
 }

@@ -685,3 +685,32 @@ test "the summary, the sheet and the groups are the same with any margin" with s
       == run_command("", input).stdout.cut_text("Page 1").0
   })
 }
+
+test "a streak in the margin is left out" with scenarios {
+  page = with_ink(typed_page(81, 69, 6, 9, 6), (x, y) => x is 2 | 44 and y is 10..=54)
+  with_tool(() => {
+    expect report_lines("--margin 4 --causes", [page]) == [
+      "56 marks on 1 page, in 2 groups, with a tolerance of 2 pixels.",
+      "",
+      "Page 1 (standard input), 81 x 69 pixels, 56 marks (1 in the margin):",
+      "  column 44: a streak, 45 pixels long",
+      "    cause: black in column 44",
+    ]
+
+    // This one only has its end there.
+    expect findings(page, "--margin 11") == ["no cluster of unusual shapes"]
+  })
+}
+
+test "no margin hides a streak that spans the page" with scenarios {
+  page = typed_page(81, 79, 6, 9, 7)
+  options = "--causes --margin {each(1, 4, 1000)}"
+  with_tool(() => {
+    expect findings(with_ink(page, (x, y) => x == 32 or y >= 77), options)
+      == ["column 32: a streak, 79 pixels long", "cause: black in column 32"]
+    expect findings(with_ink(page, (_, y) => y == 2), options)
+      == ["row 2: a streak, 81 pixels long", "cause: black in row 2"]
+    expect findings(with_ink(page, (x, y) => x == 24 + Int(y >= 40)), options)
+      == ["columns 22-26: a streak, 79 pixels long", "cause: not found"]
+  })
+}

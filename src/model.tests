@@ -1,7 +1,9 @@
 // Reading, separating and comparing in their slow and obvious forms.
+import ./bands { Mark }
 import ./bitmap { Bitmap, words_per_row }
 import ./cuts { Cut }
 import ./netpbm { Threshold }
+import ./scans { Page, Scans }
 import ./separate { Runs }
 import ./shape { Shape }
 
@@ -25,6 +27,17 @@ pub fn each_mark(page: Bitmap, visit: fn(u32, u32, Shape)) {
   }
 
   runs.take_marks(visit)
+}
+
+// Returns the fewest lines that are between any of a mark's black pixels and a side of its page.
+pub fn plain_gap(scans: Scans, page: Page, mark: Mark) -> Int {
+  var gaps = List<Int>()
+  scans.shape(mark.shape).each_pixel((x, y) => {
+    (column, row) = (mark.left + x, mark.top + y)
+    gaps.extend([column, row, page.width - 1 - column, page.height - 1 - row])
+  })
+
+  gaps.min() else panic("a mark has ink")
 }
 
 fn pixels_of(shape: Shape, right: Int, down: Int) -> Set<(Int, Int)> {
