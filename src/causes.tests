@@ -56,10 +56,15 @@ fn with_cut(page: Bitmap, cut: Cut) -> Bitmap {
 }
 
 // Returns each fault on the last page, with its cause.
-fn last_causes(scans: Scans, grouping: Grouping, norms: Norms) -> List<(Fault, Cause?)> {
+fn last_causes(
+  scans: Scans,
+  grouping: Grouping,
+  norms: Norms,
+  margin: Margin = 0,
+) -> List<(Fault, Cause?)> {
   is_unusual = unusual.unusual_shapes(scans, grouping, norms)
-  found = scans.pages.map(page => faults.find_faults(scans, page, is_unusual, norms, 0))
-  (causes, last) = (find_causes(scans, grouping, norms, 0, is_unusual, found), found.size - 1)
+  found = scans.pages.map(page => faults.find_faults(scans, page, is_unusual, norms, margin))
+  (causes, last) = (find_causes(scans, grouping, norms, margin, is_unusual, found), found.size - 1)
   List.filled_by(found[last].size, at => (found[last][at], causes[last][at]))
 }
 
@@ -133,13 +138,21 @@ fn plain_turn(shape: Shape, axis: Axis) -> Shape {
 }
 
 // The plain version tries every cause in the order that wins ties, and really cuts the shapes.
-fn plain_cause(scans: Scans, grouping: Grouping, norms: Norms, axis: Axis, band: Band) -> Cause {
+fn plain_cause(
+  scans: Scans,
+  grouping: Grouping,
+  norms: Norms,
+  margin: Margin,
+  axis: Axis,
+  band: Band,
+) -> Cause {
   page = scans.pages[scans.pages.size - 1]
   is_unusual = unusual.unusual_shapes(scans, grouping, norms)
   usual = grouping.groups
     .filter(group => group.size > norms.rare_size)
     .map(group => plain_turn(scans.shape(group.representative), axis))
   marks = page.marks.filter_map(mark => {
+    if model.plain_gap(scans, page, mark) < margin { return none }
     shape = plain_turn(scans.shape(mark.shape), axis)
     top = Int(if axis is :rows { mark.top } else { mark.left })
     is_counted = top < band.span.end and top + shape.height > band.span.start
@@ -183,27 +196,44 @@ fn plain_cause(scans: Scans, grouping: Grouping, norms: Norms, axis: Axis, band:
 test "a band's cause is the best of all that could be tried" (seed: u32) {
   var rng = random.new(seed)
   (scans, grouping, norms) = damaged_scans(edit rng)
-  for (fault, cause) in last_causes(scans, grouping, norms) {
-    :cluster(axis, band) = fault else continue
-    if band.blank is none {
-      expect cause == plain_cause(scans, grouping, norms, axis, band)
-    } else {
-      expect cause is none
+  for margin in [0, 1 + rng.below(8)] {
+    for (fault, cause) in last_causes(scans, grouping, norms, margin) {
+      :cluster(axis, band) = fault else continue
+      if band.blank is none {
+        expect cause == plain_cause(scans, grouping, norms, margin, axis, band)
+      } else {
+        expect cause is none
+      }
     }
+  }
+}
+
+test "a page's bands are those that it would have without the marks in its margin" (seed: u32) {
+  var rng = random.new(seed)
+  (scans, grouping, norms) = damaged_scans(edit rng)
+  is_unusual = unusual.unusual_shapes(scans, grouping, norms)
+  for page in scans.pages {
+    margin = 1 + rng.below(8)
+    marks = page.marks.filter(mark => model.plain_gap(scans, page, mark) >= margin)
+    found = faults.find_faults(scans, page, is_unusual, norms, margin)
+    without = faults.find_faults(scans, Page { ..page, marks }, is_unusual, norms, 0)
+    expect found.filter(fault => fault is :cluster(_, _))
+      == without.filter(fault => fault is :cluster(_, _))
   }
 }
 
 test "causes only add their own lines, one under each streak and each band with ink" (seed: u32) {
   var rng = random.new(seed)
   (scans, grouping, norms) = damaged_scans(edit rng)
-  expected = report.full(scans, grouping, norms, 0, 2, false).lines().flat_map(line => {
+  margin = each(0, 2)
+  expected = report.full(scans, grouping, norms, margin, 2, false).lines().flat_map(line => {
     has_cause = line.ends_with("marks are unusual") or line.ends_with("pixels long")
     var lines: List<Text> = [line]
     if has_cause { lines.push("a cause") }
     lines
   })
 
-  expect report.full(scans, grouping, norms, 0, 2, true)
+  expect report.full(scans, grouping, norms, margin, 2, true)
       .lines()
       .map(line => if line.starts_with("    cause: ") { "a cause" } else { "{line}" })
     == expected

@@ -145,6 +145,28 @@ report = run("dozens of bands, with causes", [pages[8], edged], "--causes")
 assert re.findall(r"^    cause: (.*) \(explains \d+ marks\)$", report, re.M) == made, report
 assert re.sub(r"    cause: .*\n", "", report) == run("the same, without", [pages[8], edged])
 
+
+# Part of a sheet, with letters cut off on all four sides. The second page has also lost four rows.
+def part_of_sheet():
+    rows, chooser = [0] * (HEIGHT + 2 * LINE), random.Random(2)
+    for top in range(0, HEIGHT + LINE, LINE):
+        for shift in range(0, WIDTH + CELL, CELL):
+            for y, bits in enumerate(chooser.choice(copies)):
+                rows[top + y] |= bits << shift
+    return [row >> 30 & black for row in rows[30:]]
+
+
+sheet = part_of_sheet()
+parts = [sheet[:HEIGHT], sheet[:1000] + sheet[1004:HEIGHT + 4]]
+blamed = run("part of a sheet", parts)
+report = run("the same, with a margin", parts, "--margin", "1")
+assert "  rows 0-" in blamed and "  columns 0-" in blamed, blamed
+assert report.split("\nPage ")[0] == blamed.split("\nPage ")[0], report
+check_findings(report, [None, ("rows", 1000, "of 61 marks are unusual")])
+
+# The streaks span their pages, so they're still found.
+check_findings(run("ten pages, with a margin", pages, "--margin", "150"), faults + [None] * 2)
+
 stripes = int("1000" * (WIDTH // 4), 2)
 check_marks("diagonal stripes", [[stripes >> y % 4 for y in range(HEIGHT)]], 2)
 
