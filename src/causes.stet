@@ -6,7 +6,7 @@ import ./cuts { Cut }
 import ./faults { Axis, Fault }
 import ./groups { Grouping }
 import ./judging { Judge, is_right, judge_of, picture_of, top_of }
-import ./margins { Margin, is_in_margin }
+import ./margins { Margin, is_in_margin, reaches_margin }
 import ./overlay { Distance }
 import ./picture { too_far }
 import ./rows { Upper }
@@ -35,7 +35,7 @@ pub fn find_causes(
   claim result.size == scans.pages.size and every index, found in faults_by_page {
     page = scans.pages[index]
     unusual = page.marks.filter(mark => {
-      is_unusual.get(mark.shape) == true and not is_in_margin(scans, page, mark, margin)
+      is_unusual.get(mark.shape) == true and not reaches_margin(scans, page, mark, margin)
     })
 
     result[index].size == found.size and every at, fault in found {

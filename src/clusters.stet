@@ -17,11 +17,20 @@ pub data Span { start: Size, end: Size }
 // The lines that one mark crosses.
 pub data Extent { span: Span, is_unusual: Bool }
 
+pub spec fn Span.overlaps(self, other: Span) -> Bool { @start < other.end and other.start < @end }
+
 // `marks` counts those that reach into the band. `blank` is its first stretch that none crosses.
 pub data Band { span: Span, marks: Size, unusual: Size, blank: Span? }
 
 // `letter_size` is how many lines a typical mark crosses.
 pub fn find_bands(line_count: Size, letter_size: Size, extents: [Extent]) -> List<Band> {
+  proved require every extent in extents { extent.span.start < extent.span.end }
+  claim every band in result {
+    band.marks == extents.count(extent => extent.span.overlaps(band.span))
+      and band.unusual
+        == extents.count(extent => extent.is_unusual and extent.span.overlaps(band.span))
+  }
+
   unusual = Tally.new(line_count, extents, extent => extent.is_unusual)
   if unusual.most_on_one_line() < min_unusual { return [] }
   all = Tally.new(line_count, extents, _ => true)
@@ -33,6 +42,8 @@ pub fn find_bands(line_count: Size, letter_size: Size, extents: [Extent]) -> Lis
   crossings = List.filled_by(line_count, start => all.count(Span { start, end: start + 1 }))
   var spans = List<Span>()
   for start, marks in largest_within(letter_size, crossings) {
+    invariant every span in spans { span.start < span.end <= start }
+
     line = Span { start, end: start + 1 }
     here = Share { unusual: unusual.count(line), marks }
     if not is_cluster(here, whole, line_count) { continue }
@@ -41,6 +52,18 @@ pub fn find_bands(line_count: Size, letter_size: Size, extents: [Extent]) -> Lis
     } else {
       spans.push(line)
     }
+  }
+
+  prove every span in spans {
+    all.count(span) == extents.count(extent => extent.span.overlaps(span))
+  } by {
+    overlaps_by_ends(extents, span, _ => true)
+  }
+
+  prove every span in spans {
+    unusual.count(span) == extents.count(extent => extent.is_unusual and extent.span.overlaps(span))
+  } by {
+    overlaps_by_ends(extents, span, extent => extent.is_unusual)
   }
 
   spans.map(span => Band {
@@ -92,15 +115,37 @@ fn is_cluster(line: Share, page: Share, line_count: Size) -> Bool {
 // have begun, or have ended, before line i.
 type Tally { begun: List<Size>, ended: List<Size> }
 
-fn Tally.new(line_count: Size, extents: [Extent], is_counted: fn(Extent) -> Bool) -> Tally {
+fn Tally.new(line_count: Size, extents: [Extent], is_counted: pure fn(Extent) -> Bool) -> Tally {
+  claim result.begun.size == line_count + 1 and result.ended.size == line_count + 1
+  claim every line in 0..=line_count {
+    result.begun[line] == extents.count(extent => is_counted(extent) and extent.span.start < line)
+      and result.ended[line]
+        == extents.count(extent => is_counted(extent) and extent.span.end <= line)
+  }
+
   var begun = List<Size>.filled(line_count + 1, 0), ended = List<Size>.filled(line_count + 1, 0)
-  for extent in extents {
+  for done, extent in extents {
+    invariant every line in 0..=line_count {
+      begun[line] == extents[..done].count(each => is_counted(each) and each.span.start + 1 == line)
+        and ended[line] == extents[..done].count(each => is_counted(each) and each.span.end == line)
+    }
+
     if not is_counted(extent) { continue }
     begun[extent.span.start + 1] += 1
     ended[extent.span.end] += 1
   }
 
+  spec (starts, ends) = (begun, ended)
   for line in 0..line_count {
+    invariant every later in line + 1..=line_count {
+      begun[later] == starts[later] and ended[later] == ends[later]
+    }
+
+    invariant every done in 0..=line {
+      begun[done] == extents.count(each => is_counted(each) and each.span.start < done)
+        and ended[done] == extents.count(each => is_counted(each) and each.span.end <= done)
+    }
+
     begun[line + 1] += begun[line]
     ended[line + 1] += ended[line]
   }
@@ -124,4 +169,13 @@ fn Tally.first_blank(self, span: Span) -> Span? {
   }
 
   none
+}
+
+// The marks that reach into a span are those that begin before its end, less those that have ended
+// by its start.
+proof fn overlaps_by_ends(extents: [Extent], span: Span, is_counted: fn(Extent) -> Bool) {
+  require span.start < span.end, every extent in extents { extent.span.start < extent.span.end }
+  claim extents.count(extent => is_counted(extent) and extent.span.overlaps(span))
+    == extents.count(extent => is_counted(extent) and extent.span.start < span.end)
+      - extents.count(extent => is_counted(extent) and extent.span.end <= span.start)
 }

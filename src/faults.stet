@@ -1,6 +1,7 @@
 // Finds the rows and columns of a page where unusual shapes cluster.
 import ./bands { Mark }
 import ./clusters { Band, Extent, Span }
+import ./judging { has_right_counts, is_counted }
 import ./margins { Margin, is_in_margin }
 import ./scans { Page, Scans }
 import ./typical { Norms }
@@ -31,20 +32,50 @@ pub fn find_faults(
   norms: Norms,
   margin: Margin,
 ) -> List<Fault> {
+  // A band counts the marks that reach into it, but none that's in the margin.
+  claim every fault in result { has_right_counts(fault, scans, page, is_unusual, margin) }
+
   var faults = List<Fault>()
   for axis in Axis.all {
-    extents = page.marks.filter_map(mark => {
-      if is_in_margin(scans, page, mark, margin) { return none }
-      Extent { span: span_of(scans, mark, axis), is_unusual: is_unusual[mark.shape] }
-    })
+    invariant every fault in faults { has_right_counts(fault, scans, page, is_unusual, margin) }
 
+    extents = extents_of(scans, page, is_unusual, margin, axis)
     line_count = axis.pick(page.width, page.height)
     bands = clusters.find_bands(line_count, axis.pick(norms.width, norms.height), extents)
+    prove every band in bands {
+      has_right_counts(:cluster(axis, band), scans, page, is_unusual, margin)
+    }
+
     for band in bands { faults.push(:cluster(axis, band)) }
     faults.append(find_streaks(scans, page, is_unusual, margin, axis))
   }
 
   faults
+}
+
+// Returns the lines that each mark outside the margin crosses.
+fn extents_of(
+  scans: Scans,
+  page: Page,
+  is_unusual: [Bool],
+  margin: Margin,
+  axis: Axis,
+) -> List<Extent> {
+  claim every extent in result { extent.span.start < extent.span.end }
+  claim every span: Span {
+    result.count(extent => extent.span.overlaps(span))
+        == page.marks.count(mark => is_counted(scans, page, mark, margin, axis, span))
+      and result.count(extent => extent.is_unusual and extent.span.overlaps(span))
+        == page.marks.count(
+          mark => is_unusual.get(mark.shape) == true
+            and is_counted(scans, page, mark, margin, axis, span)
+        )
+  }
+
+  page.marks.filter_map(mark => {
+    if is_in_margin(scans, page, mark, margin) { return none }
+    Extent { span: span_of(scans, mark, axis), is_unusual: is_unusual[mark.shape] }
+  })
 }
 
 // Returns the unusual marks that are streaks themselves, and then the streaks inside the others.
@@ -55,6 +86,8 @@ fn find_streaks(
   margin: Margin,
   axis: Axis,
 ) -> List<Fault> {
+  claim every fault in result { fault is :streak(_, _, _, _) }
+
   (line_count, page_length) =
     (axis.pick(page.width, page.height), axis.pick(page.height, page.width))
 

@@ -1,12 +1,13 @@
-// What the claims mean by a band's cause. None of this is built.
+// What the claims mean by a band's counts and its cause. None of this is built.
 import ./bands { Mark }
 import ./causes { Cause }
 import ./clusters { Span }
 import ./cuts { Cut }
 import ./faults { Axis, Fault }
 import ./groups { Grouping }
+import ./margins { reaches_margin }
 import ./picture { Picture }
-import ./scans { Scans }
+import ./scans { Page, Scans }
 import ./typical { Norms }
 
 // What a cut is judged by, on one axis. `usual` has the common groups' representatives.
@@ -34,10 +35,38 @@ pub spec fn top_of(mark: Mark, axis: Axis) -> Int {
   if axis is :rows { mark.top } else { mark.left }
 }
 
-pub spec fn Judge.is_in(self, mark: Mark, band: Span) -> Bool {
-  top = top_of(mark, @axis)
-  top < band.end and band.start < top + picture_of(@scans, mark.shape, @axis).height
+spec fn crosses(scans: Scans, mark: Mark, axis: Axis, band: Span) -> Bool {
+  top = top_of(mark, axis)
+  top < band.end and band.start < top + picture_of(scans, mark.shape, axis).height
 }
+
+pub spec fn is_counted(
+  scans: Scans,
+  page: Page,
+  mark: Mark,
+  margin: Int,
+  axis: Axis,
+  band: Span,
+) -> Bool {
+  not reaches_margin(scans, page, mark, margin) and crosses(scans, mark, axis, band)
+}
+
+pub spec fn has_right_counts(
+  fault: Fault,
+  scans: Scans,
+  page: Page,
+  is_unusual: [Bool],
+  margin: Int,
+) -> Bool {
+  :cluster(axis, band) = fault else return true
+  band.marks == page.marks.count(mark => is_counted(scans, page, mark, margin, axis, band.span))
+    and band.unusual == page.marks.count(
+      mark => is_unusual.get(mark.shape) == true
+        and is_counted(scans, page, mark, margin, axis, band.span)
+    )
+}
+
+pub spec fn Judge.is_in(self, mark: Mark, band: Span) -> Bool { crosses(@scans, mark, @axis, band) }
 
 // It's 0 for a mark that the cut doesn't explain.
 pub spec fn Judge.score(self, cut: Cut, mark: Mark) -> Int {

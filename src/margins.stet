@@ -5,8 +5,32 @@ import ./scans { Page, Scans }
 // How many rows or columns from each side are a page's margin. It may be larger than the page.
 pub type Margin = Int where it >= 0
 
+// Whether a mark's box reaches into the margin.
+pub spec fn reaches_margin(scans: Scans, page: Page, mark: Mark, margin: Int) -> Bool {
+  drawn = scans.catalog.picture(mark.shape)
+  margin > 0
+    and (mark.left < margin
+      or mark.top < margin
+      or page.width - (mark.left + drawn.width) < margin
+      or page.height - (mark.top + drawn.height) < margin)
+}
+
+spec fn is_outer_line(line: Int, line_count: Int, margin: Int) -> Bool {
+  0 <= line < margin or line_count - margin <= line < line_count
+}
+
 // A mark has ink on each side of its box, so there's no need to look at its pixels.
 pub inline fn is_in_margin(scans: Scans, page: Page, mark: Mark, margin: Margin) -> Bool {
+  claim result == reaches_margin(scans, page, mark, margin)
+
+  // None of the other marks has a black pixel in the margin.
+  claim result or every x: Int, y: Int {
+    if scans.catalog.picture(mark.shape).is_black(x, y) {
+      not is_outer_line(mark.left + x, page.width, margin)
+        and not is_outer_line(mark.top + y, page.height, margin)
+    }
+  }
+
   if margin == 0 { return false }
   shape = scans.outline(mark.shape)
   (left, top) = (Int(mark.left), Int(mark.top))
