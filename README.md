@@ -55,6 +55,7 @@ several pages, and all pages share their groups. Rows and columns count from 0 a
 | `-t`, `--tolerance PIXELS` | How many pixels a mark may differ in from its representative. The default is set just above the scans' noise |
 | `--rare MARKS` | A group is rare if it has at most this many marks. The default is a third of the typical mark's group |
 | `--show SHAPES` | How many common shapes to draw, and how many rare ones (30) |
+| `--margin PIXELS` | Leaves out of a page's findings the marks with a black pixel in its first or last PIXELS rows or columns (0) |
 | `--causes` | Says what the scanner did, under each band and streak. It changes nothing with `--marks` |
 | `--marks` | Lists every mark with its place, group and distance, separated by tabs, in place of the report |
 | `--threshold PERCENT` | A gray or color pixel is black below this percentage of white (50) |
@@ -83,6 +84,19 @@ each appears in many rows and columns. Scan all the pages of one run at the same
 If a page has no cluster but over half of its marks are unusual, the report says so. That page is
 distorted all over, is very dusty, or has other letters than the rest and should be read by itself.
 
+If you scan only part of a sheet, the letters that are cut off along the sides get the scanner blamed.
+`--margin 1` leaves out just the marks that touch a side, and a wider margin can take in punched holes.
+The page's findings then come from its other marks, and its heading says how many are left out:
+
+    Page 1 (standard input), 81 x 100 pixels, 100 marks (19 in the margin):
+
+- The marks in the margin are still grouped. The summary, the tolerance, what's typical, rare or
+  unusual, the sheet and `--marks` are the same with any margin. So are the numbers of rows and columns.
+- A fault that only damages marks in the margin isn't found, and "no ink" overlooks their ink.
+- A streak that's as long as the page is reported with any margin. A shorter one is left out if any of
+  its mark is in the margin.
+- A page with no such streak, and with all of its marks in the margin, is "not checked".
+
 A band's cause is the loss or gain of rows that best turns common shapes into its unusual ones, and
 likewise for columns. It's "not found" unless it explains three of those marks, and a third of them. A
 band with "no ink" gets no cause. A streak's cause, such as "black in columns 22-23, column 26", lists
@@ -106,10 +120,10 @@ the lines in which its mark is black for at least nine tenths of its length.
 | probe, overlay | Compare packed rows in up to nine positions, for small shapes and for large ones |
 | islands, matching, groups | Choose representatives, and give each shape to the closest |
 | histogram, typical, unusual | Choose the defaults, and say which shapes stand out |
-| clusters, faults | Find the bands of rows and columns, and streaks |
+| margins, clusters, faults | Leave out the margin, and find the bands of rows and columns, and streaks |
 | rows, cuts, causes | Find the rows that each mark may have lost or gained, and each fault's cause |
 | sheet, report | Write the output |
-| picture, judging, proofs/ | Say what a distance and a best cause are, and hold the lemmas. None is built |
+| picture, judging, proofs/ | Say what a distance, a band's counts and a best cause are, and hold the lemmas. None is built |
 
 On four cores with AVX-512, the 40 gray A4 pages that bench/stack.c writes take about 0.12 s and
 100 MB once they're in the disk cache, or 0.2 s with only AVX2. A page of static, with up to two
@@ -123,8 +137,8 @@ default tolerance is raised, the marks are grouped again. On an A4 page with bla
 The rules of grouping are the claims of `group_shapes` in src/groups.stet, and src/picture.stet says
 what they mean by a distance. They start from the marks as they're stored, each with its pixels and
 its count of holes, and end before the output is written. They hold for every run that finishes:
-that grouping never panics or hangs is only tested. The same goes for a band's cause, which is the claim
-of `find_causes` in src/causes.stet, in the terms of src/judging.stet.
+that grouping never panics or hangs is only tested. The same goes for a band's counts and its cause,
+which are the claims of `find_faults` and `find_causes`, in the terms of src/judging.stet.
 
 Proved, for any marks and any tolerance:
 - Every mark has exactly one group, and a group's size counts its marks.
@@ -145,6 +159,9 @@ Proved, for any marks and any tolerance:
 - A band's cause explains exactly as many of its unusual marks as it says, and no other cause scores
   higher or wins the tie. It's "not found" just if that winner explains too few, and a band with "no
   ink" has none. Finding the bands and the typical letter's size, and wording the cause, are only tested.
+- A band counts just the marks that reach into it and whose boxes are clear of the margin, and its cause
+  is judged by the unusual ones among those. So neither counts a mark with a black pixel in the margin.
+  That every mark that's left out has such a pixel is only tested.
 - No file can make reading its headers and rows index out of range, overflow or panic, wherever it's
   cut into pieces. That stops where a row is handed on to have its marks cut out.
 
@@ -162,8 +179,10 @@ Only tested:
   that's cut inside its very last number is taken to be whole.
 - Which tolerance is the default, against a plain version, and what counts as a speck or a dot.
 - That a streak that spans the page is found whatever it touches, and that the edge is never called
-  one, against the pixels of random pages.
-- The bands of rows and columns, against counting each line's marks one by one.
+  one, against the pixels of random pages, with and without a margin.
+- Where the bands of rows and columns are, against counting each line's marks one by one.
+- That a margin's marks have no part in where the bands are, in "no ink", in shorter streaks or in the
+  line for a page with no fault. That the groups, the summary and the sheet are the same with any margin.
 - A streak's cause, and that `--causes` only adds its own lines.
 - That faults are found and good scans aren't blamed, on small pages and on noisy ones of full size.
   This is a statistical judgment, with the exceptions under "Using it", and no real scanner's output
