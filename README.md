@@ -134,40 +134,44 @@ default tolerance is raised, the marks are grouped again. On an A4 page with bla
 
 ## What's proved, and what's tested
 
-The rules of grouping are the claims of `group_shapes` in src/groups.stet, and src/picture.stet says
-what they mean by a distance. They start from the marks as they're stored, each with its pixels and
-its count of holes, and end before the output is written. They hold for every run that finishes:
-that grouping never panics or hangs is only tested. The same goes for a band's counts and its cause,
-which are the claims of `find_faults` and `find_causes`, in the terms of src/judging.stet.
+The proofs about marks start from each one as it's stored, with its place, its pixels and its count of
+holes, and end before the report is written. They hold for every run that finishes. That a run doesn't
+crash or hang after reading its rows, and that each step is given the options that you typed, are only
+tested. The main claims are those of `group_shapes`, `find_faults` and `find_causes`, and their terms
+are defined in src/picture.stet and src/judging.stet.
+
+The distance between two marks is the fewest pixels that differ when they're overlaid, with each of
+their four edges at most a pixel apart. A representative qualifies for a mark if it has as many holes,
+and their distance is within the tolerance.
 
 Proved, for any marks and any tolerance:
 - Every mark has exactly one group, and a group's size counts its marks.
-- A mark is within the tolerance of its representative, which has as many holes. Its recorded
-  distance is the true count of differing pixels, in the best of the ways to overlay the two.
-- The closest representative wins, and a tie goes to the lower number. So nothing that speeds the
-  search up can hide one: the buckets, the islands, a family's radius, a block's reach, the
-  fingerprints or a lowered limit.
+- A mark's representative qualifies for it, and the recorded distance between them is the true one.
+- Of the representatives that qualify, the closest wins, and a tie goes to the lower number. No shortcut
+  in the search can hide one.
 - With the default tolerance, raised or not, the groups are those that `-t` gives for the same number.
 - A representative is in its own group, and no earlier one qualifies for it.
-- Shapes with more exact copies are chosen first. The order among those with as many is only tested.
-- Joining files keeps their pages in order, and each mark's place and pixels.
-- Looking for a mark's exact copy only finds a shape with the same pixels, whatever their hashes are.
-  That it always finds one that's there, and that the mark is stored with it, are only tested.
-- A shape is unusual just if its group is rare, and no common group's representative with no more
-  holes is within its allowance. What counts as rare, and how the allowance grows from the tolerance
-  to twice that, are only tested.
-- A band's cause explains exactly as many of its unusual marks as it says, and no other cause scores
-  higher or wins the tie. It's "not found" just if that winner explains too few, and a band with "no
-  ink" has none. Finding the bands and the typical letter's size, and wording the cause, are only tested.
-- A band counts just the marks that reach into it and whose boxes are clear of the margin, and its cause
-  is judged by the unusual ones among those. So neither counts a mark with a black pixel in the margin.
-  That every mark that's left out has such a pixel is only tested.
-- No file can make reading its headers and rows index out of range, overflow or panic, wherever it's
-  cut into pieces. That stops where a row is handed on to have its marks cut out.
+- Shapes with more exact copies become representatives first. The order among those with as many is
+  only tested.
+- Looking for a mark's exact copy only finds a shape with the same pixels. That it always finds one
+  that's there, and that the mark is stored with it, are only tested.
+- Joining two files keeps the order of each one's pages, and each mark's place and pixels. That files
+  are joined in the order that you name them is only tested.
+- A shape is unusual just if its group is rare and it isn't near any common group's representative that
+  has as many holes or fewer. "Near" is a limit between the tolerance and twice that. The exact limit,
+  and what counts as rare, are only tested.
+- A band counts just the marks that reach into it and whose boxes are clear of the margin. So neither
+  it nor its cause counts a mark with a black pixel in the margin. That every mark that's left out has
+  such a pixel is only tested. So are where the bands are, and which have "no ink".
+- A band's cause explains exactly as many of its unusual marks as it says, and no other cause fits them
+  better, by the score in NOTES.md. It's "not found" just if the best one explains too few, and a band
+  with "no ink" has none. The typical letter's size, which limits the causes tried, is only tested.
+- No file can crash the reading of its headers and rows, however it's damaged. That doesn't cover
+  running out of memory, or cutting marks out of the rows.
 
-Checked on every run, since the proofs of distances start from it: a mark's ink is inside its box.
-For a mark over 252 pixels wide or tall, so are the order of its pieces and its count of ink. So are
-those of any mark that's turned on its side to find a cause in columns.
+Checked on every run, and not proved: a mark's ink is inside its box. For a mark that's over 252 pixels
+wide or tall, or that's tried for a cause in columns, its pixels' order and count are checked too. If a
+check fails, the command stops.
 
 Only tested:
 - Cutting marks out, against joining runs alone. Joining runs into marks and counting holes, against
@@ -178,12 +182,12 @@ Only tested:
 - Reading each format, and refusing a damaged file as soon as the damage is met. A plain PGM or PPM
   that's cut inside its very last number is taken to be whole.
 - Which tolerance is the default, against a plain version, and what counts as a speck or a dot.
-- That a streak that spans the page is found whatever it touches, and that the edge is never called
-  one, against the pixels of random pages, with and without a margin.
+- That a streak that spans the page is found whatever it touches, if its mark is unusual, and that the
+  edge is never called one, against the pixels of random pages, with and without a margin.
 - Where the bands of rows and columns are, against counting each line's marks one by one.
 - That a margin's marks have no part in where the bands are, in "no ink", in shorter streaks or in the
   line for a page with no fault. That the groups, the summary and the sheet are the same with any margin.
 - A streak's cause, and that `--causes` only adds its own lines.
 - That faults are found and good scans aren't blamed, on small pages and on noisy ones of full size.
-  This is a statistical judgment, with the exceptions under "Using it", and no real scanner's output
-  has been tried.
+  This is a statistical judgment, with the exceptions under "Using it" and in REVIEWS.md, and no real
+  scanner's output has been tried.
