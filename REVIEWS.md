@@ -73,3 +73,82 @@ A good scan is blamed, or can't be judged:
 
 Speed: `--causes` took 93 s on a 600 dpi A4 page of 27% black static, against 5 s without it, to say "not
 found" twice. With `--rare 1` as well, a page of 22% was stopped after 200 s.
+
+## 2027-01-09, at d3dfebe
+
+### What was tried
+This review looked where the one above didn't, and doesn't repeat its findings, which still stand.
+- About 470 good A4 pages of DejaVu letters, tilted by up to a degree, from 200 to 1,200 dpi. Then pages
+  with lost, repeated, white and shifted rows, and broken streaks, at rising levels of noise. All were
+  simulated. No real scanner's output was available.
+- One scan given two and three times.
+- Nothing was wrong with letters over 252 pixels tall, with one core against four, or with a file that
+  was replaced or cut short while being read. On a clean page, the cause of 1 to 12 lost or extra rows
+  had the right count, and was at most two rows out.
+
+Bugs 1 and 3 start from this page of 900 rings, each about as large as an o at 300 dpi. It's tilted by
+0.14 degrees, and `noise` is how many pixels a ring's outline may wander.
+
+    import math, random
+    random.seed(1)
+    def scan(noise, bar=False):
+        page = [[0] * 1240 for _ in range(1240)]
+        for i in range(30):
+            for j in range(30):
+                cx, cy = 40 + 40 * j - i / 10, 40 + 40 * i + j / 10
+                for y in range(int(cy) - 17, int(cy) + 18):
+                    for x in range(int(cx) - 17, int(cx) + 18):
+                        r = math.hypot(x - cx, y - cy)
+                        off = min(12 - r, abs(y - cy)) if bar and r < 12 else abs(r - 12)
+                        page[y][x] = int(off + random.uniform(-noise, noise) < 2.5)
+        return page
+    # A case goes here.
+    print("P1", 1240, len(page), *(pixel for row in page for pixel in row))
+
+### Bugs, worst first
+**1. On a somewhat noisy scan, five lost rows pass as good,** though a cleaner or a noisier one shows them.
+- Input: `page = scan(0.5); del page[638:643]`. That takes five rows out of all 30 rings in one line.
+- Right answer: `rows 626-651: 30 of 30 marks are unusual`, as it prints with a noise of 0.4 or 0.6, or
+  with `-t 75`. Failing that, "not checked". Rule 5 says that the rows are pointed out, and none of
+  README.md's exceptions fits. The fault is in one letter of 30, and leaves it too short to share a
+  group with a sound one at any tolerance.
+- It printed `no cluster of unusual shapes`, with no warning.
+- A noise of 0.55 does the same, and so do other seeds. Two white rows also pass, with
+  `page = scan(0.5); page[640:642] = [[0] * 1240] * 2`. So did noisy A4 pages of e's at 300 dpi with five
+  rows lost, alone and three together.
+
+**2. Giving a noisy scan twice hides its fault.** Overlapping wildcards, or a copy in the folder, do that.
+- Input: `shapesort src/samples/noisy.pbm src/samples/noisy.pbm`.
+- Right answer: `rows 37-48: 10 of 10 marks are unusual` on both pages, as it prints for the file alone,
+  or else "not checked". The copy has the same fault, in the same share of the letters (rule 5).
+- It printed `no cluster of unusual shapes` for both, and the tolerance fell from 59 to 39.
+- With three copies, the tolerance is 2 and each page passes. Even an A4 page with lost rows that's
+  "not checked" by itself passed when it was given three times. sample.pbm, which is crisp, isn't affected.
+
+**3. A good page of e's is blamed if it lies slightly askew,** as nearly any sheet does.
+- Input: `page = scan(0.2, bar=True)`, which gives each ring a crossbar like an e's. Nothing is damaged.
+- Right answer: `no cluster of unusual shapes`, by rule 5. README.md recommends a page of e's, and its
+  exception is for straight-sided letters such as H and l.
+- It printed six bands, such as `columns 225-252: 30 of 30 marks are unusual`. A noise of 0.1 or 0.3
+  gives three.
+- Real letters do it too. Of 20 good A4 pages of 12-point DejaVu Sans e's at 600 dpi, tilted by 0.1 to
+  0.9 degrees, 11 were blamed when read one by one. Read together, 17 were, with 100 bands. NOTES.md
+  allows for one page in twenty. Another page got `cause: 1 column lost before column 1646`.
+- It was much rarer on cleaner pages and at 300 dpi, and no page of o's or s's was blamed.
+
+### For the owner to decide
+Each of these follows a rule in README.md or NOTES.md, but could hurt a user. `fill` and the page of o's
+are those of the first review.
+- **A long loss gets a confident cause that's far too small.** With `del page[203:216]`, 13 rows are lost,
+  and it says `1 row lost before row 202 (explains 30 marks)`. On A4, 125 lost rows were given as 5, and
+  20 as 14. Losing just one line's height, `del page[203:215]`, passes. README.md doesn't warn that whole
+  lines of text go uncounted.
+- **The gap between two letters is reported as "no ink",** which reads like a dead sensor, and takes away
+  the cause. Deleting columns 215 and 203 gives `columns 200-217: 60 of 60 marks are unusual, with no ink
+  in columns 207-210`. Column 203 alone gets its right cause.
+- **A streak under half of the page's height passes,** as `fill(104, 0, 1, 195)` does, which joins 15
+  letters. So does one of 1,700 pixels on A4 at 300 dpi, and so does a blot, `fill(100, 100, 150, 150)`.
+- **A color scanner's dead red or blue sensor passes.** Its cyan or yellow line is lighter than the
+  default threshold. A dead green one is found. README.md doesn't say that colors are judged by brightness.
+- **A strip with two lines of text can't show a fault in columns,** since a cluster takes three marks. It
+  gets `no cluster of unusual shapes`, and not "not checked".
