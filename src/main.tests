@@ -714,3 +714,18 @@ test "no margin hides a streak that spans the page" with scenarios {
       == ["columns 22-26: a streak, 79 pixels long", "cause: not found"]
   })
 }
+
+// Ten lines of ten rings with somewhat rough outlines. The fifth line has lost five rows.
+const rings_scan: [u8] = embed "samples/rings.pbm"
+
+test "lost rows are found on a scan whose noise splits its letters into small groups"
+    with scenarios {
+  with_tool(() => {
+    expect short_report(model.read_page(rings_scan).0).lines() == [
+      "100 marks on 1 page, in 4 groups, with a tolerance of 74 pixels.",
+      "",
+      "Page 1 (standard input), 400 x 395 pixels, 100 marks:",
+      "  rows 166-190: 10 of 10 marks are unusual",
+    ]
+  })
+}
