@@ -1,6 +1,8 @@
 import random
 import ./bitmap { Bitmap }
-import ./drawings { add_page, is_black, page_of, page_where, scans_of, with_blank_row, without_row }
+import ./drawings {
+  add_page, is_black, page_of, page_where, scans_of, turned, with_blank_row, without_row,
+}
 import ./typical
 
 // Ten lines of thirty letters, each of which is a z with this chance, or else an e.
@@ -43,4 +45,36 @@ test "a page is passed if up to half of its marks are unusual" {
     == "no cluster of unusual shapes"
   expect why_no_faults(scans, page, [true, true, false], norms, 0)
     == "no cluster, but 3 of 4 marks are unusual, which could hide one"
+}
+
+// Returns the lines that the report has about a page, with the default options.
+fn findings(page: Bitmap) -> List<Text> {
+  scans = scans_of(page)
+  grouping = typical.group_above_noise(scans)
+  text = full(scans, grouping, Norms.of(scans, grouping, none), 0, 0, false)
+  text.lines()[3..].map(line => "{line.trim()}")
+}
+
+// Twenty lines of twenty rings, each about as large as an o at 300 dpi, on a page that's slightly
+// askew. `noise` is how many pixels a ring's outline may wander.
+fn ring_page(noise: F64, edit rng: random.Rng) -> Bitmap {
+  page_where(800, 800, (x, y) => {
+    (across, down) = (F64(x % 40 - 20) + F64(y / 40) / 10.0, F64(y % 40 - 20) - F64(x / 40) / 10.0)
+    off_stroke = ((across * across + down * down).sqrt() - 12.0).abs()
+    off_stroke + noise * (2.0 * rng.float() - 1.0) < 2.5
+  })
+}
+
+// The default tolerance is a guess, which needn't suit every page, so these have a fixed seed.
+test "from crisp to rough outlines, five lost lines are found, and nothing else is" {
+  var rng = random.new(1)
+  good = ring_page(F64(each(0..=14)) / 20.0, edit rng)
+  expect findings(good) == ["no cluster of unusual shapes"]
+  short = page_where(800, 795, (x, y) => is_black(good, x, if y < 178 { y } else { y + 5 }))
+  for (page, noun) in [(short, "rows"), (turned(short), "columns")] {
+    found = findings(page)
+    expect found.size == 1
+      and found[0].starts_with("{noun} 16")
+      and found[0].ends_with(": 20 of 20 marks are unusual")
+  }
 }

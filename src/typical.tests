@@ -135,9 +135,7 @@ fn plain_tolerances(scans: Scans) -> List<Int> {
   tolerances
 }
 
-test "the default tolerance is the plain version's, however noisy the letters are" (seed: u32) {
-  var rng = random.new(seed)
-  scans = ragged_blocks(edit rng)
+fn plain_before_last_step(scans: Scans) -> Int {
   tried = plain_tolerances(scans).map(tolerance => group_shapes(scans, tolerance))
   noise = plain_median(scans, number => tried[0].memberships[number].distance)
   var expected = min(tried[0].tolerance, 3 * noise + 2)
@@ -148,7 +146,24 @@ test "the default tolerance is the plain version's, however noisy the letters ar
     expected = tried[0].tolerance
   }
 
-  expect group_above_noise(scans) == group_shapes(scans, expected)
+  expected
+}
+
+fn plain_default(scans: Scans) -> Int {
+  most = plain_median(scans, number => scans.outline(number).ink) / 3
+  var tolerance = plain_before_last_step(scans)
+  loop {
+    next = min((3 * tolerance + 1) / 2, most)
+    sizes = [tolerance, next].map(tried => plain_group_size(scans, group_shapes(scans, tried)))
+    if sizes[0] >= 100 or sizes[1] < 5 * sizes[0] { return tolerance }
+    tolerance = next
+  }
+}
+
+test "the default tolerance is the plain version's, however noisy the letters are" (seed: u32) {
+  var rng = random.new(seed)
+  scans = ragged_blocks(edit rng)
+  expect group_above_noise(scans) == group_shapes(scans, plain_default(scans))
 }
 
 test "letters too noisy to start with are checked, if the highest tolerance will do" (seed: u32) {
