@@ -20,8 +20,9 @@
 6. A damaged file is refused with a message. It never crashes the command or gives half a report.
 7. A streak that spans the page outside its edges is reported whatever it touches, if its mark is
    unusual. The scan's edge is never called a streak.
-8. A scan whose typical letter has a group of three or more at the starting tolerance keeps its groups
-   and its speed: its tolerance is never raised, nor lowered so far that this group has fewer than three.
+8. A scan whose typical letter has a group of 100 or more before the default tolerance's last step keeps
+   its groups and its speed: that step isn't tried. If this group has three or more marks at the starting
+   tolerance, no other step raises it, and it's never lowered so far that the group has fewer than three.
 9. A band's printed cause explains exactly as many marks as it says, and no other cause scores higher.
 10. `--causes` only adds its own lines. The tolerance, groups, bands and streaks are the same without it.
 11. A mark in the margin is never counted in a band, or in a band's cause.
@@ -46,6 +47,9 @@
 - If there's no such value, or nothing was raised, the default is the lesser of the starting tolerance
   and 2 more than three times the typical distance under it. But the starting tolerance is kept if the
   lower one would take the typical letter's group from three or more marks to fewer than three.
+- Either way, there's one last step. While the typical letter's group has fewer than 100 marks, the default
+  is tried raised by half of itself, rounded up, but never past that third of the ink. That value is taken
+  if it makes the group at least five times as large, and else the step ends.
 - `--marks` has the same default, and `--rare` has no part in it. Straight-sided letters get no extra
   tolerance, since a thinner stroke looks like a lost line.
 - A shape is unusual if its group is much smaller than the typical one, and a cluster is a band of rows

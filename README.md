@@ -74,6 +74,9 @@ each appears in many rows and columns. Scan all the pages of one run at the same
 - If the noise leaves most letters in groups of one or two, the default tolerance is raised until
   they're in groups of ten or more, if a third of their ink is enough for that. A raised tolerance can
   hide a single lost row. If a noisy scan still gets "not checked", give it a higher `-t`.
+- While the typical letter's group has fewer than 100 marks, the default is also raised by half, if that
+  makes the group five times as large. This is a guess. Heavy noise can still hide a fault, and so can
+  light noise if there are only a hundred or so letters. So try a higher `-t` too.
 - A fault isn't found if it changes over about a quarter of all the letters in the same way.
 - The scan's black edge is never called a streak. The edge is the rows or columns from each side
   inward, for as long as each is at least nine tenths black.
@@ -128,8 +131,8 @@ the lines in which its mark is black for at least nine tenths of its length.
 On four cores with AVX-512, the 40 gray A4 pages that bench/stack.c writes take about 0.12 s and
 100 MB once they're in the disk cache, or 0.2 s with only AVX2. A page of static, with up to two
 million marks, takes 3 to 4 s. Marks over 252 pixels wide or tall are compared pair by pair, so a page
-of 32,000 such lines that all differ by more than the tolerance takes four minutes. Each time that the
-default tolerance is raised, the marks are grouped again. On an A4 page with black edges and 34 bands,
+of 32,000 such lines that all differ by more than the tolerance takes four minutes. Each time that a
+higher default tolerance is tried, the marks are grouped again. On an A4 page with black edges and 34 bands,
 `--causes` adds about 0.01 s. That grows with the unusual marks times the common groups of their width.
 
 ## What's proved, and what's tested

@@ -8,18 +8,23 @@ import ./shape { Outline }
 const shapes_per_job = 1 << 14
 
 // Groups the marks with a tolerance that's just above the scans' noise.
-//
-// Noise grows with a letter's outline, so it starts from a share of the width plus the height. On
-// noisy pages from 150 to 600 dpi, five sixths mostly showed one lost row, and 1.5 mostly hid it. A
-// crisp scan can do with far less, so it's tightened if the marks turn out to be much closer to
-// their representatives than that.
 pub fn group_above_noise(scans: Scans) -> Grouping {
   // Whichever tolerance is chosen, the groups are those for the one that's printed.
   claim result == group_shapes(scans, result.tolerance)
 
   letters = Letters.of(scans)
-  span = letters.median(number => scans.outline(number).width + scans.outline(number).height)
   highest = letters.median(number => scans.outline(number).ink) / 3
+  join_splinters(scans, letters, first_guess(scans, letters, highest), highest)
+}
+
+// Noise grows with a letter's outline, so it starts from a share of the width plus the height. On
+// noisy pages from 150 to 600 dpi, five sixths mostly showed one lost row, and 1.5 mostly hid it. A
+// crisp scan can do with far less, so it's tightened if the marks turn out to be much closer to
+// their representatives than that.
+fn first_guess(scans: Scans, letters: Letters, highest: Int) -> Grouping {
+  claim result == group_shapes(scans, result.tolerance)
+
+  span = letters.median(number => scans.outline(number).width + scans.outline(number).height)
   loose = group_shapes(scans, min(5 * span / 6, highest))
 
   // If the noise is above that, most letters are their own representatives, and only seem crisp.
@@ -27,7 +32,7 @@ pub fn group_above_noise(scans: Scans) -> Grouping {
   if not is_grouped {
     var tolerance = loose.tolerance
     while tolerance < highest {
-      tolerance = min(tolerance + tolerance.ceil_div(2), highest)
+      tolerance = step_up(tolerance, highest)
       raised = group_shapes(scans, tolerance)
       if letters.group_size(raised) >= 10 { return raised }
     }
@@ -41,6 +46,24 @@ pub fn group_above_noise(scans: Scans) -> Grouping {
   lowered = group_shapes(scans, tight)
   if is_grouped and letters.group_size(lowered) < 3 { loose } else { lowered }
 }
+
+// Noise that's near the tolerance splits a letter into many small groups, and a line of damaged
+// copies isn't rare beside those. It shows in how much larger they get with a little more.
+fn join_splinters(scans: Scans, letters: Letters, take guess: Grouping, highest: Int) -> Grouping {
+  claim result == guess or result == group_shapes(scans, result.tolerance)
+
+  var grouping = guess, size = letters.group_size(grouping)
+  while size < 100 and grouping.tolerance < highest {
+    raised = group_shapes(scans, step_up(grouping.tolerance, highest))
+    raised_size = letters.group_size(raised)
+    if raised_size < 5 * size { break }
+    (grouping, size) = (raised, raised_size)
+  }
+
+  grouping
+}
+
+fn step_up(tolerance: Int, highest: Int) -> Int { min(tolerance + tolerance.ceil_div(2), highest) }
 
 // The size of a typical letter, and the most marks that a rare group can have.
 pub data Norms { width: Size, height: Size, rare_size: Size }
