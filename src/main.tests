@@ -212,7 +212,7 @@ test "a lost row and a streak are found beside an edge that isn't all black" wit
       "49 marks on 1 page, in 3 groups, with a tolerance of 2 pixels.",
       "",
       "Page 1 (standard input), 73 x 68 pixels, 49 marks:",
-      "  rows 16-21: 9 of 9 marks are unusual",
+      "  rows 16-21: 8 of 8 marks are unusual",
       "  column 12: a streak, 68 pixels long",
     ]
   })
@@ -491,7 +491,7 @@ test "one cause explains different letters, but not the black edge" with scenari
       "85 marks on 1 page, in 7 groups, with a tolerance of 2 pixels.",
       "",
       "Page 1 (standard input), 100 x 72 pixels, 85 marks:",
-      "  rows 24-28: 13 of 13 marks are unusual",
+      "  rows 24-28: 12 of 12 marks are unusual",
       "    cause: 2 rows lost before row 25 (explains 12 marks)",
     ]
   })
@@ -726,6 +726,52 @@ test "lost rows are found on a scan whose noise splits its letters into small gr
       "",
       "Page 1 (standard input), 400 x 395 pixels, 100 marks:",
       "  rows 166-190: 10 of 10 marks are unusual",
+    ]
+  })
+}
+
+test "streaks and black edges don't get sound rows blamed" with scenarios {
+  page = typed_page(125, 119, 16, 12, 9)
+  pages = [
+    with_ink(page, (x, _) => x is 38 | 62 | 86),
+    with_ink(page, (x, y) => x < 3 or x >= 122 or (x, y) == (50, 4)),
+  ]
+
+  with_tool(() => {
+    expect report_lines("", pages) == [
+      "222 marks on 2 pages, in 4 groups, with a tolerance of 2 pixels.",
+      "",
+      "Page 1 (standard input), 125 x 119 pixels, 111 marks:",
+      "  column 38: a streak, 119 pixels long",
+      "  column 62: a streak, 119 pixels long",
+      "  column 86: a streak, 119 pixels long",
+      "Page 2 (standard input), 125 x 119 pixels, 111 marks:",
+      "  no cluster of unusual shapes",
+    ]
+  })
+}
+
+test "a black edge doesn't turn a white row into lost rows" with scenarios {
+  page = with_ink(with_blank_row(typed_page(81, 99, 6, 9, 9), 38), (x, _) => x < 2)
+  with_tool(() => {
+    expect report_lines("--causes", [page]) == [
+      "91 marks on 1 page, in 4 groups, with a tolerance of 2 pixels.",
+      "",
+      "Page 1 (standard input), 81 x 99 pixels, 91 marks:",
+      "  rows 36-42: 18 of 18 marks are unusual, with no ink in row 38",
+    ]
+  })
+}
+
+test "letters that are stretched count in a band, but a streak beside them doesn't" with scenarios {
+  page = with_ink(with_extra_rows(typed_page(105, 99, 6, 12, 9), 39, 20), (x, _) => x == 52)
+  with_tool(() => {
+    expect report_lines("", [page]) == [
+      "109 marks on 1 page, in 3 groups, with a tolerance of 2 pixels.",
+      "",
+      "Page 1 (standard input), 105 x 119 pixels, 109 marks:",
+      "  rows 36-62: 12 of 12 marks are unusual",
+      "  column 52: a streak, 119 pixels long",
     ]
   })
 }
