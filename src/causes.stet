@@ -5,8 +5,8 @@ import ./clusters { Span }
 import ./cuts { Cut }
 import ./faults { Axis, Fault }
 import ./groups { Grouping }
-import ./judging { Judge, is_right, judge_of, picture_of, top_of }
-import ./margins { Margin, is_in_margin, reaches_margin }
+import ./judging { Judge, has_a_part, is_right, judge_of, picture_of, top_of }
+import ./margins { Margin, is_in_margin }
 import ./overlay { Distance }
 import ./picture { too_far }
 import ./rows { Upper }
@@ -34,11 +34,12 @@ pub fn find_causes(
   require faults_by_page.size == scans.pages.size
   claim result.size == scans.pages.size and every index, found in faults_by_page {
     page = scans.pages[index]
-    unusual = page.marks.filter(mark => {
-      is_unusual.get(mark.shape) == true and not reaches_margin(scans, page, mark, margin)
-    })
-
     result[index].size == found.size and every at, fault in found {
+      unusual = page.marks.filter(mark => {
+        is_unusual.get(mark.shape) == true
+          and has_a_part(scans, page, mark, norms, margin, fault.axis())
+      })
+
       is_right(result[index][at], fault, unusual, judge_of(scans, grouping, norms, fault.axis()))
     }
   }

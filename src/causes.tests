@@ -137,6 +137,17 @@ fn plain_turn(shape: Shape, axis: Axis) -> Shape {
   drawings.largest_shape(page_where(shape.height, shape.width, (x, y) => pixels.has((x, y))))
 }
 
+fn plain_is_too_long(scans: Scans, page: Page, mark: Mark, norms: Norms, axis: Axis) -> Bool {
+  height = plain_turn(scans.shape(mark.shape), axis).height
+  (lines, letter) = if axis is :rows {
+    (page.height, norms.height)
+  } else {
+    (page.width, norms.width)
+  }
+
+  height >= lines - height and height > 3 * letter
+}
+
 // The plain version tries every cause in the order that wins ties, and really cuts the shapes.
 fn plain_cause(
   scans: Scans,
@@ -153,6 +164,7 @@ fn plain_cause(
     .map(group => plain_turn(scans.shape(group.representative), axis))
   marks = page.marks.filter_map(mark => {
     if model.plain_gap(scans, page, mark) < margin { return none }
+    if plain_is_too_long(scans, page, mark, norms, axis) { return none }
     shape = plain_turn(scans.shape(mark.shape), axis)
     top = Int(if axis is :rows { mark.top } else { mark.left })
     is_counted = top < band.span.end and top + shape.height > band.span.start
@@ -219,6 +231,25 @@ test "a page's bands are those that it would have without the marks in its margi
     without = faults.find_faults(scans, Page { ..page, marks }, is_unusual, norms, 0)
     expect found.filter(fault => fault is :cluster(_, _))
       == without.filter(fault => fault is :cluster(_, _))
+  }
+}
+
+test "its bands on one axis are those that it would have without the marks that are too long" (
+  seed: u32,
+) {
+  var rng = random.new(seed)
+  (scans, grouping, norms) = damaged_scans(edit rng)
+  is_unusual = unusual.unusual_shapes(scans, grouping, norms)
+  for page in scans.pages {
+    for axis in Axis.all {
+      marks = page.marks.filter(mark => not plain_is_too_long(scans, page, mark, norms, axis))
+      bands = [page, Page { ..page, marks }].map(tried => {
+        faults.find_faults(scans, tried, is_unusual, norms, 0)
+          .filter(fault => fault is :cluster(_, _) and fault.axis() == axis)
+      })
+
+      expect bands[0] == bands[1]
+    }
   }
 }
 

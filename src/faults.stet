@@ -32,18 +32,23 @@ pub fn find_faults(
   norms: Norms,
   margin: Margin,
 ) -> List<Fault> {
-  // A band counts the marks that reach into it, but none that's in the margin.
-  claim every fault in result { has_right_counts(fault, scans, page, is_unusual, margin) }
+  // A band counts the marks that reach into it, but none that's in the margin, or is too tall for
+  // a band of rows or too wide for one of columns.
+  claim every fault in result {
+    has_right_counts(fault, scans, page, is_unusual, norms, margin)
+  }
 
   var faults = List<Fault>()
   for axis in Axis.all {
-    invariant every fault in faults { has_right_counts(fault, scans, page, is_unusual, margin) }
+    invariant every fault in faults {
+      has_right_counts(fault, scans, page, is_unusual, norms, margin)
+    }
 
-    extents = extents_of(scans, page, is_unusual, margin, axis)
+    extents = extents_of(scans, page, is_unusual, norms, margin, axis)
     line_count = axis.pick(page.width, page.height)
     bands = clusters.find_bands(line_count, axis.pick(norms.width, norms.height), extents)
     prove every band in bands {
-      has_right_counts(:cluster(axis, band), scans, page, is_unusual, margin)
+      has_right_counts(:cluster(axis, band), scans, page, is_unusual, norms, margin)
     }
 
     for band in bands { faults.push(:cluster(axis, band)) }
@@ -58,17 +63,18 @@ fn extents_of(
   scans: Scans,
   page: Page,
   is_unusual: [Bool],
+  norms: Norms,
   margin: Margin,
   axis: Axis,
 ) -> List<Extent> {
   claim every extent in result { extent.span.start < extent.span.end }
   claim every span: Span {
     result.count(extent => extent.span.overlaps(span))
-        == page.marks.count(mark => is_counted(scans, page, mark, margin, axis, span))
+        == page.marks.count(mark => is_counted(scans, page, mark, norms, margin, axis, span))
       and result.count(extent => extent.is_unusual and extent.span.overlaps(span))
         == page.marks.count(
           mark => is_unusual.get(mark.shape) == true
-            and is_counted(scans, page, mark, margin, axis, span)
+            and is_counted(scans, page, mark, norms, margin, axis, span)
         )
   }
 

@@ -40,15 +40,32 @@ spec fn crosses(scans: Scans, mark: Mark, axis: Axis, band: Span) -> Bool {
   top < band.end and band.start < top + picture_of(scans, mark.shape, axis).height
 }
 
+// A mark has no part in bands of rows if it's in the margin or too tall. Likewise for columns.
+pub spec fn has_a_part(
+  scans: Scans,
+  page: Page,
+  mark: Mark,
+  norms: Norms,
+  margin: Int,
+  axis: Axis,
+) -> Bool {
+  drawn = scans.catalog.picture(mark.shape)
+  is_too_tall = 2 * drawn.height >= page.height and drawn.height > 3 * norms.height
+  is_too_wide = 2 * drawn.width >= page.width and drawn.width > 3 * norms.width
+  not reaches_margin(scans, page, mark, margin)
+    and not (if axis is :rows { is_too_tall } else { is_too_wide })
+}
+
 pub spec fn is_counted(
   scans: Scans,
   page: Page,
   mark: Mark,
+  norms: Norms,
   margin: Int,
   axis: Axis,
   band: Span,
 ) -> Bool {
-  not reaches_margin(scans, page, mark, margin) and crosses(scans, mark, axis, band)
+  has_a_part(scans, page, mark, norms, margin, axis) and crosses(scans, mark, axis, band)
 }
 
 pub spec fn has_right_counts(
@@ -56,13 +73,15 @@ pub spec fn has_right_counts(
   scans: Scans,
   page: Page,
   is_unusual: [Bool],
+  norms: Norms,
   margin: Int,
 ) -> Bool {
   :cluster(axis, band) = fault else return true
-  band.marks == page.marks.count(mark => is_counted(scans, page, mark, margin, axis, band.span))
+  band.marks
+      == page.marks.count(mark => is_counted(scans, page, mark, norms, margin, axis, band.span))
     and band.unusual == page.marks.count(
       mark => is_unusual.get(mark.shape) == true
-        and is_counted(scans, page, mark, margin, axis, band.span)
+        and is_counted(scans, page, mark, norms, margin, axis, band.span)
     )
 }
 

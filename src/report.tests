@@ -1,7 +1,8 @@
 import random
 import ./bitmap { Bitmap }
 import ./drawings {
-  add_page, is_black, page_of, page_where, scans_of, turned, with_blank_row, without_row,
+  add_page, is_black, page_of, page_where, printed_page, scans_of, turned, with_blank_row,
+  without_row,
 }
 import ./typical
 
@@ -77,4 +78,26 @@ test "from crisp to rough outlines, five lost lines are found, and nothing else 
       and found[0].starts_with("{noun} 16")
       and found[0].ends_with(": 20 of 20 marks are unusual")
   }
+}
+
+test "no black lines or edges down a good page get its rows blamed, nor the reverse" (seed: u32) {
+  var rng = random.new(seed)
+
+  // Each covers at least half of the page's height, and may run through letters. One speck lies
+  // anywhere.
+  lines = List.filled_by(rng.below(6), _ => {
+    (left, length) = ([0, 164, rng.below(166)][rng.below(3)], 42 + rng.below(42))
+    (left, 1 + rng.below(3), rng.below(84 - length), length)
+  })
+
+  letters = printed_page()
+  speck = (rng.below(166), rng.below(83))
+  page = page_where(166, 83, (x, y) => {
+    is_black(letters, x % 83, y) or (x, y) == speck or lines.any(((left, width, top, length)) => {
+      0 <= x - left < width and 0 <= y - top < length
+    })
+  })
+
+  expect not findings(page).any(line => line.starts_with("row"))
+  expect not findings(turned(page)).any(line => line.starts_with("column"))
 }
