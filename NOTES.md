@@ -27,6 +27,8 @@
 10. `--causes` only adds its own lines. The tolerance, groups, bands and streaks are the same without it.
 11. A mark in the margin is never counted in a band, or in a band's cause.
 12. The margin never changes a mark's group.
+13. A mark that's too tall is never counted in a band of rows or its cause, nor one that's too wide in a
+    band of columns or its cause.
 
 ## Other rules that a user would notice
 - Black pixels that touch, even at a corner, are one mark. So the dot of an i is a mark of its own,
@@ -60,6 +62,10 @@
   the tolerance for this. It doesn't change the mark's group.
 - A row or column is in a cluster if at least three unusual marks cross it, and chance would give so
   many on fewer than one page in twenty. Bands that are at most four pixels apart are joined.
+- A mark is too tall if it covers at least half of the page's height, and is over three times as tall as
+  the typical letter. It has no part in bands of rows: their counts, the rate on the rest of the page,
+  "no ink" or their causes. It counts everywhere else, so as a common group's representative, it can
+  still be what other marks are compared with for a cause. Likewise for too wide, and columns.
 - An unusual mark is itself a streak of columns if it covers half of the page's height, is at least
   eight times as long as it's wide, and reaches neither the page's first or last column nor the scan's
   edge. A printed rule can be one. This rule and the next hold likewise for rows.

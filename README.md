@@ -80,6 +80,8 @@ each appears in many rows and columns. Scan all the pages of one run at the same
 - A fault isn't found if it changes over about a quarter of all the letters in the same way.
 - The scan's black edge is never called a streak. The edge is the rows or columns from each side
   inward, for as long as each is at least nine tenths black.
+- Bands of rows leave out a mark that covers half of the page's height and is over three times as tall
+  as the typical letter, as a streak or an edge is. "No ink" overlooks it too. Likewise for columns.
 - A printed frame or table isn't reported, unless one of its lines runs right across the scan.
 - A streak in the edge isn't found. Nor is one that touches an edge or another streak without spanning
   the page, which means being black from its first row to its last, or its first column to its last.
@@ -163,9 +165,10 @@ Proved, for any marks and any tolerance:
 - A shape is unusual just if its group is rare and it isn't near any common group's representative that
   has as many holes or fewer. "Near" is a limit between the tolerance and twice that. The exact limit,
   and what counts as rare, are only tested.
-- A band counts just the marks that reach into it and whose boxes are clear of the margin. So neither
-  it nor its cause counts a mark with a black pixel in the margin. That every mark that's left out has
-  such a pixel is only tested. So are where the bands are, and which have "no ink".
+- A band counts just the marks that reach into it, whose boxes are clear of the margin, and that aren't
+  too tall for a band of rows or too wide for one of columns. So neither it nor its cause counts such a
+  mark, or one with a black pixel in the margin. That a box in the margin has such a pixel is only
+  tested. So are the typical letter's size, where the bands are, and which have "no ink".
 - A band's cause explains exactly as many of its unusual marks as it says, and no other cause fits them
   better, by the score in NOTES.md. It's "not found" just if the best one explains too few, and a band
   with "no ink" has none. The typical letter's size, which limits the causes tried, is only tested.
@@ -188,6 +191,7 @@ Only tested:
 - That a streak that spans the page is found whatever it touches, if its mark is unusual, and that the
   edge is never called one, against the pixels of random pages, with and without a margin.
 - Where the bands of rows and columns are, against counting each line's marks one by one.
+- That marks that are too tall or too wide have no part in where the bands are, or in "no ink".
 - That a margin's marks have no part in where the bands are, in "no ink", in shorter streaks or in the
   line for a page with no fault. That the groups, the summary and the sheet are the same with any margin.
 - A streak's cause, and that `--causes` only adds its own lines.

@@ -5,8 +5,8 @@ import ./clusters { Span }
 import ./cuts { Cut }
 import ./faults { Axis, Fault }
 import ./groups { Grouping }
-import ./judging { Judge, has_a_part, is_right, judge_of, picture_of, top_of }
-import ./margins { Margin, is_in_margin }
+import ./judging { Judge, is_right, judge_of, picture_of, top_of, unusual_for }
+import ./margins { Margin }
 import ./overlay { Distance }
 import ./picture { too_far }
 import ./rows { Upper }
@@ -35,11 +35,7 @@ pub fn find_causes(
   claim result.size == scans.pages.size and every index, found in faults_by_page {
     page = scans.pages[index]
     result[index].size == found.size and every at, fault in found {
-      unusual = page.marks.filter(mark => {
-        is_unusual.get(mark.shape) == true
-          and has_a_part(scans, page, mark, norms, margin, fault.axis())
-      })
-
+      unusual = unusual_for(scans, page, is_unusual, norms, margin, fault.axis())
       is_right(result[index][at], fault, unusual, judge_of(scans, grouping, norms, fault.axis()))
     }
   }
@@ -48,20 +44,40 @@ pub fn find_causes(
     (Search.new(scans, grouping, norms, :rows), Search.new(scans, grouping, norms, :columns))
   parallel.filled_by(scans.pages.size, index => {
     page = scans.pages[index]
-    unusual = page.marks.filter(mark => {
-      is_unusual[mark.shape] and not is_in_margin(scans, page, mark, margin)
-    })
-
-    page_causes(rows, columns, unusual, faults_by_page[index])
+    in_rows = unusual_marks(scans, page, is_unusual, norms, margin, :rows)
+    in_columns = unusual_marks(scans, page, is_unusual, norms, margin, :columns)
+    page_causes(rows, columns, in_rows, in_columns, faults_by_page[index])
   })
 }
 
-fn page_causes(rows: Search, columns: Search, unusual: [Mark], found: [Fault]) -> List<Cause?> {
+// Returns the unusual marks that have a part in the bands on one axis.
+fn unusual_marks(
+  scans: Scans,
+  page: Page,
+  is_unusual: [Bool],
+  norms: Norms,
+  margin: Margin,
+  axis: Axis,
+) -> List<Mark> {
+  claim result == unusual_for(scans, page, is_unusual, norms, margin, axis)
+
+  page.marks.filter(mark => {
+    is_unusual[mark.shape] and faults.is_evidence(scans, page, mark, norms, margin, axis)
+  })
+}
+
+fn page_causes(
+  rows: Search,
+  columns: Search,
+  in_rows: [Mark],
+  in_columns: [Mark],
+  found: [Fault],
+) -> List<Cause?> {
   claim result.size == found.size and every at, fault in found {
     is_right(
       result[at],
       fault,
-      unusual,
+      if fault.axis() is :rows { in_rows } else { in_columns },
       if fault.axis() is :rows { rows.judge() } else { columns.judge() },
     )
   }
@@ -72,14 +88,14 @@ fn page_causes(rows: Search, columns: Search, unusual: [Mark], found: [Fault]) -
       is_right(
         causes[at],
         found[at],
-        unusual,
+        if found[at].axis() is :rows { in_rows } else { in_columns },
         if found[at].axis() is :rows { rows.judge() } else { columns.judge() },
       )
     }
 
     causes.push(match fault.axis() {
-      :rows => rows.cause_of(fault, unusual, edit by_rows)
-      :columns => columns.cause_of(fault, unusual, edit by_columns)
+      :rows => rows.cause_of(fault, in_rows, edit by_rows)
+      :columns => columns.cause_of(fault, in_columns, edit by_columns)
     })
   }
 

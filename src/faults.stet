@@ -1,7 +1,7 @@
 // Finds the rows and columns of a page where unusual shapes cluster.
 import ./bands { Mark }
 import ./clusters { Band, Extent, Span }
-import ./judging { has_right_counts, is_counted }
+import ./judging { has_a_part, has_right_counts, is_counted }
 import ./margins { Margin, is_in_margin }
 import ./scans { Page, Scans }
 import ./typical { Norms }
@@ -58,7 +58,26 @@ pub fn find_faults(
   faults
 }
 
-// Returns the lines that each mark outside the margin crosses.
+// Whether a mark has a part in the bands on this axis. A streak or an edge that crosses most lines
+// says nothing about any of them. Letters do, even on a strip that's hardly taller than they are.
+pub inline fn is_evidence(
+  scans: Scans,
+  page: Page,
+  mark: Mark,
+  norms: Norms,
+  margin: Margin,
+  axis: Axis,
+) -> Bool {
+  claim result == has_a_part(scans, page, mark, norms, margin, axis)
+
+  shape = scans.outline(mark.shape)
+  crossed = axis.pick(shape.width, shape.height)
+  is_too_long = 2 * crossed >= axis.pick(page.width, page.height)
+    and crossed > 3 * axis.pick(norms.width, norms.height)
+  not is_too_long and not is_in_margin(scans, page, mark, margin)
+}
+
+// Returns the lines that each mark crosses, if it has a part in the bands.
 fn extents_of(
   scans: Scans,
   page: Page,
@@ -79,7 +98,7 @@ fn extents_of(
   }
 
   page.marks.filter_map(mark => {
-    if is_in_margin(scans, page, mark, margin) { return none }
+    if not is_evidence(scans, page, mark, norms, margin, axis) { return none }
     Extent { span: span_of(scans, mark, axis), is_unusual: is_unusual[mark.shape] }
   })
 }

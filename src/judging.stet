@@ -56,6 +56,20 @@ pub spec fn has_a_part(
     and not (if axis is :rows { is_too_tall } else { is_too_wide })
 }
 
+pub spec fn unusual_for(
+  scans: Scans,
+  page: Page,
+  is_unusual: [Bool],
+  norms: Norms,
+  margin: Int,
+  axis: Axis,
+) -> [Mark] {
+  opaque
+  page.marks.filter(mark => {
+    is_unusual.get(mark.shape) == true and has_a_part(scans, page, mark, norms, margin, axis)
+  })
+}
+
 pub spec fn is_counted(
   scans: Scans,
   page: Page,
