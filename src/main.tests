@@ -697,8 +697,9 @@ test "a streak in the margin is left out" with scenarios {
       "    cause: black in column 44",
     ]
 
-    // This one only has its end there.
-    expect findings(page, "--margin 11") == ["no cluster of unusual shapes"]
+    // It isn't enough for its end to be there.
+    expect findings(page, "--margin {each(11, 36)}") == ["column 44: a streak, 45 pixels long"]
+    expect findings(page, "--margin 37") == ["not checked, since every mark is in the margin"]
   })
 }
 
@@ -772,6 +773,31 @@ test "letters that are stretched count in a band, but a streak beside them doesn
       "Page 1 (standard input), 105 x 119 pixels, 109 marks:",
       "  rows 36-62: 12 of 12 marks are unusual",
       "  column 52: a streak, 119 pixels long",
+    ]
+  })
+}
+
+test "a margin doesn't hide a streak that has a break, or stops just short of a side"
+    with scenarios {
+  page = typed_page(105, 99, 6, 12, 9)
+  pages = [
+    with_ink(page, (x, y) => x == 28 and y < 96),
+    with_ink(page, (x, y) => y == 34 and x != 80),
+    with_ink(page, (x, y) => x == 2 and y < 96),
+  ]
+
+  with_tool(() => {
+    expect report_lines("--margin 3 --causes", pages) == [
+      "328 marks on 3 pages, in 4 groups, with a tolerance of 2 pixels.",
+      "",
+      "Page 1 (standard input), 105 x 99 pixels, 109 marks (1 in the margin):",
+      "  column 28: a streak, 96 pixels long",
+      "    cause: black in column 28",
+      "Page 2 (standard input), 105 x 99 pixels, 110 marks (2 in the margin):",
+      "  row 34: a streak, 80 pixels long",
+      "    cause: black in row 34",
+      "Page 3 (standard input), 105 x 99 pixels, 109 marks (1 in the margin):",
+      "  no cluster of unusual shapes",
     ]
   })
 }
