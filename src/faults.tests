@@ -1,7 +1,6 @@
 import random
 import ./bitmap { Bitmap }
 import ./drawings { page_where, scans_of }
-import ./model
 
 test "a streak is at least half of the page, and eight times as long as it's wide" {
   span = Span { start: 7, end: 12 }
@@ -181,6 +180,23 @@ test "a streak that spans the page is found whatever it touches, and an edge nev
   }
 }
 
+test "a margin only takes away streaks, and none that has a line outside it" (seed: u32) {
+  var rng = random.new(seed)
+  glass = random_glass(edit rng)
+  scans = scans_of(glass.bitmap())
+  is_unusual = List.filled(scans.shape_count(), true)
+  for (axis, margin) in axes_and_margins(edit rng) {
+    (all, found) =
+      (streaks_found(scans, is_unusual, axis), streaks_found(scans, is_unusual, axis, margin))
+    expect found.all(streak => all.has(streak))
+    for (span, length) in all {
+      for line in span.start..span.end {
+        if margin <= line < glass.extent(axis).0 - margin { expect found.has((span, length)) }
+      }
+    }
+  }
+}
+
 // The plain version looks at the page's pixels, and at the boxes of the unusual marks.
 fn plain_streaks(
   glass: Glass,
@@ -200,8 +216,9 @@ fn plain_streaks(
       :rows => (Int(mark.top), shape.height, shape.width)
     }
 
-    if length < page_length and model.plain_gap(scans, scans.pages[0], mark) < margin { continue }
     end = start + width
+    gaps = List.filled_by(width, at => min(start + at, line_count - 1 - (start + at)))
+    if length < page_length and gaps.all(gap => gap < margin) { continue }
     is_clear = start > 0 and end < line_count and not is_edge[start..end].has(true)
     if is_clear and 2 * length >= page_length and length >= 8 * width {
       whole.push((Span { start, end }, length))
