@@ -1,13 +1,7 @@
 # Notes
 
 ## Open questions about the spec
-- **Should `--margin` hide a streak that spans the page?** Such a streak touches two sides, so its mark
-  is in every margin, and the findings are to come from the other marks alone. But rule 7 says that
-  it's reported whatever it touches. Rule 7 wins, so a streak that's as long as the page is reported
-  with any margin, even if it slants or lies wholly in the margin. If every mark is in the margin, it's
-  printed in place of "not checked".
-- **Do the marks in the margin still make up the scan's edge?** Without them there would be no edge,
-  and a sliver that a crack cuts off it could be called a streak. Rule 7 forbids that, so they do.
+None.
 
 ## Rules that must always hold
 1. Every mark belongs to exactly one group. No ink is lost, and none is counted twice.
@@ -29,6 +23,8 @@
 12. The margin never changes a mark's group.
 13. A mark that's too tall is never counted in a band of rows or its cause, nor one that's too wide in a
     band of columns or its cause.
+14. A streak of columns that's found without a margin is found with one, if any of its columns is outside
+    it. Likewise for rows.
 
 ## Other rules that a user would notice
 - Black pixels that touch, even at a corner, are one mark. So the dot of an i is a mark of its own,
@@ -90,10 +86,12 @@
   tenths of its length, with neighbors joined into ranges. If there are none, it's "not found".
 - A page's margin is its first and last `--margin` rows and columns, and may be larger than the page. A
   mark is in it if any of its black pixels is. The heading counts those marks, if there are any.
-- Apart from rule 7, a page's findings come from its other marks alone: their counts, the rate of unusual
+- The margin leaves out a streak of columns just if all of its columns are among the page's first and last
+  `--margin`, and it's shorter than the page. The marks in the margin still make up the scan's edge.
+- Apart from streaks, a page's findings come from its other marks alone: their counts, the rate of unusual
   marks on the rest of the page, and "no ink". The page keeps its size, and its lines their numbers.
-- A page whose marks are all in the margin is "not checked, since every mark is in the margin", even if
-  no group counts as rare. A page with no marks is still "blank".
+- A page with no streak to report, and whose marks are all in the margin, is "not checked, since every mark
+  is in the margin", even if no group counts as rare. A page with no marks is still "blank".
 - The marks in the margin count toward the summary, the tolerance, the sheet, `--marks` and what's
   typical, rare or unusual. So a cause may be tried against a representative that's in the margin.
 - If any page is damaged or cut short, there's no report for the others.

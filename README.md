@@ -97,10 +97,10 @@ The page's findings then come from its other marks, and its heading says how man
 
 - The marks in the margin are still grouped. The summary, the tolerance, what's typical, rare or
   unusual, the sheet and `--marks` are the same with any margin. So are the numbers of rows and columns.
-- A fault that only damages marks in the margin isn't found, and "no ink" overlooks their ink.
-- A streak that's as long as the page is reported with any margin. A shorter one is left out if any of
-  its mark is in the margin.
-- A page with no such streak, and with all of its marks in the margin, is "not checked".
+- A band that only damages marks in the margin isn't found, and "no ink" overlooks their ink.
+- A streak that's as long as the page is reported with any margin. A shorter streak of columns is only
+  left out if all of its columns are among the first and last PIXELS. Likewise for rows.
+- A page with no streak to report, and with all of its marks in the margin, is "not checked".
 
 A band's cause is the loss or gain of rows that best turns common shapes into its unusual ones, and
 likewise for columns. It's "not found" unless it explains three of those marks, and a third of them. A
@@ -169,6 +169,8 @@ Proved, for any marks and any tolerance:
   too tall for a band of rows or too wide for one of columns. So neither it nor its cause counts such a
   mark, or one with a black pixel in the margin. That a box in the margin has such a pixel is only
   tested. So are the typical letter's size, where the bands are, and which have "no ink".
+- Of the streaks that the search finds, which doesn't look at the margin, each that has a line outside
+  the margin is kept. The search itself is only tested.
 - A band's cause explains exactly as many of its unusual marks as it says, and no other cause fits them
   better, by the score in NOTES.md. It's "not found" just if the best one explains too few, and a band
   with "no ink" has none. The typical letter's size, which limits the causes tried, is only tested.
@@ -192,8 +194,8 @@ Only tested:
   edge is never called one, against the pixels of random pages, with and without a margin.
 - Where the bands of rows and columns are, against counting each line's marks one by one.
 - That marks that are too tall or too wide have no part in where the bands are, or in "no ink".
-- That a margin's marks have no part in where the bands are, in "no ink", in shorter streaks or in the
-  line for a page with no fault. That the groups, the summary and the sheet are the same with any margin.
+- That a margin's marks have no part in where the bands are, in "no ink" or in the line for a page with
+  no fault. That the groups, the summary and the sheet are the same with any margin.
 - A streak's cause, and that `--causes` only adds its own lines.
 - That faults are found and good scans aren't blamed, on small pages and on noisy ones of full size.
   This is a statistical judgment, with the exceptions under "Using it" and in REVIEWS.md, and no real

@@ -1,7 +1,7 @@
 // Finds the rows and columns of a page where unusual shapes cluster.
 import ./bands { Mark }
 import ./clusters { Band, Extent, Span }
-import ./judging { has_a_part, has_right_counts, is_counted }
+import ./judging { has_a_part, has_right_counts, is_counted, keeps_streaks }
 import ./margins { Margin, is_in_margin }
 import ./scans { Page, Scans }
 import ./typical { Norms }
@@ -38,8 +38,17 @@ pub fn find_faults(
     has_right_counts(fault, scans, page, is_unusual, norms, margin)
   }
 
+  // No margin hides a streak that has a line outside it.
+  claim every axis in Axis.all {
+    keeps_streaks(result, find_streaks(scans, page, is_unusual, axis), page, margin)
+  }
+
   var faults = List<Fault>()
-  for axis in Axis.all {
+  for done, axis in Axis.all {
+    invariant every earlier in Axis.all[..done] {
+      keeps_streaks(faults, find_streaks(scans, page, is_unusual, earlier), page, margin)
+    }
+
     invariant every fault in faults {
       has_right_counts(fault, scans, page, is_unusual, norms, margin)
     }
@@ -52,7 +61,7 @@ pub fn find_faults(
     }
 
     for band in bands { faults.push(:cluster(axis, band)) }
-    faults.append(find_streaks(scans, page, is_unusual, margin, axis))
+    faults.append(streaks_past_margin(scans, page, is_unusual, margin, axis))
   }
 
   faults
@@ -103,8 +112,9 @@ fn extents_of(
   })
 }
 
-// Returns the unusual marks that are streaks themselves, and then the streaks inside the others.
-fn find_streaks(
+// A streak's ends are often in the margin, so only its lines matter. One that spans the page always
+// has to be reported.
+fn streaks_past_margin(
   scans: Scans,
   page: Page,
   is_unusual: [Bool],
@@ -112,16 +122,24 @@ fn find_streaks(
   axis: Axis,
 ) -> List<Fault> {
   claim every fault in result { fault is :streak(_, _, _, _) }
+  claim keeps_streaks(result, find_streaks(scans, page, is_unusual, axis), page, margin)
 
   (line_count, page_length) =
     (axis.pick(page.width, page.height), axis.pick(page.height, page.width))
+  find_streaks(scans, page, is_unusual, axis).filter(fault => {
+    fault is :streak(_, span, length, _)
+      and (length == page_length or max(span.start, margin) < min(span.end, line_count - margin))
+  })
+}
 
-  // A mark that spans the page is in every margin, but its streaks always have to be reported.
+// Returns the unusual marks that are streaks themselves, and then the streaks inside the others.
+fn find_streaks(scans: Scans, page: Page, is_unusual: [Bool], axis: Axis) -> List<Fault> {
+  claim every fault in result { fault is :streak(_, _, _, _) and fault.axis() == axis }
+
+  (line_count, page_length) =
+    (axis.pick(page.width, page.height), axis.pick(page.height, page.width))
   long = page.marks.filter(mark => {
-    if not is_unusual[mark.shape] { return false }
-    length = length_of(scans, mark, axis)
-    length == page_length
-      or (2 * length >= page_length and not is_in_margin(scans, page, mark, margin))
+    is_unusual[mark.shape] and 2 * length_of(scans, mark, axis) >= page_length
   })
 
   if long.is_empty() { return [] }

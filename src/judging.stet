@@ -1,4 +1,5 @@
-// What the claims mean by a band's counts and its cause. None of this is built.
+// What the claims mean by a band's counts, its cause and a streak that's kept. None of this is
+// built.
 import ./bands { Mark }
 import ./causes { Cause }
 import ./clusters { Span }
@@ -97,6 +98,17 @@ pub spec fn has_right_counts(
       mark => is_unusual.get(mark.shape) == true
         and is_counted(scans, page, mark, norms, margin, axis, band.span)
     )
+}
+
+// Whether each of the streaks that has a line outside the margin is among the faults.
+pub spec fn keeps_streaks(faults: [Fault], streaks: [Fault], page: Page, margin: Int) -> Bool {
+  every streak in streaks {
+    if streak is :streak(axis, span, _, _) {
+      line_count = if axis is :rows { page.height } else { page.width }
+      faults.has(streak)
+        or not any line in span.start..span.end { margin <= line < line_count - margin }
+    }
+  }
 }
 
 pub spec fn Judge.is_in(self, mark: Mark, band: Span) -> Bool { crosses(@scans, mark, @axis, band) }
