@@ -801,3 +801,65 @@ test "a margin doesn't hide a streak that has a break, or stops just short of a 
     ]
   })
 }
+
+test "a scan that's given again is called a copy, and its fault is still found" with scenarios {
+  (page, blank) = (model.read_page(noisy_scan).0, page_where(9, 9, (_, _) => false))
+  with_tool(() => {
+    expect report_lines("", [page, blank, page, blank, page]) == [
+      "60 marks on 3 pages, in 2 groups, with a tolerance of 59 pixels.",
+      "",
+      "Page 1 (standard input), 180 x 104 pixels, 60 marks:",
+      "  rows 37-48: 10 of 10 marks are unusual",
+      "Page 2 (standard input), 9 x 9 pixels, 0 marks:",
+      "  blank, or too faint for --threshold",
+      "Page 3 (standard input), 180 x 104 pixels, 60 marks:",
+      "  a copy of page 1",
+      "Page 4 (standard input), 9 x 9 pixels, 0 marks:",
+      "  blank, or too faint for --threshold",
+      "Page 5 (standard input), 180 x 104 pixels, 60 marks:",
+      "  a copy of page 1",
+    ]
+  })
+}
+
+test "--marks lists a copy's marks, which have no say in the groups" with scenarios {
+  whole = plain_pbm(typed_page(15, 9, 1, 2, 1))
+  short = plain_pbm(page_of("""
+    .......................
+    ..###.....###.....###..
+    .#.......#.......#.....
+    .#...#...#...#...#...#.
+    ..###.....###.....###..
+    .......................
+    """))
+  with_tool(() => {
+    expect run_command("--marks", input: whole + whole + short).stdout.lines() == [
+      "page\tleft\ttop\twidth\theight\tholes\tink\tgroup\tdistance",
+      "1\t1\t1\t5\t7\t1\t18\t2\t0",
+      "1\t9\t1\t5\t7\t1\t18\t2\t0",
+      "2\t1\t1\t5\t7\t1\t18\t2\t0",
+      "2\t9\t1\t5\t7\t1\t18\t2\t0",
+      "3\t1\t1\t5\t4\t0\t9\t1\t0",
+      "3\t9\t1\t5\t4\t0\t9\t1\t0",
+      "3\t17\t1\t5\t4\t0\t9\t1\t0",
+    ]
+  })
+}
+
+test "a copy may be in another file or format, and has its own heading" with scenarios {
+  with_tool(() => {
+    input = "P2 4 1 9 0 1 8 2  P4 4 1 P  P1 4 1 0101"
+    expect run_command("--show 0 --margin 1 bar.pbm -", input).stdout.lines() == [
+      "4 marks on 2 pages, in 2 groups, with a tolerance of 0 pixels.",
+      "",
+      "Page 1 (bar.pbm), 4 x 1 pixels, 2 marks (2 in the margin):",
+      "  not checked, since every mark is in the margin",
+      "Page 2 (standard input), 4 x 1 pixels, 2 marks (2 in the margin):",
+      "  a copy of page 1",
+      "Page 3 (standard input), 4 x 1 pixels, 2 marks (2 in the margin):",
+      "  not checked, since every mark is in the margin",
+      "Page 4 (standard input), 4 x 1 pixels, 2 marks (2 in the margin):",
+      "  a copy of page 3",
+    ]
+  })
+}
