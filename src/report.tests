@@ -1,8 +1,8 @@
 import random
 import ./bitmap { Bitmap }
 import ./drawings {
-  add_page, is_black, page_of, page_where, printed_page, scans_of, turned, with_blank_row,
-  without_row,
+  add_page, is_black, noisy_copies, page_of, page_where, printed_page, scans_of, turned,
+  with_blank_row, without_row,
 }
 import ./typical
 
@@ -100,4 +100,66 @@ test "no black lines or edges down a good page get its rows blamed, nor the reve
 
   expect not findings(page).any(line => line.starts_with("row"))
   expect not findings(turned(page)).any(line => line.starts_with("column"))
+}
+
+// Pages that are alike in all but one way: a pixel, the width, the height or their marks' places.
+// There's also a noisy one, one with a fault and a blank one.
+fn look_alikes(edit rng: random.Rng) -> List<Bitmap> {
+  base = noisy_copies(10, 9, 1 + rng.below(8), edit rng)
+  (width, height) = (base.width, base.height)
+  flipped = (rng.below(width), rng.below(height))
+  [
+    base,
+    page_where(width, height, (x, y) => is_black(base, x, y) != ((x, y) == flipped)),
+    page_where(width + 1, height, (x, y) => x < width and is_black(base, x, y)),
+    page_where(width, height + 1, (x, y) => y < height and is_black(base, x, y)),
+    page_where(width, height + 1, (x, y) => y > 0 and is_black(base, x, y - 1)),
+    page_where(width, height, (x, y) => x > 0 and is_black(base, x - 1, y)),
+    noisy_copies(22, 25, 12, edit rng),
+    page_where(83, 83, (x, y) => x == 1 or is_black(base, x % width, y % 10 % height)),
+    page_where(width, height, (_, _) => false),
+  ]
+}
+
+// Returns the report and the list of marks. Each page may begin a new file.
+fn outputs(pages: [Bitmap], margin: Margin, edit rng: random.Rng) -> (Text, Text) {
+  var scans = Scans.new(), file = Scans.new()
+  for page in pages {
+    if rng.chance(0.5) { scans.append(replace(edit file, Scans.new())) }
+    add_page(edit file, "", page)
+  }
+
+  scans.append(file)
+  grouping = typical.group_above_noise(scans)
+  norms = Norms.of(scans, grouping, none)
+  (full(scans, grouping, norms, margin, 30, true), mark_list(scans, grouping))
+}
+
+test "a copy only adds its own lines, and any other page counts" (seed: u32) {
+  var rng = random.new(seed)
+  (pool, margin) = (look_alikes(edit rng), rng.below(2))
+  given = List.filled_by(1 + rng.below(9), _ => pool[rng.below(pool.size)])
+  firsts = List.filled_by(given.size, at => {
+    if given[at].words.any(word => word != 0) { given.find(given[at]) else at } else { at }
+  })
+
+  kept = List.filled_by(given.size, at => at).filter(at => firsts[at] == at)
+  (report, marks) = outputs(kept.map(at => given[at]), margin, edit rng)
+  expect report.contains(" on {kept.size.with_noun("page")}, ") and not report.contains("a copy")
+
+  // Each page gets the number that it was given under.
+  parts = report.split_text("\nPage ").map(part => "{part}")
+  var expected = copy parts[0], listed = "{marks.lines()[0]}\n"
+  for nth, at in reverse kept { expected = expected.replace("p.{nth + 1} ", "p.{at + 1} ") }
+  for at, first in firsts {
+    nth = kept.find(first) else panic("the first of each kind is kept")
+    part = parts[nth + 1][1..].trim_end()
+    shown = if first == at { "{part}" } else { "{part.lines()[0]}\n  a copy of page {first + 1}" }
+    expected.add("\nPage {at + 1}{shown}")
+    for line in marks.lines() {
+      if line.starts_with("{nth + 1}\t") { listed.add("{at + 1}{line[1..]}\n") }
+    }
+  }
+
+  expect outputs(given, margin, edit rng) == (expected + "\n", listed)
 }
