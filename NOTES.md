@@ -25,6 +25,7 @@ None.
     band of columns or its cause.
 14. A streak of columns that's found without a margin is found with one, if any of its columns is outside
     it. Likewise for rows.
+15. A copy of a page never changes the tolerance, a mark's group, or another page's findings.
 
 ## Other rules that a user would notice
 - Black pixels that touch, even at a corner, are one mark. So the dot of an i is a mark of its own,
@@ -94,4 +95,6 @@ None.
   is in the margin", even if no group counts as rare. A page with no marks is still "blank".
 - The marks in the margin count toward the summary, the tolerance, the sheet, `--marks` and what's
   typical, rare or unusual. So a cause may be tried against a representative that's in the margin.
+- A copy's bands and streaks are only printed under the page that it names, which is how rules 5 and 7
+  hold for it. Black pixels are compared after `--threshold`. Blank pages are never copies.
 - If any page is damaged or cut short, there's no report for the others.

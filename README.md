@@ -89,6 +89,11 @@ each appears in many rows and columns. Scan all the pages of one run at the same
 If a page has no cluster but over half of its marks are unusual, the report says so. That page is
 distorted all over, is very dusty, or has other letters than the rest and should be read by itself.
 
+A page is a copy if it has marks, and has the same size and black pixels as an earlier page, in any file
+or format. Its only finding names the earliest such page, as in "a copy of page 1". The summary, the
+sheet, the tolerance, the groups and the other pages' findings are as if it weren't given, but all pages
+keep their numbers. `--marks` lists its marks, with the same groups and distances as on that page.
+
 If you scan only part of a sheet, the letters that are cut off along the sides get the scanner blamed.
 `--margin 1` leaves out just the marks that touch a side, and a wider margin can take in punched holes.
 The page's findings then come from its other marks, and its heading says how many are left out:
@@ -119,7 +124,7 @@ the lines in which its mark is black for at least nine tenths of its length.
 | netpbm, pieces, pages | Read a file a row at a time, into 64-bit words |
 | bands, cells, flood | Cut out the marks that stand apart, by flooding many at once |
 | separate | Joins the remaining runs of black pixels into marks |
-| packed, catalog, scans | Keep each different shape once, as a string of bits |
+| packed, catalog, scans | Keep each different shape once, as a string of bits, and notice a copy of a page |
 | buckets | The hash table, keyed by width, height, holes and rough ink. A search probes at most 12 buckets |
 | index, family, pivot, fingerprint | Rule out most of a bucket's members, sixteen at a time |
 | probe, overlay | Compare packed rows in up to nine positions, for small shapes and for large ones |
@@ -150,7 +155,10 @@ their four edges at most a pixel apart. A representative qualifies for a mark if
 and their distance is within the tolerance.
 
 Proved, for any marks and any tolerance:
-- Every mark has exactly one group, and a group's size counts its marks.
+- Every mark has exactly one group, and a group's size counts its marks, except those on a copy of a page.
+- A page is a copy just if it has marks, and an earlier one has the same size and the same stored shapes
+  in the same places and order. The earliest of those is recorded. That pages with the same pixels are
+  always stored alike, and that a copy changes nothing else in the output, are only tested.
 - A mark's representative qualifies for it, and the recorded distance between them is the true one.
 - Of the representatives that qualify, the closest wins, and a tie goes to the lower number. No shortcut
   in the search can hide one.

@@ -101,6 +101,11 @@ pub fn with_extra_rows(page: Bitmap, row: Int, count: Int) -> Bitmap {
   )
 }
 
+// Adds white rows at the bottom, so that the page has the same marks without being a copy.
+pub fn padded(page: Bitmap, rows: Int) -> Bitmap {
+  page_where(page.width, page.height + rows, (x, y) => y < page.height and is_black(page, x, y))
+}
+
 pub fn turned(page: Bitmap) -> Bitmap {
   page_where(page.height, page.width, (x, y) => is_black(page, y, x))
 }

@@ -1,5 +1,7 @@
 import random
-import ./drawings { add_page, cell_sizes, noisy_copies, page_of, page_where, scans_of, shape_of }
+import ./drawings {
+  add_page, cell_sizes, noisy_copies, padded, page_of, page_where, scans_of, shape_of,
+}
 import ./index { batch_size }
 import ./model { plain_distance }
 import ./overlay { Overlay }
@@ -140,12 +142,12 @@ test "noisy letters of any size are grouped as by the plain version" (seed: u32)
   expect group_shapes(scans, tolerance) == plain_grouping(scans, tolerance)
 }
 
-test "so is a stack of files, where some pages come up several times" (seed: u32) {
+test "so is a stack of files, where some pages' marks come up several times" (seed: u32) {
   var rng = random.new(seed), scans = Scans.new()
   (width, height) = cell_sizes[rng.below(cell_sizes.size)]
   pages = List.filled_by(3, _ => noisy_copies(width, height, 5, edit rng))
-  for _ in 0..8 {
-    page = pages[rng.below(pages.size)]
+  for at in 0..8 {
+    page = padded(pages[rng.below(pages.size)], at)
     if rng.chance(0.7) { scans.append(scans_of(page)) } else { add_page(edit scans, "", page) }
   }
 

@@ -3,8 +3,8 @@ import random
 import server/scenarios { CommandResult, run_command, start_command }
 import ./bitmap { Bitmap }
 import ./drawings {
-  is_black, page_of, page_where, plain_pbm, printed_page, turned, with_blank_row, with_extra_rows,
-  with_repeated_column, without_row,
+  is_black, padded, page_of, page_where, plain_pbm, printed_page, turned, with_blank_row,
+  with_extra_rows, with_repeated_column, without_row,
 }
 import ./model
 
@@ -368,7 +368,7 @@ test "a page that's damaged all over isn't passed as good" with scenarios {
     good = printed_page()
     squeezed =
       page_where(83, 83, (x, y) => y % 10 < 9 and is_black(good, x, y + Int(y % 10 is 5..=8)))
-    lines = run_command("", input: plain_pbm(good).repeat(3) + plain_pbm(squeezed)).stdout.lines()
+    lines = report_lines("", [good, padded(good, 1), padded(good, 2), squeezed])
     expect lines.last_items(3) == [
       "  no cluster of unusual shapes",
       "Page 4 (standard input), 83 x 83 pixels, 80 marks:",

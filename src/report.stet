@@ -22,8 +22,14 @@ pub fn full(
   with_causes: Bool,
 ) -> Text {
   is_unusual = unusual.unusual_shapes(scans, grouping, norms)
-  faults_by_page =
-    parallel.map(scans.pages, page => faults.find_faults(scans, page, is_unusual, norms, margin))
+  faults_by_page = parallel.map(scans.pages, page => {
+    if page.copy_of is none {
+      faults.find_faults(scans, page, is_unusual, norms, margin)
+    } else {
+      []
+    }
+  })
+
   causes_by_page: List<List<Cause?>>? = if with_causes {
     causes.find_causes(scans, grouping, norms, margin, is_unusual, faults_by_page)
   } else {
@@ -61,6 +67,7 @@ fn why_no_faults(
   norms: Norms,
   margin: Margin,
 ) -> Text {
+  if page.copy_of is some(first) { return "a copy of page {first + 1}" }
   if page.marks.is_empty() { return "blank, or too faint for --threshold" }
   marks = page.marks.count(mark => not is_in_margin(scans, page, mark, margin))
   if marks == 0 { return "not checked, since every mark is in the margin" }
@@ -167,8 +174,8 @@ fn lines(axis: Axis, span: Span) -> Text {
 }
 
 fn summary(scans: Scans, grouping: Grouping) -> Text {
-  marks = scans.pages.sum(page => page.marks.size).with_noun("mark")
-  pages = scans.pages.size.with_noun("page")
+  sizes = scans.pages.filter_map(page => if page.copy_of is none { page.marks.size } else { none })
+  (marks, pages) = (sizes.sum().with_noun("mark"), sizes.size.with_noun("page"))
   groups = grouping.groups.size.with_noun("group")
   "{marks} on {pages}, in {groups}, with a tolerance of {grouping.tolerance.with_noun("pixel")}.\n"
 }

@@ -1,7 +1,7 @@
 import random
 import ./bitmap { Bitmap }
 import ./drawings {
-  add_page, is_black, noisy_copies, page_of, page_where, printed_page, scans_of, turned,
+  add_page, is_black, noisy_copies, padded, page_of, page_where, printed_page, scans_of, turned,
   with_blank_row, without_row,
 }
 import ./typical
@@ -20,7 +20,7 @@ test "a page with a damaged line is never passed as good, whatever is read with 
   var rng = random.new(seed), scans = Scans.new()
   good = mixed_page(0.0, edit rng)
   good_count = rng.below(8)
-  for _ in 0..good_count { add_page(edit scans, "good", good) }
+  for at in 0..good_count { add_page(edit scans, "good", padded(good, at)) }
 
   page = mixed_page(rng.float().sqrt(), edit rng)
   top = 10 * rng.below(10) + 3

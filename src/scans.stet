@@ -4,23 +4,57 @@ import ./bitmap { Side }
 import ./catalog { Catalog }
 import ./shape { Outline, Shape }
 
-pub data Page { file: Text, width: Side, height: Side, marks: List<Mark> }
+// If a page has marks, `copy_of` is the first earlier page with the same size and black pixels.
+pub data Page { file: Text, width: Side, height: Side, marks: List<Mark>, copy_of: Size? = none }
 
-// `first_seen` has each shape's number, in the order of their first marks.
+// Pages with the same pixels have the same marks, in the same order, with the same shapes' numbers.
+data Imprint { width: Side, height: Side, marks: List<Mark> }
+
+fn Page.imprint(self) -> Imprint { Imprint { width: @width, height: @height, marks: @marks } }
+
+// `first_seen` has each shape's number, in the order of their first marks. `originals` has the
+// position of each page that has marks and isn't a copy.
 pub type Scans {
   pub readonly pages: List<Page> = [],
   pub readonly catalog: Catalog = Catalog.new(),
   pub readonly first_seen: List<u32> = [],
   copies_by_shape: List<Size> = [],
+  originals: Map<Imprint, Size> = Map(),
 }
   claim every page in @pages {
     every mark in page.marks { mark.shape < @copies_by_shape.size }
   }
   claim every number, copies in @copies_by_shape { copies == count_marks(@pages, number) }
   claim lists_those_seen(@first_seen, @copies_by_shape)
+  claim every at, page in @pages { names_its_original(page, @pages[..at]) }
+  claim every page in @pages { page.marks.is_empty() or @originals.has(page.imprint()) }
+  claim every imprint, at in @originals {
+    @pages.get(at) is some(page) and page.imprint() == imprint and page.copy_of is none
+  }
 
+// A page is a copy just if it has marks and an earlier page is the same. The one that it names is
+// the first of those, since it isn't a copy itself.
+spec fn names_its_original(page: Page, earlier: [Page]) -> Bool {
+  match page.copy_of {
+    some(first) => page.marks.size > 0
+      and earlier.get(first) is some(original)
+      and original.copy_of is none
+      and are_same(original, page)
+    none => page.marks.size == 0 or not any other in earlier { are_same(other, page) }
+  }
+}
+
+spec fn are_same(page: Page, other: Page) -> Bool {
+  page.width == other.width and page.height == other.height and page.marks == other.marks
+}
+
+// The marks on a copy of a page are never counted.
 pub spec fn count_marks(pages: [Page], shape: Int) -> Int {
-  pages.sum(page => page.marks.count(mark => mark.shape == shape))
+  pages.sum(page => if page.copy_of is none {
+    page.marks.count(mark => mark.shape == shape)
+  } else {
+    0
+  })
 }
 
 spec fn lists_those_seen(numbers: [u32], copies: [Size]) -> Bool {
@@ -95,7 +129,13 @@ spec fn look_alike(page: Page, catalog: Catalog, other: Page, other_catalog: Cat
 pub fn Scans.close(edit self) { @catalog.close() }
 
 fn Scans.count_page(edit self, take page: Page) {
-  claim @pages == old @pages + [old page]
+  claim any copy_of: Size? { @pages == old @pages + [Page { ..old page, copy_of }] }
+
+  // Counting a copy's marks would make a noisy scan seem crisp.
+  if not page.marks.is_empty() {
+    first = @originals.get_or_insert(page.imprint(), @pages.size)
+    if first < @pages.size { return @pages.push(Page { ..page, copy_of: first }) }
+  }
 
   @copies_by_shape.grow_to(@catalog.size(), 0)
   prove every number, copies in @copies_by_shape { copies == count_marks(@pages, number) }
@@ -112,7 +152,7 @@ fn Scans.count_page(edit self, take page: Page) {
     @copies_by_shape[mark.shape] += 1
   }
 
-  @pages.push(page)
+  @pages.push(Page { ..page, copy_of: none })
 }
 
 // Returns each shape's number, those with the most copies first, and then those that were met
