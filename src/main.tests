@@ -863,3 +863,26 @@ test "a copy may be in another file or format, and has its own heading" with sce
     ]
   })
 }
+
+// Ten lines of ten o's, above sixteen lines of twenty dots that are half as wide and tall.
+fn tinted_page() -> Bitmap {
+  o = page_of("..####.. .##..##. ##....## ##....## ##....## ##....## .##..##. ..####..")
+  page_where(132, 228, (x, y) => match (x, y) {
+    (4..=123, 4..=123) => x % 12 >= 4 and y % 12 >= 4 and is_black(o, x % 12 - 4, y % 12 - 4)
+    (4..=123, 128..=223) => (x - 4) % 6 < 4 and (y - 128) % 6 < 4
+    else => x == 126
+  })
+}
+
+test "a page whose dots outnumber its letters isn't checked, but its streaks are found"
+    with scenarios {
+  with_tool(() => {
+    expect report_lines("", [tinted_page()]) == [
+      "421 marks on 1 page, in 3 groups, with a tolerance of 2 pixels.",
+      "",
+      "Page 1 (standard input), 132 x 228 pixels, 421 marks:",
+      "  not checked, since small marks outnumber its letters",
+      "  column 126: a streak, 228 pixels long",
+    ]
+  })
+}
