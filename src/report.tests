@@ -163,3 +163,21 @@ test "a copy only adds its own lines, and any other page counts" (seed: u32) {
 
   expect outputs(given, margin, edit rng) == (expected + "\n", listed)
 }
+
+test "a hundred sound letters are never blamed, however many small dots outnumber them" (
+  seed: u32,
+) {
+  var rng = random.new(seed)
+  (side, lines) = (8 + rng.below(6), 10 + rng.below(3))
+  (dot_width, dot_height) = (1 + rng.below(side / 2), 1 + rng.below(side / 2))
+  (dot_lines, letters_end) = (7 + rng.below(40), 16 * lines)
+  page = page_where(160, letters_end + 8 * dot_lines, (x, y) => {
+    if y >= letters_end { return x % 8 < dot_width and y % 8 < dot_height }
+    max(x % 16, y % 16) < side and not (2 <= x % 16 < side - 2 and 2 <= y % 16 < side - 2)
+  })
+
+  for tried in [page, turned(page)] {
+    expect findings(tried) is ["no cluster of unusual shapes"]
+      | ["not checked, since small marks outnumber its letters"]
+  }
+}
