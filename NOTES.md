@@ -95,6 +95,8 @@ None.
   is in the margin", even if no group counts as rare. A page with no marks is still "blank".
 - The marks in the margin count toward the summary, the tolerance, the sheet, `--marks` and what's
   typical, rare or unusual. So a cause may be tried against a representative that's in the margin.
+- A mark that's too tall or too wide counts among the 100 that get a page refused for its small marks. That
+  finding has no cause, and takes the place of the line for a page with no fault.
 - A copy's bands and streaks are only printed under the page that it names, which is how rules 5 and 7
   hold for it. Black pixels are compared after `--threshold`. Blank pages are never copies.
 - If any page is damaged or cut short, there's no report for the others.

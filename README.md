@@ -77,6 +77,11 @@ each appears in many rows and columns. Scan all the pages of one run at the same
 - While the typical letter's group has fewer than 100 marks, the default is also raised by half, if that
   makes the group five times as large. This is a guess. Heavy noise can still hide a fault, and so can
   light noise if there are only a hundred or so letters. So try a higher `-t` too.
+- Many small dots, as in a tint or heavy dust, can become the typical letter. So a page gets no bands if
+  100 or more of its unusual marks outside the margin are each at least twice as wide and twice as tall
+  as the typical letter. It's "not checked, since small marks outnumber its letters", and any streaks
+  follow. This is a guess. Dust that touches many letters can still get a page blamed, and so can dots
+  that are over half of the letters' width or height, or that outnumber fewer than 100 letters.
 - A fault isn't found if it changes over about a quarter of all the letters in the same way.
 - The scan's black edge is never called a streak. The edge is the rows or columns from each side
   inward, for as long as each is at least nine tenths black.
@@ -204,6 +209,7 @@ Only tested:
 - That marks that are too tall or too wide have no part in where the bands are, or in "no ink".
 - That a margin's marks have no part in where the bands are, in "no ink" or in the line for a page with
   no fault. That the groups, the summary and the sheet are the same with any margin.
+- Which pages are refused since small marks outnumber their letters, and that they get no bands.
 - A streak's cause, and that `--causes` only adds its own lines.
 - That faults are found and good scans aren't blamed, on small pages and on noisy ones of full size.
   This is a statistical judgment, with the exceptions under "Using it" and in REVIEWS.md, and no real

@@ -43,6 +43,7 @@ pub fn find_faults(
     keeps_streaks(result, find_streaks(scans, page, is_unusual, axis), page, margin)
   }
 
+  is_refused = is_outnumbered(scans, page, is_unusual, norms, margin)
   var faults = List<Fault>()
   for done, axis in Axis.all {
     invariant every earlier in Axis.all[..done] {
@@ -55,7 +56,8 @@ pub fn find_faults(
 
     extents = extents_of(scans, page, is_unusual, norms, margin, axis)
     line_count = axis.pick(page.width, page.height)
-    bands = clusters.find_bands(line_count, axis.pick(norms.width, norms.height), extents)
+    letter_size = axis.pick(norms.width, norms.height)
+    bands = if is_refused { [] } else { clusters.find_bands(line_count, letter_size, extents) }
     prove every band in bands {
       has_right_counts(:cluster(axis, band), scans, page, is_unusual, norms, margin)
     }
@@ -65,6 +67,24 @@ pub fn find_faults(
   }
 
   faults
+}
+
+// If many unusual marks are far larger than the typical letter, they're probably the real letters,
+// and what's typical is a tint or dust. Such a page gets no bands.
+pub fn is_outnumbered(
+  scans: Scans,
+  page: Page,
+  is_unusual: [Bool],
+  norms: Norms,
+  margin: Margin,
+) -> Bool {
+  large = page.marks.count(mark => {
+    if not is_unusual[mark.shape] or is_in_margin(scans, page, mark, margin) { return false }
+    shape = scans.outline(mark.shape)
+    shape.width >= 2 * norms.width and shape.height >= 2 * norms.height
+  })
+
+  large >= 100
 }
 
 // Whether a mark has a part in the bands on this axis. A streak or an edge that crosses most lines

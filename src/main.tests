@@ -886,3 +886,15 @@ test "a page whose dots outnumber its letters isn't checked, but its streaks are
     ]
   })
 }
+
+test "such a page's streak has its cause, and its copy is only called a copy" with scenarios {
+  with_tool(() => {
+    expect report_lines("--causes", [tinted_page(), tinted_page()])[3..] == [
+      "  not checked, since small marks outnumber its letters",
+      "  column 126: a streak, 228 pixels long",
+      "    cause: black in column 126",
+      "Page 2 (standard input), 132 x 228 pixels, 421 marks:",
+      "  a copy of page 1",
+    ]
+  })
+}

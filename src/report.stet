@@ -44,7 +44,11 @@ pub fn full(
     if left_out > 0 { text.add(" ({left_out.with_commas()} in the margin)") }
     text.add(":\n")
     found = faults_by_page[index]
-    if found.is_empty() {
+    if page.copy_of is some(first) {
+      text.add("  a copy of page {first + 1}\n")
+    } else if faults.is_outnumbered(scans, page, is_unusual, norms, margin) {
+      text.add("  not checked, since small marks outnumber its letters\n")
+    } else if found.is_empty() {
       text.add("  {why_no_faults(scans, page, is_unusual, norms, margin)}\n")
     }
 
@@ -67,7 +71,6 @@ fn why_no_faults(
   norms: Norms,
   margin: Margin,
 ) -> Text {
-  if page.copy_of is some(first) { return "a copy of page {first + 1}" }
   if page.marks.is_empty() { return "blank, or too faint for --threshold" }
   marks = page.marks.count(mark => not is_in_margin(scans, page, mark, margin))
   if marks == 0 { return "not checked, since every mark is in the margin" }
