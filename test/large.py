@@ -167,6 +167,21 @@ check_findings(report, [None, ("rows", 1000, "of 61 marks are unusual")])
 # The streaks span their pages, so they're still found.
 check_findings(run("ten pages, with a margin", pages, "--margin", "150"), faults + [None] * 2)
 
+# Three streaks between two black edges, which stop short of the last row, and then a copy.
+lines = sum(1 << WIDTH - 1 - column for column in (100, 2360, 4900))
+streaked = [row | lines | black ^ black >> 40 << 20 for row in pages[0][:-1]] + [0]
+for options in [], ["--margin", "50"]:
+    report = run("streaks, edges and a copy", [streaked, pages[8], streaked], *options)
+    assert [page.splitlines()[1:] for page in report.split("\nPage ")[1:]] == [
+        [f"  column {column}: a streak, 7015 pixels long" for column in (100, 2360, 4900)],
+        ["  no cluster of unusual shapes"],
+        ["  a copy of page 1"],
+    ], report
+
+dots = int("11110000" * (WIDTH // 8), 2)
+report = run("a tint", [pages[0][:5200] + [dots * (y % 8 > 3) for y in range(5200, HEIGHT)]])
+assert report.endswith(":\n  not checked, since small marks outnumber its letters\n"), report
+
 stripes = int("1000" * (WIDTH // 4), 2)
 check_marks("diagonal stripes", [[stripes >> y % 4 for y in range(HEIGHT)]], 2)
 
