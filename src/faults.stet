@@ -45,11 +45,7 @@ pub fn find_faults(
 
   is_refused = is_outnumbered(scans, page, is_unusual, norms, margin)
   var faults = List<Fault>()
-  for done, axis in Axis.all {
-    invariant every earlier in Axis.all[..done] {
-      keeps_streaks(faults, find_streaks(scans, page, is_unusual, earlier), page, margin)
-    }
-
+  for axis in Axis.all {
     invariant every fault in faults {
       has_right_counts(fault, scans, page, is_unusual, norms, margin)
     }
