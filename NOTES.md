@@ -1,7 +1,9 @@
 # Notes
 
 ## Open questions about the spec
-None.
+- **May a cause compare marks with a representative that's too tall?** Such a mark has no part in a band's
+  cause, but a representative stands for its group on every page, and only some may be short enough to
+  make it too tall. So it may, as one in the margin may. It's never among the marks that a cause explains.
 
 ## Rules that must always hold
 1. Every mark belongs to exactly one group. No ink is lost, and none is counted twice.
@@ -61,8 +63,7 @@ None.
   many on fewer than one page in twenty. Bands that are at most four pixels apart are joined.
 - A mark is too tall if it covers at least half of the page's height, and is over three times as tall as
   the typical letter. It has no part in bands of rows: their counts, the rate on the rest of the page,
-  "no ink" or their causes. It counts everywhere else, so as a common group's representative, it can
-  still be what other marks are compared with for a cause. Likewise for too wide, and columns.
+  "no ink" or their causes. It counts everywhere else. Likewise for too wide, and columns.
 - An unusual mark is itself a streak of columns if it covers half of the page's height, is at least
   eight times as long as it's wide, and reaches neither the page's first or last column nor the scan's
   edge. A printed rule can be one. This rule and the next hold likewise for rows.

@@ -107,7 +107,8 @@ The page's findings then come from its other marks, and its heading says how man
 
 - The marks in the margin are still grouped. The summary, the tolerance, what's typical, rare or
   unusual, the sheet and `--marks` are the same with any margin. So are the numbers of rows and columns.
-- A band that only damages marks in the margin isn't found, and "no ink" overlooks their ink.
+- Unless it's a streak, a fault that only damages marks in the margin isn't found. "No ink" overlooks
+  their ink.
 - A streak that's as long as the page is reported with any margin. A shorter streak of columns is only
   left out if all of its columns are among the first and last PIXELS. Likewise for rows.
 - A page with no streak to report, and with all of its marks in the margin, is "not checked".
@@ -138,13 +139,14 @@ the lines in which its mark is black for at least nine tenths of its length.
 | margins, clusters, faults | Leave out the margin, and find the bands of rows and columns, and streaks |
 | rows, cuts, causes | Find the rows that each mark may have lost or gained, and each fault's cause |
 | sheet, report | Write the output |
-| picture, judging, proofs/ | Say what a distance, a band's counts and a best cause are, and hold the lemmas. None is built |
+| picture, judging, proofs/ | Say what a distance, a band's counts, a kept streak and a best cause are, and hold the lemmas. None is built |
 
 On four cores with AVX-512, the 40 gray A4 pages that bench/stack.c writes take about 0.12 s and
 100 MB once they're in the disk cache, or 0.2 s with only AVX2. A page of static, with up to two
-million marks, takes 3 to 4 s. Marks over 252 pixels wide or tall are compared pair by pair, so a page
-of 32,000 such lines that all differ by more than the tolerance takes four minutes. Each time that a
-higher default tolerance is tried, the marks are grouped again. On an A4 page with black edges and 34 bands,
+million marks, takes 3 to 6 s. Marks over 252 pixels wide or tall are compared pair by pair, so a page
+of 32,000 such lines that all differ by more than the tolerance takes four minutes. Each time that
+a higher default tolerance is tried, the marks are grouped again, which can happen whenever the
+typical letter's group has under 100 marks. On an A4 page with black edges and 34 bands,
 `--causes` adds about 0.01 s. That grows with the unusual marks times the common groups of their width.
 
 ## What's proved, and what's tested
@@ -160,7 +162,7 @@ their four edges at most a pixel apart. A representative qualifies for a mark if
 and their distance is within the tolerance.
 
 Proved, for any marks and any tolerance:
-- Every mark has exactly one group, and a group's size counts its marks, except those on a copy of a page.
+- Every mark has exactly one group. A group's size counts its marks on the pages that aren't copies.
 - A page is a copy just if it has marks, and an earlier one has the same size and the same stored shapes
   in the same places and order. The earliest of those is recorded. That pages with the same pixels are
   always stored alike, and that a copy changes nothing else in the output, are only tested.

@@ -1,4 +1,6 @@
 # Reviews
+Of the bugs below, only the second review's third is still open: a page of e's that lies askew can be
+blamed. The streak that's a pixel short is also found now with `--margin 1`.
 
 ## 2027-01-09, at e2f7054
 
