@@ -1,6 +1,6 @@
 import random
 import ./bitmap { Bitmap }
-import ./drawings { cell_sizes, is_black, noisy_copies, page_where, printed_page, scans_of }
+import ./drawings { cell_sizes, is_black, noisy_copies, page_where, scans_of, typed_page }
 import ./model { each_mark }
 import ./shape { Shape }
 
@@ -44,7 +44,7 @@ test "so do bars that are stacked in one wide cell" (seed: u32) {
 }
 
 test "so does text with a streak, which leaves no row blank" {
-  (text, streak, length) = (printed_page(), each(1, 45), each(252, 253, 290, 330))
+  (text, streak, length) = (typed_page(), each(1, 45), each(252, 253, 290, 330))
   expect_same_as_by_runs(page_where(160, 330, (x, y) => {
     (x == streak and y < length) or is_black(text, x % 80, (y + x / 64) % 80)
   }))

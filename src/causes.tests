@@ -3,7 +3,7 @@ import ./bitmap { Bitmap }
 import ./clusters { Band }
 import ./cuts { Change }
 import ./drawings {
-  add_page, is_black, page_where, printed_page, scans_of, turned, with_extra_rows, without_row,
+  add_page, is_black, page_where, scans_of, turned, typed_page, with_extra_rows, without_rows,
 }
 import ./model
 import ./report
@@ -49,10 +49,10 @@ test "a streak inside a larger mark is black in just its own lines" {
 }
 
 fn with_cut(page: Bitmap, cut: Cut) -> Bitmap {
-  if cut.change is :extra { return with_extra_rows(page, cut.line, cut.count) }
-  var shorter = page
-  for _ in 0..cut.count { shorter = without_row(shorter, cut.line) }
-  shorter
+  match cut.change {
+    :lost => without_rows(page, cut.line, cut.count)
+    :extra => with_extra_rows(page, cut.line, cut.count)
+  }
 }
 
 // Returns each fault on the last page, with its cause.
@@ -72,7 +72,7 @@ fn last_causes(
 const comb = "##### #.... ###.. ##... ####. #.... ###.."
 
 test "on a crisp scan, doing what the cause says to a good page gives the damaged one" {
-  good = printed_page([comb])
+  good = typed_page(letters: [comb])
   made = Cut { count: each(1..5), change: each(Change.all), line: each(24..29) }
   if made.change is :lost and made.line + made.count > 29 { return }
   damaged = with_cut(good, made)
@@ -84,7 +84,7 @@ test "on a crisp scan, doing what the cause says to a good page gives the damage
 }
 
 test "scores are added up exactly, even at the highest tolerance" {
-  good = printed_page([comb])
+  good = typed_page(letters: [comb])
   wide = page_where(8 * 200, 83, (x, y) => is_black(good, x % 8, y))
   made = Cut { count: 3, change: :lost, line: 25 }
   scans = scans_of(with_cut(wide, made))

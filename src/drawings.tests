@@ -79,18 +79,43 @@ pub fn scans_of(page: Bitmap) -> Scans {
   scans
 }
 
-// Eight lines of ten letters, each 5 by 7 pixels, with 3 white pixels before it and 3 above it.
-pub fn printed_page(letters: [Str] = [".###. #...# #...# ##### #.... #...# .###."]) -> Bitmap {
+pub const letter_e = ".###. #...# #...# ##### #.... #...# .###."
+
+// Lines of letters in cells of 8 by 10 pixels, the first of which is `indent` pixels from the top
+// and from the left. Each line starts one letter later.
+pub fn typed_page(
+  width: Int = 83,
+  height: Int = 83,
+  indent: Int = 3,
+  across: Int = 10,
+  down: Int = 8,
+  letters: [Str] = [letter_e],
+) -> Bitmap {
   glyphs = letters.map(letter => page_of(letter))
-  page_where(83, 83, (x, y) => {
-    x % 8 >= 3
-      and y % 10 >= 3
-      and is_black(glyphs[(x / 8 + y / 10) % glyphs.size], x % 8 - 3, y % 10 - 3)
+  page_where(width, height, (page_x, page_y) => {
+    (x, y) = (page_x - indent, page_y - indent)
+    if not (0 <= x < 8 * across and 0 <= y < 10 * down) { return false }
+    glyph = glyphs[(x / 8 + y / 10) % glyphs.size]
+    x % 8 < glyph.width and y % 10 < glyph.height and is_black(glyph, x % 8, y % 10)
   })
 }
 
-pub fn without_row(page: Bitmap, row: Int) -> Bitmap {
-  page_where(page.width, page.height - 1, (x, y) => is_black(page, x, y + Int(y >= row)))
+pub fn with_ink(page: Bitmap, has_ink: fn(Int, Int) -> Bool) -> Bitmap {
+  page_where(page.width, page.height, (x, y) => has_ink(x, y) or is_black(page, x, y))
+}
+
+pub fn cropped(page: Bitmap, left: Int, top: Int, width: Int, height: Int) -> Bitmap {
+  page_where(width, height, (x, y) => is_black(page, left + x, top + y))
+}
+
+pub fn without_rows(page: Bitmap, first: Int, count: Int = 1) -> Bitmap {
+  page_where(page.width, page.height - count, (x, y) => {
+    is_black(page, x, if y < first { y } else { y + count })
+  })
+}
+
+pub fn without_columns(page: Bitmap, first: Int, count: Int = 1) -> Bitmap {
+  turned(without_rows(turned(page), first, count))
 }
 
 pub fn with_extra_rows(page: Bitmap, row: Int, count: Int) -> Bitmap {

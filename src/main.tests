@@ -3,8 +3,8 @@ import random
 import server/scenarios { CommandResult, run_command, start_command }
 import ./bitmap { Bitmap }
 import ./drawings {
-  is_black, padded, page_of, page_where, plain_pbm, printed_page, turned, with_blank_row,
-  with_extra_rows, with_repeated_column, without_row,
+  cropped, is_black, letter_e, padded, page_of, page_where, plain_pbm, typed_page, with_blank_row,
+  with_extra_rows, with_ink, with_repeated_column, without_columns, without_rows,
 }
 import ./model
 
@@ -124,9 +124,9 @@ fn findings(page: Bitmap, options: Str = "") -> List<Text> {
 
 test "each kind of fault is pointed out, and a good scan isn't blamed" with scenarios {
   with_tool(() => {
-    page = printed_page()
+    page = typed_page()
     expect findings(page) == ["no cluster of unusual shapes"]
-    expect findings(without_row(page, 25)) == ["rows 23-28: 10 of 10 marks are unusual"]
+    expect findings(without_rows(page, 25)) == ["rows 23-28: 10 of 10 marks are unusual"]
     expect findings(with_blank_row(page, 27))
       == ["rows 23-29: 20 of 20 marks are unusual, with no ink in row 27"]
     expect findings(with_repeated_column(page, 45)) == ["columns 43-48: 8 of 8 marks are unusual"]
@@ -151,7 +151,7 @@ test "a good page of dotted letters isn't blamed, and a fault in it is found" wi
 
 test "--rare says how small a rare group is" with scenarios {
   with_tool(() => {
-    page = without_row(printed_page(), 25)
+    page = without_rows(typed_page(), 25)
     expect findings(page, "--rare 10") == ["rows 23-28: 10 of 10 marks are unusual"]
     expect findings(page, "--rare 9") == ["no cluster of unusual shapes"]
   })
@@ -159,24 +159,15 @@ test "--rare says how small a rare group is" with scenarios {
 
 test "a black line through the letters is a streak, but a frame isn't" with scenarios {
   with_tool(() => {
-    page = printed_page()
-    expect findings(page_where(83, 83, (x, y) => x == 45 or is_black(page, x, y)))
+    page = typed_page()
+    expect findings(with_ink(page, (x, _) => x == 45))
       == ["columns 43-47: a streak, 83 pixels long"]
-    expect findings(page_where(83, 83, (x, y) => (y == 11 and x < 42) or is_black(page, x, y)))
+    expect findings(with_ink(page, (x, y) => y == 11 and x < 42))
       == ["row 11: a streak, 42 pixels long"]
-    expect findings(page_where(83, 83, (x, y) => (y == 11 and x < 41) or is_black(page, x, y)))
+    expect findings(with_ink(page, (x, y) => y == 11 and x < 41))
       == ["no cluster of unusual shapes"]
-    expect findings(
-      page_where(83, 83, (x, y) => x is 0 | 82 or y is 0 | 82 or is_black(page, x, y))
-    ) == ["no cluster of unusual shapes"]
-  })
-}
-
-// Six lines of eight letters, with six white pixels around them, and whatever else is black.
-fn whole_glass(has_ink: fn(Int, Int) -> Bool) -> Bitmap {
-  letters = printed_page()
-  page_where(73, 69, (x, y) => {
-    has_ink(x, y) or (3 <= x < 67 and 3 <= y < 63 and is_black(letters, x - 3, y - 3))
+    expect findings(with_ink(page, (x, y) => x is 0 | 82 or y is 0 | 82))
+      == ["no cluster of unusual shapes"]
   })
 }
 
@@ -184,31 +175,37 @@ fn short_report(page: Bitmap) -> Text { run_command("--show 0", input: plain_pbm
 
 test "a streak that runs into a black edge is found" with scenarios {
   with_tool(() => {
-    expect short_report(whole_glass((x, y) => x == 32 or y >= 66)).lines() == [
-      "43 marks on 1 page, in 2 groups, with a tolerance of 2 pixels.",
-      "",
-      "Page 1 (standard input), 73 x 69 pixels, 43 marks:",
-      "  column 32: a streak, 69 pixels long",
-    ]
+    expect short_report(with_ink(typed_page(73, 69, 6, 8, 6), (x, y) => x == 32 or y >= 66)).lines()
+      == [
+        "43 marks on 1 page, in 2 groups, with a tolerance of 2 pixels.",
+        "",
+        "Page 1 (standard input), 73 x 69 pixels, 43 marks:",
+        "  column 32: a streak, 69 pixels long",
+      ]
   })
 }
 
 test "two streaks that cross are both found" with scenarios {
   with_tool(() => {
-    expect short_report(whole_glass((x, y) => x is 24 | 25 or y == 39)).lines() == [
-      "36 marks on 1 page, in 2 groups, with a tolerance of 2 pixels.",
-      "",
-      "Page 1 (standard input), 73 x 69 pixels, 36 marks:",
-      "  row 39: a streak, 73 pixels long",
-      "  columns 24-25: a streak, 69 pixels long",
-    ]
+    expect short_report(with_ink(typed_page(73, 69, 6, 8, 6), (x, y) => x is 24 | 25 or y == 39))
+        .lines()
+      == [
+        "36 marks on 1 page, in 2 groups, with a tolerance of 2 pixels.",
+        "",
+        "Page 1 (standard input), 73 x 69 pixels, 36 marks:",
+        "  row 39: a streak, 73 pixels long",
+        "  columns 24-25: a streak, 69 pixels long",
+      ]
   })
 }
 
 test "a lost row and a streak are found beside an edge that isn't all black" with scenarios {
   with_tool(() => {
-    page = whole_glass((x, y) => x == 12 or y >= 66 or (x >= 69 and (x, y) != (71, 20)))
-    expect short_report(without_row(page, 19)).lines() == [
+    page = with_ink(
+      typed_page(73, 69, 6, 8, 6),
+      (x, y) => x == 12 or y >= 66 or (x >= 69 and (x, y) != (71, 20)),
+    )
+    expect short_report(without_rows(page, 19)).lines() == [
       "49 marks on 1 page, in 3 groups, with a tolerance of 2 pixels.",
       "",
       "Page 1 (standard input), 73 x 68 pixels, 49 marks:",
@@ -219,8 +216,8 @@ test "a lost row and a streak are found beside an edge that isn't all black" wit
 }
 
 test "neither a black edge nor a printed table is a streak" with scenarios {
-  edged = whole_glass((_, y) => y >= 66)
-  ruled = whole_glass((x, y) => {
+  edged = with_ink(typed_page(73, 69, 6, 8, 6), (_, y) => y >= 66)
+  ruled = with_ink(typed_page(73, 69, 6, 8, 6), (x, y) => {
     x is 2..=70 and y is 2..=66 and (x is 2 | 36 | 70 or y is 2 | 34 | 66)
   })
 
@@ -260,7 +257,7 @@ test "--marks gets the higher tolerance too, and --rare has no part in it" with 
 test "the tolerance isn't raised for too few letters to compare" with scenarios {
   page = model.read_page(noisy_scan).0
   with_tool(() => {
-    expect short_report(page_where(36, 18, (x, y) => is_black(page, x, y))).lines() == [
+    expect short_report(cropped(page, 0, 0, 36, 18)).lines() == [
       "2 marks on 1 page, in 2 groups, with a tolerance of 2 pixels.",
       "",
       "Page 1 (standard input), 36 x 18 pixels, 2 marks:",
@@ -341,14 +338,14 @@ test "the whole report" with scenarios {
         rows 23-29: 20 of 20 marks are unusual, with no ink in row 27
 
       """
-    expect run_command("", input: plain_pbm(with_blank_row(printed_page(), 27)))
+    expect run_command("", input: plain_pbm(with_blank_row(typed_page(), 27)))
       == CommandResult { stdout: report }
   })
 }
 
 test "--show limits each sheet, and says how many groups there are" with scenarios {
   with_tool(() => {
-    input = plain_pbm(with_blank_row(printed_page(), 27))
+    input = plain_pbm(with_blank_row(typed_page(), 27))
     one = run_command("--show 1", input).stdout
     expect one.contains("(the largest 1 of 2 groups)") and one.count("#") == 2
     expect not run_command("--show 0", input).stdout.contains("shapes")
@@ -365,7 +362,7 @@ test "a page with nothing to compare isn't passed as good" with scenarios {
 
 test "a page that's damaged all over isn't passed as good" with scenarios {
   with_tool(() => {
-    good = printed_page()
+    good = typed_page()
     squeezed =
       page_where(83, 83, (x, y) => y % 10 < 9 and is_black(good, x, y + Int(y % 10 is 5..=8)))
     lines = report_lines("", [good, padded(good, 1), padded(good, 2), squeezed])
@@ -375,29 +372,6 @@ test "a page that's damaged all over isn't passed as good" with scenarios {
       "  no cluster, but 80 of 80 marks are unusual, which could hide one",
     ]
   })
-}
-
-const letter_e = ".###. #...# #...# ##### #.... #...# .###."
-
-// Letters in cells of 8 by 10 pixels, after a margin. Each line starts one letter later.
-fn typed_page(
-  width: Int,
-  height: Int,
-  margin: Int,
-  across: Int,
-  down: Int,
-  letters: [Str] = [letter_e],
-) -> Bitmap {
-  glyphs = letters.map(letter => page_of(letter))
-  page_where(width, height, (page_x, page_y) => {
-    (x, y) = (page_x - margin, page_y - margin)
-    (0 <= x < 8 * across and 0 <= y < 10 * down and x % 8 < 5 and y % 10 < 7)
-      and is_black(glyphs[(x / 8 + y / 10) % glyphs.size], x % 8, y % 10)
-  })
-}
-
-fn with_ink(page: Bitmap, has_ink: fn(Int, Int) -> Bool) -> Bitmap {
-  page_where(page.width, page.height, (x, y) => has_ink(x, y) or is_black(page, x, y))
 }
 
 fn report_with_causes(pages: [Bitmap]) -> Text {
@@ -433,7 +407,7 @@ test "--causes changes nothing with --marks" with scenarios {
   with_tool(() => {
     expect run_command(
       "--causes --marks",
-      input: plain_pbm(without_row(typed_page(25, 21, 2, 3, 2), 5)),
+      input: plain_pbm(without_rows(typed_page(25, 21, 2, 3, 2), 5)),
     ).stdout.lines()
       == [
         "page\tleft\ttop\twidth\theight\tholes\tink\tgroup\tdistance",
@@ -448,7 +422,7 @@ test "--causes changes nothing with --marks" with scenarios {
 }
 
 test "--causes says which rows were lost or added, and how many" with scenarios {
-  page = without_row(with_extra_rows(typed_page(73, 91, 2, 9, 9), 55, 2), 15)
+  page = without_rows(with_extra_rows(typed_page(73, 91, 2, 9, 9), 55, 2), 15)
   with_tool(() => {
     expect report_with_causes([page]).lines() == [
       "81 marks on 1 page, in 3 groups, with a tolerance of 2 pixels.",
@@ -464,7 +438,7 @@ test "--causes says which rows were lost or added, and how many" with scenarios 
 
 test "--causes does the same for columns, with representatives from any page" with scenarios {
   tall = typed_page(41, 91, 2, 5, 9)
-  narrowed = turned(without_row(without_row(turned(tall), 11), 11))
+  narrowed = without_columns(tall, 11, count: 2)
   pages = [typed_page(41, 51, 2, 5, 5), narrowed, with_repeated_column(tall, 22)]
   with_tool(() => {
     expect report_with_causes(pages).lines() == [
@@ -487,7 +461,7 @@ test "one cause explains different letters, but not the black edge" with scenari
   a = ".###. ....# .#### #...# #...# #..## .##.#"
   page = with_ink(typed_page(100, 74, 4, 12, 7, [letter_e, s, a]), (x, _) => x < 2)
   with_tool(() => {
-    expect report_with_causes([without_row(without_row(page, 25), 25)]).lines() == [
+    expect report_with_causes([without_rows(page, 25, count: 2)]).lines() == [
       "85 marks on 1 page, in 7 groups, with a tolerance of 2 pixels.",
       "",
       "Page 1 (standard input), 100 x 72 pixels, 85 marks:",
@@ -517,7 +491,7 @@ test "a cause is at most half of a letter, and a band with no ink has none" with
 test "a cause has to explain three marks, and a third of the unusual ones" with scenarios {
   // In the second line, all but the first three letters are blots.
   pages = [9, 10].map(across => {
-    page = without_row(typed_page(8 * across + 2, 83, 2, across, 8), 15)
+    page = without_rows(typed_page(8 * across + 2, 83, 2, across, 8), 15)
     with_ink(page, (x, y) => y is 12..=17 and x >= 26 and (x - 2) % 8 < 5)
   })
 
@@ -533,10 +507,6 @@ test "a cause has to explain three marks, and a third of the unusual ones" with 
       "    cause: not found",
     ]
   })
-}
-
-fn cropped(page: Bitmap, left: Int, top: Int, width: Int, height: Int) -> Bitmap {
-  page_where(width, height, (x, y) => is_black(page, left + x, top + y))
 }
 
 fn report_lines(options: Str, pages: [Bitmap]) -> List<Text> {
@@ -561,11 +531,11 @@ test "--margin keeps letters that are cut off from being blamed" with scenarios 
 
 test "the margin is just as wide as it's said to be, on each side" with scenarios {
   lines = typed_page(75, 83, 3, 9, 8)
-  narrowed = turned(without_row(without_row(turned(typed_page(83, 93, 3, 10, 9)), 76), 4))
+  narrowed = without_columns(without_columns(typed_page(83, 93, 3, 10, 9), 76), 4)
   pages = [
-    without_row(lines, 6),
-    cropped(without_row(lines, 6), 0, 1, 75, 81),
-    cropped(without_row(lines, 76), 0, 0, 75, 81),
+    without_rows(lines, 6),
+    cropped(without_rows(lines, 6), 0, 1, 75, 81),
+    cropped(without_rows(lines, 76), 0, 0, 75, 81),
     cropped(narrowed, 1, 0, 80, 93),
     cropped(narrowed, 0, 0, 80, 93),
   ]
@@ -589,7 +559,7 @@ test "the margin is just as wide as it's said to be, on each side" with scenario
 }
 
 test "a mark in the margin isn't counted in a band or its cause" with scenarios {
-  page = without_row(cropped(typed_page(97, 99, 6, 11, 9), 8, 0, 81, 99), 39)
+  page = without_rows(cropped(typed_page(97, 99, 6, 11, 9), 8, 0, 81, 99), 39)
   with_tool(() => {
     expect report_lines("--margin 1 --causes", [page]) == [
       "108 marks on 1 page, in 7 groups, with a tolerance of 2 pixels.",
@@ -677,7 +647,7 @@ test "--margin changes nothing with --marks" with scenarios {
 }
 
 test "the summary, the sheet and the groups are the same with any margin" with scenarios {
-  page = each(model.read_page(noisy_scan).0, cropped(printed_page(), 5, 6, 72, 71))
+  page = each(model.read_page(noisy_scan).0, cropped(typed_page(), 5, 6, 72, 71))
   (input, margin) = (plain_pbm(page), "--margin {each(1, 30, 1000)}")
   with_tool(() => {
     expect run_command("{margin} --marks", input) == run_command("--marks", input)

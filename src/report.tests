@@ -1,14 +1,14 @@
 import random
 import ./bitmap { Bitmap }
 import ./drawings {
-  add_page, is_black, noisy_copies, padded, page_of, page_where, printed_page, scans_of, turned,
-  with_blank_row, without_row,
+  add_page, is_black, letter_e, noisy_copies, padded, page_of, page_where, scans_of, turned,
+  typed_page, with_blank_row, without_rows,
 }
 import ./typical
 
 // Ten lines of thirty letters, each of which is a z with this chance, or else an e.
 fn mixed_page(chance_of_z: F64, edit rng: random.Rng) -> Bitmap {
-  e = page_of(".###. #...# #...# ##### #.... #...# .###.")
+  e = page_of(letter_e)
   z = page_of("##### ....# ...#. ..#.. .#... #.... #####")
   letters = List.filled_by(300, _ => if rng.chance(chance_of_z) { z } else { e })
   page_where(240, 100, (x, y) => {
@@ -27,7 +27,7 @@ test "a page with a damaged line is never passed as good, whatever is read with 
   damaged = if rng.chance(0.5) {
     with_blank_row(page, top + 3)
   } else {
-    without_row(without_row(page, top + 3), top)
+    without_rows(without_rows(page, top + 3), top)
   }
 
   add_page(edit scans, "damaged", damaged)
@@ -71,7 +71,7 @@ test "from crisp to rough outlines, five lost lines are found, and nothing else 
   var rng = random.new(1)
   good = ring_page(F64(each(0..=14)) / 20.0, edit rng)
   expect findings(good) == ["no cluster of unusual shapes"]
-  short = page_where(800, 795, (x, y) => is_black(good, x, if y < 178 { y } else { y + 5 }))
+  short = without_rows(good, 178, count: 5)
   for (page, noun) in [(short, "rows"), (turned(short), "columns")] {
     found = findings(page)
     expect found.size == 1
@@ -90,7 +90,7 @@ test "no black lines or edges down a good page get its rows blamed, nor the reve
     (left, 1 + rng.below(3), rng.below(84 - length), length)
   })
 
-  letters = printed_page()
+  letters = typed_page()
   speck = (rng.below(166), rng.below(83))
   page = page_where(166, 83, (x, y) => {
     is_black(letters, x % 83, y) or (x, y) == speck or lines.any(((left, width, top, length)) => {
@@ -112,7 +112,7 @@ fn look_alikes(edit rng: random.Rng) -> List<Bitmap> {
     base,
     page_where(width, height, (x, y) => is_black(base, x, y) != ((x, y) == flipped)),
     page_where(width + 1, height, (x, y) => x < width and is_black(base, x, y)),
-    page_where(width, height + 1, (x, y) => y < height and is_black(base, x, y)),
+    padded(base, 1),
     page_where(width, height + 1, (x, y) => y > 0 and is_black(base, x, y - 1)),
     page_where(width, height, (x, y) => x > 0 and is_black(base, x - 1, y)),
     noisy_copies(22, 25, 12, edit rng),
