@@ -22,6 +22,20 @@ fn with_tool(scene: fn()) {
   )
 }
 
+// Runs the command with the pages on its standard input, and returns what it prints.
+fn output_lines(options: Str, pages: [Bitmap]) -> List<Text> {
+  result = run_command(options, input: pages.map(page => plain_pbm(page)).join(""))
+  expect result.exit_code == 0
+  result.stdout.lines().map(line => "{line}")
+}
+
+// Returns just the lines below the page's heading.
+fn findings(page: Bitmap, options: Str = "") -> List<Text> {
+  lines = output_lines(options, [page])
+  heading = lines.find_where(line => line.starts_with("Page 1")) else panic("there's no page")
+  lines[heading + 1..].map(line => "{line.trim()}")
+}
+
 test "pages come from files or standard input, and share their groups" with scenarios {
   with_tool(() => {
     expect run_command("dot.pbm -", input: "P1 3 1 101 P1 1 1 0").stdout
@@ -115,13 +129,6 @@ test "a reader that goes away ends the tool with 141" with scenarios {
   })
 }
 
-// Returns the lines that the report has about the page.
-fn findings(page: Bitmap, options: Str = "") -> List<Text> {
-  lines = run_command(options, input: plain_pbm(page)).stdout.lines().map(line => "{line.trim()}")
-  heading = lines.find_where(line => line.starts_with("Page 1")) else panic("there's no page")
-  copy lines[heading + 1..]
-}
-
 test "each kind of fault is pointed out, and a good scan isn't blamed" with scenarios {
   with_tool(() => {
     page = typed_page()
@@ -171,41 +178,38 @@ test "a black line through the letters is a streak, but a frame isn't" with scen
   })
 }
 
-fn short_report(page: Bitmap) -> Text { run_command("--show 0", input: plain_pbm(page)).stdout }
-
 test "a streak that runs into a black edge is found" with scenarios {
+  page = with_ink(typed_page(73, 69, 6, 8, 6), (x, y) => x == 32 or y >= 66)
   with_tool(() => {
-    expect short_report(with_ink(typed_page(73, 69, 6, 8, 6), (x, y) => x == 32 or y >= 66)).lines()
-      == [
-        "43 marks on 1 page, in 2 groups, with a tolerance of 2 pixels.",
-        "",
-        "Page 1 (standard input), 73 x 69 pixels, 43 marks:",
-        "  column 32: a streak, 69 pixels long",
-      ]
+    expect output_lines("--show 0", [page]) == [
+      "43 marks on 1 page, in 2 groups, with a tolerance of 2 pixels.",
+      "",
+      "Page 1 (standard input), 73 x 69 pixels, 43 marks:",
+      "  column 32: a streak, 69 pixels long",
+    ]
   })
 }
 
 test "two streaks that cross are both found" with scenarios {
+  page = with_ink(typed_page(73, 69, 6, 8, 6), (x, y) => x is 24 | 25 or y == 39)
   with_tool(() => {
-    expect short_report(with_ink(typed_page(73, 69, 6, 8, 6), (x, y) => x is 24 | 25 or y == 39))
-        .lines()
-      == [
-        "36 marks on 1 page, in 2 groups, with a tolerance of 2 pixels.",
-        "",
-        "Page 1 (standard input), 73 x 69 pixels, 36 marks:",
-        "  row 39: a streak, 73 pixels long",
-        "  columns 24-25: a streak, 69 pixels long",
-      ]
+    expect output_lines("--show 0", [page]) == [
+      "36 marks on 1 page, in 2 groups, with a tolerance of 2 pixels.",
+      "",
+      "Page 1 (standard input), 73 x 69 pixels, 36 marks:",
+      "  row 39: a streak, 73 pixels long",
+      "  columns 24-25: a streak, 69 pixels long",
+    ]
   })
 }
 
 test "a lost row and a streak are found beside an edge that isn't all black" with scenarios {
+  page = with_ink(typed_page(73, 69, 6, 8, 6), (x, y) => {
+    x == 12 or y >= 66 or (x >= 69 and (x, y) != (71, 20))
+  })
+
   with_tool(() => {
-    page = with_ink(
-      typed_page(73, 69, 6, 8, 6),
-      (x, y) => x == 12 or y >= 66 or (x >= 69 and (x, y) != (71, 20)),
-    )
-    expect short_report(without_rows(page, 19)).lines() == [
+    expect output_lines("--show 0", [without_rows(page, 19)]) == [
       "49 marks on 1 page, in 3 groups, with a tolerance of 2 pixels.",
       "",
       "Page 1 (standard input), 73 x 68 pixels, 49 marks:",
@@ -222,7 +226,7 @@ test "neither a black edge nor a printed table is a streak" with scenarios {
   })
 
   with_tool(() => {
-    expect short_report(each(edged, ruled)).lines() == [
+    expect output_lines("--show 0", [each(edged, ruled)]) == [
       "49 marks on 1 page, in 2 groups, with a tolerance of 2 pixels.",
       "",
       "Page 1 (standard input), 73 x 69 pixels, 49 marks:",
@@ -236,7 +240,7 @@ const noisy_scan: [u8] = embed "samples/noisy.pbm"
 
 test "a very noisy scan is checked, with a higher tolerance" with scenarios {
   with_tool(() => {
-    expect short_report(model.read_page(noisy_scan).0).lines() == [
+    expect output_lines("--show 0", [model.read_page(noisy_scan).0]) == [
       "60 marks on 1 page, in 2 groups, with a tolerance of 59 pixels.",
       "",
       "Page 1 (standard input), 180 x 104 pixels, 60 marks:",
@@ -257,7 +261,7 @@ test "--marks gets the higher tolerance too, and --rare has no part in it" with 
 test "the tolerance isn't raised for too few letters to compare" with scenarios {
   page = model.read_page(noisy_scan).0
   with_tool(() => {
-    expect short_report(cropped(page, 0, 0, 36, 18)).lines() == [
+    expect output_lines("--show 0", [cropped(page, 0, 0, 36, 18)]) == [
       "2 marks on 1 page, in 2 groups, with a tolerance of 2 pixels.",
       "",
       "Page 1 (standard input), 36 x 18 pixels, 2 marks:",
@@ -299,7 +303,7 @@ test "the tolerance isn't lowered if that breaks up the typical letter's group" 
     """)
   input = plain_pbm(page)
   with_tool(() => {
-    expect short_report(page).lines() == [
+    expect output_lines("--show 0", [page]) == [
       "6 marks on 1 page, in 4 groups, with a tolerance of 20 pixels.",
       "",
       "Page 1 (standard input), 42 x 28 pixels, 6 marks:",
@@ -365,17 +369,13 @@ test "a page that's damaged all over isn't passed as good" with scenarios {
     good = typed_page()
     squeezed =
       page_where(83, 83, (x, y) => y % 10 < 9 and is_black(good, x, y + Int(y % 10 is 5..=8)))
-    lines = report_lines("", [good, padded(good, 1), padded(good, 2), squeezed])
+    lines = output_lines("--show 0", [good, padded(good, 1), padded(good, 2), squeezed])
     expect lines.last_items(3) == [
       "  no cluster of unusual shapes",
       "Page 4 (standard input), 83 x 83 pixels, 80 marks:",
       "  no cluster, but 80 of 80 marks are unusual, which could hide one",
     ]
   })
-}
-
-fn report_with_causes(pages: [Bitmap]) -> Text {
-  run_command("--causes --show 0", input: pages.map(page => plain_pbm(page)).join("")).stdout
 }
 
 test "--causes says which of a streak's lines are black" with scenarios {
@@ -387,7 +387,7 @@ test "--causes says which of a streak's lines are black" with scenarios {
   ]
 
   with_tool(() => {
-    expect report_with_causes(pages).lines() == [
+    expect output_lines("--show 0 --causes", pages) == [
       "171 marks on 3 pages, in 4 groups, with a tolerance of 2 pixels.",
       "",
       "Page 1 (standard input), 81 x 79 pixels, 57 marks:",
@@ -405,26 +405,22 @@ test "--causes says which of a streak's lines are black" with scenarios {
 
 test "--causes changes nothing with --marks" with scenarios {
   with_tool(() => {
-    expect run_command(
-      "--causes --marks",
-      input: plain_pbm(without_rows(typed_page(25, 21, 2, 3, 2), 5)),
-    ).stdout.lines()
-      == [
-        "page\tleft\ttop\twidth\theight\tholes\tink\tgroup\tdistance",
-        "1\t2\t2\t5\t6\t0\t13\t1\t0",
-        "1\t10\t2\t5\t6\t0\t13\t1\t0",
-        "1\t18\t2\t5\t6\t0\t13\t1\t0",
-        "1\t2\t11\t5\t7\t1\t18\t2\t0",
-        "1\t10\t11\t5\t7\t1\t18\t2\t0",
-        "1\t18\t11\t5\t7\t1\t18\t2\t0",
-      ]
+    expect output_lines("--causes --marks", [without_rows(typed_page(25, 21, 2, 3, 2), 5)]) == [
+      "page\tleft\ttop\twidth\theight\tholes\tink\tgroup\tdistance",
+      "1\t2\t2\t5\t6\t0\t13\t1\t0",
+      "1\t10\t2\t5\t6\t0\t13\t1\t0",
+      "1\t18\t2\t5\t6\t0\t13\t1\t0",
+      "1\t2\t11\t5\t7\t1\t18\t2\t0",
+      "1\t10\t11\t5\t7\t1\t18\t2\t0",
+      "1\t18\t11\t5\t7\t1\t18\t2\t0",
+    ]
   })
 }
 
 test "--causes says which rows were lost or added, and how many" with scenarios {
   page = without_rows(with_extra_rows(typed_page(73, 91, 2, 9, 9), 55, 2), 15)
   with_tool(() => {
-    expect report_with_causes([page]).lines() == [
+    expect output_lines("--show 0 --causes", [page]) == [
       "81 marks on 1 page, in 3 groups, with a tolerance of 2 pixels.",
       "",
       "Page 1 (standard input), 73 x 92 pixels, 81 marks:",
@@ -441,7 +437,7 @@ test "--causes does the same for columns, with representatives from any page" wi
   narrowed = without_columns(tall, 11, count: 2)
   pages = [typed_page(41, 51, 2, 5, 5), narrowed, with_repeated_column(tall, 22)]
   with_tool(() => {
-    expect report_with_causes(pages).lines() == [
+    expect output_lines("--show 0 --causes", pages) == [
       "115 marks on 3 pages, in 3 groups, with a tolerance of 2 pixels.",
       "",
       "Page 1 (standard input), 41 x 51 pixels, 25 marks:",
@@ -461,7 +457,7 @@ test "one cause explains different letters, but not the black edge" with scenari
   a = ".###. ....# .#### #...# #...# #..## .##.#"
   page = with_ink(typed_page(100, 74, 4, 12, 7, [letter_e, s, a]), (x, _) => x < 2)
   with_tool(() => {
-    expect report_with_causes([without_rows(page, 25, count: 2)]).lines() == [
+    expect output_lines("--show 0 --causes", [without_rows(page, 25, count: 2)]) == [
       "85 marks on 1 page, in 7 groups, with a tolerance of 2 pixels.",
       "",
       "Page 1 (standard input), 100 x 72 pixels, 85 marks:",
@@ -475,7 +471,7 @@ test "a cause is at most half of a letter, and a band with no ink has none" with
   blanked = with_blank_row(typed_page(73, 121, 2, 9, 12), 85)
   page = with_extra_rows(with_extra_rows(blanked, 45, 5), 15, 4)
   with_tool(() => {
-    expect report_with_causes([page]).lines() == [
+    expect output_lines("--show 0 --causes", [page]) == [
       "117 marks on 1 page, in 5 groups, with a tolerance of 2 pixels.",
       "",
       "Page 1 (standard input), 73 x 130 pixels, 117 marks:",
@@ -496,7 +492,7 @@ test "a cause has to explain three marks, and a third of the unusual ones" with 
   })
 
   with_tool(() => {
-    expect report_with_causes(pages).lines() == [
+    expect output_lines("--show 0 --causes", pages) == [
       "152 marks on 2 pages, in 3 groups, with a tolerance of 2 pixels.",
       "",
       "Page 1 (standard input), 74 x 82 pixels, 72 marks:",
@@ -509,18 +505,12 @@ test "a cause has to explain three marks, and a third of the unusual ones" with 
   })
 }
 
-fn report_lines(options: Str, pages: [Bitmap]) -> List<Text> {
-  result = run_command("--show 0 {options}", input: pages.map(page => plain_pbm(page)).join(""))
-  expect result.exit_code == 0
-  result.stdout.lines().map(line => "{line}")
-}
-
 test "--margin keeps letters that are cut off from being blamed" with scenarios {
   page = cropped(typed_page(89, 109, 6, 10, 10), 0, 9, 81, 100)
   with_tool(() => {
     expect findings(page, each("", "--margin 0"))
       == ["rows 0-3: 10 of 10 marks are unusual", "columns 78-80: 10 of 10 marks are unusual"]
-    expect report_lines("--margin 1 --causes", [page]) == [
+    expect output_lines("--show 0 --margin 1 --causes", [page]) == [
       "100 marks on 1 page, in 4 groups, with a tolerance of 2 pixels.",
       "",
       "Page 1 (standard input), 81 x 100 pixels, 100 marks (19 in the margin):",
@@ -541,7 +531,7 @@ test "the margin is just as wide as it's said to be, on each side" with scenario
   ]
 
   with_tool(() => {
-    expect report_lines("--margin 3", pages) == [
+    expect output_lines("--show 0 --margin 3", pages) == [
       "396 marks on 5 pages, in 3 groups, with a tolerance of 2 pixels.",
       "",
       "Page 1 (standard input), 75 x 82 pixels, 72 marks:",
@@ -561,7 +551,7 @@ test "the margin is just as wide as it's said to be, on each side" with scenario
 test "a mark in the margin isn't counted in a band or its cause" with scenarios {
   page = without_rows(cropped(typed_page(97, 99, 6, 11, 9), 8, 0, 81, 99), 39)
   with_tool(() => {
-    expect report_lines("--margin 1 --causes", [page]) == [
+    expect output_lines("--show 0 --margin 1 --causes", [page]) == [
       "108 marks on 1 page, in 7 groups, with a tolerance of 2 pixels.",
       "",
       "Page 1 (standard input), 81 x 98 pixels, 108 marks (27 in the margin):",
@@ -580,7 +570,7 @@ test "a mark in the margin isn't counted in a band or its cause" with scenarios 
 test "a row has no ink if its only ink is a mark in the margin" with scenarios {
   page = with_ink(with_blank_row(typed_page(81, 99, 6, 9, 9), 38), (x, _) => x < 2)
   with_tool(() => {
-    expect report_lines("--margin 2 --causes", [page]) == [
+    expect output_lines("--show 0 --margin 2 --causes", [page]) == [
       "91 marks on 1 page, in 4 groups, with a tolerance of 2 pixels.",
       "",
       "Page 1 (standard input), 81 x 99 pixels, 91 marks (1 in the margin):",
@@ -606,7 +596,7 @@ test "a page with no fault is judged by the marks outside its margin" with scena
   blank = page_where(9, 9, (_, _) => false)
   pages = [typed_page(57, 59, 6, 6, 5), dusty, typed_page(23, 9, 1, 3, 1), blank]
   with_tool(() => {
-    expect report_lines("--margin 5", pages) == [
+    expect output_lines("--show 0 --margin 5", pages) == [
       "40 marks on 4 pages, in 3 groups, with a tolerance of 2 pixels.",
       "",
       "Page 1 (standard input), 57 x 59 pixels, 30 marks:",
@@ -623,8 +613,9 @@ test "a page with no fault is judged by the marks outside its margin" with scena
 
 test "a margin may be larger than the page, even if no group counts as rare" with scenarios {
   dots = page_where(80, 60, (x, y) => x % 2 == 0 and y % 2 == 0)
+  margin = each(30, 1000, Int.max_value())
   with_tool(() => {
-    expect report_lines("--margin {each(30, 1000, Int.max_value())} --rare 0", [dots])[2..] == [
+    expect output_lines("--show 0 --margin {margin} --rare 0", [dots])[2..] == [
       "Page 1 (standard input), 80 x 60 pixels, 1,200 marks (1,200 in the margin):",
       "  not checked, since every mark is in the margin",
     ]
@@ -634,7 +625,7 @@ test "a margin may be larger than the page, even if no group counts as rare" wit
 test "--margin changes nothing with --marks" with scenarios {
   page = cropped(typed_page(25, 21, 2, 3, 2), 0, 5, 25, 16)
   with_tool(() => {
-    expect run_command("--margin 1000 --marks", input: plain_pbm(page)).stdout.lines() == [
+    expect output_lines("--margin 1000 --marks", [page]) == [
       "page\tleft\ttop\twidth\theight\tholes\tink\tgroup\tdistance",
       "1\t2\t0\t5\t4\t0\t11\t1\t0",
       "1\t10\t0\t5\t4\t0\t11\t1\t0",
@@ -659,7 +650,7 @@ test "the summary, the sheet and the groups are the same with any margin" with s
 test "a streak in the margin is left out" with scenarios {
   page = with_ink(typed_page(81, 69, 6, 9, 6), (x, y) => x is 2 | 44 and y is 10..=54)
   with_tool(() => {
-    expect report_lines("--margin 4 --causes", [page]) == [
+    expect output_lines("--show 0 --margin 4 --causes", [page]) == [
       "56 marks on 1 page, in 2 groups, with a tolerance of 2 pixels.",
       "",
       "Page 1 (standard input), 81 x 69 pixels, 56 marks (1 in the margin):",
@@ -692,7 +683,7 @@ const rings_scan: [u8] = embed "samples/rings.pbm"
 test "lost rows are found on a scan whose noise splits its letters into small groups"
     with scenarios {
   with_tool(() => {
-    expect short_report(model.read_page(rings_scan).0).lines() == [
+    expect output_lines("--show 0", [model.read_page(rings_scan).0]) == [
       "100 marks on 1 page, in 4 groups, with a tolerance of 74 pixels.",
       "",
       "Page 1 (standard input), 400 x 395 pixels, 100 marks:",
@@ -709,7 +700,7 @@ test "streaks and black edges don't get sound rows blamed" with scenarios {
   ]
 
   with_tool(() => {
-    expect report_lines("", pages) == [
+    expect output_lines("--show 0", pages) == [
       "222 marks on 2 pages, in 4 groups, with a tolerance of 2 pixels.",
       "",
       "Page 1 (standard input), 125 x 119 pixels, 111 marks:",
@@ -725,7 +716,7 @@ test "streaks and black edges don't get sound rows blamed" with scenarios {
 test "a black edge doesn't turn a white row into lost rows" with scenarios {
   page = with_ink(with_blank_row(typed_page(81, 99, 6, 9, 9), 38), (x, _) => x < 2)
   with_tool(() => {
-    expect report_lines("--causes", [page]) == [
+    expect output_lines("--show 0 --causes", [page]) == [
       "91 marks on 1 page, in 4 groups, with a tolerance of 2 pixels.",
       "",
       "Page 1 (standard input), 81 x 99 pixels, 91 marks:",
@@ -737,7 +728,7 @@ test "a black edge doesn't turn a white row into lost rows" with scenarios {
 test "letters that are stretched count in a band, but a streak beside them doesn't" with scenarios {
   page = with_ink(with_extra_rows(typed_page(105, 99, 6, 12, 9), 39, 20), (x, _) => x == 52)
   with_tool(() => {
-    expect report_lines("", [page]) == [
+    expect output_lines("--show 0", [page]) == [
       "109 marks on 1 page, in 3 groups, with a tolerance of 2 pixels.",
       "",
       "Page 1 (standard input), 105 x 119 pixels, 109 marks:",
@@ -757,7 +748,7 @@ test "a margin doesn't hide a streak that has a break, or stops just short of a 
   ]
 
   with_tool(() => {
-    expect report_lines("--margin 3 --causes", pages) == [
+    expect output_lines("--show 0 --margin 3 --causes", pages) == [
       "328 marks on 3 pages, in 4 groups, with a tolerance of 2 pixels.",
       "",
       "Page 1 (standard input), 105 x 99 pixels, 109 marks (1 in the margin):",
@@ -775,7 +766,7 @@ test "a margin doesn't hide a streak that has a break, or stops just short of a 
 test "a scan that's given again is called a copy, and its fault is still found" with scenarios {
   (page, blank) = (model.read_page(noisy_scan).0, page_where(9, 9, (_, _) => false))
   with_tool(() => {
-    expect report_lines("", [page, blank, page, blank, page]) == [
+    expect output_lines("--show 0", [page, blank, page, blank, page]) == [
       "60 marks on 3 pages, in 2 groups, with a tolerance of 59 pixels.",
       "",
       "Page 1 (standard input), 180 x 104 pixels, 60 marks:",
@@ -793,17 +784,17 @@ test "a scan that's given again is called a copy, and its fault is still found" 
 }
 
 test "--marks lists a copy's marks, which have no say in the groups" with scenarios {
-  whole = plain_pbm(typed_page(15, 9, 1, 2, 1))
-  short = plain_pbm(page_of("""
+  whole = typed_page(15, 9, 1, 2, 1)
+  short = page_of("""
     .......................
     ..###.....###.....###..
     .#.......#.......#.....
     .#...#...#...#...#...#.
     ..###.....###.....###..
     .......................
-    """))
+    """)
   with_tool(() => {
-    expect run_command("--marks", input: whole + whole + short).stdout.lines() == [
+    expect output_lines("--marks", [whole, whole, short]) == [
       "page\tleft\ttop\twidth\theight\tholes\tink\tgroup\tdistance",
       "1\t1\t1\t5\t7\t1\t18\t2\t0",
       "1\t9\t1\t5\t7\t1\t18\t2\t0",
@@ -847,7 +838,7 @@ fn tinted_page() -> Bitmap {
 test "a page whose dots outnumber its letters isn't checked, but its streaks are found"
     with scenarios {
   with_tool(() => {
-    expect report_lines("", [tinted_page()]) == [
+    expect output_lines("--show 0", [tinted_page()]) == [
       "421 marks on 1 page, in 3 groups, with a tolerance of 2 pixels.",
       "",
       "Page 1 (standard input), 132 x 228 pixels, 421 marks:",
@@ -859,7 +850,7 @@ test "a page whose dots outnumber its letters isn't checked, but its streaks are
 
 test "such a page's streak has its cause, and its copy is only called a copy" with scenarios {
   with_tool(() => {
-    expect report_lines("--causes", [tinted_page(), tinted_page()])[3..] == [
+    expect output_lines("--show 0 --causes", [tinted_page(), tinted_page()])[3..] == [
       "  not checked, since small marks outnumber its letters",
       "  column 126: a streak, 228 pixels long",
       "    cause: black in column 126",

@@ -6,6 +6,22 @@ import ./drawings {
 }
 import ./typical
 
+// Returns the report that the command would give with the default tolerance.
+fn report_on(
+  scans: Scans,
+  margin: Margin = 0,
+  max_shown: Size = 0,
+  with_causes: Bool = false,
+) -> Text {
+  grouping = typical.group_above_noise(scans)
+  full(scans, grouping, Norms.of(scans, grouping, none), margin, max_shown, with_causes)
+}
+
+// Returns just the lines below the page's heading.
+fn findings(page: Bitmap) -> List<Text> {
+  report_on(scans_of(page)).lines()[3..].map(line => "{line.trim()}")
+}
+
 // Ten lines of thirty letters, each of which is a z with this chance, or else an e.
 fn mixed_page(chance_of_z: F64, edit rng: random.Rng) -> Bitmap {
   e = page_of(letter_e)
@@ -31,8 +47,7 @@ test "a page with a damaged line is never passed as good, whatever is read with 
   }
 
   add_page(edit scans, "damaged", damaged)
-  grouping = typical.group_above_noise(scans)
-  text = full(scans, grouping, Norms.of(scans, grouping, none), 0, 0, false)
+  text = report_on(scans)
   passed = "  no cluster of unusual shapes\n"
   expect not text.ends_with(passed)
   expect text.count(passed) == good_count
@@ -46,14 +61,6 @@ test "a page is passed if up to half of its marks are unusual" {
     == "no cluster of unusual shapes"
   expect why_no_faults(scans, page, [true, true, false], norms, 0)
     == "no cluster, but 3 of 4 marks are unusual, which could hide one"
-}
-
-// Returns the lines that the report has about a page, with the default options.
-fn findings(page: Bitmap) -> List<Text> {
-  scans = scans_of(page)
-  grouping = typical.group_above_noise(scans)
-  text = full(scans, grouping, Norms.of(scans, grouping, none), 0, 0, false)
-  text.lines()[3..].map(line => "{line.trim()}")
 }
 
 // Twenty lines of twenty rings, each about as large as an o at 300 dpi, on a page that's slightly
@@ -130,9 +137,8 @@ fn outputs(pages: [Bitmap], margin: Margin, edit rng: random.Rng) -> (Text, Text
   }
 
   scans.append(file)
-  grouping = typical.group_above_noise(scans)
-  norms = Norms.of(scans, grouping, none)
-  (full(scans, grouping, norms, margin, 30, true), mark_list(scans, grouping))
+  report = report_on(scans, margin, max_shown: 30, with_causes: true)
+  (report, mark_list(scans, typical.group_above_noise(scans)))
 }
 
 test "a copy only adds its own lines, and any other page counts" (seed: u32) {
