@@ -100,6 +100,15 @@ pub fn typed_page(
   })
 }
 
+const noisy_scan: [u8] = embed "samples/noisy.pbm"
+const rings_scan: [u8] = embed "samples/rings.pbm"
+
+// Six lines of ten blocks with very ragged sides. The third line has lost four rows.
+pub fn noisy_page() -> Bitmap { model.read_page(noisy_scan).0 }
+
+// Ten lines of ten rings with somewhat rough outlines. The fifth line has lost five rows.
+pub fn rings_page() -> Bitmap { model.read_page(rings_scan).0 }
+
 pub fn with_ink(page: Bitmap, has_ink: fn(Int, Int) -> Bool) -> Bitmap {
   page_where(page.width, page.height, (x, y) => has_ink(x, y) or is_black(page, x, y))
 }
