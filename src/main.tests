@@ -1,8 +1,8 @@
 // These tests run the real main on a simulated machine. Those here are about its input and its exit
 // codes, and scenes/ has a file for each part of what it prints.
-import server/scenarios { CommandResult, run_command, start_command }
+import server/scenarios { CommandResult, run_command, start_command, write_file }
 import ./bitmap { Bitmap }
-import ./drawings { plain_pbm }
+import ./drawings { plain_pbm, typed_page }
 
 pub fn with_tool(scene: fn()) {
   scenarios.run(
@@ -61,11 +61,36 @@ test "--threshold says which grays are ink" with scenarios {
   })
 }
 
+test "a color is ink if it's dark enough, as red, blue and magenta are" with scenarios {
+  colors = ["255 0 0", "0 255 0", "0 0 255", "0 255 255", "255 0 255", "255 255 0"]
+  input = "P3 12 1 255" + colors.map(color => " {color} 255 255 255").join("")
+  with_tool(() => {
+    expect run_command("--marks", input) == CommandResult {
+      stdout: "page\tleft\ttop\twidth\theight\tholes\tink\tgroup\tdistance\n"
+        + "1\t0\t0\t1\t1\t0\t1\t1\t0\n"
+        + "1\t4\t0\t1\t1\t0\t1\t1\t0\n"
+        + "1\t8\t0\t1\t1\t0\t1\t1\t0\n",
+    }
+  })
+}
+
 test "a damaged page is named, and nothing else is printed" with scenarios {
   with_tool(() => {
     expect run_command("dot.pbm -", input: "P1 1 1 1 P1 2 2 1") == CommandResult {
       exit_code: 1,
       stderr: "shapesort: standard input, page 2: it ends before its last row\n",
+    }
+  })
+}
+
+test "a file whose second page is cut short gets no report, even on its first" with scenarios {
+  page = plain_pbm(typed_page(27, 11, 2, 3, 1))
+  with_tool(() => {
+    write_file("good.pbm", page)
+    write_file("cut.pbm", page + page[..page.size - 40])
+    expect run_command("good.pbm cut.pbm") == CommandResult {
+      exit_code: 1,
+      stderr: "shapesort: cut.pbm, page 2: it ends before its last row\n",
     }
   })
 }

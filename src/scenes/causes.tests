@@ -94,6 +94,42 @@ test "a cause has to explain three marks, and a third of the unusual ones" with 
   })
 }
 
+test "a band that's only rare by --rare has its cause" with scenarios {
+  page = without_rows(typed_page(99, 33, 3, 12, 3), 15, count: 2)
+  with_tool(() => {
+    expect output_lines("--rare 12 --causes --show 0", [page]) == [
+      "36 marks on 1 page, in 2 groups, with a tolerance of 2 pixels.",
+      "",
+      "Page 1 (standard input), 99 x 31 pixels, 36 marks:",
+      "  rows 13-17: 12 of 12 marks are unusual",
+      "    cause: 2 rows lost before row 15 (explains 12 marks)",
+    ]
+  })
+}
+
+test "a cause is tried against a representative that's too tall for its own page" with scenarios {
+  // Each comb is 24 rows tall, and the four on the second page have lost three of those.
+  teeth = [5, 1, 3, 2, 4, 1, 3, 5, 2, 1, 4, 3, 6, 2, 4, 3, 5, 2, 4, 6, 3, 2, 5, 4]
+  with_combs = [(typed_page(99, 44, 3, 12, 1), 15, 12), (typed_page(99, 99, 3, 12, 6), 68, 4)].map(
+    ((letters, top, count)) => with_ink(letters, (x, y) => {
+      0 <= y - top < teeth.size and 3 <= x < 3 + 8 * count and (x - 3) % 8 < teeth[y - top]
+    })
+  )
+
+  pages = [with_combs[0], without_rows(with_combs[1], 78, count: 3)]
+  with_tool(() => {
+    expect output_lines("--rare 4 --causes --show 0", pages) == [
+      "100 marks on 2 pages, in 3 groups, with a tolerance of 2 pixels.",
+      "",
+      "Page 1 (standard input), 99 x 44 pixels, 24 marks:",
+      "  no cluster of unusual shapes",
+      "Page 2 (standard input), 99 x 96 pixels, 76 marks:",
+      "  rows 68-88: 4 of 4 marks are unusual",
+      "    cause: 3 rows lost before row 78 (explains 4 marks)",
+    ]
+  })
+}
+
 test "--causes says which of a streak's lines are black" with scenarios {
   page = typed_page(81, 79, 6, 9, 7)
   pages = [

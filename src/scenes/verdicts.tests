@@ -1,5 +1,5 @@
 // The pages that are neither passed nor blamed, such as copies and those that can't be checked.
-import server/scenarios { run_command }
+import server/scenarios { run_command, write_file }
 import ../bitmap { Bitmap }
 import ../drawings { is_black, noisy_page, padded, page_of, page_where, typed_page }
 import ../main { findings, output_lines, with_tool }
@@ -88,6 +88,35 @@ test "a copy may be in another file or format, and has its own heading" with sce
   })
 }
 
+fn plain_pgm(page: Bitmap, ink: Int, paper: Int) -> Text {
+  var text = "P2 {page.width} {page.height} 100"
+  for y in 0..page.height {
+    for x in 0..page.width {
+      text.add(" {if is_black(page, x, y) { ink } else { paper }}")
+    }
+  }
+
+  text
+}
+
+test "--threshold comes first, in saying which pages are blank or copies" with scenarios {
+  page = typed_page(27, 11, 2, 3, 1)
+  with_tool(() => {
+    write_file("faint.pgm", plain_pgm(page, ink: 69, paper: 70))
+    write_file("fainter.pgm", plain_pgm(page, ink: 70, paper: 100))
+    expect output_lines("--threshold 70 --show 0 faint.pgm fainter.pgm -", [page]) == [
+      "3 marks on 2 pages, in 1 group, with a tolerance of 2 pixels.",
+      "",
+      "Page 1 (faint.pgm), 27 x 11 pixels, 3 marks:",
+      "  no cluster of unusual shapes",
+      "Page 2 (fainter.pgm), 27 x 11 pixels, 0 marks:",
+      "  blank, or too faint for --threshold",
+      "Page 3 (standard input), 27 x 11 pixels, 3 marks:",
+      "  a copy of page 1",
+    ]
+  })
+}
+
 // Ten lines of ten o's, above sixteen lines of twenty dots that are half as wide and tall.
 fn tinted_page() -> Bitmap {
   o = page_of("..####.. .##..##. ##....## ##....## ##....## ##....## .##..##. ..####..")
@@ -118,6 +147,21 @@ test "such a page's streak has its cause, and its copy is only called a copy" wi
       "  column 126: a streak, 228 pixels long",
       "    cause: black in column 126",
       "Page 2 (standard input), 132 x 228 pixels, 421 marks:",
+      "  a copy of page 1",
+    ]
+  })
+}
+
+test "a margin changes neither of those verdicts" with scenarios {
+  with_tool(() => {
+    expect output_lines("--margin 4 --causes --show 0", [tinted_page(), tinted_page()]) == [
+      "421 marks on 1 page, in 3 groups, with a tolerance of 2 pixels.",
+      "",
+      "Page 1 (standard input), 132 x 228 pixels, 421 marks (1 in the margin):",
+      "  not checked, since small marks outnumber its letters",
+      "  column 126: a streak, 228 pixels long",
+      "    cause: black in column 126",
+      "Page 2 (standard input), 132 x 228 pixels, 421 marks (1 in the margin):",
       "  a copy of page 1",
     ]
   })
