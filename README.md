@@ -128,7 +128,7 @@ the lines in which its mark is black for at least nine tenths of its length.
 | File in src/ | Its job |
 |-|-|
 | netpbm, pieces, pages | Read a file a row at a time, into 64-bit words |
-| bands, cells, flood | Cut out the marks that stand apart, by flooding many at once |
+| slabs, cells, flood | Cut out the marks that stand apart, by flooding many at once |
 | separate | Joins the remaining runs of black pixels into marks |
 | packed, catalog, scans | Keep each different shape once, as a string of bits, and notice a copy of a page |
 | buckets | The hash table, keyed by width, height, holes and rough ink. A search probes at most 12 buckets |

@@ -1,6 +1,6 @@
 // Says what the scanner did to make each fault. It only reads what the other modules have found.
 import parallel
-import ./bands { Mark }
+import ./slabs { Mark }
 import ./clusters { Span }
 import ./cuts { Cut }
 import ./faults { Axis, Fault }

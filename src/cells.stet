@@ -1,6 +1,6 @@
 // The quick way to separate marks, which works for those that stand apart, as letters do.
 //
-// Blank columns cut a band into cells, and blank rows cut a cell into parts. A part is one mark if
+// Blank columns cut a slab into cells, and blank rows cut a cell into parts. A part is one mark if
 // a flood from its first pixel reaches all of its ink. Any other part is left for separate.stet.
 import ./catalog { Catalog }
 import ./flood { Flood, lane_count, strip_step }
@@ -8,7 +8,7 @@ import ./packed
 import ./separate { each_run }
 
 // The rows of a page from `top` on, laid out as in a Bitmap, and followed by one spare word.
-pub data Band { words: [u64], stride: Size, top: Size, height: Size, has_ink_above: Bool }
+pub data Slab { words: [u64], stride: Size, top: Size, height: Size, has_ink_above: Bool }
 
 // A mark, with the column of the first pixel in its top row. `shape` is a number in the catalog.
 pub data Found { left: u32, top: u32, first: u32, shape: u32 }
@@ -18,7 +18,7 @@ data Cell { left: Int, right: Int, lane: Int }
 
 fn Cell.lanes(self) -> Int { (@right - @left).ceil_div(strip_step) }
 
-// `rest` has the words of the last band without the marks that were cut out. It's empty if that
+// `rest` has the words of the last slab without the marks that were cut out. It's empty if that
 // leaves no ink.
 pub type Cutter {
   pub readonly rest: List<u64> = [],
@@ -28,19 +28,19 @@ pub type Cutter {
 
 pub fn Cutter.new() -> Cutter { Cutter {} }
 
-// A mark that reaches the band's last row isn't cut out, since it may go on below. Nor is one in
+// A mark that reaches the slab's last row isn't cut out, since it may go on below. Nor is one in
 // its first row, if there's ink above.
-pub fn Cutter.cut(edit self, band: Band, edit catalog: Catalog, edit found: List<Found>) {
+pub fn Cutter.cut(edit self, slab: Slab, edit catalog: Catalog, edit found: List<Found>) {
   @rest.clear()
   var lane = 0
-  each_run(inked_columns(band), (left, right) => {
+  each_run(inked_columns(slab), (left, right) => {
     if right - left > packed.max_side {
-      return leave(band, left, right, 0, band.height, edit @rest)
+      return leave(slab, left, right, 0, slab.height, edit @rest)
     }
 
     var cell = Cell { left, right, lane }
     if lane + cell.lanes() > lane_count {
-      @cut_cells(band, edit catalog, edit found)
+      @cut_cells(slab, edit catalog, edit found)
       cell.lane = 0
     }
 
@@ -48,28 +48,28 @@ pub fn Cutter.cut(edit self, band: Band, edit catalog: Catalog, edit found: List
     lane = cell.lane + cell.lanes()
   })
 
-  if lane > 0 { @cut_cells(band, edit catalog, edit found) }
+  if lane > 0 { @cut_cells(slab, edit catalog, edit found) }
 }
 
-simd fn inked_columns(band: Band) -> List<u64> {
-  var columns = List.filled(band.stride, u64(0))
-  for row in 0..band.height {
-    for at, word in band.words.chunk(row, columns.size) { columns[at] |= word }
+simd fn inked_columns(slab: Slab) -> List<u64> {
+  var columns = List.filled(slab.stride, u64(0))
+  for row in 0..slab.height {
+    for at, word in slab.words.chunk(row, columns.size) { columns[at] |= word }
   }
 
   columns
 }
 
-simd fn Cutter.cut_cells(edit self, band: Band, edit catalog: Catalog, edit found: List<Found>) {
-  @flood.clear(band.height)
+simd fn Cutter.cut_cells(edit self, slab: Slab, edit catalog: Catalog, edit found: List<Found>) {
+  @flood.clear(slab.height)
   for cell in @cells {
     for strip in 0..cell.lanes() {
       left = cell.left + strip * strip_step
       mask = u64.max_value() >> max(64 - (cell.right - left), 0)
-      (words, shift) = (band.words[left >> 6..], left & 63)
+      (words, shift) = (slab.words[left >> 6..], left & 63)
       @flood.set_strip(
         cell.lane + strip,
-        row => packed.word_from(words[row * band.stride..], shift) & mask,
+        row => packed.word_from(words[row * slab.stride..], shift) & mask,
       )
     }
   }
@@ -77,10 +77,10 @@ simd fn Cutter.cut_cells(edit self, band: Band, edit catalog: Catalog, edit foun
   parts = seed_parts(edit @flood, @cells)
   @flood.spread()
   for part in parts {
-    if part.is_one_mark(band, @flood) {
-      found.push(part.cut_out(band, @flood, edit catalog))
+    if part.is_one_mark(slab, @flood) {
+      found.push(part.cut_out(slab, @flood, edit catalog))
     } else {
-      leave(band, part.cell.left, part.cell.right, part.top, part.bottom, edit @rest)
+      leave(slab, part.cell.left, part.cell.right, part.top, part.bottom, edit @rest)
     }
   }
 
@@ -121,8 +121,8 @@ inline fn seed_parts(edit flood: Flood, cells: [Cell]) -> List<Part> {
   parts
 }
 
-inline fn Part.is_one_mark(self, band: Band, flood: Flood) -> Bool {
-  if @bottom == band.height or (band.has_ink_above and @top == 0) { return false }
+inline fn Part.is_one_mark(self, slab: Slab, flood: Flood) -> Bool {
+  if @bottom == slab.height or (slab.has_ink_above and @top == 0) { return false }
   for strip in 0..@cell.lanes() {
     if not flood.is_wet(@cell.lane + strip, @top, @bottom) { return false }
   }
@@ -130,7 +130,7 @@ inline fn Part.is_one_mark(self, band: Band, flood: Flood) -> Bool {
   true
 }
 
-inline fn Part.cut_out(self, band: Band, flood: Flood, edit catalog: Catalog) -> Found {
+inline fn Part.cut_out(self, slab: Slab, flood: Flood, edit catalog: Catalog) -> Found {
   (left, right) = if @fills_cell { (0, @cell.right - @cell.left) } else { @inked_span(flood) }
   pitch = packed.pitch_of(right - left)
   shape = catalog.add_painted(right - left, @bottom - @top, (edit words) => {
@@ -155,7 +155,7 @@ inline fn Part.cut_out(self, band: Band, flood: Flood, edit catalog: Catalog) ->
     }
   })
 
-  Found { left: u32(@cell.left + left), top: u32(band.top + @top), first: u32(@first), shape }
+  Found { left: u32(@cell.left + left), top: u32(slab.top + @top), first: u32(@first), shape }
 }
 
 // Returns the columns that have ink, counted from the cell's left.
@@ -172,14 +172,14 @@ inline fn Part.inked_span(self, flood: Flood) -> (Int, Int) {
   (left, right)
 }
 
-// Copies a rectangle of the band to the rest.
-fn leave(band: Band, left: Int, right: Int, top: Int, bottom: Int, edit rest: List<u64>) {
-  rest.grow_to(band.words.size, 0)
+// Copies a rectangle of the slab to the rest.
+fn leave(slab: Slab, left: Int, right: Int, top: Int, bottom: Int, edit rest: List<u64>) {
+  rest.grow_to(slab.words.size, 0)
   for row in top..bottom {
     for x in left..right by 64 {
-      position = 64 * band.stride * row + x
+      position = 64 * slab.stride * row + x
       mask = u64.max_value() >> max(64 - (right - x), 0)
-      packed.paint(edit rest, position, packed.word_from(band.words, position) & mask)
+      packed.paint(edit rest, position, packed.word_from(slab.words, position) & mask)
     }
   }
 }

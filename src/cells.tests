@@ -11,8 +11,8 @@ test "letters that stand apart are all cut out, in every lane" {
   count = 2 * lane_count + 3
   page = typed_page(8 * count, 8, 0, count, 1, letters)
   words = page.words + [0]
-  band = Band { words, stride: page.words.size / 8, top: 0, height: 8, has_ink_above: false }
+  slab = Slab { words, stride: page.words.size / 8, top: 0, height: 8, has_ink_above: false }
   var cutter = Cutter.new(), catalog = Catalog.new(), found = List<Found>()
-  cutter.cut(band, edit catalog, edit found)
+  cutter.cut(slab, edit catalog, edit found)
   expect cutter.rest.is_empty() and found.size == count and catalog.size() == letters.size
 }

@@ -1,5 +1,5 @@
 // Finds the rows and columns of a page where unusual shapes cluster.
-import ./bands { Mark }
+import ./slabs { Mark }
 import ./clusters { Band, Extent, Span }
 import ./judging { has_a_part, has_right_counts, is_counted, keeps_streaks }
 import ./margins { Margin, is_in_margin }

@@ -1,6 +1,6 @@
 // What the claims mean by a band's counts, its cause and a streak that's kept. None of this is
 // built.
-import ./bands { Mark }
+import ./slabs { Mark }
 import ./causes { Cause }
 import ./clusters { Span }
 import ./cuts { Cut }

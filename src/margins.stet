@@ -1,5 +1,5 @@
 // Says which marks are too near a page's sides to tell anything about the scanner.
-import ./bands { Mark }
+import ./slabs { Mark }
 import ./scans { Page, Scans }
 
 // How many rows or columns from each side are a page's margin. It may be larger than the page.

@@ -1,5 +1,5 @@
 // Reading, separating and comparing in their slow and obvious forms.
-import ./bands { Mark }
+import ./slabs { Mark }
 import ./bitmap { Bitmap, words_per_row }
 import ./cuts { Cut }
 import ./netpbm { Threshold }

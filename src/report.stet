@@ -1,7 +1,7 @@
 // What the command prints. Pages and groups are numbered from 1, and rows and columns from 0.
 import parallel
 import printf
-import ./bands { Mark }
+import ./slabs { Mark }
 import ./causes { Cause }
 import ./clusters { Span }
 import ./faults { Axis, Fault }

@@ -1,5 +1,5 @@
 // The marks of all the pages that have been read, and their shapes.
-import ./bands { Mark }
+import ./slabs { Mark }
 import ./bitmap { Side }
 import ./catalog { Catalog }
 import ./shape { Outline, Shape }
@@ -81,7 +81,7 @@ pub fn Scans.add_page<E>(
   height: Side,
   next_row: fn(edit List<u64>) fails E,
 ) {
-  marks = bands.find_marks(width, height, edit @catalog, next_row)
+  marks = slabs.find_marks(width, height, edit @catalog, next_row)
   @count_page(Page { file, width, height, marks })
 }
 

@@ -1,8 +1,8 @@
-// Finds a page's marks as its rows arrive, a band of rows at a time. A band is usually one line of
+// Finds a page's marks as its rows arrive, a slab of rows at a time. A slab is usually one line of
 // text. Most of its marks are cut out by cells.stet, and the rest of its ink goes to separate.stet.
 import ./bitmap { Side, words_per_row }
 import ./catalog { Catalog }
-import ./cells { Band, Cutter, Found }
+import ./cells { Slab, Cutter, Found }
 import ./packed
 import ./separate { Runs }
 
@@ -21,19 +21,19 @@ pub fn find_marks<E>(
   var cutter = Cutter.new(), runs = Runs.new(), found = List<Found>(), marks = List<Mark>()
   var words = List<u64>(), top = 0
 
-  // An extra blank row ends the last band.
+  // An extra blank row ends the last slab.
   for y in 0..=height {
     if y < height { next_row(edit words) } else { words.grow_by(stride, 0) }
     inked = count_inked(words.last_items(stride))
-    if not ends_band(y + 1 - top, inked, stride, runs) { continue }
+    if not ends_slab(y + 1 - top, inked, stride, runs) { continue }
     if top == y {
       if inked > 0 { runs.add_row(y, words) }
     } else {
       words.push(0)
-      band = Band { words, stride, top, height: y + 1 - top, has_ink_above: not runs.is_empty() }
-      cutter.cut(band, edit catalog, edit found)
+      slab = Slab { words, stride, top, height: y + 1 - top, has_ink_above: not runs.is_empty() }
+      cutter.cut(slab, edit catalog, edit found)
       if not cutter.rest.is_empty() {
-        for row in 0..band.height { runs.add_row(top + row, cutter.rest.chunk(row, stride)) }
+        for row in 0..slab.height { runs.add_row(top + row, cutter.rest.chunk(row, stride)) }
       }
     }
 
@@ -63,9 +63,9 @@ pub fn find_marks<E>(
   marks
 }
 
-// A band could end anywhere, but it's quickest where that cuts through few marks. A streak or a
+// A slab could end anywhere, but it's quickest where that cuts through few marks. A streak or a
 // frame leaves no row blank, so once a mark has been cut, a row with little ink will do.
-inline fn ends_band(height: Int, inked_words: Int, stride: Int, runs: Runs) -> Bool {
+inline fn ends_slab(height: Int, inked_words: Int, stride: Int, runs: Runs) -> Bool {
   inked_words == 0
     or height == packed.max_side
     or (not runs.is_empty() and inked_words <= 1 + stride / 16)
