@@ -61,8 +61,8 @@ pub fn group_shapes(scans: Scans, tolerance: Distance) -> Grouping {
       }
   }
 
-  // Groups are in order of their representatives' copies. A shape is only passed over for one that
-  // has at least as many.
+  // Groups are in order of how many marks have their representative's shape. A shape is only
+  // passed over for one that has at least as many.
   claim every number, group in result.groups {
     every earlier in result.groups[..number] {
       count_marks(scans.pages, earlier.representative)
@@ -82,8 +82,8 @@ pub fn group_shapes(scans: Scans, tolerance: Distance) -> Grouping {
     group.size == marks_in(scans, result.memberships, number)
   }
 
-  // A shape with many exact copies is the least likely to be damaged, so those go first.
-  order = scans.by_copies()
+  // A shape that many marks have is the least likely to be damaged, so those go first.
+  order = scans.most_marks_first()
   matches = match_shapes(scans.catalog, order, tolerance)
   (chosen, group_numbers) = number_groups(matches)
   var memberships = List.filled(scans.shape_count(), Membership { group: 0, distance: 0 })
@@ -101,7 +101,7 @@ pub fn group_shapes(scans: Scans, tolerance: Distance) -> Grouping {
         and group.size == marks_in(scans, memberships[..shape], number)
     }
 
-    groups[membership.group].size += scans.copies(shape)
+    groups[membership.group].size += scans.mark_count(shape)
   }
 
   grouping = Grouping { tolerance, groups, memberships }

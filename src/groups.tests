@@ -35,7 +35,7 @@ test "a tie goes to the representative that was chosen first" {
   expect grouped("#######.#####.###", 2) == [(0, 0), (0, 2), (1, 0)]
 }
 
-test "the shape with the most exact copies represents its group" {
+test "the shape that the most marks have represents its group" {
   scans = scans_of(page_of("####.###.###"))
   expect group_shapes(scans, 1).groups.map(group => (scans.shape(group.representative), group.size))
     == [(shape_of("###"), 3)]
@@ -45,10 +45,10 @@ fn representative_widths(scans: Scans, tolerance: Distance) -> List<Int> {
   group_shapes(scans, tolerance).groups.map(group => scans.outline(group.representative).width)
 }
 
-test "one more copy is enough to be chosen first, however many there are and in whichever file" {
-  copies = each(1, 2, 3, 255, 256)
-  var scans = scans_of(page_of("####.".repeat(copies) + "###"))
-  scans.append(scans_of(page_of("###.".repeat(copies))))
+test "one more mark is enough to be chosen first, however many there are and in whichever file" {
+  count = each(1, 2, 3, 255, 256)
+  var scans = scans_of(page_of("####.".repeat(count) + "###"))
+  scans.append(scans_of(page_of("###.".repeat(count))))
   expect representative_widths(scans, 0) == [3, 4]
   expect representative_widths(scans, 1) == [3]
 }
@@ -99,9 +99,9 @@ test "each mark is in the closest group that qualifies" (seed: u32) {
 fn plain_grouping(scans: Scans, tolerance: Distance) -> Grouping {
   shapes = List.filled_by(scans.shape_count(), number => scans.shape(number))
   marks = scans.pages.flat_map(page => page.marks.map(mark => mark.shape))
-  copies = List.filled_by(shapes.size, number => marks.count(shape => shape == number))
+  mark_counts = List.filled_by(shapes.size, number => marks.count(shape => shape == number))
   var groups = List<Group>()
-  for number in marks.sorted_by(number => -copies[number]) {
+  for number in marks.sorted_by(number => -mark_counts[number]) {
     if plain_closest(shapes, number, groups, tolerance) is none {
       groups.push(Group { representative: number, size: 0 })
     }
@@ -111,7 +111,7 @@ fn plain_grouping(scans: Scans, tolerance: Distance) -> Grouping {
     plain_closest(shapes, number, groups, tolerance) else panic("every shape is covered")
   })
 
-  for number, membership in memberships { groups[membership.group].size += copies[number] }
+  for number, membership in memberships { groups[membership.group].size += mark_counts[number] }
   Grouping { tolerance, groups, memberships }
 }
 

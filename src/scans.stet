@@ -12,20 +12,21 @@ data Imprint { width: Side, height: Side, marks: List<Mark> }
 
 fn Page.imprint(self) -> Imprint { Imprint { width: @width, height: @height, marks: @marks } }
 
-// `first_seen` has each shape's number, in the order of their first marks. `originals` has the
-// position of each page that has marks and isn't a copy.
+// `first_seen` has each shape's number, in the order of their first marks. `mark_counts` says how
+// many marks have each shape, on the pages that aren't copies. `originals` has the position of each
+// of those pages that has marks.
 pub type Scans {
   pub readonly pages: List<Page> = [],
   pub readonly catalog: Catalog = Catalog.new(),
   pub readonly first_seen: List<u32> = [],
-  copies_by_shape: List<Size> = [],
+  mark_counts: List<Size> = [],
   originals: Map<Imprint, Size> = Map(),
 }
   claim every page in @pages {
-    every mark in page.marks { mark.shape < @copies_by_shape.size }
+    every mark in page.marks { mark.shape < @mark_counts.size }
   }
-  claim every number, copies in @copies_by_shape { copies == count_marks(@pages, number) }
-  claim lists_those_seen(@first_seen, @copies_by_shape)
+  claim every number, count in @mark_counts { count == count_marks(@pages, number) }
+  claim lists_those_seen(@first_seen, @mark_counts)
   claim every at, page in @pages { names_its_original(page, @pages[..at]) }
   claim every page in @pages { page.marks.is_empty() or @originals.has(page.imprint()) }
   claim every imprint, at in @originals {
@@ -57,10 +58,10 @@ pub spec fn count_marks(pages: [Page], shape: Int) -> Int {
   })
 }
 
-spec fn lists_those_seen(numbers: [u32], copies: [Size]) -> Bool {
+spec fn lists_those_seen(numbers: [u32], mark_counts: [Size]) -> Bool {
   are_distinct(numbers)
-    and (every number in numbers { number < copies.size and copies[number] > 0 })
-    and every number, count in copies {
+    and (every number in numbers { number < mark_counts.size and mark_counts[number] > 0 })
+    and every number, count in mark_counts {
       count == 0 or any listed in numbers { listed == number }
     }
 }
@@ -137,27 +138,26 @@ fn Scans.count_page(edit self, take page: Page) {
     if first < @pages.size { return @pages.push(Page { ..page, copy_of: first }) }
   }
 
-  @copies_by_shape.grow_to(@catalog.size(), 0)
-  prove every number, copies in @copies_by_shape { copies == count_marks(@pages, number) }
-  spec before = @copies_by_shape
+  @mark_counts.grow_to(@catalog.size(), 0)
+  prove every number, count in @mark_counts { count == count_marks(@pages, number) }
+  spec before = @mark_counts
   for at, mark in page.marks {
-    invariant @copies_by_shape.size == before.size
-      and lists_those_seen(@first_seen, @copies_by_shape)
+    invariant @mark_counts.size == before.size and lists_those_seen(@first_seen, @mark_counts)
     invariant every earlier in page.marks[..at] { earlier.shape < before.size }
-    invariant every number, copies in @copies_by_shape {
-      copies == before[number] + page.marks[..at].count(each => each.shape == number)
+    invariant every number, count in @mark_counts {
+      count == before[number] + page.marks[..at].count(each => each.shape == number)
     }
 
-    if @copies_by_shape[mark.shape] == 0 { @first_seen.push(mark.shape) }
-    @copies_by_shape[mark.shape] += 1
+    if @mark_counts[mark.shape] == 0 { @first_seen.push(mark.shape) }
+    @mark_counts[mark.shape] += 1
   }
 
   @pages.push(Page { ..page, copy_of: none })
 }
 
-// Returns each shape's number, those with the most copies first, and then those that were met
+// Returns each shape's number, those with the most marks first, and then those that were met
 // first.
-pub fn Scans.by_copies(self) -> List<u32> {
+pub fn Scans.most_marks_first(self) -> List<u32> {
   claim are_distinct(result) and every number in result { number < @shape_count() }
   claim every number in 0..@shape_count() {
     any listed in result { listed == number }
@@ -171,24 +171,25 @@ pub fn Scans.by_copies(self) -> List<u32> {
 
   // Only a page that was given up halfway can leave a shape with no marks.
   var order = copy @first_seen
-  for number, copies in @copies_by_shape {
+  for number, count in @mark_counts {
     invariant every listed in order {
-      listed < @shape_count() and (listed < number or @copies_by_shape[listed] > 0)
+      listed < @shape_count() and (listed < number or @mark_counts[listed] > 0)
     }
 
-    if copies == 0 { order.push(u32(number)) }
+    if count == 0 { order.push(u32(number)) }
   }
 
-  order.sort_by_int(number => -@copies_by_shape[number])
+  order.sort_by_int(number => -@mark_counts[number])
   order
 }
 
-pub fn Scans.shape_count(self) -> Size { @copies_by_shape.size }
+pub fn Scans.shape_count(self) -> Size { @mark_counts.size }
 pub fn Scans.shape(self, number: Size) -> Shape { @catalog.shape(number) }
 pub inline fn Scans.outline(self, number: Size) -> Outline { @catalog.outline(number) }
 
-pub fn Scans.copies(self, number: Size) -> Size {
+// Returns how many marks have this shape, on the pages that aren't copies.
+pub fn Scans.mark_count(self, number: Size) -> Size {
   claim result == count_marks(@pages, number)
 
-  @copies_by_shape[number]
+  @mark_counts[number]
 }

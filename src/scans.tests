@@ -8,7 +8,7 @@ test "marks that are exactly alike share a shape, even on different pages" {
   expect scans.pages[0].marks.map(mark => (mark.left, mark.top, mark.shape))
     == [(0, 0, 0), (3, 0, 1), (3, 2, 0)]
   expect scans.pages[1].marks == [Mark { left: 1, top: 0, shape: 0 }]
-  expect scans.shape_count() == 2 and scans.copies(0) == 3 and scans.copies(1) == 1
+  expect scans.shape_count() == 2 and scans.mark_count(0) == 3 and scans.mark_count(1) == 1
 }
 
 test "files that are read apart and joined are as if read in turn" (seed: u32) {
@@ -27,6 +27,6 @@ test "files that are read apart and joined are as if read in turn" (seed: u32) {
   expect joined.pages == in_turn.pages and joined.first_seen == in_turn.first_seen
   for number in 0..joined.shape_count() {
     expect joined.shape(number) == in_turn.shape(number)
-    expect joined.copies(number) == in_turn.copies(number)
+    expect joined.mark_count(number) == in_turn.mark_count(number)
   }
 }

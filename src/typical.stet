@@ -117,7 +117,7 @@ fn tally(
     1 + scans.shape_count() / shapes_per_job,
     Histogram.new(),
     (edit histogram, number) => if is_counted(scans.outline(number)) {
-      histogram.add(measure(number), scans.copies(number))
+      histogram.add(measure(number), scans.mark_count(number))
     },
     (edit histogram, take part) => histogram.add_all(part),
   )
