@@ -127,7 +127,7 @@ the lines in which its mark is black for at least nine tenths of its length.
 
 | File in src/ | Its job |
 |-|-|
-| netpbm, pieces, pages | Read a file a row at a time, into 64-bit words |
+| netpbm, input, pages, raster | Read a file a row at a time, into 64-bit words |
 | slabs, cells, flood | Cut out the marks that stand apart, by flooding many at once |
 | separate | Joins the remaining runs of black pixels into marks |
 | packed, catalog, scans | Keep each different shape once, as a string of bits, and notice a copy of a page |

@@ -1,6 +1,5 @@
 // Says what the scanner did to make each fault. It only reads what the other modules have found.
 import parallel
-import ./slabs { Mark }
 import ./clusters { Span }
 import ./cuts { Cut }
 import ./faults { Axis, Fault }
@@ -12,6 +11,7 @@ import ./picture { too_far }
 import ./rows { Upper }
 import ./scans { Page, Scans }
 import ./shape { Shape }
+import ./slabs { Mark }
 import ./typical { Norms }
 
 part proofs/causes

@@ -1,9 +1,9 @@
 import random
-import ./bitmap { Bitmap }
 import ./clusters { Band }
 import ./cuts { Change }
 import ./drawings {
-  add_page, is_black, page_where, scans_of, turned, typed_page, with_extra_rows, without_rows,
+  Bitmap, add_page, is_black, page_where, scans_of, turned, typed_page, with_extra_rows,
+  without_rows,
 }
 import ./model
 import ./report

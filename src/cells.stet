@@ -7,7 +7,7 @@ import ./flood { Flood, lane_count, strip_step }
 import ./packed
 import ./separate { each_run }
 
-// The rows of a page from `top` on, laid out as in a Bitmap, and followed by one spare word.
+// The rows of a page from `top` on, packed as raster.stet says, and followed by one spare word.
 pub data Slab { words: [u64], stride: Size, top: Size, height: Size, has_ink_above: Bool }
 
 // A mark, with the column of the first pixel in its top row. `shape` is a number in the catalog.

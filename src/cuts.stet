@@ -47,7 +47,7 @@ pub fn find_cuts(mark: Shape, usual: [Upper], max_count: Size, limit: Distance) 
 
   var distances = Map<Cut, Int>()
 
-  // This passes over a black edge, which is large, and which every band counts.
+  // This saves laying out a mark that no usual shape is near in size, such as a large blot.
   if not usual.any(upper => may_fit(mark, upper, max_count)) {
     proof none_fit(distances, mark.picture(), pictures, max_count, limit)
     return distances

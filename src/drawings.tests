@@ -1,10 +1,13 @@
 // Tests write pages as drawings, with a # for a black pixel, a period for a white one, and a space
 // or a newline between rows.
 import random
-import ./bitmap { Bitmap, words_per_row }
 import ./model
+import ./raster { Side, words_per_row }
 import ./scans { Scans }
 import ./shape { Shape }
+
+// A whole page, with one packed row after another. The command itself never holds one.
+pub data Bitmap { width: Side, height: Side, words: List<u64> }
 
 pub fn is_black(page: Bitmap, x: Int, y: Int) -> Bool {
   (page.words[y * words_per_row(page.width) + x / 64] >> (x % 64)) & 1 == 1

@@ -1,9 +1,9 @@
 // Finds the rows and columns of a page where unusual shapes cluster.
-import ./slabs { Mark }
 import ./clusters { Band, Extent, Span }
 import ./judging { has_a_part, has_right_counts, is_counted, keeps_streaks }
 import ./margins { Margin, is_in_margin }
 import ./scans { Page, Scans }
+import ./slabs { Mark }
 import ./typical { Norms }
 
 pub table Axis | noun: Str {

@@ -1,6 +1,5 @@
 import random
-import ./bitmap { Bitmap }
-import ./drawings { page_where, scans_of }
+import ./drawings { Bitmap, page_where, scans_of }
 
 test "a streak is at least half of the page, and eight times as long as it's wide" {
   span = Span { start: 7, end: 12 }

@@ -1,6 +1,5 @@
 // What the claims mean by a band's counts, its cause and a streak that's kept. None of this is
 // built.
-import ./slabs { Mark }
 import ./causes { Cause }
 import ./clusters { Span }
 import ./cuts { Cut }
@@ -9,6 +8,7 @@ import ./groups { Grouping }
 import ./margins { reaches_margin }
 import ./picture { Picture }
 import ./scans { Page, Scans }
+import ./slabs { Mark }
 import ./typical { Norms }
 
 // What a cut is judged by, on one axis. `usual` has the common groups' representatives.

@@ -1,8 +1,7 @@
 // These tests run the real main on a simulated machine. Those here are about its input and its exit
 // codes, and scenes/ has a file for each part of what it prints.
 import server/scenarios { CommandResult, run_command, start_command, write_file }
-import ./bitmap { Bitmap }
-import ./drawings { plain_pbm, typed_page }
+import ./drawings { Bitmap, plain_pbm, typed_page }
 
 pub fn with_tool(scene: fn()) {
   scenarios.run(

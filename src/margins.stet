@@ -1,6 +1,6 @@
 // Says which marks are too near a page's sides to tell anything about the scanner.
-import ./slabs { Mark }
 import ./scans { Page, Scans }
+import ./slabs { Mark }
 
 // How many rows or columns from each side are a page's margin. It may be larger than the page.
 pub type Margin = Int where it >= 0

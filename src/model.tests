@@ -1,11 +1,12 @@
 // Reading, separating and comparing in their slow and obvious forms.
-import ./slabs { Mark }
-import ./bitmap { Bitmap, words_per_row }
 import ./cuts { Cut }
+import ./drawings { Bitmap }
 import ./netpbm { Threshold }
+import ./raster { words_per_row }
 import ./scans { Page, Scans }
 import ./separate { Runs }
 import ./shape { Shape }
+import ./slabs { Mark }
 
 // Reads the page that a whole file starts with. Also returns the rest, which is empty after the
 // last.

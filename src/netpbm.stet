@@ -1,7 +1,7 @@
 // Reads the Netpbm files that scanning programs write. A file holds one or more pages, each a
 // header in text followed by its pixels.
 import masks
-import ./bitmap { Side, words_per_row }
+import ./raster { Side, words_per_row }
 
 must not panic
 
@@ -45,7 +45,7 @@ pub fn read_header(input: [u8]) -> (Header, Int) fails Problem {
   (Header { width, height, kind, white }, input.size - reader.rest.size)
 }
 
-// Adds a row to the words, as a Bitmap has it.
+// Adds a row to the words, packed as raster.stet says.
 pub fn read_row(input: [u8], header: Header, threshold: Threshold, edit words: List<u64>) -> Int
     fails Problem {
   claim if succeeds { 0 <= result <= input.size }

@@ -1,6 +1,5 @@
 import random
-import ./bitmap { Bitmap }
-import ./drawings { page_of, page_where, plain_pbm, raw_pbm }
+import ./drawings { Bitmap, page_of, page_where, plain_pbm, raw_pbm }
 import ./model { read_page }
 
 fn only_page(input: [u8]) -> Bitmap {

@@ -1,7 +1,7 @@
 // Reads a file's pages a row at a time, so that neither the file nor a page is ever held whole.
 import io
 import ./netpbm { Problem, Threshold }
-import ./pieces { Input, Source }
+import ./input as pieces { Input, Source }
 import ./scans { Scans }
 
 must only panic explicitly

@@ -1,7 +1,6 @@
 // What the command prints. Pages and groups are numbered from 1, and rows and columns from 0.
 import parallel
 import printf
-import ./slabs { Mark }
 import ./causes { Cause }
 import ./clusters { Span }
 import ./faults { Axis, Fault }
@@ -9,6 +8,7 @@ import ./groups { Grouping }
 import ./margins { Margin, is_in_margin }
 import ./scans { Page, Scans }
 import ./sheet { Card, Style }
+import ./slabs { Mark }
 import ./typical { Norms }
 import ./unusual
 

@@ -1,7 +1,6 @@
 import random
-import ./bitmap { Bitmap }
 import ./drawings {
-  add_page, is_black, letter_e, noisy_copies, padded, page_of, page_where, scans_of, turned,
+  Bitmap, add_page, is_black, letter_e, noisy_copies, padded, page_of, page_where, scans_of, turned,
   typed_page, with_blank_row, without_rows,
 }
 import ./typical

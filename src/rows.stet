@@ -1,7 +1,7 @@
 // Compares two shapes a row at a time, so that any row of one can be laid on any row of the other.
-import ./bitmap { Side }
 import ./overlay { Overlay }
 import ./picture { Picture }
+import ./raster { Side }
 import ./shape { Piece, Shape }
 
 // The shape that's laid on top, with a list of pieces for each row.

@@ -1,8 +1,8 @@
 // The marks of all the pages that have been read, and their shapes.
-import ./slabs { Mark }
-import ./bitmap { Side }
 import ./catalog { Catalog }
+import ./raster { Side }
 import ./shape { Outline, Shape }
+import ./slabs { Mark }
 
 // If a page has marks, `copy_of` is the first earlier page with the same size and black pixels.
 pub data Page { file: Text, width: Side, height: Side, marks: List<Mark>, copy_of: Size? = none }
@@ -155,8 +155,7 @@ fn Scans.count_page(edit self, take page: Page) {
   @pages.push(Page { ..page, copy_of: none })
 }
 
-// Returns each shape's number, those with the most marks first, and then those that were met
-// first.
+// Returns each shape's number, those with the most marks first, and then those that were met first.
 pub fn Scans.most_marks_first(self) -> List<u32> {
   claim are_distinct(result) and every number in result { number < @shape_count() }
   claim every number in 0..@shape_count() {

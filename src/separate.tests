@@ -1,7 +1,6 @@
 import random
-import ./drawings { is_black, page_of, page_where }
+import ./drawings { Bitmap, is_black, page_of, page_where }
 import ./model { each_mark }
-import ./bitmap { Bitmap }
 
 type Pixel = (Int, Int)
 

@@ -1,6 +1,6 @@
 // The pixels of one mark, without its place on the page.
-import ./bitmap { Side }
 import ./picture { Picture }
+import ./raster { Side }
 import ./separate
 
 part proofs/shape

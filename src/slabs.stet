@@ -1,9 +1,9 @@
 // Finds a page's marks as its rows arrive, a slab of rows at a time. A slab is usually one line of
 // text. Most of its marks are cut out by cells.stet, and the rest of its ink goes to separate.stet.
-import ./bitmap { Side, words_per_row }
 import ./catalog { Catalog }
 import ./cells { Slab, Cutter, Found }
 import ./packed
+import ./raster { Side, words_per_row }
 import ./separate { Runs }
 
 // `shape` is a number in the catalog.

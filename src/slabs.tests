@@ -1,6 +1,5 @@
 import random
-import ./bitmap { Bitmap }
-import ./drawings { cell_sizes, is_black, noisy_copies, page_where, scans_of, typed_page }
+import ./drawings { Bitmap, cell_sizes, is_black, noisy_copies, page_where, scans_of, typed_page }
 import ./model { each_mark }
 import ./shape { Shape }
 

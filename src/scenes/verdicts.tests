@@ -1,7 +1,6 @@
 // The pages that are neither passed nor blamed, such as copies and those that can't be checked.
 import server/scenarios { run_command, write_file }
-import ../bitmap { Bitmap }
-import ../drawings { is_black, noisy_page, padded, page_of, page_where, typed_page }
+import ../drawings { Bitmap, is_black, noisy_page, padded, page_of, page_where, typed_page }
 import ../main { findings, output_lines, with_tool }
 
 test "a page with nothing to compare isn't passed as good" with scenarios {

@@ -1,4 +1,4 @@
-// Feeds a file to the parser in pieces, as they arrive.
+// Feeds a file to the parser a part at a time, as it arrives.
 import io
 import ./netpbm { Header, Problem, Threshold }
 
@@ -28,7 +28,7 @@ pub fn Input.read_header<S: Source>(edit self) -> Header {
   @parse(bytes => netpbm.read_header(bytes))
 }
 
-// Adds a row to the words, as a Bitmap has it.
+// Adds a row to the words, packed as raster.stet says.
 pub fn Input.read_row<S: Source>(
   edit self,
   header: Header,
