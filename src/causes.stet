@@ -1,8 +1,8 @@
 // Says what the scanner did to make each fault. It only reads what the other modules have found.
 import parallel
-import ./clusters { Span }
+import ./axes { Axis, Span }
 import ./cuts { Cut }
-import ./faults { Axis, Fault }
+import ./faults { Fault }
 import ./groups { Grouping }
 import ./judging { Judge, is_right, judge_of, picture_of, top_of, unusual_for }
 import ./margins { Margin }
@@ -153,7 +153,7 @@ fn Search.cause_of(self, fault: Fault, unusual: [Mark], edit known: Known) -> Ca
 fn Search.is_in(self, mark: Mark, band: Span) -> Bool {
   claim result == @judge().is_in(mark, band)
 
-  span = faults.span_of(@scans, mark, @axis)
+  span = axes.span_of(@scans, mark, @axis)
   span.start < band.end and band.start < span.end
 }
 
@@ -241,7 +241,7 @@ fn Search.choose(self, totals: Map<Cut, Total>, marks: [Mark]) -> Cause {
 
 fn streak_cause(scans: Scans, axis: Axis, span: Span, length: Size, whole: Mark?) -> Cause {
   mark = whole else return :black([span])
-  inks = faults.ink_by_line(scans, mark, axis)
-  spans = faults.spans_where(span, line => 10 * inks[line - span.start] >= 9 * length)
+  inks = axes.ink_by_line(scans, mark, axis)
+  spans = axes.spans_where(span, line => 10 * inks[line - span.start] >= 9 * length)
   if spans.is_empty() { :not_found } else { :black(spans) }
 }

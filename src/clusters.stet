@@ -1,5 +1,6 @@
 // Finds the bands of a page where unusual marks cluster. The same code serves for rows and for
 // columns, so it calls either a line.
+import ./axes { Span }
 
 // Fewer unusual marks than this are never a cluster, however clean the rest of the page is.
 const min_unusual = 3
@@ -11,13 +12,8 @@ const pages_per_false_alarm = 20
 // marks.
 const max_gap = 4
 
-// The lines start..end.
-pub data Span { start: Size, end: Size }
-
 // The lines that one mark crosses.
 pub data Extent { span: Span, is_unusual: Bool }
-
-pub spec fn Span.overlaps(self, other: Span) -> Bool { @start < other.end and other.start < @end }
 
 // `marks` counts those that reach into the band. `blank` is its first stretch that none crosses.
 pub data Band { span: Span, marks: Size, unusual: Size, blank: Span? }

@@ -1,15 +1,11 @@
 // Finds the rows and columns of a page where unusual shapes cluster.
-import ./clusters { Band, Extent, Span }
+import ./axes { Axis, Span, add_ink, length_of, span_of, spans_where }
+import ./clusters { Band, Extent }
 import ./judging { has_a_part, has_right_counts, is_counted, keeps_streaks }
 import ./margins { Margin, is_in_margin }
 import ./scans { Page, Scans }
 import ./slabs { Mark }
 import ./typical { Norms }
-
-pub table Axis | noun: Str {
-  rows         | "row"
-  columns      | "column"
-}
 
 // A streak is a line that runs along the page, as a dead or dusty sensor leaves. It joins all that
 // it touches into one mark, so it would never show as a cluster. `whole` is that mark, or none if
@@ -51,7 +47,7 @@ pub fn find_faults(
     }
 
     extents = extents_of(scans, page, is_unusual, norms, margin, axis)
-    line_count = axis.pick(page.width, page.height)
+    line_count = axis.line_count(page)
     letter_size = axis.pick(norms.width, norms.height)
     bands = if is_refused { [] } else { clusters.find_bands(line_count, letter_size, extents) }
     prove every band in bands {
@@ -97,8 +93,8 @@ pub inline fn is_evidence(
 
   shape = scans.outline(mark.shape)
   crossed = axis.pick(shape.width, shape.height)
-  is_too_long = 2 * crossed >= axis.pick(page.width, page.height)
-    and crossed > 3 * axis.pick(norms.width, norms.height)
+  is_too_long =
+    2 * crossed >= axis.line_count(page) and crossed > 3 * axis.pick(norms.width, norms.height)
   not is_too_long and not is_in_margin(scans, page, mark, margin)
 }
 
@@ -140,8 +136,7 @@ fn streaks_past_margin(
   claim every fault in result { fault is :streak(_, _, _, _) }
   claim keeps_streaks(result, find_streaks(scans, page, is_unusual, axis), page, margin)
 
-  (line_count, page_length) =
-    (axis.pick(page.width, page.height), axis.pick(page.height, page.width))
+  (line_count, page_length) = (axis.line_count(page), axis.page_length(page))
   find_streaks(scans, page, is_unusual, axis).filter(fault => {
     fault is :streak(_, span, length, _)
       and (length == page_length or max(span.start, margin) < min(span.end, line_count - margin))
@@ -152,8 +147,7 @@ fn streaks_past_margin(
 fn find_streaks(scans: Scans, page: Page, is_unusual: [Bool], axis: Axis) -> List<Fault> {
   claim every fault in result { fault is :streak(_, _, _, _) and fault.axis() == axis }
 
-  (line_count, page_length) =
-    (axis.pick(page.width, page.height), axis.pick(page.height, page.width))
+  (line_count, page_length) = (axis.line_count(page), axis.page_length(page))
   long = page.marks.filter(mark => {
     is_unusual[mark.shape] and 2 * length_of(scans, mark, axis) >= page_length
   })
@@ -188,25 +182,10 @@ fn is_streak(span: Span, length: Size, page_length: Size) -> Bool {
   2 * length >= page_length and length >= 8 * (span.end - span.start)
 }
 
-// Returns each stretch of the lines `inside` that pass a test.
-pub fn spans_where(inside: Span, passes: fn(Int) -> Bool) -> List<Span> {
-  var spans = List<Span>()
-  for line in inside.start..inside.end {
-    if not passes(line) { continue }
-    if edit spans.last() is some(last) and last.end == line {
-      last.end = line + 1
-    } else {
-      spans.push(Span { start: line, end: line + 1 })
-    }
-  }
-
-  spans
-}
-
 // Returns the lines that aren't in the scan's black edge. The marks in the margin count here, or a
 // sliver of the edge could be called a streak.
 fn between_edges(scans: Scans, page: Page, axis: Axis) -> Span {
-  line_count = axis.pick(page.width, page.height)
+  line_count = axis.line_count(page)
   start = edge_depth(scans, page, axis, line => line)
   if start == line_count { return Span { start, end: start } }
   Span { start, end: line_count - edge_depth(scans, page, axis, line => line_count - 1 - line) }
@@ -215,8 +194,7 @@ fn between_edges(scans: Scans, page: Page, axis: Axis) -> Span {
 // Returns for how many lines, from one side inward, each is at least nine tenths black. `from_side`
 // turns a line's number into its distance from that side, and back.
 fn edge_depth(scans: Scans, page: Page, axis: Axis, from_side: pure fn(Int) -> Int) -> Size {
-  (line_count, page_length) =
-    (axis.pick(page.width, page.height), axis.pick(page.height, page.width))
+  (line_count, page_length) = (axis.line_count(page), axis.page_length(page))
 
   // A mark's pixels are only counted once the edge has come to it, so most never are.
   var waiting = page.marks.map(mark => {
@@ -236,38 +214,4 @@ fn edge_depth(scans: Scans, page: Page, axis: Axis, from_side: pure fn(Int) -> I
   }
 
   line_count
-}
-
-// Adds a mark's black pixels to the count for each of the page's lines.
-fn add_ink(edit inks: [Int], scans: Scans, mark: Mark, axis: Axis) {
-  start = span_of(scans, mark, axis).start
-  for at, ink in ink_by_line(scans, mark, axis) { inks[start + at] += ink }
-}
-
-// Returns the black pixels in each of a mark's own lines.
-pub fn ink_by_line(scans: Scans, mark: Mark, axis: Axis) -> List<Int> {
-  shape = scans.shape(mark.shape)
-  match axis {
-    :rows => shape.ink_by_row()
-    :columns => shape.ink_by_column()
-  }
-}
-
-// Of a horizontal and a vertical measure, returns the one that counts this axis's lines.
-pub fn Axis.pick(self, horizontal: Size, vertical: Size) -> Size {
-  match self {
-    :rows => vertical
-    :columns => horizontal
-  }
-}
-
-pub fn span_of(scans: Scans, mark: Mark, axis: Axis) -> Span {
-  shape = scans.outline(mark.shape)
-  start = axis.pick(mark.left, mark.top)
-  Span { start, end: start + axis.pick(shape.width, shape.height) }
-}
-
-fn length_of(scans: Scans, mark: Mark, axis: Axis) -> Size {
-  shape = scans.outline(mark.shape)
-  axis.pick(shape.height, shape.width)
 }

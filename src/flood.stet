@@ -1,6 +1,5 @@
 // Floods many strips of a page at once, one in each lane of a vector, to tell whether all of their
 // ink is connected to some seeds.
-
 import ./packed
 
 pub const lane_count = 32

@@ -1,9 +1,9 @@
 // What the claims mean by a band's counts, its cause and a streak that's kept. None of this is
 // built.
+import ./axes { Axis, Span }
 import ./causes { Cause }
-import ./clusters { Span }
 import ./cuts { Cut }
-import ./faults { Axis, Fault }
+import ./faults { Fault }
 import ./groups { Grouping }
 import ./margins { reaches_margin }
 import ./picture { Picture }

@@ -1,9 +1,9 @@
 // What the command prints. Pages and groups are numbered from 1, and rows and columns from 0.
 import parallel
 import printf
+import ./axes { Axis, Span }
 import ./causes { Cause }
-import ./clusters { Span }
-import ./faults { Axis, Fault }
+import ./faults { Fault }
 import ./groups { Grouping }
 import ./margins { Margin, is_in_margin }
 import ./scans { Page, Scans }
