@@ -5,14 +5,14 @@ import ./cuts { Cut }
 import ./faults { Fault }
 import ./groups { Grouping }
 import ./judging { Judge, is_right, judge_of, picture_of, top_of, unusual_for }
-import ./margins { Margin }
 import ./overlay { Distance }
 import ./picture { too_far }
 import ./rows { Upper }
-import ./scans { Page, Scans }
+import ./scans { Scans }
 import ./shape { Shape }
 import ./slabs { Mark }
 import ./typical { Norms }
+import ./views { PageView }
 
 part proofs/causes
 
@@ -27,42 +27,32 @@ pub fn find_causes(
   scans: Scans,
   grouping: Grouping,
   norms: Norms,
-  margin: Margin,
-  is_unusual: [Bool],
+  pages: [PageView],
   faults_by_page: [List<Fault>],
 ) -> List<List<Cause?>> {
-  require faults_by_page.size == scans.pages.size
-  claim result.size == scans.pages.size and every index, found in faults_by_page {
-    page = scans.pages[index]
+  require faults_by_page.size == pages.size
+  claim result.size == pages.size and every index, found in faults_by_page {
     result[index].size == found.size and every at, fault in found {
-      unusual = unusual_for(scans, page, is_unusual, norms, margin, fault.axis())
+      unusual = unusual_for(pages[index], fault.axis())
       is_right(result[index][at], fault, unusual, judge_of(scans, grouping, norms, fault.axis()))
     }
   }
 
   (rows, columns) =
     (Search.new(scans, grouping, norms, :rows), Search.new(scans, grouping, norms, :columns))
-  parallel.filled_by(scans.pages.size, index => {
-    page = scans.pages[index]
-    in_rows = unusual_marks(scans, page, is_unusual, norms, margin, :rows)
-    in_columns = unusual_marks(scans, page, is_unusual, norms, margin, :columns)
+  parallel.filled_by(pages.size, index => {
+    in_rows = unusual_marks(pages[index], :rows)
+    in_columns = unusual_marks(pages[index], :columns)
     page_causes(rows, columns, in_rows, in_columns, faults_by_page[index])
   })
 }
 
 // Returns the unusual marks that have a part in the bands on one axis.
-fn unusual_marks(
-  scans: Scans,
-  page: Page,
-  is_unusual: [Bool],
-  norms: Norms,
-  margin: Margin,
-  axis: Axis,
-) -> List<Mark> {
-  claim result == unusual_for(scans, page, is_unusual, norms, margin, axis)
+fn unusual_marks(view: PageView, axis: Axis) -> List<Mark> {
+  claim result == unusual_for(view, axis)
 
-  page.marks.filter(mark => {
-    is_unusual[mark.shape] and faults.is_evidence(scans, page, mark, norms, margin, axis)
+  view.page.marks.filter(mark => {
+    view.is_unusual[mark.shape] and faults.is_evidence(view, mark, axis)
   })
 }
 

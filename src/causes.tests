@@ -5,8 +5,10 @@ import ./drawings {
   Bitmap, add_page, is_black, page_where, scans_of, turned, typed_page, with_extra_rows,
   without_rows,
 }
+import ./margins { Margin }
 import ./model
 import ./report
+import ./scans { Page }
 import ./typical { Norms }
 import ./unusual
 
@@ -17,8 +19,8 @@ fn streak_causes(width: Int, height: Int, has_ink: fn(Int, Int) -> Bool) -> List
     scans = scans_of(page)
     is_unusual = List.filled(scans.shape_count(), true)
     norms = Norms { width: 5, height: 7, rare_size: 1 }
-    found = faults.find_faults(scans, scans.pages[0], is_unusual, norms, 0)
-    find_causes(scans, groups.group_shapes(scans, 0), norms, 0, is_unusual, [found])[0]
+    view = PageView { scans, page: scans.pages[0], is_unusual, norms }
+    find_causes(scans, groups.group_shapes(scans, 0), norms, [view], [faults.find_faults(view)])[0]
   })
 
   expect both[0] == both[1]
@@ -63,8 +65,9 @@ fn last_causes(
   margin: Margin = 0,
 ) -> List<(Fault, Cause?)> {
   is_unusual = unusual.unusual_shapes(scans, grouping, norms)
-  found = scans.pages.map(page => faults.find_faults(scans, page, is_unusual, norms, margin))
-  (causes, last) = (find_causes(scans, grouping, norms, margin, is_unusual, found), found.size - 1)
+  pages = scans.pages.map(page => PageView { scans, page, is_unusual, norms, margin })
+  found = pages.map(view => faults.find_faults(view))
+  (causes, last) = (find_causes(scans, grouping, norms, pages, found), found.size - 1)
   List.filled_by(found[last].size, at => (found[last][at], causes[last][at]))
 }
 
@@ -227,8 +230,9 @@ test "a page's bands are those that it would have without the marks in its margi
   for page in scans.pages {
     margin = 1 + rng.below(8)
     marks = page.marks.filter(mark => model.plain_gap(scans, page, mark) >= margin)
-    found = faults.find_faults(scans, page, is_unusual, norms, margin)
-    without = faults.find_faults(scans, Page { ..page, marks }, is_unusual, norms, 0)
+    found = faults.find_faults(PageView { scans, page, is_unusual, norms, margin })
+    cleared = Page { ..page, marks }
+    without = faults.find_faults(PageView { scans, page: cleared, is_unusual, norms })
     expect found.filter(fault => fault is :cluster(_, _))
       == without.filter(fault => fault is :cluster(_, _))
   }
@@ -244,7 +248,7 @@ test "its bands on one axis are those that it would have without the marks that 
     for axis in Axis.all {
       marks = page.marks.filter(mark => not plain_is_too_long(scans, page, mark, norms, axis))
       bands = [page, Page { ..page, marks }].map(tried => {
-        faults.find_faults(scans, tried, is_unusual, norms, 0)
+        faults.find_faults(PageView { scans, page: tried, is_unusual, norms })
           .filter(fault => fault is :cluster(_, _) and fault.axis() == axis)
       })
 

@@ -1,5 +1,7 @@
 import random
 import ./drawings { Bitmap, page_where, scans_of }
+import ./margins { Margin, is_in_margin }
+import ./typical { Norms }
 
 test "a streak is at least half of the page, and eight times as long as it's wide" {
   span = Span { start: 7, end: 12 }
@@ -147,7 +149,8 @@ fn streaks_found(
   margin: Margin = 0,
 ) -> List<(Span, Int)> {
   norms = Norms { width: 5, height: 7, rare_size: 1 }
-  find_faults(scans, scans.pages[0], is_unusual, norms, margin).filter_map(fault => {
+  view = PageView { scans, page: scans.pages[0], is_unusual, norms, margin }
+  find_faults(view).filter_map(fault => {
     if fault is :streak(its_axis, span, length, _) and its_axis == axis {
       (span, length)
     } else {
@@ -259,9 +262,9 @@ test "a mark is too tall from half of the page's height, if it's over three time
   ] {
     scans = scans_of(page)
     norms = Norms { width: along.pick(letter, 1), height: along.pick(1, letter), rare_size: 1 }
-    mark = scans.pages[0].marks[0]
-    expect is_evidence(scans, scans.pages[0], mark, norms, 0, along) == is_kept
-    expect is_evidence(scans, scans.pages[0], mark, norms, 0, across)
+    view = PageView { scans, page: scans.pages[0], is_unusual: [true], norms }
+    expect is_evidence(view, view.page.marks[0], along) == is_kept
+    expect is_evidence(view, view.page.marks[0], across)
   }
 }
 
@@ -282,5 +285,6 @@ test "a page is refused for 100 unusual marks outside the margin, each twice a l
 
   norms = Norms { width: 4, height: 3, rare_size: 1 }
   is_unusual = List.filled_by(scans.shape_count(), shape => shape > 0 or is_odd)
-  expect is_outnumbered(scans, scans.pages[0], is_unusual, norms, margin) == is_refused
+  view = PageView { scans, page: scans.pages[0], is_unusual, norms, margin }
+  expect is_outnumbered(view) == is_refused
 }

@@ -10,6 +10,7 @@ import ./picture { Picture }
 import ./scans { Page, Scans }
 import ./slabs { Mark }
 import ./typical { Norms }
+import ./views { PageView }
 
 // What a cut is judged by, on one axis. `usual` has the common groups' representatives.
 pub spec data Judge {
@@ -42,61 +43,30 @@ spec fn crosses(scans: Scans, mark: Mark, axis: Axis, band: Span) -> Bool {
 }
 
 // A mark has no part in bands of rows if it's in the margin or too tall. Likewise for columns.
-pub spec fn has_a_part(
-  scans: Scans,
-  page: Page,
-  mark: Mark,
-  norms: Norms,
-  margin: Int,
-  axis: Axis,
-) -> Bool {
-  drawn = scans.catalog.picture(mark.shape)
-  is_too_tall = 2 * drawn.height >= page.height and drawn.height > 3 * norms.height
-  is_too_wide = 2 * drawn.width >= page.width and drawn.width > 3 * norms.width
-  not reaches_margin(scans, page, mark, margin)
+pub spec fn has_a_part(view: PageView, mark: Mark, axis: Axis) -> Bool {
+  drawn = view.scans.catalog.picture(mark.shape)
+  is_too_tall = 2 * drawn.height >= view.page.height and drawn.height > 3 * view.norms.height
+  is_too_wide = 2 * drawn.width >= view.page.width and drawn.width > 3 * view.norms.width
+  not reaches_margin(view.scans, view.page, mark, view.margin)
     and not (if axis is :rows { is_too_tall } else { is_too_wide })
 }
 
-pub spec fn unusual_for(
-  scans: Scans,
-  page: Page,
-  is_unusual: [Bool],
-  norms: Norms,
-  margin: Int,
-  axis: Axis,
-) -> [Mark] {
+pub spec fn unusual_for(view: PageView, axis: Axis) -> [Mark] {
   opaque
-  page.marks.filter(mark => {
-    is_unusual.get(mark.shape) == true and has_a_part(scans, page, mark, norms, margin, axis)
+  view.page.marks.filter(mark => {
+    view.is_unusual.get(mark.shape) == true and has_a_part(view, mark, axis)
   })
 }
 
-pub spec fn is_counted(
-  scans: Scans,
-  page: Page,
-  mark: Mark,
-  norms: Norms,
-  margin: Int,
-  axis: Axis,
-  band: Span,
-) -> Bool {
-  has_a_part(scans, page, mark, norms, margin, axis) and crosses(scans, mark, axis, band)
+pub spec fn is_counted(view: PageView, mark: Mark, axis: Axis, band: Span) -> Bool {
+  has_a_part(view, mark, axis) and crosses(view.scans, mark, axis, band)
 }
 
-pub spec fn has_right_counts(
-  fault: Fault,
-  scans: Scans,
-  page: Page,
-  is_unusual: [Bool],
-  norms: Norms,
-  margin: Int,
-) -> Bool {
+pub spec fn has_right_counts(fault: Fault, view: PageView) -> Bool {
   :cluster(axis, band) = fault else return true
-  band.marks
-      == page.marks.count(mark => is_counted(scans, page, mark, norms, margin, axis, band.span))
-    and band.unusual == page.marks.count(
-      mark => is_unusual.get(mark.shape) == true
-        and is_counted(scans, page, mark, norms, margin, axis, band.span)
+  band.marks == view.page.marks.count(mark => is_counted(view, mark, axis, band.span))
+    and band.unusual == view.page.marks.count(
+      mark => view.is_unusual.get(mark.shape) == true and is_counted(view, mark, axis, band.span)
     )
 }
 

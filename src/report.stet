@@ -5,12 +5,13 @@ import ./axes { Axis, Span }
 import ./causes { Cause }
 import ./faults { Fault }
 import ./groups { Grouping }
-import ./margins { Margin, is_in_margin }
-import ./scans { Page, Scans }
+import ./margins { Margin }
+import ./scans { Scans }
 import ./sheet { Card, Style }
 import ./slabs { Mark }
 import ./typical { Norms }
 import ./unusual
+import ./views { PageView }
 
 // The findings come last, so that they're still on the screen after a long sheet.
 pub fn full(
@@ -22,34 +23,32 @@ pub fn full(
   with_causes: Bool,
 ) -> Text {
   is_unusual = unusual.unusual_shapes(scans, grouping, norms)
-  faults_by_page = parallel.map(scans.pages, page => {
-    if page.copy_of is none {
-      faults.find_faults(scans, page, is_unusual, norms, margin)
-    } else {
-      []
-    }
+  pages = scans.pages.map(page => PageView { scans, page, is_unusual, norms, margin })
+  faults_by_page = parallel.map(pages, view => {
+    if view.page.copy_of is none { faults.find_faults(view) } else { [] }
   })
 
   causes_by_page: List<List<Cause?>>? = if with_causes {
-    causes.find_causes(scans, grouping, norms, margin, is_unusual, faults_by_page)
+    causes.find_causes(scans, grouping, norms, pages, faults_by_page)
   } else {
     none
   }
 
   var text = summary(scans, grouping) + "\n" + sheets(scans, grouping, norms, max_shown)
-  for index, page in scans.pages {
+  for index, view in pages {
+    page = view.page
     text.add("Page {index + 1} ({printf.replace_control_chars(page.file)}), ")
     text.add("{page.width} x {page.height} pixels, {page.marks.size.with_noun("mark")}")
-    left_out = page.marks.count(mark => is_in_margin(scans, page, mark, margin))
+    left_out = page.marks.count(mark => view.is_in_margin(mark))
     if left_out > 0 { text.add(" ({left_out.with_commas()} in the margin)") }
     text.add(":\n")
     found = faults_by_page[index]
     if page.copy_of is some(first) {
       text.add("  a copy of page {first + 1}\n")
-    } else if faults.is_outnumbered(scans, page, is_unusual, norms, margin) {
+    } else if faults.is_outnumbered(view) {
       text.add("  not checked, since small marks outnumber its letters\n")
     } else if found.is_empty() {
-      text.add("  {why_no_faults(scans, page, is_unusual, norms, margin)}\n")
+      text.add("  {why_no_faults(view)}\n")
     }
 
     for at, fault in found {
@@ -64,23 +63,15 @@ pub fn full(
 }
 
 // A page is only passed as good if a fault could have stood out on it.
-fn why_no_faults(
-  scans: Scans,
-  page: Page,
-  is_unusual: [Bool],
-  norms: Norms,
-  margin: Margin,
-) -> Text {
-  if page.marks.is_empty() { return "blank, or too faint for --threshold" }
-  marks = page.marks.count(mark => not is_in_margin(scans, page, mark, margin))
+fn why_no_faults(view: PageView) -> Text {
+  if view.page.marks.is_empty() { return "blank, or too faint for --threshold" }
+  marks = view.page.marks.count(mark => not view.is_in_margin(mark))
   if marks == 0 { return "not checked, since every mark is in the margin" }
-  if norms.rare_size == 0 {
+  if view.norms.rare_size == 0 {
     return "not checked, since no group counts as rare. Try a higher --tolerance or --rare"
   }
 
-  odd = page.marks.count(
-    mark => is_unusual[mark.shape] and not is_in_margin(scans, page, mark, margin)
-  )
+  odd = view.page.marks.count(mark => view.is_unusual[mark.shape] and not view.is_in_margin(mark))
   if 2 * odd <= marks { return "no cluster of unusual shapes" }
   share = "{odd.with_commas()} of {marks.with_commas()}"
   "no cluster, but {share} marks are unusual, which could hide one"

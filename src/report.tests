@@ -56,9 +56,9 @@ test "a page is passed if up to half of its marks are unusual" {
   scans = scans_of(page_of("#.#.##.###"))
   page = scans.pages[0]
   norms = Norms { width: 1, height: 1, rare_size: 1 }
-  expect why_no_faults(scans, page, [true, false, false], norms, 0)
+  expect why_no_faults(PageView { scans, page, is_unusual: [true, false, false], norms })
     == "no cluster of unusual shapes"
-  expect why_no_faults(scans, page, [true, true, false], norms, 0)
+  expect why_no_faults(PageView { scans, page, is_unusual: [true, true, false], norms })
     == "no cluster, but 3 of 4 marks are unusual, which could hide one"
 }
 
