@@ -11,6 +11,7 @@ import ./rows { Upper }
 import ./scans { Scans }
 import ./shape { Shape }
 import ./slabs { Mark }
+import ./streaks { Streak }
 import ./typical { Norms }
 import ./views { PageView }
 
@@ -18,6 +19,10 @@ part proofs/causes
 
 // A cut that explains fewer marks than this isn't printed.
 const min_explained = 3
+
+// A streak's cause lists the lines that are black for at least this many tenths of its length. Its
+// other lines mostly hold the letters that it touches.
+const min_black_tenths = 9
 
 // A cut's line is one of the page's here.
 pub type Cause = cut(cut: Cut, explained: Size) | black(spans: List<Span>) | not_found
@@ -129,7 +134,7 @@ fn Search.cause_of(self, fault: Fault, unusual: [Mark], edit known: Known) -> Ca
   claim @is_sure_of(known) and is_right(result, fault, unusual, @judge())
 
   match fault {
-    :streak(axis, span, length, mark) => streak_cause(@scans, axis, span, length, mark)
+    :streak(streak) => streak_cause(@scans, streak)
     :cluster(_, band) => {
       if band.blank is not none { return none }
       marks = unusual.filter(mark => @is_in(mark, band.span))
@@ -229,9 +234,12 @@ fn Search.choose(self, totals: Map<Cut, Total>, marks: [Mark]) -> Cause {
   :cut(winner.key, explained)
 }
 
-fn streak_cause(scans: Scans, axis: Axis, span: Span, length: Size, whole: Mark?) -> Cause {
-  mark = whole else return :black([span])
-  inks = axes.ink_by_line(scans, mark, axis)
-  spans = axes.spans_where(span, line => 10 * inks[line - span.start] >= 9 * length)
+fn streak_cause(scans: Scans, streak: Streak) -> Cause {
+  mark = streak.whole else return :black([streak.span])
+  inks = axes.ink_by_line(scans, mark, streak.axis)
+  spans = axes.spans_where(streak.span, line => {
+    10 * inks[line - streak.span.start] >= min_black_tenths * streak.length
+  })
+
   if spans.is_empty() { :not_found } else { :black(spans) }
 }

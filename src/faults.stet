@@ -1,21 +1,18 @@
 // Finds the rows and columns of a page where unusual shapes cluster.
-import ./axes { Axis, Span, add_ink, length_of, span_of, spans_where }
+import ./axes { Axis, Span, span_of }
 import ./clusters { Band, Extent }
 import ./judging { has_a_part, has_right_counts, is_counted, keeps_streaks }
-import ./scans { Page, Scans }
+import ./margins
 import ./slabs { Mark }
+import ./streaks { Streak, find_streaks }
 import ./views { PageView }
 
-// A streak is a line that runs along the page, as a dead or dusty sensor leaves. It joins all that
-// it touches into one mark, so it would never show as a cluster. `whole` is that mark, or none if
-// the streak is only some solid lines inside it.
-pub type Fault =
-  | cluster(axis: Axis, band: Band)
-  | streak(axis: Axis, span: Span, length: Size, whole: Mark?)
+pub type Fault = cluster(axis: Axis, band: Band) | streak(Streak)
 
 pub fn Fault.axis(self) -> Axis {
   match self {
-    :cluster(axis, _) | :streak(axis, _, _, _) => axis
+    :cluster(axis, _) => axis
+    :streak(streak) => streak.axis
   }
 }
 
@@ -89,89 +86,11 @@ fn extents_of(view: PageView, axis: Axis) -> List<Extent> {
   })
 }
 
-// A streak's ends are often in the margin, so only its lines matter. One that spans the page always
-// has to be reported.
 fn streaks_past_margin(view: PageView, axis: Axis) -> List<Fault> {
-  claim every fault in result { fault is :streak(_, _, _, _) }
+  claim every fault in result { fault is :streak(_) }
   claim keeps_streaks(result, find_streaks(view, axis), view.page, view.margin)
 
-  (line_count, page_length) = (axis.line_count(view.page), axis.page_length(view.page))
-  find_streaks(view, axis).filter(fault => {
-    fault is :streak(_, span, length, _)
-      and (length == page_length
-        or max(span.start, view.margin) < min(span.end, line_count - view.margin))
+  find_streaks(view, axis).filter_map(streak => {
+    if margins.hides_streak(view.page, streak, view.margin) { none } else { Fault.streak(streak) }
   })
-}
-
-// Returns the unusual marks that are streaks themselves, and then the streaks inside the others.
-fn find_streaks(view: PageView, axis: Axis) -> List<Fault> {
-  claim every fault in result { fault is :streak(_, _, _, _) and fault.axis() == axis }
-
-  (line_count, page_length) = (axis.line_count(view.page), axis.page_length(view.page))
-  long = view.page.marks.filter(mark => {
-    view.is_unusual[mark.shape] and 2 * length_of(view.scans, mark, axis) >= page_length
-  })
-
-  if long.is_empty() { return [] }
-  inside = between_edges(view.scans, view.page, axis)
-  var streaks = List<Fault>(), inks = List.filled(line_count, 0)
-  for mark in long {
-    (span, length) = (span_of(view.scans, mark, axis), length_of(view.scans, mark, axis))
-
-    // A crack can cut a sliver off the edge, so it isn't enough to keep off the outermost lines.
-    is_clear = max(inside.start, 1) <= span.start and span.end <= min(inside.end, line_count - 1)
-    if is_clear and is_streak(span, length, page_length) {
-      streaks.push(:streak(axis, span, length, mark))
-    } else if length == page_length {
-      add_ink(edit inks, view.scans, mark, axis)
-    }
-  }
-
-  for span in spans_where(inside, line => inks[line] == page_length) {
-    if is_streak(span, page_length, page_length) {
-      streaks.push(:streak(axis, span, page_length, none))
-    }
-  }
-
-  streaks
-}
-
-// A streak covers at least half of the page's length, and is at least eight times as long as it's
-// wide.
-fn is_streak(span: Span, length: Size, page_length: Size) -> Bool {
-  2 * length >= page_length and length >= 8 * (span.end - span.start)
-}
-
-// Returns the lines that aren't in the scan's black edge. The marks in the margin count here, or a
-// sliver of the edge could be called a streak.
-fn between_edges(scans: Scans, page: Page, axis: Axis) -> Span {
-  line_count = axis.line_count(page)
-  start = edge_depth(scans, page, axis, line => line)
-  if start == line_count { return Span { start, end: start } }
-  Span { start, end: line_count - edge_depth(scans, page, axis, line => line_count - 1 - line) }
-}
-
-// Returns for how many lines, from one side inward, each is at least nine tenths black. `from_side`
-// turns a line's number into its distance from that side, and back.
-fn edge_depth(scans: Scans, page: Page, axis: Axis, from_side: pure fn(Int) -> Int) -> Size {
-  (line_count, page_length) = (axis.line_count(page), axis.page_length(page))
-
-  // A mark's pixels are only counted once the edge has come to it, so most never are.
-  var waiting = page.marks.map(mark => {
-    span = span_of(scans, mark, axis)
-    (min(from_side(span.start), from_side(span.end - 1)), mark)
-  })
-
-  waiting.sort_by_int(((depth, _)) => -depth)
-  var inks = List.filled(line_count, 0)
-  for depth in 0..line_count {
-    while waiting.last() is some((nearest, mark)) and nearest <= depth {
-      add_ink(edit inks, scans, mark, axis)
-      waiting.pop()
-    }
-
-    if 10 * inks[from_side(depth)] < 9 * page_length { return depth }
-  }
-
-  line_count
 }

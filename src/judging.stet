@@ -9,6 +9,7 @@ import ./margins { reaches_margin }
 import ./picture { Picture }
 import ./scans { Page, Scans }
 import ./slabs { Mark }
+import ./streaks { Streak }
 import ./typical { Norms }
 import ./views { PageView }
 
@@ -71,13 +72,11 @@ pub spec fn has_right_counts(fault: Fault, view: PageView) -> Bool {
 }
 
 // Whether each of the streaks that has a line outside the margin is among the faults.
-pub spec fn keeps_streaks(faults: [Fault], streaks: [Fault], page: Page, margin: Int) -> Bool {
+pub spec fn keeps_streaks(faults: [Fault], streaks: [Streak], page: Page, margin: Int) -> Bool {
   every streak in streaks {
-    if streak is :streak(axis, span, _, _) {
-      line_count = if axis is :rows { page.height } else { page.width }
-      faults.has(streak)
-        or not any line in span.start..span.end { margin <= line < line_count - margin }
-    }
+    line_count = if streak.axis is :rows { page.height } else { page.width }
+    faults.has(:streak(streak))
+      or not any line in streak.span.start..streak.span.end { margin <= line < line_count - margin }
   }
 }
 

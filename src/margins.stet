@@ -1,6 +1,7 @@
-// Says which marks are too near a page's sides to tell anything about the scanner.
+// Says which marks and streaks are too near a page's sides to tell anything about the scanner.
 import ./scans { Page, Scans }
 import ./slabs { Mark }
+import ./streaks { Streak }
 
 // How many rows or columns from each side are a page's margin. It may be larger than the page.
 pub type Margin = Int where it >= 0
@@ -37,4 +38,11 @@ pub inline fn is_in_margin(scans: Scans, page: Page, mark: Mark, margin: Margin)
   min(left, top) < margin
     or left + shape.width > page.width - margin
     or top + shape.height > page.height - margin
+}
+
+// A streak's ends are often in the margin, so only its lines matter. One that spans the page always
+// has to be reported.
+pub fn hides_streak(page: Page, streak: Streak, margin: Margin) -> Bool {
+  if streak.length == streak.axis.page_length(page) { return false }
+  max(streak.span.start, margin) >= min(streak.span.end, streak.axis.line_count(page) - margin)
 }

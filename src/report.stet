@@ -142,7 +142,7 @@ fn describe(fault: Fault) -> Text {
       if band.blank is some(blank) { text.add(", with no ink in {lines(axis, blank)}") }
       text
     }
-    :streak(axis, span, length, _) => "{lines(axis, span)}: a streak, {length} pixels long"
+    :streak(streak) => "{lines(streak.axis, streak.span)}: a streak, {streak.length} pixels long"
   }
 }
 
