@@ -2,6 +2,7 @@
 import parallel
 import ./axes { Axis, Span }
 import ./cuts { Cut }
+import ./evidence
 import ./faults { Fault }
 import ./groups { Grouping }
 import ./judging { Judge, is_right, judge_of, picture_of, top_of, unusual_for }
@@ -57,7 +58,7 @@ fn unusual_marks(view: PageView, axis: Axis) -> List<Mark> {
   claim result == unusual_for(view, axis)
 
   view.page.marks.filter(mark => {
-    view.is_unusual[mark.shape] and faults.is_evidence(view, mark, axis)
+    view.is_unusual[mark.shape] and evidence.is_evidence(view, mark, axis)
   })
 }
 

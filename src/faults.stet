@@ -1,9 +1,9 @@
-// Finds the rows and columns of a page where unusual shapes cluster.
-import ./axes { Axis, Span, span_of }
-import ./clusters { Band, Extent }
-import ./judging { has_a_part, has_right_counts, is_counted, keeps_streaks }
+// Lists a page's bands and streaks, in the order that they're printed.
+import ./axes { Axis }
+import ./clusters { Band }
+import ./evidence
+import ./judging { has_right_counts, keeps_streaks }
 import ./margins
-import ./slabs { Mark }
 import ./streaks { Streak, find_streaks }
 import ./views { PageView }
 
@@ -31,12 +31,7 @@ pub fn find_faults(view: PageView) -> List<Fault> {
   for axis in Axis.all {
     invariant every fault in faults { has_right_counts(fault, view) }
 
-    extents = extents_of(view, axis)
-    line_count = axis.line_count(view.page)
-    letter_size = axis.pick(view.norms.width, view.norms.height)
-    bands = if is_refused { [] } else { clusters.find_bands(line_count, letter_size, extents) }
-    prove every band in bands { has_right_counts(:cluster(axis, band), view) }
-
+    bands = if is_refused { [] } else { evidence.bands_on(view, axis) }
     for band in bands { faults.push(:cluster(axis, band)) }
     faults.append(streaks_past_margin(view, axis))
   }
@@ -54,36 +49,6 @@ pub fn is_outnumbered(view: PageView) -> Bool {
   })
 
   large >= 100
-}
-
-// Whether a mark has a part in the bands on this axis. A streak or an edge that crosses most lines
-// says nothing about any of them. Letters do, even on a strip that's hardly taller than they are.
-pub inline fn is_evidence(view: PageView, mark: Mark, axis: Axis) -> Bool {
-  claim result == has_a_part(view, mark, axis)
-
-  shape = view.scans.outline(mark.shape)
-  crossed = axis.pick(shape.width, shape.height)
-  is_too_long = 2 * crossed >= axis.line_count(view.page)
-    and crossed > 3 * axis.pick(view.norms.width, view.norms.height)
-  not is_too_long and not view.is_in_margin(mark)
-}
-
-// Returns the lines that each mark crosses, if it has a part in the bands.
-fn extents_of(view: PageView, axis: Axis) -> List<Extent> {
-  claim every extent in result { extent.span.start < extent.span.end }
-  claim every span: Span {
-    result.count(extent => extent.span.overlaps(span))
-        == view.page.marks.count(mark => is_counted(view, mark, axis, span))
-      and result.count(extent => extent.is_unusual and extent.span.overlaps(span))
-        == view.page.marks.count(
-          mark => view.is_unusual.get(mark.shape) == true and is_counted(view, mark, axis, span)
-        )
-  }
-
-  view.page.marks.filter_map(mark => {
-    if not is_evidence(view, mark, axis) { return none }
-    Extent { span: span_of(view.scans, mark, axis), is_unusual: view.is_unusual[mark.shape] }
-  })
 }
 
 fn streaks_past_margin(view: PageView, axis: Axis) -> List<Fault> {
