@@ -17,38 +17,29 @@ pub fn Fault.axis(self) -> Axis {
 }
 
 pub fn find_faults(view: PageView) -> List<Fault> {
-  // A band counts the marks that reach into it, but none that's in the margin, or is too tall for
-  // a band of rows or too wide for one of columns.
   claim every fault in result { has_right_counts(fault, view) }
-
-  // No margin hides a streak that has a line outside it.
   claim every axis in Axis.all {
     keeps_streaks(result, find_streaks(view, axis), view.page, view.margin)
   }
 
-  is_refused = is_outnumbered(view)
   var faults = List<Fault>()
   for axis in Axis.all {
     invariant every fault in faults { has_right_counts(fault, view) }
 
-    bands = if is_refused { [] } else { evidence.bands_on(view, axis) }
-    for band in bands { faults.push(:cluster(axis, band)) }
+    for band in evidence.bands_on(view, axis) { faults.push(:cluster(axis, band)) }
     faults.append(streaks_past_margin(view, axis))
   }
 
   faults
 }
 
-// If many unusual marks are far larger than the typical letter, they're probably the real letters,
-// and what's typical is a tint or dust. Such a page gets no bands.
-pub fn is_outnumbered(view: PageView) -> Bool {
-  large = view.page.marks.count(mark => {
-    if not view.is_unusual[mark.shape] or view.is_in_margin(mark) { return false }
-    shape = view.scans.outline(mark.shape)
-    shape.width >= 2 * view.norms.width and shape.height >= 2 * view.norms.height
-  })
+pub fn find_only_streaks(view: PageView) -> List<Fault> {
+  claim every fault in result { fault is :streak(_) }
+  claim every axis in Axis.all {
+    keeps_streaks(result, find_streaks(view, axis), view.page, view.margin)
+  }
 
-  large >= 100
+  streaks_past_margin(view, :rows) + streaks_past_margin(view, :columns)
 }
 
 fn streaks_past_margin(view: PageView, axis: Axis) -> List<Fault> {

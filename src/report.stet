@@ -11,6 +11,7 @@ import ./sheet { Card, Style }
 import ./slabs { Mark }
 import ./typical { Norms }
 import ./unusual
+import ./verdicts { Verdict }
 import ./views { PageView }
 
 // The findings come last, so that they're still on the screen after a long sheet.
@@ -24,10 +25,8 @@ pub fn full(
 ) -> Text {
   is_unusual = unusual.unusual_shapes(scans, grouping, norms)
   pages = scans.pages.map(page => PageView { scans, page, is_unusual, norms, margin })
-  faults_by_page = parallel.map(pages, view => {
-    if view.page.copy_of is none { faults.find_faults(view) } else { [] }
-  })
-
+  decided = parallel.map(pages, view => verdicts.decide(view))
+  faults_by_page = decided.map(verdict => copy verdict.faults())
   causes_by_page: List<List<Cause?>>? = if with_causes {
     causes.find_causes(scans, grouping, norms, pages, faults_by_page)
   } else {
@@ -43,14 +42,7 @@ pub fn full(
     if left_out > 0 { text.add(" ({left_out.with_commas()} in the margin)") }
     text.add(":\n")
     found = faults_by_page[index]
-    if page.copy_of is some(first) {
-      text.add("  a copy of page {first + 1}\n")
-    } else if faults.is_outnumbered(view) {
-      text.add("  not checked, since small marks outnumber its letters\n")
-    } else if found.is_empty() {
-      text.add("  {why_no_faults(view)}\n")
-    }
-
+    if describe_verdict(decided[index]) is some(line) { text.add("  {line}\n") }
     for at, fault in found {
       text.add("  {describe(fault)}\n")
       if causes_by_page is some(known) and known[index][at] is some(cause) {
@@ -62,19 +54,22 @@ pub fn full(
   text
 }
 
-// A page is only passed as good if a fault could have stood out on it.
-fn why_no_faults(view: PageView) -> Text {
-  if view.page.marks.is_empty() { return "blank, or too faint for --threshold" }
-  marks = view.page.marks.count(mark => not view.is_in_margin(mark))
-  if marks == 0 { return "not checked, since every mark is in the margin" }
-  if view.norms.rare_size == 0 {
-    return "not checked, since no group counts as rare. Try a higher --tolerance or --rare"
+// A faulty page has no line but those of its faults.
+fn describe_verdict(verdict: Verdict) -> Text? {
+  match verdict {
+    :copied(first) => "a copy of page {first + 1}"
+    :outnumbered(_) => "not checked, since small marks outnumber its letters"
+    :faulty(_) => none
+    :blank => "blank, or too faint for --threshold"
+    :all_in_margin => "not checked, since every mark is in the margin"
+    :nothing_rare =>
+      "not checked, since no group counts as rare. Try a higher --tolerance or --rare"
+    :mostly_unusual(odd, marks) => {
+      share = "{odd.with_commas()} of {marks.with_commas()}"
+      "no cluster, but {share} marks are unusual, which could hide one"
+    }
+    :passed => "no cluster of unusual shapes"
   }
-
-  odd = view.page.marks.count(mark => view.is_unusual[mark.shape] and not view.is_in_margin(mark))
-  if 2 * odd <= marks { return "no cluster of unusual shapes" }
-  share = "{odd.with_commas()} of {marks.with_commas()}"
-  "no cluster, but {share} marks are unusual, which could hide one"
 }
 
 fn sheets(scans: Scans, grouping: Grouping, norms: Norms, max_shown: Size) -> Text {

@@ -52,16 +52,6 @@ test "a page with a damaged line is never passed as good, whatever is read with 
   expect text.count(passed) == good_count
 }
 
-test "a page is passed if up to half of its marks are unusual" {
-  scans = scans_of(page_of("#.#.##.###"))
-  page = scans.pages[0]
-  norms = Norms { width: 1, height: 1, rare_size: 1 }
-  expect why_no_faults(PageView { scans, page, is_unusual: [true, false, false], norms })
-    == "no cluster of unusual shapes"
-  expect why_no_faults(PageView { scans, page, is_unusual: [true, true, false], norms })
-    == "no cluster, but 3 of 4 marks are unusual, which could hide one"
-}
-
 // Twenty lines of twenty rings, each about as large as an o at 300 dpi, on a page that's slightly
 // askew. `noise` is how many pixels a ring's outline may wander.
 fn ring_page(noise: F64, edit rng: random.Rng) -> Bitmap {
