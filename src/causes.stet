@@ -28,74 +28,33 @@ const min_black_tenths = 9
 // A cut's line is one of the page's here.
 pub type Cause = cut(cut: Cut, explained: Size) | black(spans: List<Span>) | not_found
 
-// Returns the cause of each fault on each page. A band with a blank line has none.
-pub fn find_causes(
-  scans: Scans,
-  grouping: Grouping,
-  norms: Norms,
-  pages: [PageView],
-  faults_by_page: [List<Fault>],
-) -> List<List<Cause?>> {
-  require faults_by_page.size == pages.size
-  claim result.size == pages.size and every index, found in faults_by_page {
-    result[index].size == found.size and every at, fault in found {
-      unusual = unusual_for(pages[index], fault.axis())
-      is_right(result[index][at], fault, unusual, judge_of(scans, grouping, norms, fault.axis()))
-    }
+// The cause is none if it wasn't asked for, and for a band with a blank line.
+pub data Finding { fault: Fault, cause: Cause? = none }
+
+// One of these serves all of the pages, since a mark is compared with representatives from any.
+pub type Explainer { rows: Search, columns: Search }
+  claim @rows.axis is :rows and @columns.axis is :columns
+
+pub fn Explainer.new(scans: Scans, grouping: Grouping, norms: Norms) -> Explainer {
+  claim every axis in Axis.all {
+    identical(result.judge(axis), judge_of(scans, grouping, norms, axis))
   }
 
-  (rows, columns) =
-    (Search.new(scans, grouping, norms, :rows), Search.new(scans, grouping, norms, :columns))
-  parallel.filled_by(pages.size, index => {
-    in_rows = unusual_marks(pages[index], :rows)
-    in_columns = unusual_marks(pages[index], :columns)
-    page_causes(rows, columns, in_rows, in_columns, faults_by_page[index])
-  })
+  Explainer {
+    rows: Search.new(scans, grouping, norms, :rows),
+    columns: Search.new(scans, grouping, norms, :columns),
+  }
 }
 
-// Returns the unusual marks that have a part in the bands on one axis.
-fn unusual_marks(view: PageView, axis: Axis) -> List<Mark> {
-  claim result == unusual_for(view, axis)
-
-  view.page.marks.filter(mark => {
-    view.is_unusual[mark.shape] and evidence.is_evidence(view, mark, axis)
-  })
-}
-
-fn page_causes(
-  rows: Search,
-  columns: Search,
-  in_rows: [Mark],
-  in_columns: [Mark],
-  found: [Fault],
-) -> List<Cause?> {
-  claim result.size == found.size and every at, fault in found {
-    is_right(
-      result[at],
-      fault,
-      if fault.axis() is :rows { in_rows } else { in_columns },
-      if fault.axis() is :rows { rows.judge() } else { columns.judge() },
-    )
+pub fn Explainer.add_causes(self, view: PageView, edit findings: [Finding]) {
+  claim every at, finding in findings {
+    axis = finding.fault.axis()
+    finding.fault == (old findings)[at].fault
+      and is_right(finding.cause, finding.fault, unusual_for(view, axis), @judge(axis))
   }
 
-  var causes = List<Cause?>(), by_rows = Known(), by_columns = Known()
-  for done, fault in found {
-    invariant causes.size == done and every at in 0..done {
-      is_right(
-        causes[at],
-        found[at],
-        if found[at].axis() is :rows { in_rows } else { in_columns },
-        if found[at].axis() is :rows { rows.judge() } else { columns.judge() },
-      )
-    }
-
-    causes.push(match fault.axis() {
-      :rows => rows.cause_of(fault, in_rows, edit by_rows)
-      :columns => columns.cause_of(fault, in_columns, edit by_columns)
-    })
-  }
-
-  causes
+  @rows.add_causes(view, edit findings)
+  @columns.add_causes(view, edit findings)
 }
 
 // What the marks are compared with, on one axis.
@@ -107,7 +66,7 @@ type Search {
   tolerance: Distance,
 }
 
-// The cuts of each shape that has been tried. They're kept, since a long mark is in many bands.
+// The cuts of each shape that has been tried. They're kept, since it may be in several bands.
 type Known = Map<u32, Map<Cut, Int>>
 
 fn Search.new(scans: Scans, grouping: Grouping, norms: Norms, axis: Axis) -> Search {
@@ -128,6 +87,32 @@ fn lines_as_rows(scans: Scans, number: Size, axis: Axis) -> Shape {
     :rows => scans.shape(number)
     :columns => scans.shape(number).turned()
   }
+}
+
+// Fills in the causes of the faults on this axis.
+fn Search.add_causes(self, view: PageView, edit findings: [Finding]) {
+  spec given = old findings
+  claim every at, finding in findings { @has_explained(view, given[at], finding) }
+
+  unusual = unusual_marks(view, @axis)
+  var known = Known()
+  for done in 0..findings.size {
+    invariant @is_sure_of(known) and every at, finding in findings {
+      if at < done { @has_explained(view, given[at], finding) } else { finding == given[at] }
+    }
+
+    fault = findings[done].fault
+    if fault.axis() == @axis { findings[done].cause = @cause_of(fault, unusual, edit known) }
+  }
+}
+
+// Returns the unusual marks that have a part in the bands on one axis.
+fn unusual_marks(view: PageView, axis: Axis) -> List<Mark> {
+  claim result == unusual_for(view, axis)
+
+  view.page.marks.filter(mark => {
+    view.is_unusual[mark.shape] and evidence.is_evidence(view, mark, axis)
+  })
 }
 
 fn Search.cause_of(self, fault: Fault, unusual: [Mark], edit known: Known) -> Cause? {

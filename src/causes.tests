@@ -12,6 +12,12 @@ import ./scans { Page }
 import ./typical { Norms }
 import ./unusual
 
+fn findings_on(view: PageView, grouping: Grouping) -> List<Finding> {
+  var findings = faults.find_faults(view).map(fault => Finding { fault })
+  Explainer.new(view.scans, grouping, view.norms).add_causes(view, edit findings)
+  findings
+}
+
 // Returns the causes of a page's streaks, which have to be the same once the page is turned.
 fn streak_causes(width: Int, height: Int, has_ink: fn(Int, Int) -> Bool) -> List<Cause?> {
   pages = [page_where(width, height, has_ink), page_where(height, width, (x, y) => has_ink(y, x))]
@@ -20,7 +26,7 @@ fn streak_causes(width: Int, height: Int, has_ink: fn(Int, Int) -> Bool) -> List
     is_unusual = List.filled(scans.shape_count(), true)
     norms = Norms { width: 5, height: 7, rare_size: 1 }
     view = PageView { scans, page: scans.pages[0], is_unusual, norms }
-    find_causes(scans, groups.group_shapes(scans, 0), norms, [view], [faults.find_faults(view)])[0]
+    findings_on(view, groups.group_shapes(scans, 0)).map(finding => finding.cause)
   })
 
   expect both[0] == both[1]
@@ -57,18 +63,15 @@ fn with_cut(page: Bitmap, cut: Cut) -> Bitmap {
   }
 }
 
-// Returns each fault on the last page, with its cause.
-fn last_causes(
+fn last_page_findings(
   scans: Scans,
   grouping: Grouping,
   norms: Norms,
   margin: Margin = 0,
-) -> List<(Fault, Cause?)> {
+) -> List<Finding> {
   is_unusual = unusual.unusual_shapes(scans, grouping, norms)
-  pages = scans.pages.map(page => PageView { scans, page, is_unusual, norms, margin })
-  found = pages.map(view => faults.find_faults(view))
-  (causes, last) = (find_causes(scans, grouping, norms, pages, found), found.size - 1)
-  List.filled_by(found[last].size, at => (found[last][at], causes[last][at]))
+  page = scans.pages[scans.pages.size - 1]
+  findings_on(PageView { scans, page, is_unusual, norms, margin }, grouping)
 }
 
 // Each row of this letter starts at its left side, so no cut makes it fall apart.
@@ -81,8 +84,9 @@ test "on a crisp scan, doing what the cause says to a good page gives the damage
   damaged = with_cut(good, made)
   scans = scans_of(damaged)
   grouping = groups.group_shapes(scans, 0)
-  [(_, some(:cut(cut, explained)))] = last_causes(scans, grouping, Norms.of(scans, grouping, none))
-    else panic("there should be one band, with a cause")
+  findings = last_page_findings(scans, grouping, Norms.of(scans, grouping, none))
+  [some(:cut(cut, explained))] =
+    findings.map(finding => finding.cause) else panic("there should be one band, with a cause")
   expect explained == 10 and with_cut(good, cut) == damaged
 }
 
@@ -92,8 +96,8 @@ test "scores are added up exactly, even at the highest tolerance" {
   made = Cut { count: 3, change: :lost, line: 25 }
   scans = scans_of(with_cut(wide, made))
   grouping = groups.group_shapes(scans, 1 << 56)
-  expect last_causes(scans, grouping, Norms.of(scans, grouping, none)).map(((_, cause)) => cause)
-    == [some(:cut(made, 200))]
+  findings = last_page_findings(scans, grouping, Norms.of(scans, grouping, none))
+  expect findings.map(finding => finding.cause) == [some(:cut(made, 200))]
 }
 
 // Five lines of seven small letters, which may be set unevenly, with up to three faults. The page
@@ -212,12 +216,12 @@ test "a band's cause is the best of all that could be tried" (seed: u32) {
   var rng = random.new(seed)
   (scans, grouping, norms) = damaged_scans(edit rng)
   for margin in [0, 1 + rng.below(8)] {
-    for (fault, cause) in last_causes(scans, grouping, norms, margin) {
-      :cluster(axis, band) = fault else continue
+    for finding in last_page_findings(scans, grouping, norms, margin) {
+      :cluster(axis, band) = finding.fault else continue
       if band.blank is none {
-        expect cause == plain_cause(scans, grouping, norms, margin, axis, band)
+        expect finding.cause == plain_cause(scans, grouping, norms, margin, axis, band)
       } else {
-        expect cause is none
+        expect finding.cause is none
       }
     }
   }

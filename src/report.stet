@@ -2,7 +2,7 @@
 import parallel
 import printf
 import ./axes { Axis, Span }
-import ./causes { Cause }
+import ./causes { Cause, Explainer, Finding }
 import ./faults { Fault }
 import ./groups { Grouping }
 import ./margins { Margin }
@@ -24,30 +24,35 @@ pub fn full(
   with_causes: Bool,
 ) -> Text {
   is_unusual = unusual.unusual_shapes(scans, grouping, norms)
-  pages = scans.pages.map(page => PageView { scans, page, is_unusual, norms, margin })
-  decided = parallel.map(pages, view => verdicts.decide(view))
-  faults_by_page = decided.map(verdict => copy verdict.faults())
-  causes_by_page: List<List<Cause?>>? = if with_causes {
-    causes.find_causes(scans, grouping, norms, pages, faults_by_page)
-  } else {
-    none
-  }
+  explainer: Explainer? = if with_causes { Explainer.new(scans, grouping, norms) } else { none }
+  sections = parallel.filled_by(scans.pages.size, index => {
+    view = PageView { scans, page: scans.pages[index], is_unusual, norms, margin }
+    heading(index, view) + describe_page(view, explainer)
+  })
 
-  var text = summary(scans, grouping) + "\n" + sheets(scans, grouping, norms, max_shown)
-  for index, view in pages {
-    page = view.page
-    text.add("Page {index + 1} ({printf.replace_control_chars(page.file)}), ")
-    text.add("{page.width} x {page.height} pixels, {page.marks.size.with_noun("mark")}")
-    left_out = page.marks.count(mark => view.is_in_margin(mark))
-    if left_out > 0 { text.add(" ({left_out.with_commas()} in the margin)") }
-    text.add(":\n")
-    found = faults_by_page[index]
-    if describe_verdict(decided[index]) is some(line) { text.add("  {line}\n") }
-    for at, fault in found {
-      text.add("  {describe(fault)}\n")
-      if causes_by_page is some(known) and known[index][at] is some(cause) {
-        text.add("    cause: {describe_cause(fault.axis(), cause)}\n")
-      }
+  summary(scans, grouping) + "\n" + sheets(scans, grouping, norms, max_shown) + sections.join("")
+}
+
+fn heading(index: Int, view: PageView) -> Text {
+  page = view.page
+  var text = "Page {index + 1} ({printf.replace_control_chars(page.file)}), "
+  text.add("{page.width} x {page.height} pixels, {page.marks.size.with_noun("mark")}")
+  left_out = page.marks.count(mark => view.is_in_margin(mark))
+  if left_out > 0 { text.add(" ({left_out.with_commas()} in the margin)") }
+  text + ":\n"
+}
+
+fn describe_page(view: PageView, explainer: Explainer?) -> Text {
+  verdict = verdicts.decide(view)
+  var findings = verdict.faults().map(fault => Finding { fault })
+  if explainer is some(given) { given.add_causes(view, edit findings) }
+
+  var text = ""
+  if describe_verdict(verdict) is some(line) { text.add("  {line}\n") }
+  for finding in findings {
+    text.add("  {describe_fault(finding.fault)}\n")
+    if finding.cause is some(cause) {
+      text.add("    cause: {describe_cause(finding.fault.axis(), cause)}\n")
     }
   }
 
@@ -130,7 +135,7 @@ fn first_marks_of(scans: Scans, grouping: Grouping, wanted: [Int]) -> List<(Int,
   first_marks
 }
 
-fn describe(fault: Fault) -> Text {
+fn describe_fault(fault: Fault) -> Text {
   match fault {
     :cluster(axis, band) => {
       var text = "{lines(axis, band.span)}: {band.unusual} of {band.marks} marks are unusual"

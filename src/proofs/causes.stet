@@ -5,6 +5,17 @@ spec fn Search.judge(self) -> Judge {
   Judge { scans: @scans, axis: @axis, usual, max_count: @max_count, tolerance: @tolerance }
 }
 
+pub spec fn Explainer.judge(self, axis: Axis) -> Judge {
+  if axis is :rows { @rows.judge() } else { @columns.judge() }
+}
+
+// A finding on the other axis is left as it was.
+spec fn Search.has_explained(self, view: PageView, before: Finding, after: Finding) -> Bool {
+  if before.fault.axis() != @axis { return after == before }
+  after.fault == before.fault
+    and is_right(after.cause, after.fault, unusual_for(view, @axis), @judge())
+}
+
 spec fn Search.are_cuts_of(self, distances: Map<Cut, Int>, number: Int) -> Bool {
   cuts.are_least(
     distances,
