@@ -7,6 +7,20 @@ import ./shape { Outline }
 
 const shapes_per_job = 1 << 14
 
+// The next three are sizes of the typical letter's group. If it's smaller than this, most letters
+// are their own representatives, and no group would count as rare.
+const min_grouped = 3
+
+// A tolerance that's raised from there has to give this many, so that it's clear of the noise.
+const min_after_raising = 10
+
+// A group this large isn't taken for a splinter, which saves large scans another grouping.
+const min_whole = 100
+
+// Splinters that join make a group at least this many times as large. A whole group only gains a
+// few stragglers.
+const min_growth = 5
+
 // Groups the marks with a tolerance that's just above the scans' noise.
 pub fn group_above_noise(scans: Scans) -> Grouping {
   // Whichever tolerance is chosen, the groups are those for the one that's printed.
@@ -14,49 +28,72 @@ pub fn group_above_noise(scans: Scans) -> Grouping {
 
   letters = Letters.of(scans)
   highest = letters.median(number => scans.outline(number).ink) / 3
-  join_splinters(scans, letters, first_guess(scans, letters, highest), highest)
+  start = group_shapes(scans, starting_tolerance(letters, highest))
+  fitted = fit_to_noise(letters, start, highest)
+  join_splinters(letters, fitted, highest)
 }
 
-// Noise grows with a letter's outline, so it starts from a share of the width plus the height. On
-// noisy pages from 150 to 600 dpi, five sixths mostly showed one lost row, and 1.5 mostly hid it. A
-// crisp scan can do with far less, so it's tightened if the marks turn out to be much closer to
-// their representatives than that.
-fn first_guess(scans: Scans, letters: Letters, highest: Int) -> Grouping {
-  claim result == group_shapes(scans, result.tolerance)
+// Noise grows with a letter's outline, so this is a share of the width plus the height. On noisy
+// pages from 150 to 600 dpi, five sixths mostly showed one lost row, and 1.5 mostly hid it.
+fn starting_tolerance(letters: Letters, highest: Int) -> Int {
+  span = letters.median(number => {
+    shape = letters.scans.outline(number)
+    shape.width + shape.height
+  })
 
-  span = letters.median(number => scans.outline(number).width + scans.outline(number).height)
-  loose = group_shapes(scans, min(5 * span / 6, highest))
+  min(5 * span / 6, highest)
+}
 
-  // If the noise is above that, most letters are their own representatives, and only seem crisp.
-  is_grouped = letters.group_size(loose) >= 3
-  if not is_grouped {
-    var tolerance = loose.tolerance
-    while tolerance < highest {
-      tolerance = step_up(tolerance, highest)
-      raised = group_shapes(scans, tolerance)
-      if letters.group_size(raised) >= 10 { return raised }
-    }
+// A very noisy scan needs more than the starting tolerance, and a crisp one can do with far less.
+fn fit_to_noise(letters: Letters, take start: Grouping, highest: Int) -> Grouping {
+  claim result == start or result == group_shapes(letters.scans, result.tolerance)
+
+  if letters.group_size(start) < min_grouped {
+    return raise_until_grouped(letters, start, highest)
+      else lower_to_noise(letters, start)
+      else start
   }
 
-  noise = letters.median(number => loose.memberships[number].distance)
-  tight = 3 * noise + 2
-  if tight >= loose.tolerance { return loose }
-
-  // Just under that much noise, over half of them can still be their own representatives.
-  lowered = group_shapes(scans, tight)
-  if is_grouped and letters.group_size(lowered) < 3 { loose } else { lowered }
+  // If the noise is just under the starting tolerance, over half of the letters can still be their
+  // own representatives, and so only seem crisp.
+  lowered = lower_to_noise(letters, start) else return start
+  if letters.group_size(lowered) >= min_grouped { lowered } else { start }
 }
 
-// Noise that's near the tolerance splits a letter into many small groups, and a line of damaged
-// copies isn't rare beside those. It shows in how much larger they get with a little more.
-fn join_splinters(scans: Scans, letters: Letters, take guess: Grouping, highest: Int) -> Grouping {
-  claim result == guess or result == group_shapes(scans, result.tolerance)
+// Returns none if even the highest tolerance isn't enough.
+fn raise_until_grouped(letters: Letters, start: Grouping, highest: Int) -> Grouping? {
+  claim if result is some(raised) { raised == group_shapes(letters.scans, raised.tolerance) }
 
-  var grouping = guess, size = letters.group_size(grouping)
-  while size < 100 and grouping.tolerance < highest {
-    raised = group_shapes(scans, step_up(grouping.tolerance, highest))
+  var tolerance = start.tolerance
+  while tolerance < highest {
+    tolerance = step_up(tolerance, highest)
+    raised = group_shapes(letters.scans, tolerance)
+    if letters.group_size(raised) >= min_after_raising { return raised }
+  }
+
+  none
+}
+
+// Returns none unless the letters are much closer to their representatives than the tolerance.
+fn lower_to_noise(letters: Letters, start: Grouping) -> Grouping? {
+  claim if result is some(lowered) { lowered == group_shapes(letters.scans, lowered.tolerance) }
+
+  noise = letters.median(number => start.memberships[number].distance)
+  tight = 3 * noise + 2
+  if tight < start.tolerance { group_shapes(letters.scans, tight) } else { none }
+}
+
+// Noise that's near the tolerance splits a letter into many small groups, or splinters, and a line
+// of damaged letters isn't rare beside those. It shows in how much larger they get with a little
+// more.
+fn join_splinters(letters: Letters, take fitted: Grouping, highest: Int) -> Grouping {
+  claim result == fitted or result == group_shapes(letters.scans, result.tolerance)
+
+  var grouping = fitted, size = letters.group_size(grouping)
+  while size < min_whole and grouping.tolerance < highest {
+    raised = group_shapes(letters.scans, step_up(grouping.tolerance, highest))
     raised_size = letters.group_size(raised)
-    if raised_size < 5 * size { break }
+    if raised_size < min_growth * size { break }
     (grouping, size) = (raised, raised_size)
   }
 

@@ -135,7 +135,7 @@ fn plain_tolerances(scans: Scans) -> List<Int> {
   tolerances
 }
 
-fn plain_before_last_step(scans: Scans) -> Int {
+fn plain_fitted(scans: Scans) -> Int {
   tried = plain_tolerances(scans).map(tolerance => group_shapes(scans, tolerance))
   noise = plain_median(scans, number => tried[0].memberships[number].distance)
   var expected = min(tried[0].tolerance, 3 * noise + 2)
@@ -151,7 +151,7 @@ fn plain_before_last_step(scans: Scans) -> Int {
 
 fn plain_default(scans: Scans) -> Int {
   most = plain_median(scans, number => scans.outline(number).ink) / 3
-  var tolerance = plain_before_last_step(scans)
+  var tolerance = plain_fitted(scans)
   loop {
     next = min((3 * tolerance + 1) / 2, most)
     sizes = [tolerance, next].map(tried => plain_group_size(scans, group_shapes(scans, tried)))
@@ -185,32 +185,32 @@ test "letters that are grouped at the starting tolerance are always checked" (se
     expect Norms.of(scans, grouping, none).rare_size > 0
 
     // The tolerance is only raised if the letters fall into far larger groups.
-    before = plain_group_size(scans, group_shapes(scans, plain_before_last_step(scans)))
+    before = plain_group_size(scans, group_shapes(scans, plain_fitted(scans)))
     expect grouping.tolerance <= start or plain_group_size(scans, grouping) >= 5 * before
   }
 }
 
-// Takes the last step from a tolerance of 2, for a row of blocks. `is_cut` is given a block's
+// Joins splinters from a tolerance of 2, for a row of blocks. `is_cut` is given a block's
 // number and a column, and says whether that pixel of its top row is white.
-fn after_last_step(count: Int, highest: Int, is_cut: fn(Int, Int) -> Bool) -> Int {
+fn after_joining(count: Int, highest: Int, is_cut: fn(Int, Int) -> Bool) -> Int {
   scans = scans_of(page_where(count * 41, 4, (x, y) => {
     x % 41 < 40 and not (y == 0 and is_cut(x / 41, x % 41))
   }))
 
-  join_splinters(scans, Letters.of(scans), group_shapes(scans, 2), highest).tolerance
+  join_splinters(Letters.of(scans), group_shapes(scans, 2), highest).tolerance
 }
 
-test "the last step is for a group of under 100 marks, and has to make it five times as large" {
+test "splinters are joined if they have under 100 marks, and that makes five times as many" {
   // Five kinds take turns, and each is three pixels from the first.
   (count, expected) = each((5 * 99, 3), (5 * 99 - 1, 2), (5 * 100, 2))
-  expect after_last_step(count, 99, (block, x) => block % 5 > 0 and x / 3 == block % 5) == expected
+  expect after_joining(count, 99, (block, x) => block % 5 > 0 and x / 3 == block % 5) == expected
 }
 
-test "the last step is taken again and again, but never past the highest tolerance" {
+test "splinters are joined again and again, but never past the highest tolerance" {
   // There are five families of five. Each block is three pixels from its family's first, and at
   // most five from the first of all.
   (highest, expected) = each((2, 2), (3, 3), (4, 3), (5, 5), (99, 5))
-  expect after_last_step(25, highest, (block, x) => match (block / 5, block % 5) {
+  expect after_joining(25, highest, (block, x) => match (block / 5, block % 5) {
     (0, member) => member > 0 and x - 3 * member is 24..=26
     (family, 0) => x - 5 * family is 0..=3
     (family, member) => x - 5 * family is 0..=2 or x - 3 * member is 24..=25
