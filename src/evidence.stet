@@ -27,17 +27,27 @@ pub inline fn is_evidence(view: PageView, mark: Mark, axis: Axis) -> Bool {
 // Returns the lines that each mark crosses, if it has a part in the bands.
 fn extents_of(view: PageView, axis: Axis) -> List<Extent> {
   claim every extent in result { extent.span.start < extent.span.end }
-  claim every span: Span {
-    result.count(extent => extent.span.overlaps(span))
-        == view.page.marks.count(mark => is_counted(view, mark, axis, span))
-      and result.count(extent => extent.is_unusual and extent.span.overlaps(span))
-        == view.page.marks.count(
-          mark => view.is_unusual.get(mark.shape) == true and is_counted(view, mark, axis, span)
-        )
+  claim stand_for(result, view.page.marks, view, axis)
+
+  var extents = List<Extent>()
+  for done, mark in view.page.marks {
+    invariant stand_for(extents, view.page.marks[..done], view, axis)
+
+    if not is_evidence(view, mark, axis) { continue }
+    span = span_of(view.scans, mark, axis)
+    extents.push(Extent { span, is_unusual: view.is_unusual[mark.shape] })
   }
 
-  view.page.marks.filter_map(mark => {
-    if not is_evidence(view, mark, axis) { return none }
-    Extent { span: span_of(view.scans, mark, axis), is_unusual: view.is_unusual[mark.shape] }
-  })
+  extents
+}
+
+// Whether counting the extents in any span is the same as counting the marks that a band would.
+spec fn stand_for(extents: [Extent], marks: [Mark], view: PageView, axis: Axis) -> Bool {
+  every span: Span {
+    extents.count(extent => extent.span.overlaps(span))
+        == marks.count(mark => is_counted(view, mark, axis, span))
+      and extents.count(extent => extent.is_unusual and extent.span.overlaps(span)) == marks.count(
+        mark => view.is_unusual.get(mark.shape) == true and is_counted(view, mark, axis, span)
+      )
+  }
 }
