@@ -14,6 +14,9 @@ import ./unusual
 import ./verdicts { Verdict }
 import ./views { PageView }
 
+// Each page is a job of its own, unless there are more than this. Then neighbors share one.
+const max_jobs = 500
+
 // The findings come last, so that they're still on the screen after a long sheet.
 pub fn full(
   scans: Scans,
@@ -25,55 +28,58 @@ pub fn full(
 ) -> Text {
   is_unusual = unusual.unusual_shapes(scans, grouping, norms)
   explainer: Explainer? = if with_causes { Explainer.new(scans, grouping, norms) } else { none }
-  sections = parallel.filled_by(scans.pages.size, index => {
-    view = PageView { scans, page: scans.pages[index], is_unusual, norms, margin }
-    heading(index, view) + describe_page(view, explainer)
-  })
+  sections = parallel.fold(
+    scans.pages.size,
+    max_jobs,
+    "",
+    (edit text, index) => {
+      view = PageView { scans, page: scans.pages[index], is_unusual, norms, margin }
+      add_heading(edit text, index, view)
+      add_findings(edit text, view, explainer)
+    },
+    (edit text, take later) => text.add(later),
+  )
 
-  summary(scans, grouping) + "\n" + sheets(scans, grouping, norms, max_shown) + sections.join("")
+  summary(scans, grouping) + "\n" + sheets(scans, grouping, norms, max_shown) + sections
 }
 
-fn heading(index: Int, view: PageView) -> Text {
+fn add_heading(edit text: Text, index: Int, view: PageView) {
   page = view.page
-  var text = "Page {index + 1} ({printf.replace_control_chars(page.file)}), "
+  text.add("Page {index + 1} ({printf.replace_control_chars(page.file)}), ")
   text.add("{page.width} x {page.height} pixels, {page.marks.size.with_noun("mark")}")
   left_out = page.marks.count(mark => view.is_in_margin(mark))
   if left_out > 0 { text.add(" ({left_out.with_commas()} in the margin)") }
-  text + ":\n"
+  text.add(":\n")
 }
 
-fn describe_page(view: PageView, explainer: Explainer?) -> Text {
+fn add_findings(edit text: Text, view: PageView, explainer: Explainer?) {
   verdict = verdicts.decide(view)
   var findings = verdict.faults().map(fault => Finding { fault })
   if explainer is some(given) { given.add_causes(view, edit findings) }
 
-  var text = ""
-  if describe_verdict(verdict) is some(line) { text.add("  {line}\n") }
+  add_verdict(edit text, verdict)
   for finding in findings {
     text.add("  {describe_fault(finding.fault)}\n")
     if finding.cause is some(cause) {
       text.add("    cause: {describe_cause(finding.fault.axis(), cause)}\n")
     }
   }
-
-  text
 }
 
-// A faulty page has no line but those of its faults.
-fn describe_verdict(verdict: Verdict) -> Text? {
+fn add_verdict(edit text: Text, verdict: Verdict) {
   match verdict {
-    :copied(first) => "a copy of page {first + 1}"
-    :outnumbered(_) => "not checked, since small marks outnumber its letters"
-    :faulty(_) => none
-    :blank => "blank, or too faint for --threshold"
-    :all_in_margin => "not checked, since every mark is in the margin"
+    :copied(first) => text.add("  a copy of page {first + 1}\n")
+    :outnumbered(_) => text.add("  not checked, since small marks outnumber its letters\n")
+    :faulty(_) => {}  // The faults say it all.
+    :blank => text.add("  blank, or too faint for --threshold\n")
+    :all_in_margin => text.add("  not checked, since every mark is in the margin\n")
     :nothing_rare =>
-      "not checked, since no group counts as rare. Try a higher --tolerance or --rare"
+      text.add("  not checked, since no group counts as rare. Try a higher --tolerance or --rare\n")
     :mostly_unusual(odd, marks) => {
       share = "{odd.with_commas()} of {marks.with_commas()}"
-      "no cluster, but {share} marks are unusual, which could hide one"
+      text.add("  no cluster, but {share} marks are unusual, which could hide one\n")
     }
-    :passed => "no cluster of unusual shapes"
+    :passed => text.add("  no cluster of unusual shapes\n")
   }
 }
 
