@@ -57,11 +57,9 @@ itself, rounded up, but never to go past a third of the typical letter's ink.
   the tolerance for this.
 - A row is in a cluster if at least three unusual marks cross it, and chance would give so many on fewer
   than one page in twenty. Bands that are at most four pixels apart are joined.
-- A mark is too tall if it covers at least half of the page's height, and is over three times as tall as
-  the typical letter.
 - A mark that's in the margin or too tall has no part in the rate of unusual marks on the rest of the
-  page, or in "no ink". One that's too tall counts in everything but bands of rows and their causes, such
-  as among the 100 that get a page refused for its small marks.
+  page. One that's too tall counts in everything but bands of rows and their causes, such as among the
+  100 that get a page refused for its small marks.
 
 ### Streaks
 - An unusual mark is itself a streak of columns if it covers half of the page's height, is at least
@@ -88,10 +86,6 @@ itself, rounded up, but never to go past a third of the typical letter's ink.
   winner explains too few marks, the cause is "not found", even if a runner-up explains enough.
 - A streak's cause is "not found" if none of its lines is black enough.
 
-### Verdicts
+### Options
 - A margin may be larger than the page.
-- A page with no streak to report, and whose marks are all in the margin, is "not checked, since every mark
-  is in the margin", even if no group counts as rare.
-- "Not checked, since small marks outnumber its letters" has no cause, and takes the place of the line
-  for a page with no fault.
 - Copies are found after `--threshold` has said which pixels are black.
