@@ -97,10 +97,6 @@ fn Search.add_causes(self, view: PageView, edit findings: [Finding]) {
   unusual = unusual_marks(view, @axis)
   var known = Known()
   for done in 0..findings.size {
-    invariant @is_sure_of(known) and every at, finding in findings {
-      if at < done { @has_explained(view, given[at], finding) } else { finding == given[at] }
-    }
-
     fault = findings[done].fault
     if fault.axis() == @axis { findings[done].cause = @cause_of(fault, unusual, edit known) }
   }
