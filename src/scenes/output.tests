@@ -45,8 +45,7 @@ test "--show limits each sheet, and says how many groups there are" with scenari
   })
 }
 
-test "the sheet draws only the largest groups, and numbers the pages with any copies"
-    with scenarios {
+test "a copy has no part in the sheet, but still has a page number" with scenarios {
   // The first letter is nicked, the third line has lost a row, and there's a speck below the last.
   lines = with_ink(without_rows(typed_page(51, 53, 3, 6, 5), 25), (x, y) => (x, y) == (1, 50))
   bad = page_where(51, 52, (x, y) => (x, y) != (3, 4) and is_black(lines, x, y))
