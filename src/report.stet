@@ -14,7 +14,7 @@ import ./unusual
 import ./verdicts { Verdict }
 import ./views { PageView }
 
-// Each page is a job of its own, unless there are more than this. Then neighbors share one.
+// Each page is a job of its own, unless there are this many or more. Then neighbors share one.
 const max_jobs = 500
 
 // The findings come last, so that they're still on the screen after a long sheet.
@@ -28,19 +28,20 @@ pub fn full(
 ) -> Text {
   is_unusual = unusual.unusual_shapes(scans, grouping, norms)
   explainer: Explainer? = if with_causes { Explainer.new(scans, grouping, norms) } else { none }
-  sections = parallel.fold(
-    scans.pages.size,
-    max_jobs,
-    "",
-    (edit text, index) => {
+  pages_per_job = 1 + scans.pages.size / max_jobs
+  var parts = parallel.filled_by(scans.pages.size.ceil_div(pages_per_job), job => {
+    var text = ""
+    for index in job * pages_per_job..min((job + 1) * pages_per_job, scans.pages.size) {
       view = PageView { scans, page: scans.pages[index], is_unusual, norms, margin }
       add_heading(edit text, index, view)
       add_findings(edit text, view, explainer)
-    },
-    (edit text, take later) => text.add(later),
-  )
+    }
 
-  summary(scans, grouping) + "\n" + sheets(scans, grouping, norms, max_shown) + sections
+    text
+  })
+
+  parts.insert(0, summary(scans, grouping) + "\n" + sheets(scans, grouping, norms, max_shown))
+  parts.join("")
 }
 
 fn add_heading(edit text: Text, index: Int, view: PageView) {

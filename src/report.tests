@@ -21,6 +21,18 @@ fn findings(page: Bitmap) -> List<Text> {
   report_on(scans_of(page)).lines()[3..].map(line => "{line.trim()}")
 }
 
+test "each page is reported once and in order, even if pages share a job" {
+  count = each(1, max_jobs - 1, max_jobs, max_jobs + 1, 2 * max_jobs + 1)
+  var scans = Scans.new(), expected = ""
+  for number in 1..=count {
+    add_page(edit scans, "{number}.pbm", page_of("."))
+    expected.add("Page {number} ({number}.pbm), 1 x 1 pixels, 0 marks:\n")
+    expected.add("  blank, or too faint for --threshold\n")
+  }
+
+  expect report_on(scans).cut_text("\n\n").1 == expected
+}
+
 // Ten lines of thirty letters, each of which is a z with this chance, or else an e.
 fn mixed_page(chance_of_z: F64, edit rng: random.Rng) -> Bitmap {
   e = page_of(letter_e)
